@@ -1,0 +1,27 @@
+import ./samples { sample_json, segment_named }
+
+// Returns what's wrong with the example once `before` has been replaced by `after`.
+fn problem_with(before: Str, after: Str) -> Text {
+  _ = decode(sample_json.replace(before, after)) catch e { return e.reason }
+  "nothing"
+}
+
+test "segments are read with their junctions and exact mileposts" {
+  roads = decode(sample_json)
+  expect roads.segments.by_id.size() == 6
+  expect roads.segments.at(segment_named(roads, "I-580 Carson-Reno"))
+    == Segment { from: "Carson City", to: "Reno", start: 0, end: 35.019 }
+}
+
+test "a bad segment is refused by name" {
+  expect problem_with(`"end":46`, `"end":13`)
+    == "segment I-80 Reno-Fernley: A segment has to end at a higher milepost than it starts."
+  expect problem_with(`"name":"US-95 Fallon-Schurz"`, `"name":"I-80 Reno-Fernley"`)
+    == "segment I-80 Reno-Fernley: There's already a segment named I-80 Reno-Fernley."
+}
+
+test "a value that would be lost or rounded is refused" {
+  expect problem_with(`"start":13`, `"start":13,"lanes":4`).contains("segments[0].lanes")
+  expect problem_with("35.019", "35.0191").contains("segments[2].end")
+  expect problem_with(`"start":13`, `"start":-1`) == "line 3: segments[0].start can't be negative"
+}

@@ -1,0 +1,29 @@
+// A Session runs the view with no terminal.
+import ./samples { sample }
+
+const down = "\x1b[B"
+
+type Clerk { app: App, session: ui.Session }
+
+fn Clerk.new() -> Clerk {
+  Clerk { app: App.new(sample()), session: ui.Session.new((80, 24)) }
+}
+
+// Types the keys, and returns the text on the screen.
+fn Clerk.press(edit self, keys: Str) -> Text {
+  @session.send_keys(keys)
+  @session.render((edit provider) => with ui.View = edit provider { show(edit @app) }).text()
+}
+
+// Returns the selected row, with one space between its words.
+fn Clerk.selection(edit self) -> Text {
+  frame = @session.render((edit provider) => with ui.View = edit provider { show(edit @app) })
+  ui.highlighted_text(frame).words().list().join(" ")
+}
+
+test "segments are listed by name" {
+  var clerk = Clerk.new()
+  expect clerk.selection() == "I-580 Carson-Reno Carson City Reno 0 to 35.019"
+  _ = clerk.press(down)
+  expect clerk.selection() == "I-80 Fernley-Lovelock Fernley Lovelock 46 to 106"
+}
