@@ -6,7 +6,14 @@ pub type Name = Text where not it.is_blank(), "can't be blank"
 pub type Miles = Decimal(3)
 pub type Milepost = Miles where it >= 0, "can't be negative"
 
+pub type Pounds = Int where it > 0, "has to be above 0"
+pub type Inches = Int where it > 0, "has to be above 0"
+
 pub fn milepost_text(milepost: Milepost) -> Text { milepost.text().without_trailing_zeros() }
+
+pub fn weight_text(weight: Pounds) -> Text { "{weight.with_commas()} lb" }
+
+pub fn height_text(height: Inches) -> Text { "{height / 12}'{height % 12}\"" }
 
 test milepost_text {
   0      => "0"
@@ -14,3 +21,5 @@ test milepost_text {
   12.5   => "12.5"
   12.125 => "12.125"
 }
+
+expect weight_text(80_000) == "80,000 lb" and height_text(162) == `13'6"`

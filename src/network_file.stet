@@ -1,15 +1,30 @@
 // The network as JSON. Records refer to segments by name, so that people can read and edit it.
+import idmap { Id }
 import json { Json }
-import ./measures { Milepost, Name }
-import ./network { Network, Segment }
+import ./measures { Inches, Milepost, Name, Pounds }
+import ./network { Bridge, Network, Segment }
 
-data Saved { segments: List<SavedSegment> = [] }
+data Saved { segments: List<SavedSegment> = [], bridges: List<SavedBridge> = [] }
 data SavedSegment { name: Name, from: Name, to: Name, start: Milepost, end: Milepost }
+
+data SavedBridge {
+  name: Name,
+  segment: Name,
+  milepost: Milepost,
+  max_weight_lb: Pounds,
+  max_height_in: Inches,
+}
 
 Saved is Json { is_saved = true }
 
 // What's wrong with a file, and where.
 pub data Invalid { reason: Text }
+
+data UnknownSegment { name: Text }
+
+UnknownSegment is Shown {
+  fn text(self) -> Text { "There's no segment named {@name}." }
+}
 
 // Each record goes through the same checks as one that a clerk adds.
 pub fn decode(bytes: [u8]) -> Network {
@@ -17,6 +32,10 @@ pub fn decode(bytes: [u8]) -> Network {
   var roads = Network.new()
   for entry in saved.segments {
     load_segment(edit roads, entry) catch e { fail Invalid { reason: "segment {entry.name}: {e}" } }
+  }
+
+  for entry in saved.bridges {
+    load_bridge(edit roads, entry) catch e { fail Invalid { reason: "bridge {entry.name}: {e}" } }
   }
 
   roads
@@ -31,4 +50,18 @@ fn describe(problem: json.Error, bytes: [u8]) -> Text {
 fn load_segment(edit roads: Network, entry: SavedSegment) {
   segment = Segment { from: entry.from, to: entry.to, start: entry.start, end: entry.end }
   _ = roads.add_segment(entry.name, segment)
+}
+
+fn load_bridge(edit roads: Network, entry: SavedBridge) {
+  _ = roads.add_bridge(Bridge {
+    name: entry.name,
+    segment: find_segment(roads, entry.segment),
+    milepost: entry.milepost,
+    max_weight: entry.max_weight_lb,
+    max_height: entry.max_height_in,
+  })
+}
+
+fn find_segment(roads: Network, name: Str) -> Id<Segment> {
+  roads.segments.find(name) else fail UnknownSegment { name }
 }

@@ -25,3 +25,14 @@ test "a value that would be lost or rounded is refused" {
   expect problem_with("35.019", "35.0191").contains("segments[2].end")
   expect problem_with(`"start":13`, `"start":-1`) == "line 3: segments[0].start can't be negative"
 }
+
+test "a bridge may be at either end of its segment, but not beyond" {
+  refused = "bridge Vista Overpass: The milepost has to be from 13 to 46."
+  expect problem_with("20.5", each("13", "46")) == "nothing"
+  expect problem_with("20.5", each("12.999", "46.001")) == refused
+}
+
+test "a bridge needs a segment that exists" {
+  expect problem_with(`"segment":"US-95 Fallon-Schurz"`, `"segment":"US-6"`)
+    == "bridge Walker River: There's no segment named US-6."
+}

@@ -27,3 +27,11 @@ test "segments are listed by name" {
   _ = clerk.press(down)
   expect clerk.selection() == "I-80 Fernley-Lovelock Fernley Lovelock 46 to 106"
 }
+
+test "2 lists the bridges, and 1 goes back to the segment that was selected" {
+  var clerk = Clerk.new()
+  _ = clerk.press("{down}2")
+  expect clerk.selection() == `Galena Creek I-580 Carson-Reno 18.6 200,000 lb 18'6"`
+  _ = clerk.press("1")
+  expect clerk.selection().starts_with("I-80 Fernley-Lovelock")
+}
