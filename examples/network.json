@@ -15,5 +15,11 @@
     {"name":"Galena Creek","segment":"I-580 Carson-Reno","milepost":18.6,"max_weight_lb":200000,"max_height_in":222},
     {"name":"Lahontan Spillway","segment":"US-50 Carson-Fallon","milepost":45,"max_weight_lb":110000,"max_height_in":186},
     {"name":"Walker River","segment":"US-95 Fallon-Schurz","milepost":38.1,"max_weight_lb":130000,"max_height_in":192}
+  ],
+  "permits": [
+    {"name":"P-1001 Transformer","weight_lb":138000,"height_in":180,"from":"Carson City","to":"Lovelock","route":["I-580 Carson-Reno","I-80 Reno-Fernley","I-80 Fernley-Lovelock"],"flags":[]},
+    {"name":"P-1002 Turbine blade","weight_lb":96000,"height_in":174,"from":"Lovelock","to":"Reno","route":["I-80 Fernley-Lovelock","I-80 Reno-Fernley"],"flags":[]},
+    {"name":"P-1003 Excavator","weight_lb":105000,"height_in":168,"from":"Carson City","to":"Schurz","route":["US-50 Carson-Fallon","US-95 Fallon-Schurz"],"flags":[]},
+    {"name":"P-1004 Modular home","weight_lb":72000,"height_in":190,"from":"Reno","to":"Schurz","route":["I-80 Reno-Fernley","US-50A Fernley-Fallon","US-95 Fallon-Schurz"],"flags":[]}
   ]
 }

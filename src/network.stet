@@ -15,8 +15,31 @@ pub data Bridge {
   max_height: Inches,
 }
 
+// One segment of a route. A reversed leg runs against the mileposts.
+pub data Leg { segment: Id<Segment>, is_reversed: Bool }
+
+// A split that nobody has reviewed yet. `segment` is the name that the segment had before it.
+pub data Flag { segment: Name, milepost: Milepost }
+
+// A load's route, from the junction `from` to the junction `to`.
+pub data Permit {
+  name: Name,
+  weight: Pounds,
+  height: Inches,
+  from: Name,
+  to: Name,
+  route: List<Leg>,
+  flags: List<Flag> = [],
+}
+
 // Why a change was refused.
-pub type Refusal = name_taken(Text) | no_length | off_segment(Segment)
+pub type Refusal =
+  | name_taken(Text)
+  | no_length
+  | off_segment(Segment)
+  | no_route
+  | gap(junction: Text, next: Text)
+  | wrong_end(reached: Text, wanted: Text)
 
 pub Refusal is Shown {
   fn text(self) -> Text {
@@ -24,15 +47,31 @@ pub Refusal is Shown {
       :name_taken(name) => "There's already a segment named {name}."
       :no_length => "A segment has to end at a higher milepost than it starts."
       :off_segment(segment) => "The milepost has to be from {segment.range_text()}."
+      :no_route => "A route needs at least one segment."
+      :gap(junction, next) => "The route is at {junction}, which {next} doesn't lead on from."
+      :wrong_end(reached, wanted) => "The route ends at {reached}, not at {wanted}."
     }
   }
 }
 
 pub fn Segment.range_text(self) -> Text { "{milepost_text(@start)} to {milepost_text(@end)}" }
 
+pub fn Segment.entry(self, is_reversed: Bool) -> Str {
+  if is_reversed { @to } else { @from }
+}
+
+pub fn Segment.exit(self, is_reversed: Bool) -> Str {
+  if is_reversed { @from } else { @to }
+}
+
+pub fn Permit.is_flagged(self) -> Bool { not @flags.is_empty() }
+
+pub type Segments = NamedIdMap<Text, Segment>
+
 pub type Network {
-  pub readonly segments: NamedIdMap<Text, Segment> = NamedIdMap.new(),
+  pub readonly segments: Segments = NamedIdMap.new(),
   pub readonly bridges: IdMap<Bridge> = IdMap.new(),
+  pub readonly permits: IdMap<Permit> = IdMap.new(),
 }
   claim every id: Id<Segment> {
     if @segments.get(id) is some(s) { s.start < s.end }
@@ -41,9 +80,35 @@ pub type Network {
   claim every id: Id<Bridge> {
     if @bridges.get(id) is some(bridge) { is_placed(bridge, @segments) }
   }
+  // Every route is a connected chain of segments, from its permit's start to its end.
+  claim every id: Id<Permit> {
+    if @permits.get(id) is some(permit) {
+      is_chain(permit.route, permit.from, permit.to, @segments)
+    }
+  }
 
-spec fn is_placed(bridge: Bridge, segments: NamedIdMap<Text, Segment>) -> Bool {
+spec fn is_placed(bridge: Bridge, segments: Segments) -> Bool {
   segments.get(bridge.segment) is some(segment) and segment.start <= bridge.milepost <= segment.end
+}
+
+spec fn is_chain(route: [Leg], from: Str, to: Str, segments: Segments) -> Bool {
+  route.size > 0
+    and every leg in route { segments.has(leg.segment) }
+    and entered_at(route[0], segments) == from
+    and every i in 1..route.size {
+      left_at(route[i - 1], segments) == entered_at(route[i], segments)
+    }
+    and left_at(route[route.size - 1], segments) == to
+}
+
+spec fn entered_at(leg: Leg, segments: Segments) -> Str {
+  segment = segments.get(leg.segment) else return ""
+  if leg.is_reversed { segment.to } else { segment.from }
+}
+
+spec fn left_at(leg: Leg, segments: Segments) -> Str {
+  segment = segments.get(leg.segment) else return ""
+  if leg.is_reversed { segment.from } else { segment.to }
 }
 
 pub fn Network.new() -> Network { Network {} }
@@ -66,4 +131,49 @@ fn Network.check_bridge(self, bridge: Bridge) {
 
   segment = @segments.at(bridge.segment)
   if not segment.start <= bridge.milepost <= segment.end { fail Refusal.off_segment(segment) }
+}
+
+pub fn Network.add_permit(edit self, take permit: Permit) -> Id<Permit> {
+  require every leg in permit.route { @segments.has(leg.segment) }
+
+  @check_route(permit)
+  @permits.add(permit)
+}
+
+fn Network.check_route(self, permit: Permit) {
+  require every leg in permit.route { @segments.has(leg.segment) }
+  claim succeeds == is_chain(permit.route, permit.from, permit.to, @segments)
+
+  if permit.route.is_empty() { fail Refusal.no_route }
+  var junction: Str = permit.from
+  for index, leg in permit.route {
+    invariant if index == 0 {
+      junction == permit.from
+    } else {
+      is_chain(permit.route[..index], permit.from, junction, @segments)
+    }
+
+    segment = @segments.at(leg.segment)
+    if segment.entry(leg.is_reversed) != junction {
+      fail Refusal.gap(junction, @segments.name_of(leg.segment))
+    }
+
+    junction = segment.exit(leg.is_reversed)
+  }
+
+  if junction != permit.to { fail Refusal.wrong_end(junction, permit.to) }
+}
+
+// Works out which way a load that sets out at `from` travels each of these segments. If they don't
+// join up, `add_permit` refuses the route.
+pub fn Network.route_along(self, from: Str, segments: [Id<Segment>]) -> List<Leg> {
+  var route = List<Leg>(), junction = from
+  for id in segments {
+    segment = @segments.at(id)
+    is_reversed = segment.from != junction
+    route.push(Leg { segment: id, is_reversed })
+    junction = segment.exit(is_reversed)
+  }
+
+  route
 }

@@ -2,9 +2,14 @@
 import idmap { Id }
 import json { Json }
 import ./measures { Inches, Milepost, Name, Pounds }
-import ./network { Bridge, Network, Segment }
+import ./network { Bridge, Flag, Network, Permit, Segment }
 
-data Saved { segments: List<SavedSegment> = [], bridges: List<SavedBridge> = [] }
+data Saved {
+  segments: List<SavedSegment> = [],
+  bridges: List<SavedBridge> = [],
+  permits: List<SavedPermit> = [],
+}
+
 data SavedSegment { name: Name, from: Name, to: Name, start: Milepost, end: Milepost }
 
 data SavedBridge {
@@ -13,6 +18,16 @@ data SavedBridge {
   milepost: Milepost,
   max_weight_lb: Pounds,
   max_height_in: Inches,
+}
+
+data SavedPermit {
+  name: Name,
+  weight_lb: Pounds,
+  height_in: Inches,
+  from: Name,
+  to: Name,
+  route: List<Name>,
+  flags: List<Flag> = [],
 }
 
 Saved is Json { is_saved = true }
@@ -38,6 +53,10 @@ pub fn decode(bytes: [u8]) -> Network {
     load_bridge(edit roads, entry) catch e { fail Invalid { reason: "bridge {entry.name}: {e}" } }
   }
 
+  for entry in saved.permits {
+    load_permit(edit roads, entry) catch e { fail Invalid { reason: "permit {entry.name}: {e}" } }
+  }
+
   roads
 }
 
@@ -59,6 +78,18 @@ fn load_bridge(edit roads: Network, entry: SavedBridge) {
     milepost: entry.milepost,
     max_weight: entry.max_weight_lb,
     max_height: entry.max_height_in,
+  })
+}
+
+fn load_permit(edit roads: Network, entry: SavedPermit) {
+  _ = roads.add_permit(Permit {
+    name: entry.name,
+    weight: entry.weight_lb,
+    height: entry.height_in,
+    from: entry.from,
+    to: entry.to,
+    route: roads.route_along(entry.from, entry.route.map(name => find_segment(roads, name))),
+    flags: entry.flags,
   })
 }
 

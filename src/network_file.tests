@@ -36,3 +36,21 @@ test "a bridge needs a segment that exists" {
   expect problem_with(`"segment":"US-95 Fallon-Schurz"`, `"segment":"US-6"`)
     == "bridge Walker River: There's no segment named US-6."
 }
+
+test "each leg's direction follows from where the load is" {
+  directions =
+    decode(sample_json).permits.values.map(permit => { permit.route.map(leg => leg.is_reversed) })
+  expect directions == [[false, false, false], [true, true], [false, false], [false, false, false]]
+}
+
+test "a route that isn't a chain from its start to its end is refused" {
+  route = `["US-50 Carson-Fallon","US-95 Fallon-Schurz"]`
+  expect problem_with(route, "[]") == "permit P-1003 Excavator: A route needs at least one segment."
+  expect problem_with(route, `["US-95 Fallon-Schurz"]`)
+    .ends_with("The route is at Carson City, which US-95 Fallon-Schurz doesn't lead on from.")
+  expect problem_with(route, `["I-580 Carson-Reno","US-95 Fallon-Schurz"]`)
+    .ends_with("The route is at Reno, which US-95 Fallon-Schurz doesn't lead on from.")
+  expect problem_with(route, `["US-50 Carson-Fallon"]`)
+    .ends_with("The route ends at Fallon, not at Schurz.")
+  expect problem_with(route, `["US-6"]`).ends_with("There's no segment named US-6.")
+}

@@ -1,9 +1,10 @@
 // The table of records on each tab.
 import idmap { Id }
 import extra/term_ui as ui
+import extra/tui { Style }
 import ./listing { Listing }
 import ./measures { height_text, milepost_text, weight_text }
-import ./network { Bridge, Network, Segment }
+import ./network { Bridge, Network, Permit, Segment }
 
 const segment_columns = [
   ui.TableColumn { title: "Segment", width: :weighted(2) },
@@ -19,6 +20,15 @@ const bridge_columns = [
   ui.TableColumn { title: "Max weight", width: :fit, align: :right },
   ui.TableColumn { title: "Max height", width: :fit, align: :right },
 ]
+
+const permit_columns = [
+  ui.TableColumn { title: "Permit", width: :weighted(2) },
+  ui.TableColumn { title: "From" },
+  ui.TableColumn { title: "To" },
+  ui.TableColumn { title: "Review", width: :fixed(7) },
+]
+
+pub const flag_style = Style { color: :yellow, bold: true }
 
 pub fn segments(roads: Network, edit records: Listing<Segment>) {
   show_table("segments", segment_columns, edit records, (id, column) => {
@@ -41,6 +51,18 @@ pub fn bridges(roads: Network, edit records: Listing<Bridge>) {
       2 => ui.label(milepost_text(bridge.milepost), align: :right)
       3 => ui.label(weight_text(bridge.max_weight), align: :right)
       else => ui.label(height_text(bridge.max_height), align: :right)
+    }
+  })
+}
+
+pub fn permits(roads: Network, edit records: Listing<Permit>) {
+  show_table("permits", permit_columns, edit records, (id, column) => {
+    permit = roads.permits.at(id)
+    match column {
+      0 => ui.label(permit.name)
+      1 => ui.label(permit.from)
+      2 => ui.label(permit.to)
+      else => ui.label(if permit.is_flagged() { "FLAGGED" } else { "" }, style: flag_style)
     }
   })
 }

@@ -10,6 +10,7 @@ pub fn show(edit app: App) {
   ui.panel("", () => match app.tab {
     :segments => tables.segments(app.roads, edit app.segments)
     :bridges => tables.bridges(app.roads, edit app.bridges)
+    :permits => tables.permits(app.roads, edit app.permits)
   })
 
   if ui.is_pressed(:char('q'), help: "quit") { ui.quit() }

@@ -35,3 +35,9 @@ test "2 lists the bridges, and 1 goes back to the segment that was selected" {
   _ = clerk.press("1")
   expect clerk.selection().starts_with("I-80 Fernley-Lovelock")
 }
+
+test "3 lists the permits" {
+  var clerk = Clerk.new()
+  _ = clerk.press("3")
+  expect clerk.selection() == "P-1001 Transformer Carson City Lovelock"
+}
