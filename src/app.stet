@@ -17,7 +17,7 @@ pub data App {
 }
 
 pub fn App.new(take roads: Network) -> App {
-  segments = roads.segments.by_id.ids().map(id => (id, copy roads.segments.name_of(id)))
+  segments = roads.segments.by_id.ids().map(id => (id, Text(roads.segments.name_of(id))))
   bridges = roads.bridges.ids().map(id => (id, Text(roads.bridges.at(id).name)))
   permits = roads.permits.ids().map(id => (id, Text(roads.permits.at(id).name)))
   App {

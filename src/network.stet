@@ -1,5 +1,7 @@
 // The road network, and the rules that every change to it keeps. Nothing here knows about the
 // screen or the file.
+part split
+
 import idmap { Id, IdMap, NamedIdMap }
 import ./measures { Inches, Milepost, Name, Pounds, milepost_text }
 
@@ -40,6 +42,9 @@ pub type Refusal =
   | no_route
   | gap(junction: Text, next: Text)
   | wrong_end(reached: Text, wanted: Text)
+  | not_inside(Segment)
+  | own_end(Text)
+  | same_names
 
 pub Refusal is Shown {
   fn text(self) -> Text {
@@ -50,6 +55,9 @@ pub Refusal is Shown {
       :no_route => "A route needs at least one segment."
       :gap(junction, next) => "The route is at {junction}, which {next} doesn't lead on from."
       :wrong_end(reached, wanted) => "The route ends at {reached}, not at {wanted}."
+      :not_inside(segment) => "The split has to be inside {segment.range_text()}, not at an end."
+      :own_end(junction) => "{junction} is already an end of this segment."
+      :same_names => "The two halves need different names."
     }
   }
 }
@@ -66,7 +74,11 @@ pub fn Segment.exit(self, is_reversed: Bool) -> Str {
 
 pub fn Permit.is_flagged(self) -> Bool { not @flags.is_empty() }
 
-pub type Segments = NamedIdMap<Text, Segment>
+pub fn Permit.crosses(self, segment: Id<Segment>) -> Bool {
+  @route.any(leg => leg.segment == segment)
+}
+
+pub type Segments = NamedIdMap<Name, Segment>
 
 pub type Network {
   pub readonly segments: Segments = NamedIdMap.new(),

@@ -93,6 +93,6 @@ fn load_permit(edit roads: Network, entry: SavedPermit) {
   })
 }
 
-fn find_segment(roads: Network, name: Str) -> Id<Segment> {
+fn find_segment(roads: Network, name: Name) -> Id<Segment> {
   roads.segments.find(name) else fail UnknownSegment { name }
 }

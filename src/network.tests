@@ -1,0 +1,121 @@
+import ./measures { Miles }
+import ./samples { flagged, route_names, sample, segment_named }
+
+const i80 = "I-80 Reno-Fernley"
+
+fn split_at(milepost: Milepost) -> Split {
+  Split { milepost, junction: "USA Parkway", earlier_name: "West", later_name: "East" }
+}
+
+fn sample_split_at(milepost: Milepost) -> Network {
+  var roads = sample()
+  _ = roads.split(segment_named(roads, i80), split_at(milepost))
+  roads
+}
+
+// Returns the segments of the bridges that began on I-80, at mileposts 20.5, 32 and 43.25.
+fn halves_of_bridges(milepost: Milepost) -> Text {
+  roads = sample_split_at(milepost)
+  roads.bridges.values[..3].map(bridge => Str(roads.segments.name_of(bridge.segment))).join(" ")
+}
+
+test halves_of_bridges {
+  13.001 => "East East East"
+  31.999 => "West East East"
+  32     => "West East East"
+  32.001 => "West West East"
+  45.999 => "West West West"
+}
+
+test "a split puts both halves in each route, in the order of travel" {
+  roads = sample_split_at(32)
+  expect roads.permits.values.map(permit => route_names(roads, permit).join(", ")) == [
+    "I-580 Carson-Reno, West, East, I-80 Fernley-Lovelock",
+    "I-80 Fernley-Lovelock, East, West",
+    "US-50 Carson-Fallon, US-95 Fallon-Schurz",
+    "West, East, US-50A Fernley-Fallon, US-95 Fallon-Schurz",
+  ]
+  expect flagged(roads) == ["P-1001", "P-1002", "P-1004"]
+  expect roads.segments.find(i80) is none
+}
+
+test "a route that goes out and back is split twice, and flagged once" {
+  var roads = sample()
+  id = segment_named(roads, i80)
+  route = roads.route_along("Reno", [id, id])
+  trip =
+    roads.add_permit(Permit { name: "Trip", weight: 1, height: 1, from: "Reno", to: "Reno", route })
+  _ = roads.split(id, split_at(32))
+  expect route_names(roads, roads.permits.at(trip)) == ["West", "East", "East", "West"]
+  expect roads.permits.at(trip).flags == [Flag { segment: i80, milepost: 32 }]
+}
+
+test "a second split leaves the first one's flags" {
+  var roads = sample_split_at(32)
+  _ = roads.split(segment_named(roads, "US-95 Fallon-Schurz"), Split {
+    milepost: 5,
+    junction: "Pasture Road",
+    earlier_name: "North",
+    later_name: "South",
+  })
+
+  expect roads.permits.values.map(permit => permit.flags.size) == [1, 1, 1, 2]
+}
+
+test "a split needs a milepost inside the segment, and free names" {
+  var roads = sample()
+  id = segment_named(roads, i80)
+  fine = split_at(32)
+  expect roads.split(id, split_at(each(0, 13, 46, 47))) fails Refusal.not_inside(_)
+  expect roads.split(id, Split { ..fine, junction: "Reno" }) fails Refusal.own_end(_)
+  expect roads.split(id, Split { ..fine, later_name: "West" }) fails Refusal.same_names
+  expect roads.split(id, Split {
+    ..fine,
+    later_name: "I-580 Carson-Reno",
+  }) fails Refusal.name_taken(_)
+}
+
+test "either half may keep the segment's name" {
+  var roads = sample()
+  id = segment_named(roads, i80)
+  if each(true, false) {
+    _ = roads.split(id, Split { ..split_at(32), earlier_name: i80 })
+    expect segment_named(roads, i80) == id
+  } else {
+    later = roads.split(id, Split { ..split_at(32), later_name: i80 })
+    expect segment_named(roads, i80) == later and segment_named(roads, "West") == id
+  }
+}
+
+// What the driver meets: the bridges in order, and the distance. No split should change either.
+fn journey(roads: Network, permit: Permit) -> (List<Text>, Miles) {
+  var bridges = List<Text>(), distance: Miles = 0
+  for leg in permit.route {
+    var met = roads.bridges.values.filter(bridge => bridge.segment == leg.segment)
+    met.sort_by(bridge => if leg.is_reversed { -bridge.milepost } else { bridge.milepost })
+    for bridge in met { bridges.push(bridge.name) }
+    distance += roads.segments.at(leg.segment).end - roads.segments.at(leg.segment).start
+  }
+
+  (bridges, distance)
+}
+
+test "however often the road is split, each load meets the same bridges in the same order" (
+  steps: List<(u8, u8)>,
+) {
+  var roads = sample()
+  journeys = roads.permits.values.map(permit => journey(roads, permit))
+  for step, (choice, quarter_miles) in steps {
+    id = roads.segments.by_id.id_at(Int(choice) % roads.segments.by_id.size())
+    milepost = roads.segments.at(id).start + Miles.units(250) * (Int(quarter_miles) + 1)
+    if milepost >= roads.segments.at(id).end { continue }
+    _ = roads.split(id, Split {
+      milepost,
+      junction: "Exit {step}",
+      earlier_name: "{step}a",
+      later_name: "{step}b",
+    })
+
+    expect roads.permits.values.map(permit => journey(roads, permit)) == journeys
+  }
+}
