@@ -41,3 +41,11 @@ test "3 lists the permits" {
   _ = clerk.press("3")
   expect clerk.selection() == "P-1001 Transformer Carson City Lovelock"
 }
+
+test "the lower panel follows the selection" {
+  var clerk = Clerk.new()
+  expect clerk.press("").contains("MP 18.6  Galena Creek")
+  expect clerk.press(down).contains("MP 104.2  Humboldt River")
+  expect clerk.press("2").contains("1 permit")
+  expect clerk.press("3").contains("TOO HEAVY  MP 43.25  Truckee River")
+}

@@ -1,0 +1,76 @@
+// What the lower panel says about the selected record. Each run is one line.
+import idmap { Id }
+import extra/tui { Run, Style }
+import ./measures { height_text, milepost_text, weight_text }
+import ./network { Bridge, Network, Permit, Segment }
+import ./tables { flag_style }
+
+const heading_style = Style { bold: true }
+const over_limit_style = Style { color: :red, bold: true }
+
+pub fn of_segment(roads: Network, id: Id<Segment>) -> List<Run> {
+  bridges = roads.bridges.values.filter(bridge => bridge.segment == id)
+  heading = Run { text: bridges.size.with_noun("bridge", "bridges"), style: heading_style }
+  lines =
+    bridges.sorted_by(bridge => bridge.milepost).map(bridge => Run { text: bridge_text(bridge) })
+  [heading] + lines + permits_over(roads, id)
+}
+
+pub fn of_bridge(roads: Network, id: Id<Bridge>) -> List<Run> {
+  permits_over(roads, roads.bridges.at(id).segment)
+}
+
+// Has what a clerk needs to re-check a permit: why it's flagged, and each bridge that the load
+// meets.
+pub fn of_permit(roads: Network, id: Id<Permit>) -> List<Run> {
+  permit = roads.permits.at(id)
+  var lines = permit.flags.map(flag => Run {
+    text: "Flagged: {flag.segment} was split at milepost {milepost_text(flag.milepost)}",
+    style: flag_style,
+  })
+
+  lines.push(Run { text: "Load: {weight_text(permit.weight)}, {height_text(permit.height)} high" })
+  used = Set.of(permit.route.map(leg => leg.segment))
+  bridges = roads.bridges.values.filter(bridge => used.has(bridge.segment))
+  for leg in permit.route {
+    segment = roads.segments.at(leg.segment)
+    ends = "{segment.entry(leg.is_reversed)} to {segment.exit(leg.is_reversed)}"
+    lines.push(Run { text: "{roads.segments.name_of(leg.segment)}: {ends}", style: heading_style })
+
+    var met = bridges.filter(bridge => bridge.segment == leg.segment)
+    met.sort_by(bridge => if leg.is_reversed { -bridge.milepost } else { bridge.milepost })
+    for bridge in met { lines.push(crossing(permit, bridge)) }
+  }
+
+  lines
+}
+
+fn crossing(permit: Permit, bridge: Bridge) -> Run {
+  warning = over_limit(permit.weight > bridge.max_weight, permit.height > bridge.max_height)
+    else return Run { text: bridge_text(bridge) }
+
+  // The warning goes first, where a narrow screen can't cut it off.
+  Run { text: "  {warning}{bridge_text(bridge)}", style: over_limit_style }
+}
+
+table over_limit(is_too_heavy: Bool, is_too_tall: Bool) -> Str? {
+  true  | true  => "TOO HEAVY AND TALL"
+  true  | false => "TOO HEAVY"
+  false | true  => "TOO TALL"
+  false | false => none
+}
+
+fn bridge_text(bridge: Bridge) -> Text {
+  limits = "{weight_text(bridge.max_weight)}, {height_text(bridge.max_height)}"
+  "  MP {milepost_text(bridge.milepost)}  {bridge.name} ({limits})"
+}
+
+fn permits_over(roads: Network, segment: Id<Segment>) -> List<Run> {
+  lines = roads.permits.values.filter_map(permit => {
+    if not permit.crosses(segment) { return none }
+    if not permit.is_flagged() { return Run { text: "  {permit.name}" } }
+    Run { text: "  {permit.name} (flagged)", style: flag_style }
+  })
+
+  [Run { text: lines.size.with_noun("permit", "permits"), style: heading_style }] + lines
+}
