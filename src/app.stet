@@ -1,29 +1,37 @@
 // The state of the editor, and what a clerk can do to it.
-import ./listing { Listing }
-import ./network { Bridge, Network, Permit, Segment }
+import ./listing { Listing, Record, Tab }
+import ./network { Network }
 
-pub table Tab | title: Str | key: Char {
-  segments    | "Segments" | '1'
-  bridges     | "Bridges"  | '2'
-  permits     | "Permits"  | '3'
-}
+pub data Search { typed: Text = "", selected_before: Record? }
 
 pub data App {
   roads: Frozen<Network>,
   tab: Tab = :segments,
-  segments: Listing<Segment>,
-  bridges: Listing<Bridge>,
-  permits: Listing<Permit>,
+  // There's one for each tab.
+  listings: List<Listing>,
+  search: Search? = none,
 }
 
 pub fn App.new(take roads: Network) -> App {
-  segments = roads.segments.by_id.ids().map(id => (id, Text(roads.segments.name_of(id))))
-  bridges = roads.bridges.ids().map(id => (id, Text(roads.bridges.at(id).name)))
-  permits = roads.permits.ids().map(id => (id, Text(roads.permits.at(id).name)))
-  App {
-    roads: Frozen.of(roads),
-    segments: Listing.new(segments),
-    bridges: Listing.new(bridges),
-    permits: Listing.new(permits),
-  }
+  listings = Tab.all.map(tab => Listing.new(roads, tab))
+  App { roads: Frozen.of(roads), listings }
+}
+
+pub fn App.listing(self) -> edit Listing { @listings[Int(@tab)] }
+
+pub fn App.selected(self) -> Record? { @listing().current() }
+
+pub fn App.start_search(edit self) { @search = Search { selected_before: @selected() } }
+
+pub fn App.search_for(edit self, typed: Str) {
+  edit search = @search else return
+  if typed == search.typed { return }
+  search.typed = typed
+  @listing().search(typed)
+}
+
+// Shows the whole list again, at the match that was chosen or else where it was before.
+pub fn App.end_search(edit self, chosen: Record?) {
+  search = @search.take() else return
+  @listing().show(chosen else search.selected_before)
 }

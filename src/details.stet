@@ -1,6 +1,7 @@
 // What the lower panel says about the selected record. Each run is one line.
 import idmap { Id }
 import extra/tui { Run, Style }
+import ./listing { Record }
 import ./measures { height_text, milepost_text, weight_text }
 import ./network { Bridge, Network, Permit, Segment }
 import ./tables { flag_style }
@@ -8,7 +9,15 @@ import ./tables { flag_style }
 const heading_style = Style { bold: true }
 const over_limit_style = Style { color: :red, bold: true }
 
-pub fn of_segment(roads: Network, id: Id<Segment>) -> List<Run> {
+pub fn of(roads: Network, record: Record) -> List<Run> {
+  match record {
+    :segment(id) => of_segment(roads, id)
+    :bridge(id) => permits_over(roads, roads.bridges.at(id).segment)
+    :permit(id) => of_permit(roads, id)
+  }
+}
+
+fn of_segment(roads: Network, id: Id<Segment>) -> List<Run> {
   bridges = roads.bridges.values.filter(bridge => bridge.segment == id)
   heading = Run { text: bridges.size.with_noun("bridge", "bridges"), style: heading_style }
   lines =
@@ -16,13 +25,9 @@ pub fn of_segment(roads: Network, id: Id<Segment>) -> List<Run> {
   [heading] + lines + permits_over(roads, id)
 }
 
-pub fn of_bridge(roads: Network, id: Id<Bridge>) -> List<Run> {
-  permits_over(roads, roads.bridges.at(id).segment)
-}
-
 // Has what a clerk needs to re-check a permit: why it's flagged, and each bridge that the load
 // meets.
-pub fn of_permit(roads: Network, id: Id<Permit>) -> List<Run> {
+fn of_permit(roads: Network, id: Id<Permit>) -> List<Run> {
   permit = roads.permits.at(id)
   var lines = permit.flags.map(flag => Run {
     text: "Flagged: {flag.segment} was split at milepost {milepost_text(flag.milepost)}",

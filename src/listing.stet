@@ -1,18 +1,61 @@
 // The rows of one tab, and which of them is selected.
 import idmap { Id }
 import unicode
+import extra/fuzzy
+import ./network { Bridge, Network, Permit, Segment }
 
-pub type Listing<T> {
-  // The state is copied at every key, so the rows are shared.
-  pub readonly rows: Frozen<List<Id<T>>>,
+pub table Tab | title: Str | key: Char {
+  segments    | "Segments" | '1'
+  bridges     | "Bridges"  | '2'
+  permits     | "Permits"  | '3'
+}
+
+pub type Record = segment(Id<Segment>) | bridge(Id<Bridge>) | permit(Id<Permit>)
+
+pub fn Record.name_in(self, roads: Network) -> Text {
+  match self {
+    :segment(id) => roads.segments.name_of(id)
+    :bridge(id) => roads.bridges.at(id).name
+    :permit(id) => roads.permits.at(id).name
+  }
+}
+
+// The state is copied at every key, so the long lists are shared.
+pub type Listing {
+  records: Frozen<List<Record>>,
+  names: Frozen<List<Text>>,
+  // All of `records`, or during a search those that match.
+  pub readonly rows: Frozen<List<Record>>,
   pub selected: Size = 0,
 }
 
-// Lists these records in order of name.
-pub fn Listing.new<T>(take records: List<(Id<T>, Text)>) -> Listing<T> {
-  records.sort_by(((_, name)) => unicode.lower(name))
-  Listing { rows: Frozen.of(records.map(((id, _)) => id)) }
+// Lists a tab's records in order of name.
+pub fn Listing.new(roads: Network, tab: Tab) -> Listing {
+  unsorted = match tab {
+    :segments => roads.segments.by_id.ids().map(id => Record.segment(id))
+    :bridges => roads.bridges.ids().map(id => Record.bridge(id))
+    :permits => roads.permits.ids().map(id => Record.permit(id))
+  }
+
+  var keyed = unsorted.map(record => (unicode.lower(record.name_in(roads)), record))
+  keyed.sort_by(entry => entry.0[..])
+  records = Frozen.of(keyed.map(entry => entry.1))
+  Listing { records, names: Frozen.of(records.map(record => record.name_in(roads))), rows: records }
 }
 
 // Returns the selected record, or none if there are no rows.
-pub fn Listing.current(self) -> Id<T>? { @rows.get(@selected) }
+pub fn Listing.current(self) -> Record? { @rows.get(@selected) }
+
+// Narrows the rows to those that match what was typed, and selects the best.
+pub fn Listing.search(edit self, typed: Str) {
+  // A capital letter would make the search case-sensitive.
+  matches = fuzzy.query(unicode.lower(typed)).best_match_indexes(@names, @names.size)
+  @rows = Frozen.of(matches.map(index => @records[index]))
+  @selected = 0
+}
+
+// Shows all the rows, and selects this record if it's one of them.
+pub fn Listing.show(edit self, record: Record?) {
+  @rows = @records
+  if record is some(wanted) and @rows.find(wanted) is some(row) { @selected = row }
+}

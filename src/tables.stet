@@ -1,8 +1,7 @@
 // The table of records on each tab.
-import idmap { Id }
 import extra/term_ui as ui
 import extra/tui { Style }
-import ./listing { Listing }
+import ./listing { Listing, Tab }
 import ./measures { height_text, milepost_text, weight_text }
 import ./network { Bridge, Network, Permit, Segment }
 
@@ -30,51 +29,53 @@ const permit_columns = [
 
 pub const flag_style = Style { color: :yellow, bold: true }
 
-pub fn segments(roads: Network, edit records: Listing<Segment>) {
-  show_table("segments", segment_columns, edit records, (id, column) => {
-    segment = roads.segments.at(id)
-    match column {
-      0 => ui.label(roads.segments.name_of(id))
-      1 => ui.label(segment.from)
-      2 => ui.label(segment.to)
-      else => ui.label(segment.range_text())
-    }
-  })
-}
+// During a search, the keys that move the selection work while the focus stays on the input.
+pub fn show(roads: Network, tab: Tab, edit records: Listing, is_searching: Bool) {
+  columns: [ui.TableColumn] = match tab {
+    :segments => segment_columns
+    :bridges => bridge_columns
+    :permits => permit_columns
+  }
 
-pub fn bridges(roads: Network, edit records: Listing<Bridge>) {
-  show_table("bridges", bridge_columns, edit records, (id, column) => {
-    bridge = roads.bridges.at(id)
-    match column {
-      0 => ui.label(bridge.name)
-      1 => ui.label(roads.segments.name_of(bridge.segment))
-      2 => ui.label(milepost_text(bridge.milepost), align: :right)
-      3 => ui.label(weight_text(bridge.max_weight), align: :right)
-      else => ui.label(height_text(bridge.max_height), align: :right)
-    }
-  })
-}
-
-pub fn permits(roads: Network, edit records: Listing<Permit>) {
-  show_table("permits", permit_columns, edit records, (id, column) => {
-    permit = roads.permits.at(id)
-    match column {
-      0 => ui.label(permit.name)
-      1 => ui.label(permit.from)
-      2 => ui.label(permit.to)
-      else => ui.label(if permit.is_flagged() { "FLAGGED" } else { "" }, style: flag_style)
-    }
-  })
-}
-
-fn show_table<T>(
-  name: Str,
-  columns: [ui.TableColumn],
-  edit records: Listing<T>,
-  cell: fn(Id<T>, Size),
-) {
   rows = records.rows
-  records.selected = ui.table_list(name, columns, rows.size, records.selected, (row, column) => {
-    cell(rows[row], column)
-  })
+  records.selected = ui.table_list(
+    tab.name,
+    columns,
+    rows.size,
+    records.selected,
+    takes_focus: not is_searching,
+    (row, column) => match rows[row] {
+      :segment(id) => segment_cell(roads.segments.name_of(id), roads.segments.at(id), column)
+      :bridge(id) => bridge_cell(roads, roads.bridges.at(id), column)
+      :permit(id) => permit_cell(roads.permits.at(id), column)
+    },
+  )
+}
+
+fn segment_cell(name: Str, segment: Segment, column: Size) {
+  match column {
+    0 => ui.label(name)
+    1 => ui.label(segment.from)
+    2 => ui.label(segment.to)
+    else => ui.label(segment.range_text())
+  }
+}
+
+fn bridge_cell(roads: Network, bridge: Bridge, column: Size) {
+  match column {
+    0 => ui.label(bridge.name)
+    1 => ui.label(roads.segments.name_of(bridge.segment))
+    2 => ui.label(milepost_text(bridge.milepost), align: :right)
+    3 => ui.label(weight_text(bridge.max_weight), align: :right)
+    else => ui.label(height_text(bridge.max_height), align: :right)
+  }
+}
+
+fn permit_cell(permit: Permit, column: Size) {
+  match column {
+    0 => ui.label(permit.name)
+    1 => ui.label(permit.from)
+    2 => ui.label(permit.to)
+    else => ui.label(if permit.is_flagged() { "FLAGGED" } else { "" }, style: flag_style)
+  }
 }

@@ -1,22 +1,27 @@
 // What the screen shows, and what each key does.
 import extra/term_ui as ui
-import extra/tui { Run, Style }
-import ./app { App, Tab }
+import extra/tui { Style }
+import ./app { App }
 import ./details
+import ./listing { Tab }
 import ./tables
 
 // This runs again after every key, so it changes the state only inside a handler.
 pub fn show(edit app: App) {
   tab_bar(edit app)
-  ui.panel("", () => match app.tab {
-    :segments => tables.segments(app.roads, edit app.segments)
-    :bridges => tables.bridges(app.roads, edit app.bridges)
-    :permits => tables.permits(app.roads, edit app.permits)
+  ui.panel("", () => {
+    search_bar(edit app)
+    tables.show(app.roads, app.tab, edit app.listings[Int(app.tab)], app.search is not none)
   })
 
   details_panel(app)
-  if ui.is_pressed(:char('q'), help: "quit") { ui.quit() }
+  if app.search is none { shortcuts(edit app) }
   ui.key_help()
+}
+
+fn shortcuts(edit app: App) {
+  if ui.is_pressed(:char('/'), help: "find") { app.start_search() }
+  if ui.is_pressed(:char('q'), help: "quit") { ui.quit() }
 }
 
 fn tab_bar(edit app: App) {
@@ -31,36 +36,34 @@ fn tab_bar(edit app: App) {
       }
 
       ui.label("{tab.key} {tab.title}", style: style)
-      if ui.is_pressed(:char(tab.key)) { app.tab = tab }
+      if app.search is none and ui.is_pressed(:char(tab.key)) { app.tab = tab }
     },
   )
 }
 
-fn details_panel(app: App) {
-  (name, lines) = selected_details(app) else ("", [])
+fn search_bar(edit app: App) {
+  search = app.search else return
+  var typed = copy search.typed
+  ui.row(gap: 1, () => {
+    ui.label("Find:")
+    is_entered = ui.text_input("find", edit typed, placeholder: "part of a name")
+    app.search_for(typed)
+    ui.label(app.listing().rows.size.with_noun("match", "matches"), style: ui.theme().muted)
+    if is_entered { app.end_search(app.selected()) }
+  })
 
-  // Naming it after the record makes each record's details start at the top.
+  ui.autofocus("find")
+  if ui.is_pressed(:escape, help: "cancel") { app.end_search(none) }
+}
+
+fn details_panel(app: App) {
+  name = app.selected().map(record => record.name_in(app.roads)) else ""
+  lines = app.selected().map(record => details.of(app.roads, record)) else []
+
+  // Naming the list after the record makes each record's details start at the top.
   ui.panel(name, height: :percent(50), padding: (1, 0), () => {
-    ui.scroll_list("details of {name}", lines.size, index => {
+    ui.scroll_list("details of {name}", lines.size, takes_focus: app.search is none, index => {
       ui.label(lines[index].text, style: lines[index].style)
     })
   })
-}
-
-// Returns the selected record's name and details.
-fn selected_details(app: App) -> (Text, List<Run>)? {
-  match app.tab {
-    :segments => {
-      id = try app.segments.current()
-      (app.roads.segments.name_of(id), details.of_segment(app.roads, id))
-    }
-    :bridges => {
-      id = try app.bridges.current()
-      (app.roads.bridges.at(id).name, details.of_bridge(app.roads, id))
-    }
-    :permits => {
-      id = try app.permits.current()
-      (app.roads.permits.at(id).name, details.of_permit(app.roads, id))
-    }
-  }
 }

@@ -1,6 +1,7 @@
 // A Session runs the view with no terminal.
 import ./samples { sample }
 
+const escape = "\x1b"
 const down = "\x1b[B"
 
 type Clerk { app: App, session: ui.Session }
@@ -48,4 +49,28 @@ test "the lower panel follows the selection" {
   expect clerk.press(down).contains("MP 104.2  Humboldt River")
   expect clerk.press("2").contains("1 permit")
   expect clerk.press("3").contains("TOO HEAVY  MP 43.25  Truckee River")
+}
+
+test "typing part of a name narrows the list, and Enter goes to the match" {
+  var clerk = Clerk.new()
+  expect not clerk.press("/{each("lovel", "LOVEL", "80 lock")}").contains("US-95")
+  expect clerk.press("\r").contains("US-95")
+  expect clerk.selection().starts_with("I-80 Fernley-Lovelock")
+}
+
+test "the arrows choose among the matches, and shortcuts are only letters there" {
+  var clerk = Clerk.new()
+  _ = clerk.press("3/q\x7fP-100{down}\r")
+  expect clerk.selection().starts_with("P-1001") and not clerk.session.has_quit()
+  _ = clerk.press(down)
+  expect clerk.selection().starts_with("P-1002")
+}
+
+test "Esc, or Enter with no match, goes back to the row that was selected" {
+  var clerk = Clerk.new()
+  _ = clerk.press("{down}/schurz{escape}")
+  expect clerk.selection().starts_with("I-80 Fernley-Lovelock")
+  expect clerk.press("/zzz").contains("0 matches")
+  _ = clerk.press("\r")
+  expect clerk.selection().starts_with("I-80 Fernley-Lovelock")
 }
