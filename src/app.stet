@@ -1,20 +1,20 @@
 // The state of the editor, and what a clerk can do to it.
 import ./listing { Listing, Record, Tab }
-import ./network { Network }
+import ./store { Store }
 
 pub data Search { typed: Text = "", selected_before: Record? }
 
 pub data App {
-  roads: Frozen<Network>,
+  store: Store,
   tab: Tab = :segments,
   // There's one for each tab.
   listings: List<Listing>,
   search: Search? = none,
 }
 
-pub fn App.new(take roads: Network) -> App {
-  listings = Tab.all.map(tab => Listing.new(roads, tab))
-  App { roads: Frozen.of(roads), listings }
+pub fn App.new(take store: Store) -> App {
+  listings = Tab.all.map(tab => Listing.new(store.roads, tab))
+  App { store, listings }
 }
 
 pub fn App.listing(self) -> edit Listing { @listings[Int(@tab)] }

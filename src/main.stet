@@ -2,6 +2,7 @@
 //
 // A full-screen editor of the road segments, bridges and permits in FILE.
 import cli
+import file_changes
 import io
 import screen_io { ScreenIo }
 import system
@@ -9,12 +10,16 @@ import terminal
 import extra/term_ui as ui
 import ./app { App }
 import ./network_file
+import ./store { Store }
 import ./view
 
 // Edits the road segments, bridges and permits in FILE.
 data Options { file: cli.File }
 
 Options is cli.Cli { file as "FILE" }
+
+// The only way to write a file is the one that refuses to overwrite someone else's change.
+claim never uses files except [file_changes.snapshot, file_changes.Snapshot.replace_if_unchanged]
 
 // How long the program has to finish after a signal such as SIGTERM.
 const time_to_stop = 5s
@@ -34,7 +39,7 @@ fn run_on_screen(edit app: App) -> ui.Ending {
 
 fn main() -> u8 {
   options = cli.read<Options>("permit-routes") catch e { return cli.report(e) }
-  roads = network_file.decode(io.read(options.file.path())) catch e {
+  store = Store.open(options.file.path()) catch e {
     return match e {
       io.Error(reason) => io.report(1, "permit-routes: {reason}")
       network_file.Invalid(invalid) => {
@@ -43,7 +48,7 @@ fn main() -> u8 {
     }
   }
 
-  var app = App.new(roads)
+  var app = App.new(store)
   ending = run_on_screen(edit app) catch e {
     return io.report(1, "permit-routes: can't use the terminal: {e}")
   }

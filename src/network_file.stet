@@ -41,6 +41,43 @@ UnknownSegment is Shown {
   fn text(self) -> Text { "There's no segment named {@name}." }
 }
 
+pub fn encode(roads: Network) -> Text {
+  saved = Saved {
+    segments: roads.segments.by_id.ids().map(id => saved_segment(roads, id)),
+    bridges: roads.bridges.values.map(bridge => saved_bridge(roads, bridge)),
+    permits: roads.permits.values.map(permit => saved_permit(roads, permit)),
+  }
+
+  json.pretty(json.encode(saved)) + "\n"
+}
+
+fn saved_segment(roads: Network, id: Id<Segment>) -> SavedSegment {
+  Segment { from, to, start, end } = roads.segments.at(id)
+  SavedSegment { name: roads.segments.name_of(id), from, to, start, end }
+}
+
+fn saved_bridge(roads: Network, bridge: Bridge) -> SavedBridge {
+  SavedBridge {
+    name: bridge.name,
+    segment: roads.segments.name_of(bridge.segment),
+    milepost: bridge.milepost,
+    max_weight_lb: bridge.max_weight,
+    max_height_in: bridge.max_height,
+  }
+}
+
+fn saved_permit(roads: Network, permit: Permit) -> SavedPermit {
+  SavedPermit {
+    name: permit.name,
+    weight_lb: permit.weight,
+    height_in: permit.height,
+    from: permit.from,
+    to: permit.to,
+    route: permit.route.map(leg => copy roads.segments.name_of(leg.segment)),
+    flags: permit.flags,
+  }
+}
+
 // Each record goes through the same checks as one that a clerk adds.
 pub fn decode(bytes: [u8]) -> Network {
   saved = json.decode_strict<Saved>(bytes) catch e { fail Invalid { reason: describe(e, bytes) } }
@@ -82,6 +119,7 @@ fn load_bridge(edit roads: Network, entry: SavedBridge) {
 }
 
 fn load_permit(edit roads: Network, entry: SavedPermit) {
+  // allow(slow-guard): it looks at each leg once, as the route's own check does.
   _ = roads.add_permit(Permit {
     name: entry.name,
     weight: entry.weight_lb,

@@ -1,3 +1,4 @@
+import ./network { Split }
 import ./samples { sample_json, segment_named }
 
 // Returns what's wrong with the example once `before` has been replaced by `after`.
@@ -53,4 +54,35 @@ test "a route that isn't a chain from its start to its end is refused" {
   expect problem_with(route, `["US-50 Carson-Fallon"]`)
     .ends_with("The route ends at Fallon, not at Schurz.")
   expect problem_with(route, `["US-6"]`).ends_with("There's no segment named US-6.")
+}
+
+test "a network reads back the same after a split, whatever its names" (name: Name) {
+  var roads = decode(sample_json)
+  _ = roads.split(segment_named(roads, "I-80 Reno-Fernley"), Split {
+    milepost: 32.001,
+    junction: "at {name}",
+    earlier_name: "1{name}",
+    later_name: "2{name}",
+  })
+
+  loaded = decode(encode(roads).bytes)
+  expect loaded.segments.by_id.values == roads.segments.by_id.values
+  expect loaded.segments.find("2{name}") == roads.segments.find("2{name}")
+  expect loaded.bridges.values == roads.bridges.values
+  expect loaded.permits.values == roads.permits.values
+}
+
+test "a route around a ring road keeps its direction through a split and a save" {
+  var roads = Network.new()
+  ring = roads.add_segment("Ring", Segment { from: "A", to: "A", start: 0, end: 9 })
+  route = roads.route_along("A", [ring, ring])
+  _ = roads.add_permit(Permit { name: "P", weight: 1, height: 1, from: "A", to: "A", route })
+  _ = roads.split(ring, Split {
+    milepost: 4,
+    junction: "B",
+    earlier_name: "North",
+    later_name: "South",
+  })
+
+  expect decode(encode(roads).bytes).permits.values == roads.permits.values
 }

@@ -11,7 +11,7 @@ pub fn show(edit app: App) {
   tab_bar(edit app)
   ui.panel("", () => {
     search_bar(edit app)
-    tables.show(app.roads, app.tab, edit app.listings[Int(app.tab)], app.search is not none)
+    tables.show(app.store.roads, app.tab, edit app.listings[Int(app.tab)], app.search is not none)
   })
 
   details_panel(app)
@@ -57,8 +57,8 @@ fn search_bar(edit app: App) {
 }
 
 fn details_panel(app: App) {
-  name = app.selected().map(record => record.name_in(app.roads)) else ""
-  lines = app.selected().map(record => details.of(app.roads, record)) else []
+  name = app.selected().map(record => record.name_in(app.store.roads)) else ""
+  lines = app.selected().map(record => details.of(app.store.roads, record)) else []
 
   // Naming the list after the record makes each record's details start at the top.
   ui.panel(name, height: :percent(50), padding: (1, 0), () => {

@@ -1,5 +1,15 @@
 // A Session runs the view with no terminal.
-import ./samples { sample }
+import system { FakeDisk }
+import ./samples { sample_json }
+import ./store { Store }
+
+fn disk_with_sample() -> FakeDisk {
+  var disk = FakeDisk.new()
+  disk.files["roads.json"] = sample_json
+  disk
+}
+
+with Fs, Disk, FileInfo, FileControl = disk_with_sample()
 
 const escape = "\x1b"
 const down = "\x1b[B"
@@ -7,7 +17,7 @@ const down = "\x1b[B"
 type Clerk { app: App, session: ui.Session }
 
 fn Clerk.new() -> Clerk {
-  Clerk { app: App.new(sample()), session: ui.Session.new((80, 24)) }
+  Clerk { app: App.new(Store.open("roads.json")), session: ui.Session.new((80, 24)) }
 }
 
 // Types the keys, and returns the text on the screen.

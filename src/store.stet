@@ -1,0 +1,32 @@
+// The network, together with the file that holds it.
+import file_changes { Snapshot }
+import ./network { Network }
+import ./network_file
+
+// `roads` is what's on the screen, and only a save that succeeded can change it.
+pub type Store {
+  pub readonly path: Path,
+  pub readonly roads: Frozen<Network>,
+  // What the file held when it was last read or written here.
+  seen: Frozen<Snapshot>,
+}
+
+// A missing file is an empty network, and the first save creates it.
+pub fn Store.open(path: Path) -> Store {
+  seen = file_changes.snapshot(path)
+  roads = if seen.bytes is some(bytes) { network_file.decode(bytes) } else { Network.new() }
+  Store { path, roads: Frozen.of(roads), seen: Frozen.of(seen) }
+}
+
+pub fn Store.has_file(self) -> Bool { @seen.bytes is not none }
+
+// Fails with `changed` if someone else has changed the file since it was seen here.
+pub fn Store.save(edit self, take roads: Frozen<Network>) {
+  claim if succeeds { Snapshot.replace_if_unchanged returned _ }
+  claim if fails { identical(self, old self) }
+
+  bytes = network_file.encode(roads).into_bytes()
+  @seen.replace_if_unchanged(@path, bytes)
+  @seen = Frozen.of(Snapshot { bytes })
+  @roads = roads
+}
