@@ -1,8 +1,15 @@
 // The state of the editor, and what a clerk can do to it.
+import ./forms { Form, Outcome }
 import ./listing { Listing, Record, Tab }
+import ./network { Network }
 import ./store { Store }
 
 pub data Search { typed: Text = "", selected_before: Record? }
+
+// `problem` says why the form wasn't accepted.
+pub data Dialog { form: Form, problem: Text = "" }
+
+pub data Notice { text: Text, is_error: Bool = false }
 
 pub data App {
   store: Store,
@@ -10,11 +17,14 @@ pub data App {
   // There's one for each tab.
   listings: List<Listing>,
   search: Search? = none,
+  dialog: Dialog? = none,
+  notice: Notice = Notice { text: "" },
 }
 
 pub fn App.new(take store: Store) -> App {
   listings = Tab.all.map(tab => Listing.new(store.roads, tab))
-  App { store, listings }
+  text = if store.has_file() { "" } else { "This file is new. The first change will create it." }
+  App { store, listings, notice: Notice { text } }
 }
 
 pub fn App.listing(self) -> edit Listing { @listings[Int(@tab)] }
@@ -34,4 +44,66 @@ pub fn App.search_for(edit self, typed: Str) {
 pub fn App.end_search(edit self, chosen: Record?) {
   search = @search.take() else return
   @listing().show(chosen else search.selected_before)
+}
+
+pub fn App.open(edit self, take form: Form) { @dialog = Dialog { form } }
+
+// Makes the change that the dialog asks for. If it's refused, the dialog stays open and says why.
+pub fn App.submit(edit self) {
+  dialog = @dialog else return
+  @change((edit roads) => dialog.form.apply(edit roads)) catch e {
+    @dialog = Dialog { ..dialog, problem: "{e}" }
+    return
+  }
+
+  @dialog = none
+}
+
+data NotSaved { reason: Text }
+
+NotSaved is Shown {
+  fn text(self) -> Text { "Not saved: {@reason}" }
+}
+
+// Edits a copy of the network, which is shown only once it has been saved.
+fn App.change<E>(edit self, make: fn(edit Network) -> Outcome fails E) {
+  var draft = @store.roads
+  outcome = draft.edit_value((edit roads) => make(edit roads))
+  _ = @save(draft, outcome)
+}
+
+// Returns false if someone else had changed the file. Their version is then shown instead, because
+// the clerk made this change without having seen it.
+fn App.save(edit self, take roads: Frozen<Network>, outcome: Outcome) -> Bool {
+  @store.save(roads) catch e {
+    if e.reason is not :changed { fail NotSaved { reason: e.unquoted() } }
+    @reload()
+    @notice = Notice {
+      text: "Not saved: the file had changed, and has been read again.",
+      is_error: true,
+    }
+
+    return false
+  }
+
+  @refresh()
+  @notice = Notice { text: outcome.message }
+  if outcome.selection is some(record) {
+    @tab = record.tab()
+    @listing().show(record)
+  }
+
+  true
+}
+
+fn App.reload(edit self) {
+  @store = Store.open(@store.path) catch e {
+    fail NotSaved { reason: "the file has changed, and can't be read: {e}" }
+  }
+
+  @refresh()
+}
+
+fn App.refresh(edit self) {
+  for tab in Tab.all { @listings[Int(tab)].refresh(@store.roads, tab) }
 }

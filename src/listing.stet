@@ -12,6 +12,14 @@ pub table Tab | title: Str | key: Char {
 
 pub type Record = segment(Id<Segment>) | bridge(Id<Bridge>) | permit(Id<Permit>)
 
+pub fn Record.tab(self) -> Tab {
+  match self {
+    :segment(_) => :segments
+    :bridge(_) => :bridges
+    :permit(_) => :permits
+  }
+}
+
 pub fn Record.name_in(self, roads: Network) -> Text {
   match self {
     :segment(id) => roads.segments.name_of(id)
@@ -58,4 +66,19 @@ pub fn Listing.search(edit self, typed: Str) {
 pub fn Listing.show(edit self, record: Record?) {
   @rows = @records
   if record is some(wanted) and @rows.find(wanted) is some(row) { @selected = row }
+}
+
+// Lists `roads` instead, and keeps the selection on the record of the same name. An id alone won't
+// do, since it may stand for another record once the file has been read again.
+pub fn Listing.refresh(edit self, roads: Network, tab: Tab) {
+  var fresh = Listing.new(roads, tab)
+  if @current() is some(record) and @records.find(record) is some(position) {
+    name = @names[position]
+    fresh.selected = match fresh.records.find(record) {
+      some(row) if fresh.names[row] == name => row
+      else => fresh.names.find(name) else min(position, max(fresh.rows.size - 1, 0))
+    }
+  }
+
+  self = fresh
 }

@@ -35,6 +35,10 @@ Saved is Json { is_saved = true }
 // What's wrong with a file, and where.
 pub data Invalid { reason: Text }
 
+pub Invalid is Shown {
+  fn text(self) -> Text { @reason }
+}
+
 data UnknownSegment { name: Text }
 
 UnknownSegment is Shown {

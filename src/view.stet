@@ -3,6 +3,8 @@ import extra/term_ui as ui
 import extra/tui { Style }
 import ./app { App }
 import ./details
+import ./dialogs
+import ./forms { SplitForm }
 import ./listing { Tab }
 import ./tables
 
@@ -16,11 +18,17 @@ pub fn show(edit app: App) {
 
   details_panel(app)
   if app.search is none { shortcuts(edit app) }
+  ui.text(app.notice.text, style: if app.notice.is_error { ui.theme().error } else { Style {} })
   ui.key_help()
+  dialogs.show(edit app)
 }
 
 fn shortcuts(edit app: App) {
   if ui.is_pressed(:char('/'), help: "find") { app.start_search() }
+  if app.selected() is some(:segment(segment)) and ui.is_pressed(:char('s'), help: "split") {
+    app.open(:split(SplitForm { segment }))
+  }
+
   if ui.is_pressed(:char('q'), help: "quit") { ui.quit() }
 }
 

@@ -1,6 +1,7 @@
 // A Session runs the view with no terminal.
 import system { FakeDisk }
-import ./samples { sample_json }
+import ./network { Network }
+import ./samples { flagged, sample_json }
 import ./store { Store }
 
 fn disk_with_sample() -> FakeDisk {
@@ -13,6 +14,11 @@ with Fs, Disk, FileInfo, FileControl = disk_with_sample()
 
 const escape = "\x1b"
 const down = "\x1b[B"
+
+// Finds I-80 Reno-Fernley, and opens the dialog to split it.
+const start_split = "/reno-fern\rs"
+
+fn saved() -> Network { Store.open("roads.json").roads.value }
 
 type Clerk { app: App, session: ui.Session }
 
@@ -83,4 +89,55 @@ test "Esc, or Enter with no match, goes back to the row that was selected" {
   expect clerk.press("/zzz").contains("0 matches")
   _ = clerk.press("\r")
   expect clerk.selection().starts_with("I-80 Fernley-Lovelock")
+}
+
+test "a split needs only a milepost, and is saved at once" {
+  var clerk = Clerk.new()
+  expect clerk.press("{start_split}32\r")
+    .contains("Split at 32: 2 bridges on the later half, 3 permits flagged.")
+  expect clerk.selection().starts_with("I-80 Reno-Fernley (1) Reno")
+  expect clerk.press(down).contains("MP 32  Patrick Viaduct")
+  expect clerk.selection().starts_with("I-80 Reno-Fernley (2)")
+  expect flagged(saved()) == ["P-1001", "P-1002", "P-1004"]
+}
+
+test "the interchange and the halves can be named" {
+  var clerk = Clerk.new()
+  _ = clerk.press("{start_split}32\t USA Parkway \tWest\tEast\r")
+  expect clerk.selection() == "West Reno USA Parkway 13 to 32"
+}
+
+test "a split that's refused stays open to be corrected, and Esc changes nothing" {
+  var clerk = Clerk.new()
+  expect clerk.press("{start_split}\r").contains("Type the milepost as a number")
+  expect clerk.press("46\r").contains("The split has to be inside 13 to 46, not at an end.")
+  expect not clerk.press(escape).contains("Interchange")
+  expect Fs.files["roads.json"] == sample_json
+}
+
+test "a split that can't be saved isn't shown, and can be tried again" {
+  var clerk = Clerk.new()
+  Fs.free_bytes = 0
+  expect clerk.press("{start_split}32\r").contains("Not saved: roads.json")
+  expect flagged(clerk.app.store.roads).is_empty() and Fs.files["roads.json"] == sample_json
+  Fs.free_bytes = 1 << 20
+  expect clerk.press("\r").contains("3 permits flagged")
+}
+
+test "after another clerk's change, this one sees it, and keeps their place" {
+  var first = Clerk.new(), second = Clerk.new()
+  _ = first.press("{start_split}32\r")
+  screen = second.press("/schurz\rs5\r")
+  expect screen.contains("Not saved: the file had changed") and screen.contains("Reno-Fernley (2)")
+  expect second.selection().starts_with("US-95 Fallon-Schurz Fallon")
+  expect second.press("s5\r").contains("2 permits flagged")
+  expect saved().segments.by_id.size() == 8
+}
+
+test "a file that someone has damaged meanwhile is left alone" {
+  var clerk = Clerk.new()
+  Fs.files["roads.json"] = copy "oops".bytes
+  expect clerk.press("{start_split}32\r")
+    .contains("Not saved: the file has changed, and can't be read")
+  expect Fs.files["roads.json"] == "oops"
 }

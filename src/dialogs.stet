@@ -1,0 +1,51 @@
+// The dialogs in which a clerk fills in a form.
+import extra/term_ui as ui
+import ./app { App, Dialog }
+import ./forms { SplitForm }
+import ./network { Network }
+
+const label_width = 14
+
+pub fn show(edit app: App) {
+  edit dialog = app.dialog else return
+  var is_submitted = false, is_canceled = false
+  ui.dialog("form", title(dialog, app.store.roads), width: :fixed(72), () => {
+    is_submitted = match edit dialog.form {
+      :split(form) => split_fields(edit form, app.store.roads)
+    }
+
+    ui.text(dialog.problem, style: ui.theme().error)
+    ui.label("Enter save   Tab next field   Esc cancel", style: ui.theme().muted)
+    is_canceled = ui.is_pressed(:escape)
+  })
+
+  if is_submitted { app.submit() }
+  if is_canceled { app.dialog = none }
+}
+
+fn title(dialog: Dialog, roads: Network) -> Text {
+  match dialog.form {
+    :split(form) => "Split {roads.segments.name_of(form.segment)}"
+  }
+}
+
+// Like the other functions that draw fields, this returns true when Enter is pressed in one.
+fn split_fields(edit form: SplitForm, roads: Network) -> Bool {
+  defaults = form.default_names(roads)
+  [
+    field("Milepost", edit form.milepost, "inside {roads.segments.at(form.segment).range_text()}"),
+    field("Interchange", edit form.junction, defaults.junction),
+    field("Earlier half", edit form.earlier_name, defaults.earlier),
+    field("Later half", edit form.later_name, defaults.later),
+  ].has(true)
+}
+
+fn field(label: Str, edit value: Text, hint: Str = "") -> Bool {
+  var is_entered = false
+  ui.row(() => {
+    ui.label(label, width: :fixed(label_width))
+    is_entered = ui.text_input(label, edit value, placeholder: hint)
+  })
+
+  is_entered
+}

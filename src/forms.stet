@@ -1,0 +1,71 @@
+// What a clerk types into a dialog, and the change that it asks for.
+import idmap { Id }
+import unicode
+import ./listing { Record }
+import ./measures { Milepost, Name, milepost_text, parse_milepost }
+import ./network { Network, Segment, Split }
+
+pub type Form = | split(SplitForm)
+
+// What to tell the clerk after a change, and which record to select.
+pub data Outcome { message: Text, selection: Record? = none }
+
+// A field holds something that can't be used.
+pub data BadField { advice: Text }
+
+pub BadField is Shown {
+  fn text(self) -> Text { @advice }
+}
+
+pub fn Form.apply(self, edit roads: Network) -> Outcome {
+  match self {
+    :split(form) => form.apply(edit roads)
+  }
+}
+
+pub data SplitForm {
+  segment: Id<Segment>,
+  milepost: Text = "",
+  junction: Text = "",
+  earlier_name: Text = "",
+  later_name: Text = "",
+}
+
+// The names to use for the fields that are left blank.
+pub data SplitNames { junction: Text, earlier: Text, later: Text }
+
+pub fn SplitForm.default_names(self, roads: Network) -> SplitNames {
+  name = roads.segments.name_of(@segment)
+  milepost = parse_milepost(@milepost).map(at => milepost_text(at)) else "…"
+  SplitNames { junction: "{name} MP {milepost}", earlier: "{name} (1)", later: "{name} (2)" }
+}
+
+fn SplitForm.apply(self, edit roads: Network) -> Outcome {
+  defaults = @default_names(roads)
+  at = Split {
+    milepost: read_milepost("milepost", @milepost),
+    junction: name_or(@junction, defaults.junction),
+    earlier_name: name_or(@earlier_name, defaults.earlier),
+    later_name: name_or(@later_name, defaults.later),
+  }
+
+  later = roads.split(@segment, at)
+  moved =
+    roads.bridges.values.count(bridge => bridge.segment == later).with_noun("bridge", "bridges")
+  flagged =
+    roads.permits.values.count(permit => permit.crosses(later)).with_noun("permit", "permits")
+  Outcome {
+    message: "Split at {milepost_text(at.milepost)}: {moved} on the later half, {flagged} flagged.",
+    selection: :segment(@segment),
+  }
+}
+
+fn name_or(typed: Str, default_name: Str) -> Name {
+  Name.of(unicode.trim(typed)) else Name(default_name)
+}
+
+fn read_milepost(field: Str, typed: Str) -> Milepost {
+  parse_milepost(typed) else fail BadField {
+    advice: "Type the {field} as a number such as 12.5, with up to 3 decimals.",
+  }
+}
