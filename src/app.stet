@@ -1,7 +1,8 @@
 // The state of the editor, and what a clerk can do to it.
+import idmap { Id }
 import ./forms { Form, Outcome }
-import ./listing { Listing, Record, Tab }
-import ./network { Network }
+import ./listing { Direction, Listing, Record, Tab }
+import ./network { Network, Permit }
 import ./store { Store }
 
 pub data Search { typed: Text = "", selected_before: Record? }
@@ -57,6 +58,34 @@ pub fn App.submit(edit self) {
   }
 
   @dialog = none
+}
+
+pub fn App.is_flagged(self, record: Record) -> Bool {
+  record is :permit(id) and @store.roads.permits.at(id).is_flagged()
+}
+
+// Selects another flagged permit. From another tab, it starts at the first or the last.
+pub fn App.go_to_flagged(edit self, direction: Direction) {
+  permits = @listings[Int(Tab.permits)]
+  found = match (@tab, direction) {
+    (:permits, _) => permits.nearest(direction, record => @is_flagged(record))
+    (_, :next) => permits.rows.find_where(record => @is_flagged(record))
+    (_, :previous) => permits.rows.find_last_where(record => @is_flagged(record))
+  }
+
+  row = found else return
+  @tab = :permits
+  @listing().selected = row
+}
+
+// The selection stays put, so that a key that's held down can't clear a permit unseen.
+pub fn App.clear_flags(edit self, id: Id<Permit>) {
+  @change((edit roads) => {
+    roads.clear_flags(id)
+    Outcome { message: "Cleared the flag on {roads.permits.at(id).name}." }
+  }) catch e {
+    @notice = Notice { text: "{e}", is_error: true }
+  }
 }
 
 data NotSaved { reason: Text }

@@ -82,3 +82,17 @@ pub fn Listing.refresh(edit self, roads: Network, tab: Tab) {
 
   self = fresh
 }
+
+pub type Direction = next | previous
+
+// Returns the nearest row in that direction whose record is wanted. It wraps around, so the
+// selected row comes last.
+pub fn Listing.nearest(self, direction: Direction, is_wanted: fn(Record) -> Bool) -> Size? {
+  for distance in 1..=@rows.size {
+    offset = if direction is :next { distance } else { -distance }
+    row = (@selected + offset).floor_mod(@rows.size)
+    if is_wanted(@rows[row]) { return row }
+  }
+
+  none
+}

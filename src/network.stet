@@ -98,6 +98,14 @@ pub type Network {
       is_chain(permit.route, permit.from, permit.to, @segments)
     }
   }
+  // A flag stays until it's cleared.
+  claim every method except [clear_flags] {
+    every id: Id<Permit> {
+      if (old @permits).get(id) is some(was) and @permits.get(id) is some(now) {
+        every flag in was.flags { now.flags.has(flag) }
+      }
+    }
+  }
 
 spec fn is_placed(bridge: Bridge, segments: Segments) -> Bool {
   segments.get(bridge.segment) is some(segment) and segment.start <= bridge.milepost <= segment.end
@@ -189,3 +197,16 @@ pub fn Network.route_along(self, from: Str, segments: [Id<Segment>]) -> List<Leg
 
   route
 }
+
+// Marks a permit as reviewed.
+pub fn Network.clear_flags(edit self, id: Id<Permit>) {
+  require @permits.has(id)
+  claim @permits.get(id) == Permit { ..(old @permits).at(id), flags: [] }
+  claim every other: Id<Permit> {
+    other == id or @permits.get(other) == (old @permits).get(other)
+  }
+
+  @permits.at(id).flags.clear()
+}
+
+pub fn Network.flagged_count(self) -> Int { @permits.values.count(permit => permit.is_flagged()) }

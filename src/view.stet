@@ -29,24 +29,42 @@ fn shortcuts(edit app: App) {
     app.open(:split(SplitForm { segment }))
   }
 
+  review_keys(edit app)
   if ui.is_pressed(:char('q'), help: "quit") { ui.quit() }
 }
 
-fn tab_bar(edit app: App) {
-  ui.row(
-    gap: 3,
-    padding: (1, 0),
-    () => for tab in Tab.all {
-      style = if tab == app.tab {
-        Style { bold: true, underline: true }
-      } else {
-        Style { dim: true }
-      }
+fn review_keys(edit app: App) {
+  if app.store.roads.flagged_count() == 0 { return }
+  if ui.is_pressed(:char('n'), help: "next flag") { app.go_to_flagged(:next) }
+  if ui.is_pressed(:char('p'), help: "previous") { app.go_to_flagged(:previous) }
 
-      ui.label("{tab.key} {tab.title}", style: style)
+  some(:permit(id)) = app.selected() else return
+  if app.is_flagged(:permit(id)) and ui.is_pressed(:char('c'), help: "clear") {
+    app.clear_flags(id)
+  }
+}
+
+fn tab_bar(edit app: App) {
+  ui.row(gap: 3, padding: (1, 0), () => {
+    for tab in Tab.all {
+      is_open = tab == app.tab
+      ui.label("{tab.key} {tab.title}", style: Style {
+        bold: is_open,
+        underline: is_open,
+        dim: not is_open,
+      })
+
       if app.search is none and ui.is_pressed(:char(tab.key)) { app.tab = tab }
-    },
-  )
+    }
+
+    ui.spacer()
+    flagged = app.store.roads.flagged_count()
+    if flagged == 0 {
+      ui.label("Nothing to review", style: ui.theme().muted)
+    } else {
+      ui.label("{flagged.with_noun("permit", "permits")} to review", style: tables.flag_style)
+    }
+  })
 }
 
 fn search_bar(edit app: App) {

@@ -141,3 +141,39 @@ test "a file that someone has damaged meanwhile is left alone" {
     .contains("Not saved: the file has changed, and can't be read")
   expect Fs.files["roads.json"] == "oops"
 }
+
+test "n and p step through just the flagged permits, and wrap around" {
+  var clerk = Clerk.new()
+  expect clerk.press("{start_split}32\r").contains("3 permits to review")
+  visited = "nnnnpp".char_list().map(key => {
+    _ = clerk.press("{key}")
+    Text(clerk.selection().cut(' ').0)
+  })
+
+  expect visited == ["P-1001", "P-1002", "P-1004", "P-1001", "P-1004", "P-1002"]
+  expect clerk.press("1p").contains("Flagged: I-80 Reno-Fernley was split at milepost 32")
+  expect clerk.selection().starts_with("P-1004")
+}
+
+test "c clears only the selected permit, however often it's pressed" {
+  var clerk = Clerk.new()
+  expect clerk.press("{start_split}32\rnnccc").contains("Cleared the flag on P-1002")
+  expect flagged(saved()) == ["P-1001", "P-1004"]
+  expect clerk.press("ncncn").contains("Nothing to review") and flagged(saved()).is_empty()
+}
+
+test "c doesn't clear a flag that another clerk has added meanwhile" {
+  var first = Clerk.new()
+  _ = first.press("{start_split}32\rp")
+  var second = Clerk.new()
+  _ = second.press("/schurz\rs5\r")
+  expect first.press("c").contains("Flagged: US-95 Fallon-Schurz was split at milepost 5")
+  expect flagged(saved()).has("P-1004")
+}
+
+test "a flag stays if clearing it can't be saved" {
+  var clerk = Clerk.new()
+  _ = clerk.press("{start_split}32\rn")
+  Fs.free_bytes = 0
+  expect clerk.press("c").contains("Not saved") and clerk.selection().ends_with("FLAGGED")
+}
