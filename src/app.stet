@@ -19,6 +19,8 @@ pub data App {
   listings: List<Listing>,
   search: Search? = none,
   dialog: Dialog? = none,
+  // The clerk has yet to be told that someone else changed the file first.
+  has_conflict: Bool = false,
   notice: Notice = Notice { text: "" },
 }
 
@@ -107,11 +109,8 @@ fn App.save(edit self, take roads: Frozen<Network>, outcome: Outcome) -> Bool {
   @store.save(roads) catch e {
     if e.reason is not :changed { fail NotSaved { reason: e.unquoted() } }
     @reload()
-    @notice = Notice {
-      text: "Not saved: the file had changed, and has been read again.",
-      is_error: true,
-    }
-
+    @notice = Notice { text: "" }
+    @has_conflict = true
     return false
   }
 

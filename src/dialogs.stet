@@ -7,6 +7,22 @@ import ./network { Network }
 const label_width = 14
 
 pub fn show(edit app: App) {
+  form_dialog(edit app)
+  if app.has_conflict { conflict_dialog(edit app) }
+}
+
+// This takes every key, so that those typed ahead can't act on records that the clerk hasn't seen.
+fn conflict_dialog(edit app: App) {
+  ui.dialog("conflict", "Not saved", gap: 1, () => {
+    ui.text(
+      "Someone else changed the file first. You now have their version, without your last change."
+    )
+    ui.label("Esc close", style: ui.theme().muted)
+    if ui.is_pressed(:escape) { app.has_conflict = false }
+  })
+}
+
+fn form_dialog(edit app: App) {
   edit dialog = app.dialog else return
   var is_submitted = false, is_canceled = false
   ui.dialog("form", title(dialog, app.store.roads), width: :fixed(72), () => {

@@ -127,8 +127,8 @@ test "a split that can't be saved isn't shown, and can be tried again" {
 test "after another clerk's change, this one sees it, and keeps their place" {
   var first = Clerk.new(), second = Clerk.new()
   _ = first.press("{start_split}32\r")
-  screen = second.press("/schurz\rs5\r")
-  expect screen.contains("Not saved: the file had changed") and screen.contains("Reno-Fernley (2)")
+  expect second.press("/schurz\rs5\r").contains("Someone else changed the file first.")
+  expect second.press(escape).contains("Reno-Fernley (2)")
   expect second.selection().starts_with("US-95 Fallon-Schurz Fallon")
   expect second.press("s5\r").contains("2 permits flagged")
   expect saved().segments.by_id.size() == 8
@@ -167,7 +167,7 @@ test "c doesn't clear a flag that another clerk has added meanwhile" {
   _ = first.press("{start_split}32\rp")
   var second = Clerk.new()
   _ = second.press("/schurz\rs5\r")
-  expect first.press("c").contains("Flagged: US-95 Fallon-Schurz was split at milepost 5")
+  expect first.press("ccc{escape}").contains("Flagged: US-95 Fallon-Schurz was split at milepost 5")
   expect flagged(saved()).has("P-1004")
 }
 
