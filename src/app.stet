@@ -5,6 +5,12 @@ import ./listing { Direction, Listing, Record, Tab }
 import ./network { Network, Permit }
 import ./store { Store }
 
+// Each step of undo holds a whole network, so only the latest are kept.
+const undo_depth = 20
+
+// The network as it was before a change, and what the clerk was told about that change.
+pub data UndoStep { roads: Frozen<Network>, outcome: Outcome }
+
 pub data Search { typed: Text = "", selected_before: Record? }
 
 // `problem` says why the form wasn't accepted.
@@ -17,6 +23,7 @@ pub data App {
   tab: Tab = :segments,
   // There's one for each tab.
   listings: List<Listing>,
+  history: List<UndoStep> = [],
   search: Search? = none,
   dialog: Dialog? = none,
   // The clerk has yet to be told that someone else changed the file first.
@@ -84,7 +91,7 @@ pub fn App.go_to_flagged(edit self, direction: Direction) {
 pub fn App.clear_flags(edit self, id: Id<Permit>) {
   @change((edit roads) => {
     roads.clear_flags(id)
-    Outcome { message: "Cleared the flag on {roads.permits.at(id).name}." }
+    Outcome { message: "Cleared the flag on {roads.permits.at(id).name}.", selection: :permit(id) }
   }) catch e {
     @notice = Notice { text: "{e}", is_error: true }
   }
@@ -98,9 +105,25 @@ NotSaved is Shown {
 
 // Edits a copy of the network, which is shown only once it has been saved.
 fn App.change<E>(edit self, make: fn(edit Network) -> Outcome fails E) {
-  var draft = @store.roads
+  before = @store.roads
+  var draft = before
   outcome = draft.edit_value((edit roads) => make(edit roads))
-  _ = @save(draft, outcome)
+  if not @save(draft, outcome) { return }
+  @history.push(UndoStep { roads: before, outcome })
+  if @history.size > undo_depth { _ = @history.remove(0) }
+}
+
+pub fn App.undo(edit self) {
+  step = @history.last() else return
+  is_saved = @save(step.roads, Outcome {
+    ..step.outcome,
+    message: "Undone: {step.outcome.message}",
+  }) catch e {
+    @notice = Notice { text: "{e}", is_error: true }
+    return
+  }
+
+  if is_saved { _ = @history.pop() }
 }
 
 // Returns false if someone else had changed the file. Their version is then shown instead, because
@@ -129,6 +152,8 @@ fn App.reload(edit self) {
     fail NotSaved { reason: "the file has changed, and can't be read: {e}" }
   }
 
+  // Going back to one of these would throw away the other person's work.
+  @history.clear()
   @refresh()
 }
 

@@ -30,6 +30,7 @@ fn shortcuts(edit app: App) {
   }
 
   review_keys(edit app)
+  if not app.history.is_empty() and ui.is_pressed(:char('u'), help: "undo") { app.undo() }
   if ui.is_pressed(:char('q'), help: "quit") { ui.quit() }
 }
 

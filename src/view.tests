@@ -1,6 +1,7 @@
 // A Session runs the view with no terminal.
 import system { FakeDisk }
 import ./network { Network }
+import ./network_file
 import ./samples { flagged, sample_json }
 import ./store { Store }
 
@@ -176,4 +177,42 @@ test "a flag stays if clearing it can't be saved" {
   _ = clerk.press("{start_split}32\rn")
   Fs.free_bytes = 0
   expect clerk.press("c").contains("Not saved") and clerk.selection().ends_with("FLAGGED")
+}
+
+test "u brings back a cleared flag, and then the segment from before the split" {
+  var clerk = Clerk.new()
+  before = network_file.encode(saved())
+  _ = clerk.press("{start_split}32\rncn")
+  expect clerk.press("u").contains("Undone: Cleared the flag on P-1001")
+  expect clerk.selection().starts_with("P-1001") and flagged(saved()).size == 3
+  expect clerk.press("uu").contains("Undone: Split at 32")
+  expect clerk.selection().starts_with("I-80 Reno-Fernley Reno Fernley")
+  expect Fs.files["roads.json"] == before
+}
+
+test "u goes back twenty changes" {
+  var clerk = Clerk.new()
+  _ = clerk.press("/reno-fern\r")
+  for milepost in reverse 20..41 { _ = clerk.press("s{milepost}\r") }
+  _ = clerk.press("u".repeat(21))
+  expect saved().segments.by_id.size() == 7
+}
+
+test "u never undoes another clerk's work" {
+  var first = Clerk.new()
+  _ = first.press("{start_split}32\r")
+  var second = Clerk.new()
+  _ = second.press("/schurz\rs5\r")
+  _ = first.press("u{escape}")
+  _ = first.press("u")
+  expect saved().segments.by_id.size() == 8
+}
+
+test "an undo that can't be saved can be tried again" {
+  var clerk = Clerk.new()
+  _ = clerk.press("{start_split}32\r")
+  Fs.free_bytes = 0
+  expect clerk.press("u").contains("Not saved")
+  Fs.free_bytes = 1 << 20
+  expect clerk.press("u").contains("Undone") and flagged(saved()).is_empty()
 }
