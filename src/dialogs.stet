@@ -1,7 +1,7 @@
 // The dialogs in which a clerk fills in a form.
 import extra/term_ui as ui
 import ./app { App, Dialog }
-import ./forms { SplitForm }
+import ./forms { SegmentForm, SplitForm }
 import ./network { Network }
 
 const label_width = 14
@@ -28,6 +28,7 @@ fn form_dialog(edit app: App) {
   ui.dialog("form", title(dialog, app.store.roads), width: :fixed(72), () => {
     is_submitted = match edit dialog.form {
       :split(form) => split_fields(edit form, app.store.roads)
+      :segment(form) => segment_fields(edit form)
     }
 
     ui.text(dialog.problem, style: ui.theme().error)
@@ -42,6 +43,7 @@ fn form_dialog(edit app: App) {
 fn title(dialog: Dialog, roads: Network) -> Text {
   match dialog.form {
     :split(form) => "Split {roads.segments.name_of(form.segment)}"
+    :segment(form) => if form.id is none { "New segment" } else { "Edit segment" }
   }
 }
 
@@ -53,6 +55,16 @@ fn split_fields(edit form: SplitForm, roads: Network) -> Bool {
     field("Interchange", edit form.junction, defaults.junction),
     field("Earlier half", edit form.earlier_name, defaults.earlier),
     field("Later half", edit form.later_name, defaults.later),
+  ].has(true)
+}
+
+fn segment_fields(edit form: SegmentForm) -> Bool {
+  [
+    field("Name", edit form.name),
+    field("From", edit form.from, "the junction where it starts"),
+    field("To", edit form.to, "the junction where it ends"),
+    field("Start", edit form.start, "milepost"),
+    field("End", edit form.end, "milepost"),
   ].has(true)
 }
 

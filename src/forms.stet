@@ -5,7 +5,7 @@ import ./listing { Record }
 import ./measures { Milepost, Name, milepost_text, parse_milepost }
 import ./network { Network, Segment, Split }
 
-pub type Form = | split(SplitForm)
+pub type Form = split(SplitForm) | segment(SegmentForm)
 
 // What to tell the clerk after a change, and which record to select.
 pub data Outcome { message: Text, selection: Record? = none }
@@ -20,6 +20,7 @@ pub BadField is Shown {
 pub fn Form.apply(self, edit roads: Network) -> Outcome {
   match self {
     :split(form) => form.apply(edit roads)
+    :segment(form) => form.apply(edit roads)
   }
 }
 
@@ -58,6 +59,48 @@ fn SplitForm.apply(self, edit roads: Network) -> Outcome {
     message: "Split at {milepost_text(at.milepost)}: {moved} on the later half, {flagged} flagged.",
     selection: :segment(@segment),
   }
+}
+
+// In this and the other forms for a record, `id` is none if it's a new one.
+pub data SegmentForm {
+  id: Id<Segment>? = none,
+  name: Text = "",
+  from: Text = "",
+  to: Text = "",
+  start: Text = "",
+  end: Text = "",
+}
+
+pub fn SegmentForm.of(roads: Network, id: Id<Segment>) -> SegmentForm {
+  Segment { from, to, start, end } = roads.segments.at(id)
+  name = roads.segments.name_of(id)
+  SegmentForm { id, name, from, to, start: milepost_text(start), end: milepost_text(end) }
+}
+
+fn SegmentForm.apply(self, edit roads: Network) -> Outcome {
+  name = read_name("name", @name)
+  segment = Segment {
+    from: read_name("junction where it starts", @from),
+    to: read_name("junction where it ends", @to),
+    start: read_milepost("start milepost", @start),
+    end: read_milepost("end milepost", @end),
+  }
+
+  id = @id else return added(name, :segment(roads.add_segment(name, segment)))
+  roads.update_segment(id, name, segment)
+  changed(name, :segment(id))
+}
+
+fn added(name: Str, record: Record) -> Outcome {
+  Outcome { message: "Added {name}.", selection: record }
+}
+
+fn changed(name: Str, record: Record) -> Outcome {
+  Outcome { message: "Changed {name}.", selection: record }
+}
+
+fn read_name(field: Str, typed: Str) -> Name {
+  Name.of(unicode.trim(typed)) else fail BadField { advice: "Type the {field}." }
 }
 
 fn name_or(typed: Str, default_name: Str) -> Name {

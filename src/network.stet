@@ -45,6 +45,8 @@ pub type Refusal =
   | not_inside(Segment)
   | own_end(Text)
   | same_names
+  | strands_bridge(Bridge)
+  | on_route(permit: Text)
 
 pub Refusal is Shown {
   fn text(self) -> Text {
@@ -58,11 +60,16 @@ pub Refusal is Shown {
       :not_inside(segment) => "The split has to be inside {segment.range_text()}, not at an end."
       :own_end(junction) => "{junction} is already an end of this segment."
       :same_names => "The two halves need different names."
+      :strands_bridge(bridge) =>
+        "That would strand {bridge.name}, at milepost {milepost_text(bridge.milepost)}."
+      :on_route(permit) => "That would break the route of {permit}. Change its route first."
     }
   }
 }
 
 pub fn Segment.range_text(self) -> Text { "{milepost_text(@start)} to {milepost_text(@end)}" }
+
+pub fn Segment.holds(self, milepost: Milepost) -> Bool { @start <= milepost <= @end }
 
 pub fn Segment.entry(self, is_reversed: Bool) -> Str {
   if is_reversed { @to } else { @from }
@@ -138,6 +145,46 @@ pub fn Network.add_segment(edit self, name: Name, take segment: Segment) -> Id<S
   @segments.add(name, segment) else fail Refusal.name_taken(name)
 }
 
+pub fn Network.update_segment(edit self, id: Id<Segment>, name: Name, take segment: Segment) {
+  require @segments.has(id)
+
+  if segment.start >= segment.end { fail Refusal.no_length }
+  @check_name(id, name)
+  for bridge_id in @bridges.ids() {
+    bridge = @bridges.at(bridge_id)
+    if bridge.segment == id and not segment.holds(bridge.milepost) {
+      fail Refusal.strands_bridge(bridge)
+    }
+  }
+
+  was = @segments.at(id)
+  if segment.from != was.from or segment.to != was.to { @check_no_route_uses(id) }
+  replace_segment(edit @segments, id, name, segment)
+}
+
+fn replace_segment(edit segments: Segments, id: Id<Segment>, name: Name, take segment: Segment) {
+  if not segments.rename(id, name) { panic("check_name found the name free") }
+  segments.at(id) = segment
+}
+
+fn Network.check_name(self, id: Id<Segment>, name: Name) {
+  if @segments.find(name) is some(holder) and holder != id { fail Refusal.name_taken(name) }
+}
+
+fn Network.check_no_route_uses(self, segment: Id<Segment>) {
+  claim if succeeds {
+    every id: Id<Permit> {
+      if @permits.get(id) is some(permit) {
+        every leg in permit.route { leg.segment != segment }
+      }
+    }
+  }
+
+  for id in @permits.ids() {
+    if @permits.at(id).crosses(segment) { fail Refusal.on_route(@permits.at(id).name) }
+  }
+}
+
 pub fn Network.add_bridge(edit self, take bridge: Bridge) -> Id<Bridge> {
   require @segments.has(bridge.segment)
 
@@ -150,7 +197,7 @@ fn Network.check_bridge(self, bridge: Bridge) {
   claim succeeds == is_placed(bridge, @segments)
 
   segment = @segments.at(bridge.segment)
-  if not segment.start <= bridge.milepost <= segment.end { fail Refusal.off_segment(segment) }
+  if not segment.holds(bridge.milepost) { fail Refusal.off_segment(segment) }
 }
 
 pub fn Network.add_permit(edit self, take permit: Permit) -> Id<Permit> {

@@ -119,3 +119,24 @@ test "however often the road is split, each load meets the same bridges in the s
     expect roads.permits.values.map(permit => journey(roads, permit)) == journeys
   }
 }
+
+test "a segment can't be changed out from under a bridge or a route" {
+  var roads = sample()
+  id = segment_named(roads, i80)
+  was = roads.segments.at(id)
+  expect roads.update_segment(id, i80, Segment {
+    ..was,
+    start: 20.501,
+  }) fails Refusal.strands_bridge(_)
+
+  expect roads.update_segment(id, i80, Segment { ..was, end: 43.249 }) fails Refusal.strands_bridge(
+    _
+  )
+  expect roads.update_segment(id, i80, Segment { ..was, from: "Sparks" }) fails Refusal.on_route(_)
+  expect roads.update_segment(id, i80, Segment { ..was, to: "Sparks" }) fails Refusal.on_route(_)
+  expect roads.update_segment(id, "I-580 Carson-Reno", was) fails Refusal.name_taken(_)
+
+  roads.update_segment(id, "Canyon", Segment { ..was, start: 20.5, end: 43.25 })
+  expect roads.segments.at(id).range_text() == "20.5 to 43.25"
+  expect route_names(roads, roads.permits.values[1]).has("Canyon") and flagged(roads).is_empty()
+}

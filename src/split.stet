@@ -112,16 +112,16 @@ fn Network.check_split(self, id: Id<Segment>, at: Split) {
   @check_name(id, at.later_name)
 }
 
-fn Network.check_name(self, id: Id<Segment>, name: Name) {
-  if @segments.find(name) is some(holder) and holder != id { fail Refusal.name_taken(name) }
-}
-
 fn divide(edit segments: Segments, id: Id<Segment>, at: Split) -> Id<Segment> {
   proved require may_split(segments, id, at)
 
   whole = segments.at(id)
-  if not segments.rename(id, at.earlier_name) { panic("check_split found the name free") }
-  segments.at(id) = Segment { ..whole, to: at.junction, end: at.milepost }
+  replace_segment(edit segments, id, at.earlier_name, Segment {
+    ..whole,
+    to: at.junction,
+    end: at.milepost,
+  })
+
   segments.add(at.later_name, Segment { ..whole, from: at.junction, start: at.milepost })
     else panic("check_split found the name free")
 }

@@ -4,7 +4,7 @@ import extra/tui { Style }
 import ./app { App }
 import ./details
 import ./dialogs
-import ./forms { SplitForm }
+import ./forms { SegmentForm, SplitForm }
 import ./listing { Tab }
 import ./tables
 
@@ -30,6 +30,7 @@ fn shortcuts(edit app: App) {
   }
 
   review_keys(edit app)
+  editing_keys(edit app)
   if not app.history.is_empty() and ui.is_pressed(:char('u'), help: "undo") { app.undo() }
   if ui.is_pressed(:char('q'), help: "quit") { ui.quit() }
 }
@@ -42,6 +43,16 @@ fn review_keys(edit app: App) {
   some(:permit(id)) = app.selected() else return
   if app.is_flagged(:permit(id)) and ui.is_pressed(:char('c'), help: "clear") {
     app.clear_flags(id)
+  }
+}
+
+fn editing_keys(edit app: App) {
+  if app.tab is :segments and ui.is_pressed(:char('a'), help: "add") {
+    app.open(:segment(SegmentForm {}))
+  }
+
+  if app.selected() is some(:segment(id)) and ui.is_pressed(:char('e'), help: "edit") {
+    app.open(:segment(SegmentForm.of(app.store.roads, id)))
   }
 }
 

@@ -14,6 +14,7 @@ fn disk_with_sample() -> FakeDisk {
 with Fs, Disk, FileInfo, FileControl = disk_with_sample()
 
 const escape = "\x1b"
+const erase = "\x15"
 const down = "\x1b[B"
 
 // Finds I-80 Reno-Fernley, and opens the dialog to split it.
@@ -215,4 +216,14 @@ test "an undo that can't be saved can be tried again" {
   expect clerk.press("u").contains("Not saved")
   Fs.free_bytes = 1 << 20
   expect clerk.press("u").contains("Undone") and flagged(saved()).is_empty()
+}
+
+test "a adds a segment, and e changes it" {
+  var clerk = Clerk.new()
+  expect clerk.press("aSR-439\r").contains("Type the junction where it starts.")
+  expect clerk.press("\tPatrick\tSilver Springs\t0\t18.5\r").contains("Added SR-439.")
+  expect clerk.selection() == "SR-439 Patrick Silver Springs 0 to 18.5"
+  _ = clerk.press("e{erase}USA Pkwy\t{erase}Clark\r")
+  expect clerk.selection() == "USA Pkwy Clark Silver Springs 0 to 18.5"
+  expect saved().segments.by_id.size() == 7
 }
