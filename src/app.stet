@@ -1,6 +1,6 @@
 // The state of the editor, and what a clerk can do to it.
 import idmap { Id }
-import ./forms { Form, Outcome }
+import ./forms { BridgeForm, Form, Outcome, SegmentForm }
 import ./listing { Direction, Listing, Record, Tab }
 import ./network { Network, Permit }
 import ./store { Store }
@@ -11,7 +11,7 @@ const undo_depth = 20
 // The network as it was before a change, and what the clerk was told about that change.
 pub data UndoStep { roads: Frozen<Network>, outcome: Outcome }
 
-pub data Search { typed: Text = "", selected_before: Record? }
+pub data Search { selected_before: Record? }
 
 // `problem` says why the form wasn't accepted.
 pub data Dialog { form: Form, problem: Text = "" }
@@ -43,13 +43,6 @@ pub fn App.selected(self) -> Record? { @listing().current() }
 
 pub fn App.start_search(edit self) { @search = Search { selected_before: @selected() } }
 
-pub fn App.search_for(edit self, typed: Str) {
-  edit search = @search else return
-  if typed == search.typed { return }
-  search.typed = typed
-  @listing().search(typed)
-}
-
 // Shows the whole list again, at the match that was chosen or else where it was before.
 pub fn App.end_search(edit self, chosen: Record?) {
   search = @search.take() else return
@@ -57,6 +50,23 @@ pub fn App.end_search(edit self, chosen: Record?) {
 }
 
 pub fn App.open(edit self, take form: Form) { @dialog = Dialog { form } }
+
+// A new bridge starts out on the segment that's selected on the first tab.
+pub fn App.start_adding(edit self) {
+  match @tab {
+    :segments => @open(:segment(SegmentForm {}))
+    :bridges => @open(:bridge(BridgeForm { segments: @listings[Int(Tab.segments)] }))
+    :permits => {}
+  }
+}
+
+pub fn App.start_editing(edit self, record: Record) {
+  match record {
+    :segment(id) => @open(:segment(SegmentForm.of(@store.roads, id)))
+    :bridge(id) => @open(:bridge(BridgeForm.of(@store.roads, id, @listings[Int(Tab.segments)])))
+    :permit(_) => {}
+  }
+}
 
 // Makes the change that the dialog asks for. If it's refused, the dialog stays open and says why.
 pub fn App.submit(edit self) {

@@ -1,10 +1,12 @@
 // The dialogs in which a clerk fills in a form.
 import extra/term_ui as ui
 import ./app { App, Dialog }
-import ./forms { SegmentForm, SplitForm }
+import ./forms { BridgeForm, SegmentForm, SplitForm }
+import ./listing { Listing }
 import ./network { Network }
 
 const label_width = 14
+const picker_rows = 4
 
 pub fn show(edit app: App) {
   form_dialog(edit app)
@@ -29,6 +31,7 @@ fn form_dialog(edit app: App) {
     is_submitted = match edit dialog.form {
       :split(form) => split_fields(edit form, app.store.roads)
       :segment(form) => segment_fields(edit form)
+      :bridge(form) => bridge_fields(edit form, app.store.roads)
     }
 
     ui.text(dialog.problem, style: ui.theme().error)
@@ -44,6 +47,7 @@ fn title(dialog: Dialog, roads: Network) -> Text {
   match dialog.form {
     :split(form) => "Split {roads.segments.name_of(form.segment)}"
     :segment(form) => if form.id is none { "New segment" } else { "Edit segment" }
+    :bridge(form) => if form.id is none { "New bridge" } else { "Edit bridge" }
   }
 }
 
@@ -66,6 +70,40 @@ fn segment_fields(edit form: SegmentForm) -> Bool {
     field("Start", edit form.start, "milepost"),
     field("End", edit form.end, "milepost"),
   ].has(true)
+}
+
+fn bridge_fields(edit form: BridgeForm, roads: Network) -> Bool {
+  [
+    field("Name", edit form.name),
+    segment_picker("Segment", edit form.segments, roads),
+    field("Milepost", edit form.milepost),
+    field("Max weight", edit form.max_weight, "pounds"),
+    field("Max height", edit form.max_height, `such as 13'6"`),
+  ].has(true)
+}
+
+// An input that narrows a list of segments, in which Up and Down choose one.
+fn segment_picker(label: Str, edit segments: Listing, roads: Network) -> Bool {
+  var typed = copy segments.query, is_entered = false
+  ui.component(label, () => {
+    is_entered = field(label, edit typed, "type part of a name, or use Up and Down")
+    segments.search(typed)
+    rows = segments.rows
+    ui.row(height: :fixed(picker_rows), padding: (label_width, 0), () => {
+      segments.selected = ui.list(
+        "matches",
+        rows.size,
+        segments.selected,
+        takes_focus: false,
+        row => {
+          mark = if row == segments.selected { ">" } else { " " }
+          ui.label("{mark} {rows[row].name_in(roads)}")
+        },
+      )
+    })
+  })
+
+  is_entered
 }
 
 fn field(label: Str, edit value: Text, hint: Str = "") -> Bool {

@@ -1,11 +1,11 @@
 // What a clerk types into a dialog, and the change that it asks for.
 import idmap { Id }
 import unicode
-import ./listing { Record }
-import ./measures { Milepost, Name, milepost_text, parse_milepost }
-import ./network { Network, Segment, Split }
+import ./listing { Listing, Record }
+import ./measures { Inches, Milepost, Name, Pounds, milepost_text, parse_milepost }
+import ./network { Bridge, Network, Segment, Split }
 
-pub type Form = split(SplitForm) | segment(SegmentForm)
+pub type Form = split(SplitForm) | segment(SegmentForm) | bridge(BridgeForm)
 
 // What to tell the clerk after a change, and which record to select.
 pub data Outcome { message: Text, selection: Record? = none }
@@ -21,6 +21,7 @@ pub fn Form.apply(self, edit roads: Network) -> Outcome {
   match self {
     :split(form) => form.apply(edit roads)
     :segment(form) => form.apply(edit roads)
+    :bridge(form) => form.apply(edit roads)
   }
 }
 
@@ -91,6 +92,45 @@ fn SegmentForm.apply(self, edit roads: Network) -> Outcome {
   changed(name, :segment(id))
 }
 
+pub data BridgeForm {
+  id: Id<Bridge>? = none,
+  name: Text = "",
+  // The bridge goes on the one that's selected.
+  segments: Listing,
+  milepost: Text = "",
+  max_weight: Text = "",
+  max_height: Text = "",
+}
+
+pub fn BridgeForm.of(roads: Network, id: Id<Bridge>, take segments: Listing) -> BridgeForm {
+  bridge = roads.bridges.at(id)
+  segments.show(:segment(bridge.segment))
+  BridgeForm {
+    id,
+    name: bridge.name,
+    segments,
+    milepost: milepost_text(bridge.milepost),
+    max_weight: measures.weight_text(bridge.max_weight),
+    max_height: measures.height_text(bridge.max_height),
+  }
+}
+
+fn BridgeForm.apply(self, edit roads: Network) -> Outcome {
+  name = read_name("name", @name)
+  some(:segment(segment)) = @segments.current() else fail BadField { advice: "Choose a segment." }
+  bridge = Bridge {
+    name,
+    segment,
+    milepost: read_milepost("milepost", @milepost),
+    max_weight: read_weight(@max_weight),
+    max_height: read_height(@max_height),
+  }
+
+  id = @id else return added(name, :bridge(roads.add_bridge(bridge)))
+  roads.update_bridge(id, bridge)
+  changed(name, :bridge(id))
+}
+
 fn added(name: Str, record: Record) -> Outcome {
   Outcome { message: "Added {name}.", selection: record }
 }
@@ -111,4 +151,14 @@ fn read_milepost(field: Str, typed: Str) -> Milepost {
   parse_milepost(typed) else fail BadField {
     advice: "Type the {field} as a number such as 12.5, with up to 3 decimals.",
   }
+}
+
+fn read_weight(typed: Str) -> Pounds {
+  measures.parse_weight(typed)
+    else fail BadField { advice: "Type the weight in pounds, such as 80,000." }
+}
+
+fn read_height(typed: Str) -> Inches {
+  measures.parse_height(typed)
+    else fail BadField { advice: `Type the height in feet and inches, such as 13'6".` }
 }

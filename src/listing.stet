@@ -32,7 +32,8 @@ pub fn Record.name_in(self, roads: Network) -> Text {
 pub type Listing {
   records: Frozen<List<Record>>,
   names: Frozen<List<Text>>,
-  // All of `records`, or during a search those that match.
+  pub readonly query: Text = "",
+  // The records that match `query`, which is all of them if it's empty.
   pub readonly rows: Frozen<List<Record>>,
   pub selected: Size = 0,
 }
@@ -56,6 +57,9 @@ pub fn Listing.current(self) -> Record? { @rows.get(@selected) }
 
 // Narrows the rows to those that match what was typed, and selects the best.
 pub fn Listing.search(edit self, typed: Str) {
+  if typed == @query { return }
+  @query = typed
+
   // A capital letter would make the search case-sensitive.
   matches = fuzzy.query(unicode.lower(typed)).best_match_indexes(@names, @names.size)
   @rows = Frozen.of(matches.map(index => @records[index]))
@@ -64,6 +68,7 @@ pub fn Listing.search(edit self, typed: Str) {
 
 // Shows all the rows, and selects this record if it's one of them.
 pub fn Listing.show(edit self, record: Record?) {
+  @query.clear()
   @rows = @records
   if record is some(wanted) and @rows.find(wanted) is some(row) { @selected = row }
 }

@@ -192,6 +192,13 @@ pub fn Network.add_bridge(edit self, take bridge: Bridge) -> Id<Bridge> {
   @bridges.add(bridge)
 }
 
+pub fn Network.update_bridge(edit self, id: Id<Bridge>, take bridge: Bridge) {
+  require @bridges.has(id), @segments.has(bridge.segment)
+
+  @check_bridge(bridge)
+  @bridges.at(id) = bridge
+}
+
 fn Network.check_bridge(self, bridge: Bridge) {
   require @segments.has(bridge.segment)
   claim succeeds == is_placed(bridge, @segments)

@@ -4,7 +4,7 @@ import extra/tui { Style }
 import ./app { App }
 import ./details
 import ./dialogs
-import ./forms { SegmentForm, SplitForm }
+import ./forms { SplitForm }
 import ./listing { Tab }
 import ./tables
 
@@ -47,13 +47,9 @@ fn review_keys(edit app: App) {
 }
 
 fn editing_keys(edit app: App) {
-  if app.tab is :segments and ui.is_pressed(:char('a'), help: "add") {
-    app.open(:segment(SegmentForm {}))
-  }
-
-  if app.selected() is some(:segment(id)) and ui.is_pressed(:char('e'), help: "edit") {
-    app.open(:segment(SegmentForm.of(app.store.roads, id)))
-  }
+  if ui.is_pressed(:char('a'), help: "add") { app.start_adding() }
+  record = app.selected() else return
+  if ui.is_pressed(:char('e'), help: "edit") { app.start_editing(record) }
 }
 
 fn tab_bar(edit app: App) {
@@ -80,12 +76,12 @@ fn tab_bar(edit app: App) {
 }
 
 fn search_bar(edit app: App) {
-  search = app.search else return
-  var typed = copy search.typed
+  if app.search is none { return }
+  var typed = copy app.listing().query
   ui.row(gap: 1, () => {
     ui.label("Find:")
     is_entered = ui.text_input("find", edit typed, placeholder: "part of a name")
-    app.search_for(typed)
+    app.listing().search(typed)
     ui.label(app.listing().rows.size.with_noun("match", "matches"), style: ui.theme().muted)
     if is_entered { app.end_search(app.selected()) }
   })

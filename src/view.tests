@@ -227,3 +227,19 @@ test "a adds a segment, and e changes it" {
   expect clerk.selection() == "USA Pkwy Clark Silver Springs 0 to 18.5"
   expect saved().segments.by_id.size() == 7
 }
+
+test "a bridge is added to the segment that's found, if its milepost is on it" {
+  var clerk = Clerk.new()
+  expect clerk.press("2aCanal\tzzz\t50\t90000\t15'\r").contains("Choose a segment.")
+  expect clerk.press("\t\t{erase}schurz\r").contains("The milepost has to be from 0 to 39.")
+  _ = clerk.press("\t{erase}39\r")
+  expect clerk.selection() == `Canal US-95 Fallon-Schurz 39 90,000 lb 15'0"`
+}
+
+test "editing a bridge keeps it on its segment, unless another is chosen" {
+  var clerk = Clerk.new()
+  _ = clerk.press("2/vista\re!\r")
+  expect clerk.selection() == `Vista Overpass! I-80 Reno-Fernley 20.5 160,000 lb 16'6"`
+  _ = clerk.press("e\t{down}\r")
+  expect clerk.selection().starts_with("Vista Overpass! US-50 Carson-Fallon 20.5")
+}
