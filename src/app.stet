@@ -1,6 +1,6 @@
 // The state of the editor, and what a clerk can do to it.
 import idmap { Id }
-import ./forms { BridgeForm, Form, Outcome, SegmentForm }
+import ./forms { BridgeForm, Form, Outcome, PermitForm, SegmentForm }
 import ./listing { Direction, Listing, Record, Tab }
 import ./network { Network, Permit }
 import ./store { Store }
@@ -56,7 +56,7 @@ pub fn App.start_adding(edit self) {
   match @tab {
     :segments => @open(:segment(SegmentForm {}))
     :bridges => @open(:bridge(BridgeForm { segments: @listings[Int(Tab.segments)] }))
-    :permits => {}
+    :permits => @open(:permit(PermitForm.blank(@store.roads)))
   }
 }
 
@@ -64,7 +64,7 @@ pub fn App.start_editing(edit self, record: Record) {
   match record {
     :segment(id) => @open(:segment(SegmentForm.of(@store.roads, id)))
     :bridge(id) => @open(:bridge(BridgeForm.of(@store.roads, id, @listings[Int(Tab.segments)])))
-    :permit(_) => {}
+    :permit(id) => @open(:permit(PermitForm.of(@store.roads, id)))
   }
 }
 

@@ -1,7 +1,7 @@
 // The dialogs in which a clerk fills in a form.
 import extra/term_ui as ui
 import ./app { App, Dialog }
-import ./forms { BridgeForm, SegmentForm, SplitForm }
+import ./forms { BridgeForm, PermitForm, SegmentForm, SplitForm }
 import ./listing { Listing }
 import ./network { Network }
 
@@ -32,6 +32,7 @@ fn form_dialog(edit app: App) {
       :split(form) => split_fields(edit form, app.store.roads)
       :segment(form) => segment_fields(edit form)
       :bridge(form) => bridge_fields(edit form, app.store.roads)
+      :permit(form) => permit_fields(edit form, app.store.roads)
     }
 
     ui.text(dialog.problem, style: ui.theme().error)
@@ -48,6 +49,7 @@ fn title(dialog: Dialog, roads: Network) -> Text {
     :split(form) => "Split {roads.segments.name_of(form.segment)}"
     :segment(form) => if form.id is none { "New segment" } else { "Edit segment" }
     :bridge(form) => if form.id is none { "New bridge" } else { "Edit bridge" }
+    :permit(form) => if form.id is none { "New permit" } else { "Edit permit" }
   }
 }
 
@@ -80,6 +82,35 @@ fn bridge_fields(edit form: BridgeForm, roads: Network) -> Bool {
     field("Max weight", edit form.max_weight, "pounds"),
     field("Max height", edit form.max_height, `such as 13'6"`),
   ].has(true)
+}
+
+fn permit_fields(edit form: PermitForm, roads: Network) -> Bool {
+  is_entered = [
+    field("Name", edit form.name),
+    field("Weight", edit form.weight, "pounds"),
+    field("Height", edit form.height, `such as 13'6"`),
+    field("From", edit form.from, "the junction where it starts"),
+  ].has(true)
+
+  if ui.has_changed("origin", form.from) { form.list_next(roads) }
+  route_builder(edit form, roads)
+  field("To", edit form.to, form.reached(roads)) or is_entered
+}
+
+// Enter in here adds a segment to the route, and doesn't submit the form.
+fn route_builder(edit form: PermitForm, roads: Network) {
+  ui.row(height: :fixed(picker_rows), () => {
+    ui.label("Route", width: :fixed(label_width))
+    ui.scroll_list("route", form.route.size, follows_end: true, takes_focus: false, index => {
+      ui.label("{index + 1}. {roads.segments.name_of(form.route[index])}")
+    })
+  })
+
+  if segment_picker("Next segment", edit form.next, roads) { form.add_leg(roads) }
+  if ui.is_pressed(:char('x'), mods: :ctrl) { form.remove_leg(roads) }
+  ui.row(padding: (label_width, 0), () => {
+    ui.label("Enter adds it, Ctrl-X removes the last", style: ui.theme().muted)
+  })
 }
 
 // An input that narrows a list of segments, in which Up and Down choose one.

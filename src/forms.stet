@@ -3,9 +3,9 @@ import idmap { Id }
 import unicode
 import ./listing { Listing, Record }
 import ./measures { Inches, Milepost, Name, Pounds, milepost_text, parse_milepost }
-import ./network { Bridge, Network, Segment, Split }
+import ./network { Bridge, Network, Permit, Segment, Split }
 
-pub type Form = split(SplitForm) | segment(SegmentForm) | bridge(BridgeForm)
+pub type Form = split(SplitForm) | segment(SegmentForm) | bridge(BridgeForm) | permit(PermitForm)
 
 // What to tell the clerk after a change, and which record to select.
 pub data Outcome { message: Text, selection: Record? = none }
@@ -22,6 +22,7 @@ pub fn Form.apply(self, edit roads: Network) -> Outcome {
     :split(form) => form.apply(edit roads)
     :segment(form) => form.apply(edit roads)
     :bridge(form) => form.apply(edit roads)
+    :permit(form) => form.apply(edit roads)
   }
 }
 
@@ -129,6 +130,79 @@ fn BridgeForm.apply(self, edit roads: Network) -> Outcome {
   id = @id else return added(name, :bridge(roads.add_bridge(bridge)))
   roads.update_bridge(id, bridge)
   changed(name, :bridge(id))
+}
+
+pub data PermitForm {
+  id: Id<Permit>? = none,
+  name: Text = "",
+  weight: Text = "",
+  height: Text = "",
+  from: Text = "",
+  // If it's blank, the permit ends where its route does.
+  to: Text = "",
+  route: List<Id<Segment>> = [],
+  // The segments that the route could go on by.
+  next: Listing,
+}
+
+pub fn PermitForm.blank(roads: Network) -> PermitForm { PermitForm { next: Listing.of(roads, []) } }
+
+pub fn PermitForm.of(roads: Network, id: Id<Permit>) -> PermitForm {
+  permit = roads.permits.at(id)
+  PermitForm {
+    id,
+    name: permit.name,
+    weight: measures.weight_text(permit.weight),
+    height: measures.height_text(permit.height),
+    from: permit.from,
+    to: permit.to,
+    route: permit.route.map(leg => leg.segment),
+    next: segments_at(roads, permit.to),
+  }
+}
+
+// Returns the junction that the route has got to so far.
+pub fn PermitForm.reached(self, roads: Network) -> Text {
+  from = unicode.trim(@from)
+  last = roads.route_along(from, @route).last() else return from
+  roads.segments.at(last.segment).exit(last.is_reversed)
+}
+
+// Call this after a change to `from` or `route`.
+pub fn PermitForm.list_next(edit self, roads: Network) {
+  @next = segments_at(roads, @reached(roads))
+}
+
+pub fn PermitForm.add_leg(edit self, roads: Network) {
+  some(:segment(segment)) = @next.current() else return
+  @route.push(segment)
+  @list_next(roads)
+}
+
+pub fn PermitForm.remove_leg(edit self, roads: Network) {
+  _ = @route.pop()
+  @list_next(roads)
+}
+
+fn segments_at(roads: Network, junction: Str) -> Listing {
+  ids = roads.segments.by_id.ids().filter(id => {
+    roads.segments.at(id).from == junction or roads.segments.at(id).to == junction
+  })
+
+  Listing.of(roads, ids.map(id => Record.segment(id)))
+}
+
+fn PermitForm.apply(self, edit roads: Network) -> Outcome {
+  name = read_name("name", @name)
+  weight = read_weight(@weight)
+  height = read_height(@height)
+  from = read_name("junction where it starts", @from)
+  to = name_or(@to, @reached(roads))
+  permit = Permit { name, weight, height, from, to, route: roads.route_along(from, @route) }
+
+  id = @id else return added(name, :permit(roads.add_permit(permit)))
+  roads.update_permit(id, permit)
+  changed(name, :permit(id))
 }
 
 fn added(name: Str, record: Record) -> Outcome {

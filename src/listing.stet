@@ -38,7 +38,6 @@ pub type Listing {
   pub selected: Size = 0,
 }
 
-// Lists a tab's records in order of name.
 pub fn Listing.new(roads: Network, tab: Tab) -> Listing {
   unsorted = match tab {
     :segments => roads.segments.by_id.ids().map(id => Record.segment(id))
@@ -46,6 +45,11 @@ pub fn Listing.new(roads: Network, tab: Tab) -> Listing {
     :permits => roads.permits.ids().map(id => Record.permit(id))
   }
 
+  Listing.of(roads, unsorted)
+}
+
+// Lists these records in order of name.
+pub fn Listing.of(roads: Network, unsorted: [Record]) -> Listing {
   var keyed = unsorted.map(record => (unicode.lower(record.name_in(roads)), record))
   keyed.sort_by(entry => entry.0[..])
   records = Frozen.of(keyed.map(entry => entry.1))

@@ -214,6 +214,14 @@ pub fn Network.add_permit(edit self, take permit: Permit) -> Id<Permit> {
   @permits.add(permit)
 }
 
+// The permit keeps the flags that it had, since changing it isn't the same as reviewing it.
+pub fn Network.update_permit(edit self, id: Id<Permit>, take permit: Permit) {
+  require @permits.has(id), every leg in permit.route { @segments.has(leg.segment) }
+
+  @check_route(permit)
+  @permits.at(id) = Permit { ..permit, flags: @permits.at(id).flags }
+}
+
 fn Network.check_route(self, permit: Permit) {
   require every leg in permit.route { @segments.has(leg.segment) }
   claim succeeds == is_chain(permit.route, permit.from, permit.to, @segments)

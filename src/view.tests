@@ -2,7 +2,7 @@
 import system { FakeDisk }
 import ./network { Network }
 import ./network_file
-import ./samples { flagged, sample_json }
+import ./samples { flagged, route_names, sample_json }
 import ./store { Store }
 
 fn disk_with_sample() -> FakeDisk {
@@ -15,6 +15,7 @@ with Fs, Disk, FileInfo, FileControl = disk_with_sample()
 
 const escape = "\x1b"
 const erase = "\x15"
+const back_tab = "\x1b[Z"
 const down = "\x1b[B"
 
 // Finds I-80 Reno-Fernley, and opens the dialog to split it.
@@ -242,4 +243,26 @@ test "editing a bridge keeps it on its segment, unless another is chosen" {
   expect clerk.selection() == `Vista Overpass! I-80 Reno-Fernley 20.5 160,000 lb 16'6"`
   _ = clerk.press("e\t{down}\r")
   expect clerk.selection().starts_with("Vista Overpass! US-50 Carson-Fallon 20.5")
+}
+
+test "a permit's route is built from the segments that lead on from each junction" {
+  var clerk = Clerk.new()
+  screen = clerk.press("3aP-1005 Crane\t90000\t14'\tSchurz\t\r")
+  expect screen.contains("1. US-95 Fallon-Schurz") and screen.contains("> US-50 Carson-Fallon")
+  expect not screen.contains("I-80")
+  expect clerk.press("fernley\r\t\r").contains("Added P-1005 Crane.")
+  expect clerk.selection() == "P-1005 Crane Schurz Fernley"
+  expect saved().permits.values[4].route.map(leg => leg.is_reversed) == [true, true]
+}
+
+test "a permit can be rerouted only to where it's going, and stays flagged" {
+  var clerk = Clerk.new()
+  _ = clerk.press("{start_split}32\rn")
+  expect clerk.press("e{"\x18".repeat(4)}\r").contains("A route needs at least one segment.")
+  expect clerk.press("\t\t\t\tus-50\r50a\r\t\r")
+    .contains("The route ends at Fernley, not at Lovelock.")
+  _ = clerk.press("{back_tab}lovel\r\t\r")
+  expect route_names(saved(), saved().permits.values[0])
+    == ["US-50 Carson-Fallon", "US-50A Fernley-Fallon", "I-80 Fernley-Lovelock"]
+  expect clerk.selection() == "P-1001 Transformer Carson City Lovelock FLAGGED"
 }
