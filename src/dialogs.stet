@@ -33,10 +33,12 @@ fn form_dialog(edit app: App) {
       :segment(form) => segment_fields(edit form)
       :bridge(form) => bridge_fields(edit form, app.store.roads)
       :permit(form) => permit_fields(edit form, app.store.roads)
+      :removal(record) => confirm_removal(record.name_in(app.store.roads))
     }
 
     ui.text(dialog.problem, style: ui.theme().error)
-    ui.label("Enter save   Tab next field   Esc cancel", style: ui.theme().muted)
+    keys = if dialog.form is :removal(_) { "y delete" } else { "Enter save   Tab next field" }
+    ui.label("{keys}   Esc cancel", style: ui.theme().muted)
     is_canceled = ui.is_pressed(:escape)
   })
 
@@ -50,7 +52,13 @@ fn title(dialog: Dialog, roads: Network) -> Text {
     :segment(form) => if form.id is none { "New segment" } else { "Edit segment" }
     :bridge(form) => if form.id is none { "New bridge" } else { "Edit bridge" }
     :permit(form) => if form.id is none { "New permit" } else { "Edit permit" }
+    :removal(_) => "Delete"
   }
+}
+
+fn confirm_removal(name: Str) -> Bool {
+  ui.text("Delete {name}?")
+  ui.is_pressed(:char('y'))
 }
 
 // Like the other functions that draw fields, this returns true when Enter is pressed in one.

@@ -5,7 +5,12 @@ import ./listing { Listing, Record }
 import ./measures { Inches, Milepost, Name, Pounds, milepost_text, parse_milepost }
 import ./network { Bridge, Network, Permit, Segment, Split }
 
-pub type Form = split(SplitForm) | segment(SegmentForm) | bridge(BridgeForm) | permit(PermitForm)
+pub type Form =
+  | split(SplitForm)
+  | segment(SegmentForm)
+  | bridge(BridgeForm)
+  | permit(PermitForm)
+  | removal(Record)
 
 // What to tell the clerk after a change, and which record to select.
 pub data Outcome { message: Text, selection: Record? = none }
@@ -23,6 +28,7 @@ pub fn Form.apply(self, edit roads: Network) -> Outcome {
     :segment(form) => form.apply(edit roads)
     :bridge(form) => form.apply(edit roads)
     :permit(form) => form.apply(edit roads)
+    :removal(record) => remove(edit roads, record)
   }
 }
 
@@ -203,6 +209,18 @@ fn PermitForm.apply(self, edit roads: Network) -> Outcome {
   id = @id else return added(name, :permit(roads.add_permit(permit)))
   roads.update_permit(id, permit)
   changed(name, :permit(id))
+}
+
+fn remove(edit roads: Network, record: Record) -> Outcome {
+  name = record.name_in(roads)
+  match record {
+    :segment(id) => roads.remove_segment(id)
+    :bridge(id) => roads.remove_bridge(id)
+    :permit(id) => roads.remove_permit(id)
+  }
+
+  // There's nothing to select now, but an undo goes back to it.
+  Outcome { message: "Deleted {name}.", selection: record }
 }
 
 fn added(name: Str, record: Record) -> Outcome {

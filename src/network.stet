@@ -162,6 +162,15 @@ pub fn Network.update_segment(edit self, id: Id<Segment>, name: Name, take segme
   replace_segment(edit @segments, id, name, segment)
 }
 
+pub fn Network.remove_segment(edit self, id: Id<Segment>) {
+  for bridge_id in @bridges.ids() {
+    if @bridges.at(bridge_id).segment == id { fail Refusal.strands_bridge(@bridges.at(bridge_id)) }
+  }
+
+  @check_no_route_uses(id)
+  _ = @segments.remove(id)
+}
+
 fn replace_segment(edit segments: Segments, id: Id<Segment>, name: Name, take segment: Segment) {
   if not segments.rename(id, name) { panic("check_name found the name free") }
   segments.at(id) = segment
@@ -199,6 +208,8 @@ pub fn Network.update_bridge(edit self, id: Id<Bridge>, take bridge: Bridge) {
   @bridges.at(id) = bridge
 }
 
+pub fn Network.remove_bridge(edit self, id: Id<Bridge>) { _ = @bridges.remove(id) }
+
 fn Network.check_bridge(self, bridge: Bridge) {
   require @segments.has(bridge.segment)
   claim succeeds == is_placed(bridge, @segments)
@@ -221,6 +232,8 @@ pub fn Network.update_permit(edit self, id: Id<Permit>, take permit: Permit) {
   @check_route(permit)
   @permits.at(id) = Permit { ..permit, flags: @permits.at(id).flags }
 }
+
+pub fn Network.remove_permit(edit self, id: Id<Permit>) { _ = @permits.remove(id) }
 
 fn Network.check_route(self, permit: Permit) {
   require every leg in permit.route { @segments.has(leg.segment) }

@@ -50,6 +50,7 @@ fn editing_keys(edit app: App) {
   if ui.is_pressed(:char('a'), help: "add") { app.start_adding() }
   record = app.selected() else return
   if ui.is_pressed(:char('e'), help: "edit") { app.start_editing(record) }
+  if ui.is_pressed(:char('d'), help: "delete") { app.open(:removal(record)) }
 }
 
 fn tab_bar(edit app: App) {

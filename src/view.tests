@@ -266,3 +266,24 @@ test "a permit can be rerouted only to where it's going, and stays flagged" {
     == ["US-50 Carson-Fallon", "US-50A Fernley-Fallon", "I-80 Fernley-Lovelock"]
   expect clerk.selection() == "P-1001 Transformer Carson City Lovelock FLAGGED"
 }
+
+test "a segment can be deleted only once nothing is on it" {
+  var clerk = Clerk.new()
+  expect clerk.press("/lovel\rdy").contains("That would strand Humboldt River, at milepost 104.2.")
+  _ = clerk.press(escape)
+  expect clerk.press("/50a\rdy").contains("That would break the route of P-1004 Modular home.")
+  _ = clerk.press(escape)
+  expect clerk.press("3/modular\rdy").contains("Deleted P-1004 Modular home.")
+  expect clerk.selection().starts_with("P-1003")
+  expect clerk.press("1dy").contains("Deleted US-50A Fernley-Fallon.")
+  expect saved().segments.by_id.size() == 5 and saved().permits.size() == 3
+}
+
+test "only y deletes, and u brings the record back" {
+  var clerk = Clerk.new()
+  _ = clerk.press("2dd\rn{escape}")
+  expect saved().bridges.size() == 7
+  expect clerk.press("dy").contains("Deleted Galena Creek.") and saved().bridges.size() == 6
+  _ = clerk.press("u")
+  expect clerk.selection().starts_with("Galena Creek") and saved().bridges.size() == 7
+}
