@@ -38,7 +38,7 @@ fn shortcuts(edit app: App) {
 fn review_keys(edit app: App) {
   if app.store.roads.flagged_count() == 0 { return }
   if ui.is_pressed(:char('n'), help: "next flag") { app.go_to_flagged(:next) }
-  if ui.is_pressed(:char('p'), help: "previous") { app.go_to_flagged(:previous) }
+  if ui.is_pressed(:char('p'), help: "prev") { app.go_to_flagged(:previous) }
 
   some(:permit(id)) = app.selected() else return
   if app.is_flagged(:permit(id)) and ui.is_pressed(:char('c'), help: "clear") {

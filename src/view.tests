@@ -287,3 +287,10 @@ test "only y deletes, and u brings the record back" {
   _ = clerk.press("u")
   expect clerk.selection().starts_with("Galena Creek") and saved().bridges.size() == 7
 }
+
+test "the keys fit on one line of 80 columns" {
+  var clerk = Clerk.new()
+  expect clerk.press("{start_split}32\r{each("", "n")}").trim().lines().last() is some(help)
+    and help.starts_with("/ find")
+    and help.ends_with("q quit")
+}
