@@ -206,7 +206,10 @@ fn PermitForm.apply(self, edit roads: Network) -> Outcome {
   to = name_or(@to, @reached(roads))
   permit = Permit { name, weight, height, from, to, route: roads.route_along(from, @route) }
 
+  // allow(slow-guard): it looks at each leg once, as the route's own check does.
   id = @id else return added(name, :permit(roads.add_permit(permit)))
+
+  // allow(slow-guard): as above.
   roads.update_permit(id, permit)
   changed(name, :permit(id))
 }

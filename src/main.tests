@@ -1,9 +1,11 @@
 // These tests run the real main on a simulated machine.
 import extra/tui
 import server/scenarios {
-  HostProcess, becomes_true, read_file, run_command, start_command, write_file,
+  HostProcess, becomes_true, read_file, run_command, start_command, wait, write_file,
 }
-import ./samples { sample_json }
+import tasks
+import ./network { Network }
+import ./samples { flagged, sample_json }
 
 fn with_sample(scene: fn()) {
   scenarios.run(main, autostart: false, files: [("roads.json", sample_json)], scene)
@@ -50,5 +52,51 @@ test "it says so if there's no terminal" with scenarios {
   with_sample(() => {
     ended = run_command("roads.json")
     expect ended.exit_code == 1 and ended.stderr.contains("can't use the terminal")
+  })
+}
+
+fn saved() -> Network {
+  network_file.decode((read_file("roads.json") else panic("the file is gone")).bytes)
+}
+
+test "a review carries on after the editor is killed" with scenarios {
+  with_sample(() => {
+    first = open_editor()
+    press(first, "/reno-fern\rs32\rnc", "2 permits to review")
+    first.signal(:kill)
+    press(open_editor(), "n", "╭ P-1002 Turbine blade")
+  })
+}
+
+test "whatever fails, a split is saved whole or not at all, and is saved if it's shown"
+    with scenarios {
+  with_sample(() => {
+    editor = open_editor()
+    simulate(() => {
+      editor.type_text("/reno-fern\rs32\r")
+      wait(1s)
+    })
+
+    if screen(editor).contains("3 permits flagged")
+        or read_file("roads.json") != sample_json.utf8() {
+      expect saved().segments.by_id.size() == 7
+        and flagged(saved()) == ["P-1001", "P-1002", "P-1004"]
+    }
+  })
+}
+
+test "of three clerks who split at once, one succeeds and the others are told" with scenarios {
+  with_sample(() => {
+    editors = [open_editor(), open_editor(), open_editor()]
+    simulate(only: [], () => {
+      _ = tasks.map_index(3, index => editors[index].type_text("s{index + 1}\r"))
+      wait(5s)
+    })
+
+    expect editors.count(editor => screen(editor).contains("Someone else changed the file")) == 2
+    winner =
+      editors.find_where(editor => screen(editor).contains("Split at")) else panic("nobody won")
+    expect saved().segments.by_id.size() == 7
+    expect saved().permits.values[0].flags.map(flag => flag.milepost.units) == [(winner + 1) * 1000]
   })
 }

@@ -294,3 +294,60 @@ test "the keys fit on one line of 80 columns" {
     and help.starts_with("/ find")
     and help.ends_with("q quit")
 }
+
+// Whole actions, since single keys at random would seldom complete a form.
+table Action | keys: Str {
+  segments   | "1"
+  bridges    | "2"
+  permits    | "3"
+  move_down  | "\x1b[B"
+  find       | "/80\r"
+  split_low  | "1s20.5\r"
+  split_high | "1s32\r"
+  review     | "nc"
+  add_road   | "1aSpur\tReno\tMine\t0\t40\r"
+  add_bridge | "2aCanal\t\t32\t9\t9'\r"
+  add_permit | "3aP\t9\t9'\tReno\t\r\r\t\r"
+  rename     | "e!\r"
+  delete     | "dy"
+  undo       | "u"
+}
+
+test "whatever two clerks do, the one who saved last sees exactly what's in the file" (
+  steps: List<(Bool, Action)>,
+) {
+  var clerks = [Clerk.new(), Clerk.new()]
+  for (is_second, action) in steps.first_items(25) {
+    edit clerk = clerks[Int(is_second)]
+    file_before = Fs.files["roads.json"]
+    shown_before = network_file.encode(clerk.app.store.roads)
+    saved_before = network_file.encode(saved())
+    _ = clerk.press(action.keys)
+    _ = clerk.press(escape)
+
+    shown = network_file.encode(clerk.app.store.roads)
+    if shown != shown_before { expect shown == network_file.encode(saved()) }
+    if Fs.files["roads.json"] != file_before {
+      expect Fs.files["roads.json"] == shown and shown_before == saved_before
+    }
+  }
+}
+
+test "no keys or clicks cause a panic, on a screen of any size, even in an empty network" (
+  columns: u8,
+  rows: u8,
+  is_empty: Bool,
+  choices: List<u8>,
+) {
+  if is_empty { Fs.files["roads.json"] = copy "\{}".bytes }
+  var clerk = Clerk.new()
+  clerk.session.resize((Int(columns), Int(rows)))
+  _ = clerk.press("")
+  for choice in choices.first_items(40) {
+    events = clerk.session.active_events()
+    clerk.session.send_event(events[choice % events.size])
+    _ = clerk.press("")
+  }
+
+  expect network_file.encode(clerk.app.store.roads) == network_file.encode(saved())
+}
