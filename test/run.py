@@ -1,0 +1,84 @@
+#!/usr/bin/env python3
+"""Splits a segment of a state-sized network in the built program, $PROGRAM, on a pseudo-terminal."""
+import fcntl
+import json
+import os
+import pty
+import select
+import struct
+import subprocess
+import termios
+import time
+
+SEGMENTS, PERMITS, LEGS = 50_000, 20_000, 30
+SPLIT = 25_000
+
+
+def road(number):
+    return f"Road {number:05}"
+
+
+def permit(number):
+    """Runs along the one long road, and against the mileposts if its number is odd."""
+    first = number * 2
+    route = [road(leg) for leg in range(first, first + LEGS)]
+    ends = [f"J{first}", f"J{first + LEGS}"]
+    if number % 2:
+        route.reverse()
+        ends.reverse()
+    return {"name": f"P-{number:05}", "weight_lb": 90_000, "height_in": 170,
+            "from": ends[0], "to": ends[1], "route": route, "flags": []}
+
+
+before = {
+    "segments": [{"name": road(n), "from": f"J{n}", "to": f"J{n + 1}", "start": 0, "end": 10}
+                 for n in range(SEGMENTS)],
+    "bridges": [{"name": f"Bridge {n}", "segment": road(n), "milepost": 5,
+                 "max_weight_lb": 100_000, "max_height_in": 190} for n in range(SEGMENTS)],
+    "permits": [permit(n) for n in range(PERMITS)],
+}
+with open("roads.json", "w") as file:
+    json.dump(before, file)
+
+keyboard, terminal = pty.openpty()
+fcntl.ioctl(terminal, termios.TIOCSWINSZ, struct.pack("4H", 24, 80, 0, 0))
+modes = termios.tcgetattr(terminal)
+program = subprocess.Popen([os.environ["PROGRAM"], "roads.json"], stdin=terminal, stdout=terminal)
+
+
+def press(keys, expected):
+    """Types the keys, and reads until the program has drawn the text in one piece."""
+    started, drawn = time.monotonic(), b""
+    os.write(keyboard, keys.encode())
+    while expected.encode() not in drawn:
+        assert select.select([keyboard], [], [], 30)[0], f"it didn't draw {expected!r}: {drawn!r}"
+        drawn += os.read(keyboard, 65536)
+    print(f"{keys!r}: {time.monotonic() - started:.2f} s")
+
+
+try:
+    press("", road(0))
+    press(f"/{SPLIT}\r", f"Bridge {SPLIT}")
+    press("s5\r", "15 permits to review")
+    press("n", "Flagged:")
+    press("c", "Cleared")
+    press("q", "\x1b[?1049l")  # This leaves the full screen.
+    assert program.wait(30) == 0 and termios.tcgetattr(terminal) == modes
+finally:
+    program.kill()
+
+with open("roads.json") as file:
+    after = json.load(file)
+
+earlier, later = f"{road(SPLIT)} (1)", f"{road(SPLIT)} (2)"
+assert len(after["segments"]) == SEGMENTS + 1
+before["bridges"][SPLIT]["segment"] = later
+assert after["bridges"] == before["bridges"]
+
+crossing = [entry for entry in before["permits"] if road(SPLIT) in entry["route"]]
+for entry in crossing:
+    at = entry["route"].index(road(SPLIT))
+    entry["route"][at:at + 1] = [later, earlier] if int(entry["name"][2:]) % 2 else [earlier, later]
+for entry in crossing[1:]:  # The first was reviewed.
+    entry["flags"] = [{"segment": road(SPLIT), "milepost": 5}]
+assert len(crossing) == 15 and after["permits"] == before["permits"]
