@@ -59,6 +59,15 @@ fn saved() -> Network {
   network_file.decode((read_file("roads.json") else panic("the file is gone")).bytes)
 }
 
+test "a file that doesn't exist is created by the first change" with scenarios {
+  scenarios.run(main, autostart: false, () => {
+    editor = open_editor()
+    expect screen(editor).contains("This file is new.") and read_file("roads.json") is none
+    press(editor, "aMain Street\tA\tB\t0\t2\r", "Added Main Street.")
+    expect saved().segments.find("Main Street") is not none
+  })
+}
+
 test "a review carries on after the editor is killed" with scenarios {
   with_sample(() => {
     first = open_editor()

@@ -134,6 +134,7 @@ test "a segment can't be changed out from under a bridge or a route" {
   )
   expect roads.update_segment(id, i80, Segment { ..was, from: "Sparks" }) fails Refusal.on_route(_)
   expect roads.update_segment(id, i80, Segment { ..was, to: "Sparks" }) fails Refusal.on_route(_)
+  expect roads.update_segment(id, i80, Segment { ..was, end: 13 }) fails Refusal.no_length
   expect roads.update_segment(id, "I-580 Carson-Reno", was) fails Refusal.name_taken(_)
 
   roads.update_segment(id, "Canyon", Segment { ..was, start: 20.5, end: 43.25 })

@@ -295,6 +295,12 @@ test "the keys fit on one line of 80 columns" {
     and help.ends_with("q quit")
 }
 
+test "a form says how to type a weight or a height" {
+  var clerk = Clerk.new()
+  expect clerk.press("3aP\t40 tons\t14\r").contains("Type the weight in pounds")
+  expect clerk.press("{back_tab}{erase}80000\r").contains("Type the height in feet and inches")
+}
+
 // Whole actions, since single keys at random would seldom complete a form.
 table Action | keys: Str {
   segments   | "1"
