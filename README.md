@@ -33,7 +33,7 @@ These hold for the network in memory, whether it was read from a file or edited:
 - A split makes two halves that cover the old range and meet at the interchange. Bridges before the split point stay on the earlier half, and those at or past it go to the later half.
 - A split adds a flag to exactly the permits whose routes used the segment, and puts both halves in those routes in the order of travel. No other segment, bridge or permit changes.
 - A split at a milepost inside the segment is accepted, unless a name clashes. A refused split changes nothing.
-- Adding, editing and splitting never remove a permit's flag, and clearing one permit's leaves the others alone.
+- While a permit exists, no addition, edit or split removes one of its flags, and clearing one permit's leaves the others alone.
 
 ## What's only tested
 The screen, the keys, the forms, finding by name, undo, and the warnings about a load that's too heavy or too tall. So are the records' names after a split, and reading and writing the file, including a crash during a save and several clerks on one file.
