@@ -138,15 +138,58 @@ spec fn left_at(leg: Leg, segments: Segments) -> Str {
   if leg.is_reversed { segment.from } else { segment.to }
 }
 
+spec fn has_segment(segments: Segments, id: Id<Segment>, name: Name, segment: Segment) -> Bool {
+  segments.get(id) == segment and segments.name_of(id) == name
+}
+
+// The segment has the same name, ends and mileposts in both, or else is in neither.
+spec fn keeps_segment(before: Segments, after: Segments, id: Id<Segment>) -> Bool {
+  after.get(id) == before.get(id) and if before.has(id) { after.name_of(id) == before.name_of(id) }
+}
+
+// The two networks differ in that segment at most.
+spec fn only_segment_differs(before: Network, after: Network, id: Id<Segment>) -> Bool {
+  identical(after.bridges, before.bridges)
+    and identical(after.permits, before.permits)
+    and every other: Id<Segment> {
+      other == id or keeps_segment(before.segments, after.segments, other)
+    }
+}
+
+spec fn has_a_bridge(segment: Id<Segment>, bridges: IdMap<Bridge>) -> Bool {
+  any id: Id<Bridge> {
+    bridges.get(id) is some(bridge) and bridge.segment == segment
+  }
+}
+
+spec fn is_on_a_route(segment: Id<Segment>, permits: IdMap<Permit>) -> Bool {
+  any id: Id<Permit> {
+    permits.get(id) is some(permit) and any leg in permit.route { leg.segment == segment }
+  }
+}
+
 pub fn Network.new() -> Network { Network {} }
 
 pub fn Network.add_segment(edit self, name: Name, take segment: Segment) -> Id<Segment> {
+  claim succeeds == (segment.start < segment.end and (old @segments).find(name) is none)
+  claim if fails { identical(self, old self) }
+  claim if succeeds {
+    not (old @segments).has(result)
+      and has_segment(@segments, result, name, segment)
+      and only_segment_differs(old self, self, result)
+  }
+
   if segment.start >= segment.end { fail Refusal.no_length }
   @segments.add(name, segment) else fail Refusal.name_taken(name)
 }
 
 pub fn Network.update_segment(edit self, id: Id<Segment>, name: Name, take segment: Segment) {
   require @segments.has(id)
+  claim succeeds == may_update(old self, id, name, segment)
+  claim if fails { identical(self, old self) }
+  claim if succeeds {
+    has_segment(@segments, id, name, segment) and only_segment_differs(old self, self, id)
+  }
 
   if segment.start >= segment.end { fail Refusal.no_length }
   @check_name(id, name)
@@ -162,7 +205,25 @@ pub fn Network.update_segment(edit self, id: Id<Segment>, name: Name, take segme
   replace_segment(edit @segments, id, name, segment)
 }
 
+spec fn may_update(roads: Network, id: Id<Segment>, name: Name, segment: Segment) -> Bool {
+  roads.segments.get(id) is some(was)
+    and segment.start < segment.end
+    and (roads.segments.find(name) else id) == id
+    and every bridge_id: Id<Bridge> {
+      if roads.bridges.get(bridge_id) is some(bridge) and bridge.segment == id {
+        segment.start <= bridge.milepost <= segment.end
+      }
+    }
+    and if is_on_a_route(id, roads.permits) { segment.from == was.from and segment.to == was.to }
+}
+
 pub fn Network.remove_segment(edit self, id: Id<Segment>) {
+  claim fails == (has_a_bridge(id, old @bridges) or is_on_a_route(id, old @permits))
+  claim if fails { identical(self, old self) }
+  claim if succeeds {
+    not @segments.has(id) and only_segment_differs(old self, self, id)
+  }
+
   for bridge_id in @bridges.ids() {
     if @bridges.at(bridge_id).segment == id { fail Refusal.strands_bridge(@bridges.at(bridge_id)) }
   }
@@ -181,13 +242,7 @@ fn Network.check_name(self, id: Id<Segment>, name: Name) {
 }
 
 fn Network.check_no_route_uses(self, segment: Id<Segment>) {
-  claim if succeeds {
-    every id: Id<Permit> {
-      if @permits.get(id) is some(permit) {
-        every leg in permit.route { leg.segment != segment }
-      }
-    }
-  }
+  claim fails == is_on_a_route(segment, @permits)
 
   for id in @permits.ids() {
     if @permits.at(id).crosses(segment) { fail Refusal.on_route(@permits.at(id).name) }
