@@ -156,6 +156,22 @@ spec fn only_segment_differs(before: Network, after: Network, id: Id<Segment>) -
     }
 }
 
+spec fn only_bridge_differs(before: Network, after: Network, id: Id<Bridge>) -> Bool {
+  identical(after.segments, before.segments)
+    and identical(after.permits, before.permits)
+    and every other: Id<Bridge> {
+      other == id or after.bridges.get(other) == before.bridges.get(other)
+    }
+}
+
+spec fn only_permit_differs(before: Network, after: Network, id: Id<Permit>) -> Bool {
+  identical(after.segments, before.segments)
+    and identical(after.bridges, before.bridges)
+    and every other: Id<Permit> {
+      other == id or after.permits.get(other) == before.permits.get(other)
+    }
+}
+
 spec fn has_a_bridge(segment: Id<Segment>, bridges: IdMap<Bridge>) -> Bool {
   any id: Id<Bridge> {
     bridges.get(id) is some(bridge) and bridge.segment == segment
@@ -173,6 +189,7 @@ pub fn Network.new() -> Network { Network {} }
 pub fn Network.add_segment(edit self, name: Name, take segment: Segment) -> Id<Segment> {
   claim succeeds == (segment.start < segment.end and (old @segments).find(name) is none)
   claim if fails { identical(self, old self) }
+  claim never panics
   claim if succeeds {
     not (old @segments).has(result)
       and has_segment(@segments, result, name, segment)
@@ -187,6 +204,7 @@ pub fn Network.update_segment(edit self, id: Id<Segment>, name: Name, take segme
   require @segments.has(id)
   claim succeeds == may_update(old self, id, name, segment)
   claim if fails { identical(self, old self) }
+  claim never panics
   claim if succeeds {
     has_segment(@segments, id, name, segment) and only_segment_differs(old self, self, id)
   }
@@ -220,6 +238,7 @@ spec fn may_update(roads: Network, id: Id<Segment>, name: Name, segment: Segment
 pub fn Network.remove_segment(edit self, id: Id<Segment>) {
   claim fails == (has_a_bridge(id, old @bridges) or is_on_a_route(id, old @permits))
   claim if fails { identical(self, old self) }
+  claim never panics
   claim if succeeds {
     not @segments.has(id) and only_segment_differs(old self, self, id)
   }
@@ -251,6 +270,14 @@ fn Network.check_no_route_uses(self, segment: Id<Segment>) {
 
 pub fn Network.add_bridge(edit self, take bridge: Bridge) -> Id<Bridge> {
   require @segments.has(bridge.segment)
+  claim succeeds == is_placed(bridge, old @segments)
+  claim if fails { identical(self, old self) }
+  claim never panics
+  claim if succeeds {
+    not (old @bridges).has(result)
+      and @bridges.get(result) == bridge
+      and only_bridge_differs(old self, self, result)
+  }
 
   @check_bridge(bridge)
   @bridges.add(bridge)
@@ -258,12 +285,23 @@ pub fn Network.add_bridge(edit self, take bridge: Bridge) -> Id<Bridge> {
 
 pub fn Network.update_bridge(edit self, id: Id<Bridge>, take bridge: Bridge) {
   require @bridges.has(id), @segments.has(bridge.segment)
+  claim succeeds == is_placed(bridge, old @segments)
+  claim if fails { identical(self, old self) }
+  claim never panics
+  claim if succeeds {
+    @bridges.get(id) == bridge and only_bridge_differs(old self, self, id)
+  }
 
   @check_bridge(bridge)
   @bridges.at(id) = bridge
 }
 
-pub fn Network.remove_bridge(edit self, id: Id<Bridge>) { _ = @bridges.remove(id) }
+pub fn Network.remove_bridge(edit self, id: Id<Bridge>) {
+  claim never panics
+  claim not @bridges.has(id) and only_bridge_differs(old self, self, id)
+
+  _ = @bridges.remove(id)
+}
 
 fn Network.check_bridge(self, bridge: Bridge) {
   require @segments.has(bridge.segment)
@@ -275,6 +313,14 @@ fn Network.check_bridge(self, bridge: Bridge) {
 
 pub fn Network.add_permit(edit self, take permit: Permit) -> Id<Permit> {
   require every leg in permit.route { @segments.has(leg.segment) }
+  claim succeeds == is_chain(permit.route, permit.from, permit.to, old @segments)
+  claim if fails { identical(self, old self) }
+  claim never panics
+  claim if succeeds {
+    not (old @permits).has(result)
+      and @permits.get(result) == permit
+      and only_permit_differs(old self, self, result)
+  }
 
   @check_route(permit)
   @permits.add(permit)
@@ -283,12 +329,24 @@ pub fn Network.add_permit(edit self, take permit: Permit) -> Id<Permit> {
 // The permit keeps the flags that it had, since changing it isn't the same as reviewing it.
 pub fn Network.update_permit(edit self, id: Id<Permit>, take permit: Permit) {
   require @permits.has(id), every leg in permit.route { @segments.has(leg.segment) }
+  claim succeeds == is_chain(permit.route, permit.from, permit.to, old @segments)
+  claim if fails { identical(self, old self) }
+  claim never panics
+  claim if succeeds {
+    @permits.get(id) == Permit { ..permit, flags: (old @permits).at(id).flags }
+      and only_permit_differs(old self, self, id)
+  }
 
   @check_route(permit)
   @permits.at(id) = Permit { ..permit, flags: @permits.at(id).flags }
 }
 
-pub fn Network.remove_permit(edit self, id: Id<Permit>) { _ = @permits.remove(id) }
+pub fn Network.remove_permit(edit self, id: Id<Permit>) {
+  claim never panics
+  claim not @permits.has(id) and only_permit_differs(old self, self, id)
+
+  _ = @permits.remove(id)
+}
 
 fn Network.check_route(self, permit: Permit) {
   require every leg in permit.route { @segments.has(leg.segment) }
@@ -332,9 +390,8 @@ pub fn Network.route_along(self, from: Str, segments: [Id<Segment>]) -> List<Leg
 pub fn Network.clear_flags(edit self, id: Id<Permit>) {
   require @permits.has(id)
   claim @permits.get(id) == Permit { ..(old @permits).at(id), flags: [] }
-  claim every other: Id<Permit> {
-    other == id or @permits.get(other) == (old @permits).get(other)
-  }
+  claim only_permit_differs(old self, self, id)
+  claim never panics
 
   @permits.at(id).flags.clear()
 }
