@@ -23,6 +23,8 @@ pub BadField is Shown {
 }
 
 pub fn Form.apply(self, edit roads: Network) -> Outcome {
+  claim self is :split(_) or network.adds_no_flag(old roads, roads)
+
   match self {
     :split(form) => form.apply(edit roads)
     :segment(form) => form.apply(edit roads)

@@ -9,6 +9,7 @@ import system
 import terminal
 import extra/term_ui as ui
 import ./app { App }
+import ./network { Network }
 import ./network_file
 import ./store { Store }
 import ./view
@@ -20,6 +21,10 @@ Options is cli.Cli { file as "FILE" }
 
 // The only way to write a file is the one that refuses to overwrite someone else's change.
 claim never uses files except [file_changes.snapshot, file_changes.Snapshot.replace_if_unchanged]
+
+// Flags come only from a split or from the file, and only the action behind `c` clears them.
+claim never uses Network.restore_flags except [network_file.decode]
+claim never uses Network.clear_flags except [App.clear_flags]
 
 // How long the program has to finish after a signal such as SIGTERM.
 const time_to_stop = 5s

@@ -4,7 +4,6 @@ import server/scenarios {
   HostProcess, becomes_true, read_file, run_command, start_command, wait, write_file,
 }
 import tasks
-import ./network { Network }
 import ./samples { flagged, sample_json }
 
 fn with_sample(scene: fn()) {

@@ -113,6 +113,16 @@ pub type Network {
       }
     }
   }
+  // Only a split flags a permit, apart from reading back the flags that were saved.
+  claim every method except [split, restore_flags] { adds_no_flag(old self, self) }
+
+pub spec fn adds_no_flag(before: Network, after: Network) -> Bool {
+  every id: Id<Permit> {
+    if after.permits.get(id) is some(now) {
+      every flag in now.flags { before.permits.get(id) is some(was) and was.flags.has(flag) }
+    }
+  }
+}
 
 spec fn is_placed(bridge: Bridge, segments: Segments) -> Bool {
   segments.get(bridge.segment) is some(segment) and segment.start <= bridge.milepost <= segment.end
@@ -311,6 +321,7 @@ fn Network.check_bridge(self, bridge: Bridge) {
   if not segment.holds(bridge.milepost) { fail Refusal.off_segment(segment) }
 }
 
+// A new permit has no flags, since no split has touched it yet.
 pub fn Network.add_permit(edit self, take permit: Permit) -> Id<Permit> {
   require every leg in permit.route { @segments.has(leg.segment) }
   claim succeeds == is_chain(permit.route, permit.from, permit.to, old @segments)
@@ -318,12 +329,12 @@ pub fn Network.add_permit(edit self, take permit: Permit) -> Id<Permit> {
   claim never panics
   claim if succeeds {
     not (old @permits).has(result)
-      and @permits.get(result) == permit
+      and @permits.get(result) == Permit { ..permit, flags: [] }
       and only_permit_differs(old self, self, result)
   }
 
   @check_route(permit)
-  @permits.add(permit)
+  @permits.add(Permit { ..permit, flags: [] })
 }
 
 // The permit keeps the flags that it had, since changing it isn't the same as reviewing it.
@@ -394,6 +405,18 @@ pub fn Network.clear_flags(edit self, id: Id<Permit>) {
   claim never panics
 
   @permits.at(id).flags.clear()
+}
+
+// Gives a permit the flags that it was saved with. Only the file's reader may call this.
+pub fn Network.restore_flags(edit self, id: Id<Permit>, flags: [Flag]) {
+  require @permits.has(id)
+  spec was = (old @permits).at(id)
+  claim @permits.get(id) is some(now)
+    and now.flags == was.flags + flags
+    and now == Permit { ..was, flags: now.flags }
+  claim only_permit_differs(old self, self, id)
+
+  @permits.at(id).flags.extend(flags)
 }
 
 pub fn Network.flagged_count(self) -> Int { @permits.values.count(permit => permit.is_flagged()) }

@@ -141,3 +141,10 @@ test "a segment can't be changed out from under a bridge or a route" {
   expect roads.segments.at(id).range_text() == "20.5 to 43.25"
   expect route_names(roads, roads.permits.values[1]).has("Canyon") and flagged(roads).is_empty()
 }
+
+test "a copy of a flagged permit isn't flagged" {
+  var roads = sample_split_at(32)
+  original = copy roads.permits.values[0]
+  id = roads.add_permit(original)
+  expect original.is_flagged() and not roads.permits.at(id).is_flagged()
+}

@@ -124,15 +124,16 @@ fn load_bridge(edit roads: Network, entry: SavedBridge) {
 
 fn load_permit(edit roads: Network, entry: SavedPermit) {
   // allow(slow-guard): it looks at each leg once, as the route's own check does.
-  _ = roads.add_permit(Permit {
+  id = roads.add_permit(Permit {
     name: entry.name,
     weight: entry.weight_lb,
     height: entry.height_in,
     from: entry.from,
     to: entry.to,
     route: roads.route_along(entry.from, entry.route.map(name => find_segment(roads, name))),
-    flags: entry.flags,
   })
+
+  roads.restore_flags(id, entry.flags)
 }
 
 fn find_segment(roads: Network, name: Name) -> Id<Segment> {
