@@ -95,6 +95,10 @@ pub type Network {
   claim every id: Id<Segment> {
     if @segments.get(id) is some(s) { s.start < s.end }
   }
+  // A segment's name finds that segment, so no two have the same name.
+  claim every id: Id<Segment> {
+    if @segments.has(id) { @segments.find(@segments.name_of(id)) == id }
+  }
   // Every bridge is on a segment that exists, at a milepost within its range.
   claim every id: Id<Bridge> {
     if @bridges.get(id) is some(bridge) { is_placed(bridge, @segments) }
@@ -262,6 +266,10 @@ pub fn Network.remove_segment(edit self, id: Id<Segment>) {
 }
 
 fn replace_segment(edit segments: Segments, id: Id<Segment>, name: Name, take segment: Segment) {
+  proved require segments.has(id)
+  claim has_segment(segments, id, name, segment)
+  claim every other: Id<Segment> { other == id or keeps_segment(old segments, segments, other) }
+
   if not segments.rename(id, name) { panic("check_name found the name free") }
   segments.at(id) = segment
 }

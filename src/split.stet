@@ -24,6 +24,16 @@ pub fn Network.split(edit self, id: Id<Segment>, at: Split) -> Id<Segment> {
       }
   }
 
+  // The file links records by name, so each half has the one that it was given, and the other
+  // segments keep theirs.
+  claim if succeeds {
+    @segments.name_of(id) == at.earlier_name
+      and @segments.name_of(result) == at.later_name
+      and every other: Id<Segment> {
+        other == id or other == result or keeps_segment(old @segments, @segments, other)
+      }
+  }
+
   // A bridge at or past the split point goes to the later half. Nothing else about a bridge
   // changes.
   claim if succeeds {
@@ -114,6 +124,10 @@ fn Network.check_split(self, id: Id<Segment>, at: Split) {
 
 fn divide(edit segments: Segments, id: Id<Segment>, at: Split) -> Id<Segment> {
   proved require may_split(segments, id, at)
+  claim segments.name_of(id) == at.earlier_name and segments.name_of(result) == at.later_name
+  claim every other: Id<Segment> {
+    other == id or other == result or keeps_segment(old segments, segments, other)
+  }
 
   whole = segments.at(id)
   replace_segment(edit segments, id, at.earlier_name, Segment {
