@@ -42,6 +42,7 @@ pub type Refusal =
   | no_route
   | gap(junction: Text, next: Text)
   | wrong_end(reached: Text, wanted: Text)
+  | against_loop(Text)
   | not_inside(Segment)
   | own_end(Text)
   | same_names
@@ -57,6 +58,7 @@ pub Refusal is Shown {
       :no_route => "A route needs at least one segment."
       :gap(junction, next) => "The route is at {junction}, which {next} doesn't lead on from."
       :wrong_end(reached, wanted) => "The route ends at {reached}, not at {wanted}."
+      :against_loop(name) => "{name} is a loop, so it's driven with its mileposts."
       :not_inside(segment) => "The split has to be inside {segment.range_text()}, not at an end."
       :own_end(junction) => "{junction} is already an end of this segment."
       :same_names => "The two halves need different names."
@@ -109,6 +111,10 @@ pub type Network {
       is_chain(permit.route, permit.from, permit.to, @segments)
     }
   }
+  // The file leaves out each leg's direction, which on a loop couldn't be worked out again.
+  claim every id: Id<Permit> {
+    if @permits.get(id) is some(permit) { takes_loops_forward(permit.route, @segments) }
+  }
   // A flag stays until it's cleared.
   claim every method except [clear_flags] {
     every id: Id<Permit> {
@@ -140,6 +146,17 @@ spec fn is_chain(route: [Leg], from: Str, to: Str, segments: Segments) -> Bool {
       left_at(route[i - 1], segments) == entered_at(route[i], segments)
     }
     and left_at(route[route.size - 1], segments) == to
+}
+
+spec fn takes_loops_forward(route: [Leg], segments: Segments) -> Bool {
+  every leg in route {
+    if leg.is_reversed { entered_at(leg, segments) != left_at(leg, segments) }
+  }
+}
+
+spec fn has_valid_route(permit: Permit, segments: Segments) -> Bool {
+  is_chain(permit.route, permit.from, permit.to, segments)
+    and takes_loops_forward(permit.route, segments)
 }
 
 spec fn entered_at(leg: Leg, segments: Segments) -> Str {
@@ -332,7 +349,7 @@ fn Network.check_bridge(self, bridge: Bridge) {
 // A new permit has no flags, since no split has touched it yet.
 pub fn Network.add_permit(edit self, take permit: Permit) -> Id<Permit> {
   require every leg in permit.route { @segments.has(leg.segment) }
-  claim succeeds == is_chain(permit.route, permit.from, permit.to, old @segments)
+  claim succeeds == has_valid_route(permit, old @segments)
   claim if fails { identical(self, old self) }
   claim never panics
   claim if succeeds {
@@ -348,7 +365,7 @@ pub fn Network.add_permit(edit self, take permit: Permit) -> Id<Permit> {
 // The permit keeps the flags that it had, since changing it isn't the same as reviewing it.
 pub fn Network.update_permit(edit self, id: Id<Permit>, take permit: Permit) {
   require @permits.has(id), every leg in permit.route { @segments.has(leg.segment) }
-  claim succeeds == is_chain(permit.route, permit.from, permit.to, old @segments)
+  claim succeeds == has_valid_route(permit, old @segments)
   claim if fails { identical(self, old self) }
   claim never panics
   claim if succeeds {
@@ -369,7 +386,7 @@ pub fn Network.remove_permit(edit self, id: Id<Permit>) {
 
 fn Network.check_route(self, permit: Permit) {
   require every leg in permit.route { @segments.has(leg.segment) }
-  claim succeeds == is_chain(permit.route, permit.from, permit.to, @segments)
+  claim succeeds == has_valid_route(permit, @segments)
 
   if permit.route.is_empty() { fail Refusal.no_route }
   var junction: Str = permit.from
@@ -380,7 +397,13 @@ fn Network.check_route(self, permit: Permit) {
       is_chain(permit.route[..index], permit.from, junction, @segments)
     }
 
+    invariant takes_loops_forward(permit.route[..index], @segments)
+
     segment = @segments.at(leg.segment)
+    if leg.is_reversed and segment.from == segment.to and segment.from == junction {
+      fail Refusal.against_loop(@segments.name_of(leg.segment))
+    }
+
     if segment.entry(leg.is_reversed) != junction {
       fail Refusal.gap(junction, @segments.name_of(leg.segment))
     }
@@ -394,8 +417,29 @@ fn Network.check_route(self, permit: Permit) {
 // Works out which way a load that sets out at `from` travels each of these segments. If they don't
 // join up, `add_permit` refuses the route.
 pub fn Network.route_along(self, from: Str, segments: [Id<Segment>]) -> List<Leg> {
+  claim runs_along(result, segments)
+
+  // If a permit could take these segments at all, this is its route, direction for direction.
+  claim every permit: Permit {
+    if permit.from == from
+        and runs_along(permit.route, segments)
+        and has_valid_route(permit, @segments) {
+      result == permit.route
+    }
+  }
+
   var route = List<Leg>(), junction = from
-  for id in segments {
+  for index, id in segments {
+    invariant runs_along(route, segments[..index])
+    invariant junction == if index == 0 { from } else { left_at(route[index - 1], @segments) }
+    invariant every permit: Permit {
+      if permit.from == from
+          and runs_along(permit.route, segments)
+          and has_valid_route(permit, @segments) {
+        route == permit.route[..index]
+      }
+    }
+
     segment = @segments.at(id)
     is_reversed = segment.from != junction
     route.push(Leg { segment: id, is_reversed })
@@ -403,6 +447,10 @@ pub fn Network.route_along(self, from: Str, segments: [Id<Segment>]) -> List<Leg
   }
 
   route
+}
+
+spec fn runs_along(route: [Leg], segments: [Id<Segment>]) -> Bool {
+  route.size == segments.size and every index, leg in route { leg.segment == segments[index] }
 }
 
 // Marks a permit as reviewed.

@@ -148,3 +148,11 @@ test "a copy of a flagged permit isn't flagged" {
   id = roads.add_permit(original)
   expect original.is_flagged() and not roads.permits.at(id).is_flagged()
 }
+
+test "a loop can't be driven against its mileposts, which the file couldn't record" {
+  var roads = Network.new()
+  ring = roads.add_segment("Ring", Segment { from: "A", to: "A", start: 0, end: 9 })
+  route: List<Leg> = [Leg { segment: ring, is_reversed: true }]
+  permit = Permit { name: "P", weight: 1, height: 1, from: "A", to: "A", route }
+  expect roads.add_permit(permit) fails Refusal.against_loop("Ring")
+}

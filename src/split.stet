@@ -65,6 +65,7 @@ pub fn Network.split(edit self, id: Id<Segment>, at: Split) -> Id<Segment> {
   move_bridges(edit @bridges, id, later, at.milepost)
   reroute_permits(edit @permits, id, later, new_flag)
   proof chains_survive(old @permits, old @segments, @segments, id, later)
+  proof loops_stay_forward(old @permits, old @segments, @segments, id, later)
   later
 }
 
@@ -202,6 +203,8 @@ spec fn is_divided(
     and first.from == whole.from
     and first.to == second.from
     and second.to == whole.to
+    and first.from != first.to
+    and second.from != second.to
     and every other: Id<Segment> {
       other == earlier or other == later or after.get(other) == before.get(other)
     }
@@ -241,5 +244,39 @@ proof fn chain_survives(
   if route.size > 1 {
     last_junction = entered_at(route[route.size - 1], before)
     chain_survives(route[..route.size - 1], from, last_junction, before, after, earlier, later)
+  }
+}
+
+proof fn loops_stay_forward(
+  permits: IdMap<Permit>,
+  before: Segments,
+  after: Segments,
+  earlier: Id<Segment>,
+  later: Id<Segment>,
+) {
+  require is_divided(before, after, earlier, later)
+  claim every id: Id<Permit> {
+    if permits.get(id) is some(p) and takes_loops_forward(p.route, before) {
+      takes_loops_forward(over_both_halves(p.route, earlier, later), after)
+    }
+  } by {
+    if permits.get(id) is some(p) and takes_loops_forward(p.route, before) {
+      route_stays_forward(p.route, before, after, earlier, later)
+    }
+  }
+}
+
+proof fn route_stays_forward(
+  route: [Leg],
+  before: Segments,
+  after: Segments,
+  earlier: Id<Segment>,
+  later: Id<Segment>,
+) {
+  require is_divided(before, after, earlier, later), takes_loops_forward(route, before)
+  claim takes_loops_forward(over_both_halves(route, earlier, later), after)
+
+  if route.size > 0 {
+    route_stays_forward(route[..route.size - 1], before, after, earlier, later)
   }
 }
