@@ -1,3 +1,5 @@
+import random
+import ./drawn { contents, draw_change, drawn_network }
 import ./network { Split }
 import ./samples { sample_json, segment_named }
 
@@ -85,4 +87,14 @@ test "a route around a ring road keeps its direction through a split and a save"
   })
 
   expect decode(encode(roads).bytes).permits.values == roads.permits.values
+}
+
+test "a drawn network reads back the same, and so do later changes to what was read" (seed: u64) {
+  var roads = drawn_network(seed), rng = random.new(seed)
+  for step in 100..105 {
+    loaded = decode(encode(roads).bytes)
+    expect contents(loaded) == contents(roads)
+    roads = loaded
+    draw_change(edit roads, edit rng, step)
+  }
 }

@@ -1,5 +1,6 @@
 // A Session runs the view with no terminal.
 import system { FakeDisk }
+import ./drawn { contents }
 import ./network { Network }
 import ./network_file
 import ./samples { flagged, route_names, sample_json }
@@ -312,6 +313,7 @@ table Action | keys: Str {
   split_high | "1s32\r"
   review     | "nc"
   add_road   | "1aSpur\tReno\tMine\t0\t40\r"
+  add_loop   | "1aA ring\tReno\tReno\t0\t40\r"
   add_bridge | "2aCanal\t\t32\t9\t9'\r"
   add_permit | "3aP\t9\t9'\tReno\t\r\r\t\r"
   rename     | "e!\r"
@@ -326,15 +328,16 @@ test "whatever two clerks do, the one who saved last sees exactly what's in the 
   for (is_second, action) in steps.first_items(25) {
     edit clerk = clerks[Int(is_second)]
     file_before = Fs.files["roads.json"]
-    shown_before = network_file.encode(clerk.app.store.roads)
-    saved_before = network_file.encode(saved())
+    shown_before = contents(clerk.app.store.roads)
+    saved_before = contents(saved())
     _ = clerk.press(action.keys)
     _ = clerk.press(escape)
 
-    shown = network_file.encode(clerk.app.store.roads)
-    if shown != shown_before { expect shown == network_file.encode(saved()) }
+    shown = contents(clerk.app.store.roads)
+    if shown != shown_before { expect shown == contents(saved()) }
     if Fs.files["roads.json"] != file_before {
-      expect Fs.files["roads.json"] == shown and shown_before == saved_before
+      expect Fs.files["roads.json"] == network_file.encode(clerk.app.store.roads)
+      expect shown == contents(saved()) and shown_before == saved_before
     }
   }
 }
@@ -355,5 +358,5 @@ test "no keys or clicks cause a panic, on a screen of any size, even in an empty
     _ = clerk.press("")
   }
 
-  expect network_file.encode(clerk.app.store.roads) == network_file.encode(saved())
+  expect contents(clerk.app.store.roads) == contents(saved())
 }
