@@ -1,8 +1,10 @@
 // The network as JSON. Records refer to segments by name, so that people can read and edit it.
+part file_proofs
+
 import idmap { Id }
 import json { Json }
 import ./measures { Inches, Milepost, Name, Pounds }
-import ./network { Bridge, Flag, Network, Permit, Segment }
+import ./network { Bridge, Flag, Network, Permit, Segment, Segments }
 
 data Saved {
   segments: List<SavedSegment> = [],
@@ -45,14 +47,16 @@ UnknownSegment is Shown {
   fn text(self) -> Text { "There's no segment named {@name}." }
 }
 
-pub fn encode(roads: Network) -> Text {
-  saved = Saved {
+pub fn encode(roads: Network) -> Text { json.pretty(json.encode(to_saved(roads))) + "\n" }
+
+fn to_saved(roads: Network) -> Saved {
+  claim describes(result, roads)
+
+  Saved {
     segments: roads.segments.by_id.ids().map(id => saved_segment(roads, id)),
     bridges: roads.bridges.values.map(bridge => saved_bridge(roads, bridge)),
     permits: roads.permits.values.map(permit => saved_permit(roads, permit)),
   }
-
-  json.pretty(json.encode(saved)) + "\n"
 }
 
 fn saved_segment(roads: Network, id: Id<Segment>) -> SavedSegment {
@@ -82,19 +86,34 @@ fn saved_permit(roads: Network, permit: Permit) -> SavedPermit {
   }
 }
 
-// Each record goes through the same checks as one that a clerk adds.
 pub fn decode(bytes: [u8]) -> Network {
   saved = json.decode_strict<Saved>(bytes) catch e { fail Invalid { reason: describe(e, bytes) } }
+  from_saved(saved)
+}
+
+// Each record goes through the same checks as one that a clerk adds.
+fn from_saved(saved: Saved) -> Network {
+  claim if succeeds { describes(saved, result) }
+
   var roads = Network.new()
-  for entry in saved.segments {
+  for done, entry in saved.segments {
+    invariant lists_segments(saved.segments[..done], roads.segments)
+    invariant roads.bridges.size() == 0 and roads.permits.size() == 0
+
     load_segment(edit roads, entry) catch e { fail Invalid { reason: "segment {entry.name}: {e}" } }
   }
 
-  for entry in saved.bridges {
+  for done, entry in saved.bridges {
+    invariant lists_segments(saved.segments, roads.segments)
+    invariant lists_bridges(saved.bridges[..done], roads) and roads.permits.size() == 0
+
     load_bridge(edit roads, entry) catch e { fail Invalid { reason: "bridge {entry.name}: {e}" } }
   }
 
-  for entry in saved.permits {
+  for done, entry in saved.permits {
+    invariant lists_segments(saved.segments, roads.segments)
+    invariant lists_bridges(saved.bridges, roads) and lists_permits(saved.permits[..done], roads)
+
     load_permit(edit roads, entry) catch e { fail Invalid { reason: "permit {entry.name}: {e}" } }
   }
 
@@ -113,6 +132,14 @@ fn load_segment(edit roads: Network, entry: SavedSegment) {
 }
 
 fn load_bridge(edit roads: Network, entry: SavedBridge) {
+  claim identical(roads.segments, old roads.segments)
+    and identical(roads.permits, old roads.permits)
+  claim if succeeds {
+    roads.bridges.values.last() is some(bridge)
+      and roads.bridges.values == old roads.bridges.values + [bridge]
+      and describes_bridge(entry, bridge, roads.segments)
+  }
+
   _ = roads.add_bridge(Bridge {
     name: entry.name,
     segment: find_segment(roads, entry.segment),
@@ -123,6 +150,14 @@ fn load_bridge(edit roads: Network, entry: SavedBridge) {
 }
 
 fn load_permit(edit roads: Network, entry: SavedPermit) {
+  claim identical(roads.segments, old roads.segments)
+    and identical(roads.bridges, old roads.bridges)
+  claim if succeeds {
+    roads.permits.values.last() is some(permit)
+      and roads.permits.values == old roads.permits.values + [permit]
+      and describes_permit(entry, permit, roads.segments)
+  }
+
   // allow(slow-guard): it looks at each leg once, as the route's own check does.
   id = roads.add_permit(Permit {
     name: entry.name,
