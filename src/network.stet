@@ -154,7 +154,7 @@ spec fn takes_loops_forward(route: [Leg], segments: Segments) -> Bool {
   }
 }
 
-spec fn has_valid_route(permit: Permit, segments: Segments) -> Bool {
+pub spec fn has_valid_route(permit: Permit, segments: Segments) -> Bool {
   is_chain(permit.route, permit.from, permit.to, segments)
     and takes_loops_forward(permit.route, segments)
 }
@@ -449,7 +449,7 @@ pub fn Network.route_along(self, from: Str, segments: [Id<Segment>]) -> List<Leg
   route
 }
 
-spec fn runs_along(route: [Leg], segments: [Id<Segment>]) -> Bool {
+pub spec fn runs_along(route: [Leg], segments: [Id<Segment>]) -> Bool {
   route.size == segments.size and every index, leg in route { leg.segment == segments[index] }
 }
 

@@ -4,7 +4,7 @@ part file_proofs
 import idmap { Id }
 import json { Json }
 import ./measures { Inches, Milepost, Name, Pounds }
-import ./network { Bridge, Flag, Network, Permit, Segment, Segments }
+import ./network { Bridge, Flag, Leg, Network, Permit, Segment, Segments }
 
 data Saved {
   segments: List<SavedSegment> = [],
@@ -45,6 +45,49 @@ data UnknownSegment { name: Text }
 
 UnknownSegment is Shown {
   fn text(self) -> Text { "There's no segment named {@name}." }
+}
+
+// No record that's saved is refused when it's read, and what's read is the same network.
+// That the strict JSON reader accepts the indented text is only tested.
+pub proof fn reads_back(roads: Network) {
+  claim if to_saved(roads) returns saved { not from_saved(saved) fails _ }
+  claim if decode(encode(roads).bytes) returns loaded { is_same_network(loaded, roads) }
+
+  if decode(encode(roads).bytes) returns loaded {
+    same_entries_same_network(to_saved(roads), loaded, roads)
+  }
+}
+
+// Ids aren't saved, so this compares the records in order, and their links by name.
+spec fn is_same_network(a: Network, b: Network) -> Bool {
+  a.segments.by_id.values == b.segments.by_id.values
+    and a.bridges.size() == b.bridges.size()
+    and a.permits.size() == b.permits.size()
+    and every i in 0..a.segments.by_id.size() {
+      is_same_link(a, a.segments.by_id.id_at(i), b, b.segments.by_id.id_at(i))
+    }
+    and every i, bridge in a.bridges.values { is_same_bridge(a, bridge, b, b.bridges.values[i]) }
+    and every i, permit in a.permits.values { is_same_permit(a, permit, b, b.permits.values[i]) }
+}
+
+spec fn is_same_link(a: Network, in_a: Id<Segment>, b: Network, in_b: Id<Segment>) -> Bool {
+  a.segments.has(in_a)
+    and b.segments.has(in_b)
+    and a.segments.name_of(in_a) == b.segments.name_of(in_b)
+}
+
+spec fn is_same_bridge(a: Network, in_a: Bridge, b: Network, in_b: Bridge) -> Bool {
+  in_a == Bridge { ..in_b, segment: in_a.segment }
+    and is_same_link(a, in_a.segment, b, in_b.segment)
+}
+
+spec fn is_same_permit(a: Network, in_a: Permit, b: Network, in_b: Permit) -> Bool {
+  in_a == Permit { ..in_b, route: in_a.route }
+    and in_a.route.size == in_b.route.size
+    and every i, leg in in_a.route {
+      leg.is_reversed == in_b.route[i].is_reversed
+        and is_same_link(a, leg.segment, b, in_b.route[i].segment)
+    }
 }
 
 pub fn encode(roads: Network) -> Text { json.pretty(json.encode(to_saved(roads))) + "\n" }
@@ -94,6 +137,9 @@ pub fn decode(bytes: [u8]) -> Network {
 // Each record goes through the same checks as one that a clerk adds.
 fn from_saved(saved: Saved) -> Network {
   claim if succeeds { describes(saved, result) }
+  claim every original: Network {
+    if describes(saved, original) { succeeds }
+  }
 
   var roads = Network.new()
   for done, entry in saved.segments {
@@ -103,7 +149,12 @@ fn from_saved(saved: Saved) -> Network {
     load_segment(edit roads, entry) catch e { fail Invalid { reason: "segment {entry.name}: {e}" } }
   }
 
+  proof entries_fit(saved, roads.segments)
   for done, entry in saved.bridges {
+    invariant every original: Network {
+      if describes(saved, original) { all_fit(saved, roads.segments) }
+    }
+
     invariant lists_segments(saved.segments, roads.segments)
     invariant lists_bridges(saved.bridges[..done], roads) and roads.permits.size() == 0
 
@@ -111,6 +162,10 @@ fn from_saved(saved: Saved) -> Network {
   }
 
   for done, entry in saved.permits {
+    invariant every original: Network {
+      if describes(saved, original) { all_fit(saved, roads.segments) }
+    }
+
     invariant lists_segments(saved.segments, roads.segments)
     invariant lists_bridges(saved.bridges, roads) and lists_permits(saved.permits[..done], roads)
 
@@ -132,6 +187,7 @@ fn load_segment(edit roads: Network, entry: SavedSegment) {
 }
 
 fn load_bridge(edit roads: Network, entry: SavedBridge) {
+  claim if bridge_fits(entry, old roads.segments) { succeeds }
   claim identical(roads.segments, old roads.segments)
     and identical(roads.permits, old roads.permits)
   claim if succeeds {
@@ -150,6 +206,7 @@ fn load_bridge(edit roads: Network, entry: SavedBridge) {
 }
 
 fn load_permit(edit roads: Network, entry: SavedPermit) {
+  claim if permit_fits(entry, old roads.segments) { succeeds }
   claim identical(roads.segments, old roads.segments)
     and identical(roads.bridges, old roads.bridges)
   claim if succeeds {

@@ -98,3 +98,31 @@ test "a drawn network reads back the same, and so do later changes to what was r
     draw_change(edit roads, edit rng, step)
   }
 }
+
+test "the reader accepts what's written, whatever the names and numbers" (
+  name: Name,
+  from: Name,
+  to: Name,
+  start: Milepost,
+  end: Milepost,
+  weight: Pounds,
+  height: Inches,
+  flags: List<Flag>,
+) {
+  if start == end { return }
+  var roads = Network.new()
+  segment =
+    roads.add_segment(name, Segment { from, to, start: min(start, end), end: max(start, end) })
+  _ = roads.add_bridge(Bridge {
+    name,
+    segment,
+    milepost: end,
+    max_weight: weight,
+    max_height: height,
+  })
+
+  route = roads.route_along(to, [segment])
+  permit = roads.add_permit(Permit { name, weight, height, from: to, to: from, route })
+  roads.restore_flags(permit, flags)
+  expect contents(decode(encode(roads).bytes)) == contents(roads)
+}
