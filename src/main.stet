@@ -21,6 +21,7 @@ Options is cli.Cli { file as "FILE" }
 
 // The only way to write a file is the one that refuses to overwrite someone else's change.
 claim never uses files except [file_changes.snapshot, file_changes.Snapshot.replace_if_unchanged]
+claim never uses file_changes.Snapshot.replace_if_unchanged except [Store.save]
 
 // Flags come only from a split or from the file, and only the action behind `c` clears them.
 claim never uses Network.restore_flags except [network_file.decode]

@@ -13,6 +13,20 @@ pub type Store {
 
 // A missing file is an empty network, and the first save creates it.
 pub fn Store.open(path: Path) -> Store {
+  // The network comes from the very bytes that a save will expect to find.
+  claim if succeeds {
+    result.path == path and any file_changes.snapshot(read_from, _) returned seen {
+      read_from == path and result.seen.bytes == seen.bytes
+    }
+  }
+
+  claim if succeeds {
+    match result.seen.bytes {
+      some(bytes) => identical(result.roads.value, network_file.decode(bytes))
+      none => identical(result.roads.value, Network.new())
+    }
+  }
+
   seen = file_changes.snapshot(path)
   roads = if seen.bytes is some(bytes) { network_file.decode(bytes) } else { Network.new() }
   Store { path, roads: Frozen.of(roads), seen: Frozen.of(seen) }
@@ -22,7 +36,21 @@ pub fn Store.has_file(self) -> Bool { @seen.bytes is not none }
 
 // Fails with `changed` if someone else has changed the file since it was seen here.
 pub fn Store.save(edit self, take roads: Frozen<Network>) {
-  claim if succeeds { Snapshot.replace_if_unchanged returned _ }
+  // It writes only this network, to this file, and over the version that it last saw.
+  claim before Snapshot.replace_if_unchanged(expected, path, bytes) {
+    expected.bytes == old @seen.bytes
+      and path == old @path
+      and bytes == network_file.encode(old roads).bytes
+  }
+
+  // It then holds the network that it wrote, and the next save will expect those bytes.
+  claim succeeds == Snapshot.replace_if_unchanged returned _
+  claim if succeeds {
+    identical(@roads, old roads)
+      and @seen.bytes == network_file.encode(@roads).bytes
+      and @path == old @path
+  }
+
   claim if fails { identical(self, old self) }
 
   bytes = network_file.encode(roads).into_bytes()
