@@ -85,6 +85,21 @@ pub fn App.is_flagged(self, record: Record) -> Bool {
 
 // Selects another flagged permit. From another tab, it starts at the first or the last.
 pub fn App.go_to_flagged(edit self, direction: Direction) {
+  spec was = (old @listings)[Int(Tab.permits)]
+  spec is_current = was.selected < was.rows.size
+    and every record in was.rows { record is :permit(id) and (old @store).roads.permits.has(id) }
+  claim identical(@store, old @store) and @listings[Int(Tab.permits)].rows == was.rows
+
+  // If the list has a flagged permit, it goes to one, and passes over none on the way.
+  claim every row, record in was.rows {
+    if is_current and needs_review(record, @store.roads) {
+      @tab is :permits
+        and @selected() is some(found)
+        and needs_review(found, @store.roads)
+        and comes_no_later(@listing().selected, row, was, old @tab, direction)
+    }
+  }
+
   permits = @listings[Int(Tab.permits)]
   found = match (@tab, direction) {
     (:permits, _) => permits.nearest(direction, record => @is_flagged(record))
@@ -95,6 +110,26 @@ pub fn App.go_to_flagged(edit self, direction: Direction) {
   row = found else return
   @tab = :permits
   @listing().selected = row
+}
+
+spec fn needs_review(record: Record, roads: Network) -> Bool {
+  record is :permit(id) and roads.permits.get(id) is some(permit) and permit.flags.size > 0
+}
+
+spec fn comes_no_later(
+  row: Int,
+  other: Int,
+  permits: Listing,
+  from: Tab,
+  direction: Direction,
+) -> Bool {
+  if from is :permits {
+    permits.distance_to(row, direction) <= permits.distance_to(other, direction)
+  } else if direction is :next {
+    row <= other
+  } else {
+    row >= other
+  }
 }
 
 // The selection stays put, so that a key that's held down can't clear a permit unseen.

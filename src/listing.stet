@@ -39,6 +39,10 @@ pub type Listing {
 }
 
 pub fn Listing.new(roads: Network, tab: Tab) -> Listing {
+  claim if tab is :permits {
+    every id: Id<Permit> { result.rows.has(:permit(id)) == roads.permits.has(id) }
+  }
+
   unsorted = match tab {
     :segments => roads.segments.by_id.ids().map(id => Record.segment(id))
     :bridges => roads.bridges.ids().map(id => Record.bridge(id))
@@ -50,6 +54,8 @@ pub fn Listing.new(roads: Network, tab: Tab) -> Listing {
 
 // Lists these records in order of name.
 pub fn Listing.of(roads: Network, unsorted: [Record]) -> Listing {
+  claim every record: Record { result.rows.has(record) == unsorted.has(record) }
+
   var keyed = unsorted.map(record => (unicode.lower(record.name_in(roads)), record))
   keyed.sort_by(entry => entry.0[..])
   records = Frozen.of(keyed.map(entry => entry.1))
@@ -94,10 +100,29 @@ pub fn Listing.refresh(edit self, roads: Network, tab: Tab) {
 
 pub type Direction = next | previous
 
+// How many rows it is from the selected one to `row`, wrapping around. Its own is a full circle.
+pub spec fn Listing.distance_to(self, row: Int, direction: Direction) -> Int {
+  ahead = if direction is :next { row - @selected } else { @selected - row }
+  if ahead > 0 { ahead } else { ahead + @rows.size }
+}
+
 // Returns the nearest row in that direction whose record is wanted. It wraps around, so the
 // selected row comes last.
 pub fn Listing.nearest(self, direction: Direction, is_wanted: fn(Record) -> Bool) -> Size? {
+  claim if result is some(found) { found < @rows.size and is_wanted(@rows[found]) }
+
+  // It skips no row that's wanted.
+  claim every row, record in @rows {
+    if @selected < @rows.size and is_wanted(record) {
+      result is some(found) and @distance_to(found, direction) <= @distance_to(row, direction)
+    }
+  }
+
   for distance in 1..=@rows.size {
+    invariant every row, record in @rows {
+      if @selected < @rows.size and is_wanted(record) { @distance_to(row, direction) >= distance }
+    }
+
     offset = if direction is :next { distance } else { -distance }
     row = (@selected + offset).floor_mod(@rows.size)
     if is_wanted(@rows[row]) { return row }

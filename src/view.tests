@@ -1,6 +1,6 @@
 // A Session runs the view with no terminal.
 import system { FakeDisk }
-import ./drawn { contents }
+import ./drawn { contents, drawn_network }
 import ./network { Network }
 import ./network_file
 import ./samples { flagged, route_names, sample_json }
@@ -164,6 +164,64 @@ test "c clears only the selected permit, however often it's pressed" {
   expect clerk.press("{start_split}32\rnnccc").contains("Cleared the flag on P-1002")
   expect flagged(saved()) == ["P-1001", "P-1004"]
   expect clerk.press("ncncn").contains("Nothing to review") and flagged(saved()).is_empty()
+}
+
+fn clerk_with(roads: Network) -> Clerk {
+  Fs.files["roads.json"] = network_file.encode(roads).into_bytes()
+  Clerk.new()
+}
+
+// Returns where the selected permit is in the file, since permits may share a name.
+fn Clerk.selected_permit(self) -> Int {
+  some(:permit(id)) = @app.selected() else panic("no permit is selected")
+  @app.store.roads.permits.position_of(id)
+}
+
+fn flagged_positions(roads: Network) -> List<Int> {
+  List
+    .filled_by(roads.permits.size(), at => Int(at))
+    .filter(at => roads.permits.values[at].is_flagged())
+}
+
+// Where the clerk is when the review begins.
+table Start   | keys: Str {
+  another_tab | ""
+  second_row  | "3\x1b[B"
+  after_find  | "3/P-3\r"
+  no_match    | "3/zzz\r"
+}
+
+test "n or p goes once round every flagged permit of a drawn network" (
+  seed: u64,
+  start: Start,
+  is_forward: Bool,
+) {
+  roads = drawn_network(seed)
+  wanted = flagged_positions(roads)
+  var clerk = clerk_with(roads), visited = List<Int>()
+  _ = clerk.press(start.keys)
+  for _ in wanted {
+    expect clerk.press(if is_forward { "n" } else { "p" }).contains("Flagged: ")
+    visited.push(clerk.selected_permit())
+  }
+
+  expect visited.sorted() == wanted
+}
+
+test "a review of a drawn network clears one flagged permit at a time, until none is left" (
+  seed: u64,
+) {
+  roads = drawn_network(seed)
+  var clerk = clerk_with(roads), left = flagged_positions(roads)
+  while not left.is_empty() {
+    _ = clerk.press("n")
+    shown = clerk.selected_permit()
+    _ = left.remove(left.find(shown) else panic("n went to a permit that isn't flagged"))
+    _ = clerk.press("c")
+    expect flagged_positions(saved()) == left and clerk.selected_permit() == shown
+  }
+
+  expect clerk.press("").contains("Nothing to review")
 }
 
 test "c doesn't clear a flag that another clerk has added meanwhile" {
