@@ -28,6 +28,9 @@ fn of_segment(roads: Network, id: Id<Segment>) -> List<Run> {
 // Has what a clerk needs to re-check a permit: why it's flagged, and each bridge that the load
 // meets.
 fn of_permit(roads: Network, id: Id<Permit>) -> List<Run> {
+  // Every bridge on the route has its line, which `crossing` marks if the load is over a limit.
+  claim every leg in roads.permits.at(id).route { shows_bridges(result, roads, id, leg.segment) }
+
   permit = roads.permits.at(id)
   var lines = permit.flags.map(flag => Run {
     text: "Flagged: {flag.segment} was split at milepost {milepost_text(flag.milepost)}",
@@ -37,20 +40,35 @@ fn of_permit(roads: Network, id: Id<Permit>) -> List<Run> {
   lines.push(Run { text: "Load: {weight_text(permit.weight)}, {height_text(permit.height)} high" })
   used = Set.of(permit.route.map(leg => leg.segment))
   bridges = roads.bridges.values.filter(bridge => used.has(bridge.segment))
-  for leg in permit.route {
+  for done, leg in permit.route {
+    invariant every passed in permit.route[..done] {
+      shows_bridges(lines, roads, id, passed.segment)
+    }
+
     segment = roads.segments.at(leg.segment)
     ends = "{segment.entry(leg.is_reversed)} to {segment.exit(leg.is_reversed)}"
     lines.push(Run { text: "{roads.segments.name_of(leg.segment)}: {ends}", style: heading_style })
 
     var met = bridges.filter(bridge => bridge.segment == leg.segment)
     met.sort_by(bridge => if leg.is_reversed { -bridge.milepost } else { bridge.milepost })
-    for bridge in met { lines.push(crossing(permit, bridge)) }
+    lines.append(met.map(bridge => crossing(permit, bridge)))
   }
 
   lines
 }
 
+spec fn shows_bridges(lines: [Run], roads: Network, id: Id<Permit>, segment: Id<Segment>) -> Bool {
+  every bridge in roads.bridges.values {
+    if bridge.segment == segment { lines.has(crossing(roads.permits.at(id), bridge)) }
+  }
+}
+
 fn crossing(permit: Permit, bridge: Bridge) -> Run {
+  spec is_over = permit.weight > bridge.max_weight or permit.height > bridge.max_height
+  claim (result.style == over_limit_style) == is_over
+  claim result.text.starts_with("  TOO ") == is_over
+  claim result.text.ends_with(bridge_text(bridge))
+
   warning = over_limit(permit.weight > bridge.max_weight, permit.height > bridge.max_height)
     else return Run { text: bridge_text(bridge) }
 

@@ -1,3 +1,4 @@
+import ./drawn { drawn_network }
 import ./measures { Inches, Pounds }
 import ./samples { sample, segment_named }
 
@@ -40,4 +41,41 @@ test warning_at_vista {
   160_001, 198 => "TOO HEAVY"
   160_000, 199 => "TOO TALL"
   160_001, 199 => "TOO HEAVY AND TALL"
+}
+
+// Drives the route a mile at a time, and notes each bridge's name and what's wrong there.
+fn driver_log(roads: Network, permit: Permit) -> List<(Text, Bool, Bool)> {
+  var log = List<(Text, Bool, Bool)>()
+  for leg in permit.route {
+    segment = roads.segments.at(leg.segment)
+    first = segment.start.units / 1000
+    last = segment.end.units / 1000
+    for driven in 0..=last - first {
+      mile = if leg.is_reversed { last - driven } else { first + driven }
+      for bridge in roads.bridges.values {
+        if bridge.segment != leg.segment or bridge.milepost.units != mile * 1000 { continue }
+        log.push(
+          (bridge.name, bridge.max_weight < permit.weight, bridge.max_height < permit.height)
+        )
+      }
+    }
+  }
+
+  log
+}
+
+test "in a drawn network, a permit marks just the bridges that its load is over, at each crossing" (
+  seed: u64,
+) {
+  roads = drawn_network(seed)
+  for id in roads.permits.ids() {
+    lines = of(roads, :permit(id)).filter(line => line.text.contains("  MP "))
+    log = driver_log(roads, roads.permits.at(id))
+    expect lines.size == log.size
+    for at, (name, is_too_heavy, is_too_tall) in log {
+      expect lines[at].text.contains("  {name} (")
+      expect lines[at].text.contains("HEAVY") == is_too_heavy
+      expect lines[at].text.contains("TALL") == is_too_tall
+    }
+  }
 }
