@@ -95,9 +95,11 @@ fn details_panel(app: App) {
   name = app.selected().map(record => record.name_in(app.store.roads)) else ""
   lines = app.selected().map(record => details.of(app.store.roads, record)) else []
 
-  // Naming the list after the record makes each record's details start at the top.
+  // Naming the list after the record makes each record's details start at the top. Its name alone
+  // won't do, since two permits may share one.
+  list_name = app.selected().map(record => "details of {record} {name}") else "no details"
   ui.panel(name, height: :percent(50), padding: (1, 0), () => {
-    ui.scroll_list("details of {name}", lines.size, takes_focus: app.search is none, index => {
+    ui.scroll_list(list_name, lines.size, takes_focus: app.search is none, index => {
       ui.label(lines[index].text, style: lines[index].style)
     })
   })

@@ -1,7 +1,7 @@
 // A Session runs the view with no terminal.
 import system { FakeDisk }
 import ./drawn { contents, drawn_network }
-import ./network { Network }
+import ./network { Network, Permit, Segment }
 import ./network_file
 import ./samples { flagged, route_names, sample_json }
 import ./store { Store }
@@ -417,4 +417,18 @@ test "no keys or clicks cause a panic, on a screen of any size, even in an empty
   }
 
   expect contents(clerk.app.store.roads) == contents(saved())
+}
+
+test "a permit's details start at the top, even after another of the same name" {
+  var roads = Network.new()
+  road = roads.add_segment("Road", Segment { from: "A", to: "B", start: 0, end: 9 })
+  route = roads.route_along("A", List.filled(20, road))
+  for _ in 0..2 {
+    _ = roads.add_permit(Permit { name: "P", weight: 1, height: 1, from: "A", to: "A", route })
+  }
+
+  var clerk = clerk_with(roads)
+  expect clerk.press("s5\rn").contains("Flagged: Road")
+  expect not clerk.press("\t{down}{down}").contains("Flagged: Road")
+  expect clerk.press("n").contains("Flagged: Road")
 }
