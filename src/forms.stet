@@ -55,7 +55,7 @@ fn SplitForm.apply(self, edit roads: Network) -> Outcome {
   defaults = @default_names(roads)
   at = Split {
     milepost: read_milepost("milepost", @milepost),
-    junction: name_or(@junction, defaults.junction),
+    junction: Name.of(junction_in(roads, @junction)) else Name(defaults.junction),
     earlier_name: name_or(@earlier_name, defaults.earlier),
     later_name: name_or(@later_name, defaults.later),
   }
@@ -88,10 +88,10 @@ pub fn SegmentForm.of(roads: Network, id: Id<Segment>) -> SegmentForm {
 }
 
 fn SegmentForm.apply(self, edit roads: Network) -> Outcome {
-  name = read_name("name", @name)
+  name = read_name(@name, @id.map(id => Record.segment(id).name_in(roads)))
   segment = Segment {
-    from: read_name("junction where it starts", @from),
-    to: read_name("junction where it ends", @to),
+    from: required("junction where it starts", junction_in(roads, @from)),
+    to: required("junction where it ends", junction_in(roads, @to)),
     start: read_milepost("start milepost", @start),
     end: read_milepost("end milepost", @end),
   }
@@ -125,7 +125,7 @@ pub fn BridgeForm.of(roads: Network, id: Id<Bridge>, take segments: Listing) -> 
 }
 
 fn BridgeForm.apply(self, edit roads: Network) -> Outcome {
-  name = read_name("name", @name)
+  name = read_name(@name, @id.map(id => Record.bridge(id).name_in(roads)))
   some(:segment(segment)) = @segments.current() else fail BadField { advice: "Choose a segment." }
   bridge = Bridge {
     name,
@@ -171,7 +171,7 @@ pub fn PermitForm.of(roads: Network, id: Id<Permit>) -> PermitForm {
 
 // Returns the junction that the route has got to so far.
 pub fn PermitForm.reached(self, roads: Network) -> Text {
-  from = unicode.trim(@from)
+  from = junction_in(roads, @from)
   last = roads.route_along(from, @route).last() else return from
   roads.segments.at(last.segment).exit(last.is_reversed)
 }
@@ -201,11 +201,11 @@ fn segments_at(roads: Network, junction: Str) -> Listing {
 }
 
 fn PermitForm.apply(self, edit roads: Network) -> Outcome {
-  name = read_name("name", @name)
+  name = read_name(@name, @id.map(id => Record.permit(id).name_in(roads)))
   weight = read_weight(@weight)
   height = read_height(@height)
-  from = read_name("junction where it starts", @from)
-  to = name_or(@to, @reached(roads))
+  from = required("junction where it starts", junction_in(roads, @from))
+  to = Name.of(junction_in(roads, @to)) else Name(@reached(roads))
   permit = Permit { name, weight, height, from, to, route: roads.route_along(from, @route) }
 
   // allow(slow-guard): it looks at each leg once, as the route's own check does.
@@ -236,8 +236,21 @@ fn changed(name: Str, record: Record) -> Outcome {
   Outcome { message: "Changed {name}.", selection: record }
 }
 
-fn read_name(field: Str, typed: Str) -> Name {
-  Name.of(unicode.trim(typed)) else fail BadField { advice: "Type the {field}." }
+// Spaces around a name are dropped, unless the record has them already, as one from a file may.
+fn read_name(typed: Str, current: Text?) -> Name {
+  required("name", if current == typed { typed } else { unicode.trim(typed) })
+}
+
+// Drops the spaces around a junction's name, unless there's a junction that has just those.
+fn junction_in(roads: Network, typed: Str) -> Str {
+  trimmed = unicode.trim(typed)
+  if trimmed == typed { return typed }
+  exists = roads.segments.by_id.values.any(segment => segment.from == typed or segment.to == typed)
+  if exists { typed } else { trimmed }
+}
+
+fn required(field: Str, name: Str) -> Name {
+  Name.of(name) else fail BadField { advice: "Type the {field}." }
 }
 
 fn name_or(typed: Str, default_name: Str) -> Name {

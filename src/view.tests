@@ -432,3 +432,14 @@ test "a permit's details start at the top, even after another of the same name" 
   expect not clerk.press("\t{down}{down}").contains("Flagged: Road")
   expect clerk.press("n").contains("Flagged: Road")
 }
+
+test "e and Enter change nothing, even in names that a clerk couldn't type" {
+  name = each("a\tb", "a\nb ", "\x1b[2J", "a\u{a0}")
+  var roads = Network.new()
+  road = roads.add_segment(name, Segment { from: name, to: "B", start: 0, end: 9 })
+  route = roads.route_along(name, [road])
+  _ = roads.add_permit(Permit { name, weight: 1, height: 1, from: name, to: "B", route })
+  var clerk = clerk_with(roads)
+  expect clerk.press("{each("1", "3")}e\r").contains("Changed")
+    and contents(saved()) == contents(roads)
+}

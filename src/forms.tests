@@ -1,0 +1,55 @@
+import ./drawn { contents, drawn_network }
+import ./listing { Tab }
+
+fn form_for(roads: Network, record: Record) -> Form {
+  match record {
+    :segment(id) => :segment(SegmentForm.of(roads, id))
+    :bridge(id) => :bridge(BridgeForm.of(roads, id, Listing.new(roads, :segments)))
+    :permit(id) => :permit(PermitForm.of(roads, id))
+  }
+}
+
+// Opens each record's form and submits it as it is.
+fn resubmitted(take roads: Network) -> Network {
+  for tab in Tab.all {
+    for record in Listing.new(roads, tab).rows.value {
+      _ = form_for(roads, record).apply(edit roads)
+    }
+  }
+
+  roads
+}
+
+test "a form that's submitted as it was opened changes nothing in a drawn network" (seed: u64) {
+  roads = drawn_network(seed)
+  expect contents(resubmitted(roads)) == contents(roads)
+}
+
+fn one_of_each(name: Name, from: Name, to: Name) -> Network {
+  var roads = Network.new()
+  _ = roads.add_segment("Unused {name}", Segment { from, to, start: 0, end: 9 })
+  segment = roads.add_segment(name, Segment { from, to, start: 0, end: 9 })
+  _ = roads.add_bridge(Bridge { name, segment, milepost: 1, max_weight: 1, max_height: 1 })
+  route = roads.route_along(from, [segment])
+  _ = roads.add_permit(Permit { name, weight: 1, height: 1, from, to, route })
+  roads
+}
+
+test "nor does it change any name that a file can hold" (name: Name, from: Name, to: Name) {
+  roads = one_of_each(name, from, to)
+  expect contents(resubmitted(roads)) == contents(roads)
+}
+
+test "a record whose names have stray spaces in the file can be edited" {
+  roads = one_of_each(" a", "Reno ", " Ely")
+  expect contents(resubmitted(roads)) == contents(roads)
+}
+
+test "spaces that a clerk types around a name are dropped" {
+  var roads = one_of_each("Road", "Reno", "Ely")
+  _ = SegmentForm { name: " Spur ", from: "Reno ", to: " Mine", start: "0", end: "1" }.apply(
+    edit roads
+  )
+  expect roads.segments.find("Spur") is some(id)
+    and roads.segments.at(id) == Segment { from: "Reno", to: "Mine", start: 0, end: 1 }
+}
