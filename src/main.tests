@@ -54,6 +54,12 @@ test "it says so if there's no terminal" with scenarios {
   })
 }
 
+test "a wrong command line exits with 2" with scenarios {
+  with_sample(() => {
+    expect run_command(each("", "roads.json extra", "--nope")).exit_code == 2
+  })
+}
+
 fn saved() -> Network {
   network_file.decode((read_file("roads.json") else panic("the file is gone")).bytes)
 }

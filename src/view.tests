@@ -400,6 +400,41 @@ test "whatever two clerks do, the one who saved last sees exactly what's in the 
   }
 }
 
+fn flag_count(roads: Network) -> Int { roads.permits.values.sum(permit => permit.flags.size) }
+
+test "in any session, flags change only as the keys say, and u retraces every saved change" (
+  steps: List<(Action, u8)>,
+) {
+  var earlier_clerk = Clerk.new()
+  _ = earlier_clerk.press("{start_split}25\r")
+  var clerk = Clerk.new(), past = List<List<Text>>()
+  for (action, luck) in steps.first_items(12) {
+    is_disk_full = luck % 4 == 3
+    Fs.free_bytes = if is_disk_full { 0 } else { 1 << 20 }
+    before = saved()
+    _ = clerk.press(action.keys)
+    _ = clerk.press(escape)
+
+    after = saved()
+    expect contents(clerk.app.store.roads) == contents(after)
+    if is_disk_full {
+      expect contents(after) == contents(before)
+    } else if action is :undo {
+      expect contents(after) == (past.pop() else contents(before))
+    } else if contents(after) != contents(before) {
+      past.push(contents(before))
+      if action is not :split_low | :split_high { expect flag_count(after) <= flag_count(before) }
+      if action is not :review | :delete { expect flag_count(after) >= flag_count(before) }
+    }
+  }
+
+  Fs.free_bytes = 1 << 20
+  for earlier in reverse past {
+    _ = clerk.press("u")
+    expect contents(saved()) == earlier
+  }
+}
+
 test "no keys or clicks cause a panic, on a screen of any size, even in an empty network" (
   columns: u8,
   rows: u8,
