@@ -111,7 +111,6 @@ proof fn entries_fit(saved: Saved, segments: Segments) {
     same_entries_agree(saved.segments, original.segments, segments)
     prove every i, entry in saved.bridges { bridge_fits(entry, segments) } by {
       prove original.bridges.get(original.bridges.id_at(i)) == original.bridges.values[i]
-      prove bridge_fits(entry, original.segments)
     }
 
     prove every i, entry in saved.permits { permit_fits(entry, segments) } by {

@@ -430,7 +430,6 @@ pub fn Network.route_along(self, from: Str, segments: [Id<Segment>]) -> List<Leg
 
   var route = List<Leg>(), junction = from
   for index, id in segments {
-    invariant runs_along(route, segments[..index])
     invariant junction == if index == 0 { from } else { left_at(route[index - 1], @segments) }
     invariant every permit: Permit {
       if permit.from == from

@@ -259,24 +259,5 @@ proof fn loops_stay_forward(
     if permits.get(id) is some(p) and takes_loops_forward(p.route, before) {
       takes_loops_forward(over_both_halves(p.route, earlier, later), after)
     }
-  } by {
-    if permits.get(id) is some(p) and takes_loops_forward(p.route, before) {
-      route_stays_forward(p.route, before, after, earlier, later)
-    }
-  }
-}
-
-proof fn route_stays_forward(
-  route: [Leg],
-  before: Segments,
-  after: Segments,
-  earlier: Id<Segment>,
-  later: Id<Segment>,
-) {
-  require is_divided(before, after, earlier, later), takes_loops_forward(route, before)
-  claim takes_loops_forward(over_both_halves(route, earlier, later), after)
-
-  if route.size > 0 {
-    route_stays_forward(route[..route.size - 1], before, after, earlier, later)
   }
 }
