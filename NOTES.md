@@ -10,11 +10,13 @@
 2. A split leaves each bridge at its milepost, on the correct half. A bridge exactly at the split point goes to the later half.
 3. Every permit's route is a connected chain of segments from its start to its end, and a split doesn't change which road it travels.
 4. A split flags every permit whose route used the segment, and no other.
-5. A flag stays until a clerk clears it, or undoes its split.
+5. Only a split flags a permit, and a flag stays until a clerk clears it, undoes its split or deletes the permit.
 6. A change that the screen shows is in the file, and no clerk's save overwrites another's.
+7. A saved network reads back the same, with each leg's direction.
+8. `n` and `p` reach every flagged permit, and a permit's details mark every bridge that its load is over.
 
 ## Other rules
-- A segment's range includes both of its ends, so a bridge may be at either. A split has to be strictly between them.
+- A segment ends at a higher milepost than it starts. Its range includes both of its ends, so a bridge may be at either. A split has to be strictly between them.
 - A split's interchange may be a junction that other segments already meet at, but not one of that segment's own ends.
 - Unless the clerk names them, the halves of X are "X (1)" and "X (2)", and the interchange is named as in "X MP 32".
 - No two segments have the same name. Bridges and permits may share names.
@@ -22,7 +24,7 @@
 - Spaces around a typed name are dropped, unless the record or a junction is already spelled with them, as it may be in a file.
 - Mileposts are 0 or more. Weights and heights are whole numbers above 0, and every bridge has both limits.
 - A route may use a segment more than once. A segment may start and end at one junction, and is then driven with its mileposts.
-- Only a split flags a permit. Editing a bridge, a segment or the permit itself neither adds a flag nor clears one.
+- Editing a bridge, a segment or the permit itself neither adds a flag nor clears one.
 - A permit lists each split that hasn't been reviewed, and `c` clears them all and stays on that permit.
 - A load that's over a bridge's limit is marked in the permit's details, but isn't refused. One that's exactly at the limit isn't marked.
 - A segment can't be deleted while a bridge or a route is on it. Its junctions can't be changed while a route is on it, and its range has to keep its bridges.

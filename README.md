@@ -27,13 +27,34 @@ The file is JSON, as in [examples/network.json](examples/network.json). Milepost
 With 50,000 segments, 50,000 bridges and 20,000 permits, a change takes about 0.2 s. The editor then uses 100 MB, rising to 700 MB once it holds 20 changes to undo.
 
 ## What's proved
-These hold for the network in memory, whether it was read from a file or edited:
+**The network,** whether it was read from a file or edited:
 - Every bridge is on exactly one segment, at a milepost within that segment's range.
 - Every permit's route is a connected chain of existing segments, from its start to its end.
-- A split makes two halves that cover the old range and meet at the interchange. Bridges before the split point stay on the earlier half, and those at or past it go to the later half.
-- A split adds a flag to exactly the permits whose routes used the segment, and puts both halves in those routes in the order of travel. No other segment, bridge or permit changes.
-- A split at a milepost inside the segment is accepted, unless a name clashes. A refused split changes nothing.
-- While a permit exists, no addition, edit or split removes one of its flags, and clearing one permit's leaves the others alone.
+- No two segments have the same name.
+
+**A split:**
+- It makes two halves that cover the old range, meet at the interchange and have the names that they were given. Bridges before the split point stay on the earlier half, and those at or past it go to the later half.
+- It adds a flag to exactly the permits whose routes used the segment, and puts both halves in those routes in the order of travel. No other segment, bridge or permit changes, even in name.
+- It's accepted at any milepost inside the segment, unless a name clashes. A refused split changes nothing.
+
+**Other changes:**
+- An addition, an edit or a deletion is accepted exactly when it keeps the rules in NOTES.md. It then changes that one record as asked, and no other. A refused one changes nothing.
+- None of them adds a flag, or removes one from a permit that still exists. Clearing a permit's flags changes nothing else.
+- These proofs and the split's start from the finished record or request. Making that from what a clerk types is only tested. So is undo, which puts back a whole earlier network with its flags.
+
+**The file:**
+- A saved network reads back the same, with every record, name, flag and direction of travel, and none of its records is refused. That the JSON reader accepts the indented text at all is only tested.
+- After a save, the editor holds the network that it wrote. A save that fails doesn't change what it holds. Loading the other clerk's version after a conflict is only tested.
+- The only way that the program writes is by a library call that replaces the file if it's unchanged, and that call is given the bytes that were last read or written. What it does in a crash or a race is only tested.
+
+**The review:**
+- `n` and `p` go to the nearest flagged permit in the list, and pass over none. A newly made list has every permit. That the list and its selection are kept up to date is only tested.
+- A permit's details have a line for every bridge on its route, and a bridge's line is marked exactly when the load is over its weight or height limit. The order of the lines, and which limit a mark names, are only tested.
 
 ## What's only tested
-The screen, the keys, the forms, finding by name, undo, and the warnings about a load that's too heavy or too tall. So are the records' names after a split, and reading and writing the file, including a crash during a save and several clerks on one file.
+Besides those named above: the screen, which key does what, finding by name, the default names in a split, the refusal of a damaged file, and the exit codes.
+
+The tests of the file, the review and the forms also run on networks drawn at random, with loops, parallel segments, out-and-back routes and repeated splits. Others run random sessions, fill the disk, crash during a save, and have several clerks save at once.
+
+## What's checked as it runs
+Each value that's read or typed is checked: a name isn't blank, a milepost isn't negative, and a weight or a height is above 0. It's also checked, and not proved, that the record which the screen asks to show or change still exists.
