@@ -104,7 +104,12 @@ test "of three clerks who split at once, one succeeds and the others are told" w
     editors = [open_editor(), open_editor(), open_editor()]
     simulate(only: [], () => {
       _ = tasks.map_index(3, index => editors[index].type_text("s{index + 1}\r"))
-      wait(5s)
+
+      // The simulation may pause an editor for seconds while the others wait for their turn.
+      expect becomes_true(
+        1m,
+        () => editors.all(editor => screen(editor).contains("1 permit to review")),
+      )
     })
 
     expect editors.count(editor => screen(editor).contains("Someone else changed the file")) == 2
