@@ -304,6 +304,12 @@ test "editing a bridge keeps it on its segment, unless another is chosen" {
   expect clerk.selection().starts_with("Vista Overpass! US-50 Carson-Fallon 20.5")
 }
 
+test "a letter that's typed in a bridge's Segment field and erased doesn't move the bridge" {
+  var clerk = Clerk.new()
+  _ = clerk.press("2/vista\re\tx\x7f\r")
+  expect clerk.selection().starts_with("Vista Overpass I-80 Reno-Fernley 20.5")
+}
+
 test "a permit's route is built from the segments that lead on from each junction" {
   var clerk = Clerk.new()
   screen = clerk.press("3aP-1005 Crane\t90000\t14'\tSchurz\t\r")
