@@ -1,6 +1,7 @@
 // A Session runs the view with no terminal.
 import system { FakeDisk }
 import ./drawn { contents, drawn_network }
+import ./listing { Record }
 import ./network { Network, Permit, Segment }
 import ./network_file
 import ./samples { flagged, route_names, sample_json }
@@ -483,4 +484,36 @@ test "e and Enter change nothing, even in names that a clerk couldn't type" {
   var clerk = clerk_with(roads)
   expect clerk.press("{each("1", "3")}e\r").contains("Changed")
     and contents(saved()) == contents(roads)
+}
+
+// Opens a tab, and goes down to one of its rows. Returns none if it has no rows.
+fn Clerk.go_to(edit self, tab: Tab, row: u8) -> Record? {
+  _ = @press("{tab.key}")
+  count = @app.listing().rows.size
+  if count > 0 { _ = @press(down.repeat(row % count)) }
+  @app.selected()
+}
+
+// Keys that leave an input saying what it said before.
+table Slip | keys: Str {
+  erased   | "x\x7f"
+  retyped  | "1\x7fRo\x7f\x7f"
+  space    | " "
+}
+
+test "a slip that's taken back, in any field or in a search, changes nothing" (
+  seed: u64,
+  tab: Tab,
+  row: u8,
+  field: u8,
+  slip: Slip,
+) {
+  roads = drawn_network(seed)
+  var clerk = clerk_with(roads)
+  record = clerk.go_to(tab, row) else return
+  tabs = field % 6
+  expect clerk.press("e{"\t".repeat(tabs)}{slip.keys}{back_tab.repeat(tabs)}\r").contains("Changed")
+  expect contents(saved()) == contents(roads)
+  _ = clerk.press("/{slip.keys}\r")
+  expect clerk.app.selected() == record
 }
