@@ -33,9 +33,11 @@ pub type Listing {
   records: Frozen<List<Record>>,
   names: Frozen<List<Text>>,
   pub readonly query: Text = "",
-  // The records that match `query`, which is all of them if it's empty.
+  // The records that match `query`, which is all of them if it's blank.
   pub readonly rows: Frozen<List<Record>>,
   pub selected: Size = 0,
+  // The row that was selected when `query` was last blank.
+  selected_of_all: Size = 0,
 }
 
 pub fn Listing.new(roads: Network, tab: Tab) -> Listing {
@@ -65,10 +67,17 @@ pub fn Listing.of(roads: Network, unsorted: [Record]) -> Listing {
 // Returns the selected record, or none if there are no rows.
 pub fn Listing.current(self) -> Record? { @rows.get(@selected) }
 
-// Narrows the rows to those that match what was typed, and selects the best.
+// Narrows the rows to those that match what was typed, and selects the best. Once that's erased,
+// the selection goes back to where it was.
 pub fn Listing.search(edit self, typed: Str) {
   if typed == @query { return }
+  if @query.is_blank() { @selected_of_all = @selected }
   @query = typed
+  if typed.is_blank() {
+    @rows = @records
+    @selected = @selected_of_all
+    return
+  }
 
   // A capital letter would make the search case-sensitive.
   matches = fuzzy.query(unicode.lower(typed)).best_match_indexes(@names, @names.size)
