@@ -79,6 +79,13 @@ test "typing part of a name narrows the list, and Enter goes to the match" {
   expect clerk.selection().starts_with("I-80 Fernley-Lovelock")
 }
 
+test "the parts of a segment that was split twice can each be found" {
+  var clerk = Clerk.new()
+  _ = clerk.press("{start_split}32\rs20\r{down}{down}s40\r")
+  _ = clerk.press("/{each("I-80 Reno-Fernley (2) (1)", "fernley (2) (1)")}\r")
+  expect clerk.selection().starts_with("I-80 Reno-Fernley (2) (1)")
+}
+
 test "the arrows choose among the matches, and shortcuts are only letters there" {
   var clerk = Clerk.new()
   _ = clerk.press("3/q\x7fP-100{down}\r")
