@@ -81,8 +81,25 @@ pub fn Listing.search(edit self, typed: Str) {
 
   // A capital letter would make the search case-sensitive.
   matches = fuzzy.query(unicode.lower(typed)).best_match_indexes(@names, @names.size)
-  @rows = Frozen.of(matches.map(index => @records[index]))
+
+  // The matcher takes words in any order, so it can't tell "X (1) (2)" from "X (2) (1)". The sort
+  // is stable, so its order stands among names that are equally close.
+  part = unicode.fold_simple(unicode.trim(typed))
+  var ranked = matches.map(index => (closeness(@names[index], typed, part), index))
+  ranked.sort_by(entry => Int(entry.0))
+  @rows = Frozen.of(ranked.map(entry => @records[entry.1]))
   @selected = 0
+}
+
+// The best comes first.
+type Closeness = same | same_but_for_case | has_part | has_letters
+
+// `part` is what was typed, without its case or the spaces around it.
+fn closeness(name: Str, typed: Str, part: Str) -> Closeness {
+  if name == typed { return :same }
+  folded = unicode.fold_simple(name)
+  if folded == part { return :same_but_for_case }
+  if folded.contains(part) { :has_part } else { :has_letters }
 }
 
 // Shows all the rows, and selects this record if it's one of them.
