@@ -119,6 +119,18 @@ test "the interchange and the halves can be named" {
   expect clerk.selection() == "West Reno USA Parkway 13 to 32"
 }
 
+test "a split doesn't join another road unless the clerk types that junction" {
+  var clerk = Clerk.new()
+  _ = clerk.press("aUS-6\tEly\tBaker\t0\t60\rs32\r")
+
+  // The name is free again, and mileposts start over in the next county.
+  _ = clerk.press("aUS-6\tTonopah\tCurrant\t0\t90\r")
+  expect clerk.press("s32\t\tWest\tEast\r").contains("There's already a junction named US-6 MP 32.")
+  expect saved().segments.find("West") is none
+  _ = clerk.press("{back_tab}{back_tab}US-6 MP 32\r")
+  expect clerk.selection() == "West Tonopah US-6 MP 32 0 to 32"
+}
+
 test "a split that's refused stays open to be corrected, and Esc changes nothing" {
   var clerk = Clerk.new()
   expect clerk.press("{start_split}\r").contains("Type the milepost as a number")
