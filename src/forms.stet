@@ -52,6 +52,14 @@ pub fn SplitForm.default_names(self, roads: Network) -> SplitNames {
 }
 
 fn SplitForm.apply(self, edit roads: Network) -> Outcome {
+  // Unless the clerk names the interchange, no road that was there before meets it.
+  claim if succeeds and @junction.is_blank() {
+    roads.segments.get(@segment) is some(earlier)
+      and every other in (old roads).segments.by_id.values {
+        other.from != earlier.to and other.to != earlier.to
+      }
+  }
+
   defaults = @default_names(roads)
   at = Split {
     milepost: read_milepost("milepost", @milepost),
