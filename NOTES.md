@@ -18,7 +18,7 @@
 ## Other rules
 - A segment ends at a higher milepost than it starts. Its range includes both of its ends, so a bridge may be at either. A split has to be strictly between them.
 - A split's interchange may be a junction that other segments already meet at, but not one of that segment's own ends.
-- Unless the clerk names them, the halves of X are "X (1)" and "X (2)", and the interchange is named as in "X MP 32".
+- Unless the clerk names them, the halves of X are "X (1)" and "X (2)", and the interchange is named as in "X MP 32". If one of those names is taken, the split is refused until the clerk types a name, so it never joins another road unasked.
 - No two segments have the same name. Bridges and permits may share names.
 - The names of segments and junctions are compared exactly, so "Reno" and "reno" are different junctions. Finding ignores case.
 - Finding puts a record with just the typed name first, then names that contain what was typed, and then those that only have its letters.

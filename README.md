@@ -12,7 +12,7 @@ To try a split, type `/reno-fern` and Enter, then `s`, `32` and Enter. Three per
 | `1` `2` `3` | Lists the segments, the bridges or the permits |
 | Up, Down, Page Up, Page Down | Moves through the list. Tab goes to the details below, to scroll those |
 | `/` | Finds a record in that list by part of its name. Enter goes to it, and Esc goes back |
-| `s` | Splits the selected segment. Only the milepost is needed |
+| `s` | Splits the selected segment. Only the milepost is needed, unless one of the suggested names is taken |
 | `n` `p` | Goes to the next or the previous flagged permit |
 | `c` | Clears the selected permit's flag |
 | `a` `e` `d` | Adds, edits or deletes a record |
@@ -35,6 +35,7 @@ With 50,000 segments, 50,000 bridges and 20,000 permits, a change takes about 0.
 **A split:**
 - It makes two halves that cover the old range, meet at the interchange and have the names that they were given. Bridges before the split point stay on the earlier half, and those at or past it go to the later half.
 - It adds a flag to exactly the permits whose routes used the segment, and puts both halves in those routes in the order of travel. No other segment, bridge or permit changes, even in name.
+- Unless the clerk names the interchange, it's a new junction, which no other road meets.
 - It's accepted at any milepost inside the segment, unless a name clashes. A refused split changes nothing.
 
 **Other changes:**

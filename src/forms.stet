@@ -63,7 +63,11 @@ fn SplitForm.apply(self, edit roads: Network) -> Outcome {
   defaults = @default_names(roads)
   at = Split {
     milepost: read_milepost("milepost", @milepost),
-    junction: Name.of(junction_in(roads, @junction)) else Name(defaults.junction),
+    junction: if @junction.is_blank() {
+      new_junction(roads, defaults.junction)
+    } else {
+      required("interchange", junction_in(roads, @junction))
+    },
     earlier_name: name_or(@earlier_name, defaults.earlier),
     later_name: name_or(@later_name, defaults.later),
   }
@@ -252,9 +256,23 @@ fn read_name(typed: Str, current: Text?) -> Name {
 // Drops the spaces around a junction's name, unless there's a junction that has just those.
 fn junction_in(roads: Network, typed: Str) -> Str {
   trimmed = unicode.trim(typed)
-  if trimmed == typed { return typed }
-  exists = roads.segments.by_id.values.any(segment => segment.from == typed or segment.to == typed)
-  if exists { typed } else { trimmed }
+  if trimmed == typed or has_junction(roads, typed) { typed } else { trimmed }
+}
+
+// Roads connect wherever they name the same junction, so a name that the editor made up has to be
+// free. Numbering it instead would leave them apart when the clerk did mean to join them.
+fn new_junction(roads: Network, name: Str) -> Name {
+  if has_junction(roads, name) {
+    fail BadField {
+      advice: "There's already a junction named {name}. Type that name to join it, or another.",
+    }
+  }
+
+  Name(name)
+}
+
+fn has_junction(roads: Network, name: Str) -> Bool {
+  roads.segments.by_id.values.any(segment => segment.from == name or segment.to == name)
 }
 
 fn required(field: Str, name: Str) -> Name {
