@@ -158,6 +158,19 @@ test "after another clerk's change, this one sees it, and keeps their place" {
   expect saved().segments.by_id.size() == 8
 }
 
+test "a deletion that's tried again after a conflict takes the same bridge, and not its namesake" {
+  var earlier_clerk = Clerk.new()
+  _ = earlier_clerk.press("2aTruckee River\treno-fern\t15\t90000\t15'\r")
+  var first = Clerk.new(), second = Clerk.new()
+  _ = first.press("2/truckee{down}\r")
+  expect first.selection().starts_with("Truckee River I-80 Reno-Fernley 15")
+  _ = second.press("2/walker\rdy")
+  _ = first.press("dy{escape}")
+  _ = first.press("dy")
+  left = saved().bridges.values.filter(bridge => bridge.name == "Truckee River")
+  expect left.map(bridge => bridge.milepost.units) == [43_250]
+}
+
 test "a file that someone has damaged meanwhile is left alone" {
   var clerk = Clerk.new()
   Fs.files["roads.json"] = copy "oops".bytes
