@@ -1,8 +1,9 @@
 // A Session runs the view with no terminal.
+import random
 import system { FakeDisk }
 import ./drawn { contents, drawn_network }
 import ./listing { Record }
-import ./network { Network, Permit, Segment }
+import ./network { Bridge, Network, Permit, Segment }
 import ./network_file
 import ./samples { flagged, route_names, sample_json }
 import ./store { Store }
@@ -548,4 +549,47 @@ test "a slip that's taken back, in any field or in a search, changes nothing" (
   expect contents(saved()) == contents(roads)
   _ = clerk.press("/{slip.keys}\r")
   expect clerk.app.selected() == record
+}
+
+// Returns all that the selected record holds.
+fn Clerk.selected_contents(self) -> Text? {
+  roads = @app.store.roads
+  position = match try @app.selected() {
+    :segment(id) => roads.segments.by_id.position_of(id)
+    :bridge(id) => roads.segments.by_id.size() + roads.bridges.position_of(id)
+    :permit(id) =>
+      roads.segments.by_id.size() + roads.bridges.size() + roads.permits.position_of(id)
+  }
+
+  contents(roads)[position]
+}
+
+// Another clerk adds a road, and deletes some of the bridges and permits, but not `kept`.
+fn delete_others(take roads: Network, kept: Record, edit rng: random.Rng) {
+  _ = roads.add_segment("Their road", Segment { from: "A", to: "B", start: 0, end: 1 })
+  for id in roads.bridges.ids() {
+    if kept != :bridge(id) and rng.below(3) == 0 { roads.remove_bridge(id) }
+  }
+
+  for id in roads.permits.ids() {
+    if kept != :permit(id) and rng.below(3) == 0 { roads.remove_permit(id) }
+  }
+
+  Fs.files["roads.json"] = network_file.encode(roads).into_bytes()
+}
+
+test "after a conflict the same record is selected, whichever others were deleted" (seed: u64) {
+  var roads = drawn_network(seed), rng = random.new(seed)
+  for id in roads.bridges.ids() {
+    roads.update_bridge(id, Bridge { ..roads.bridges.at(id), name: "Creek" })
+  }
+
+  for tab in Tab.all {
+    var clerk = clerk_with(roads)
+    record = clerk.go_to(tab, u8(rng.below(256))) else continue
+    wanted = clerk.selected_contents()
+    delete_others(saved(), record, edit rng)
+    expect clerk.press("e\r").contains("Someone else changed the file first.")
+    expect clerk.selected_contents() == wanted
+  }
 }
