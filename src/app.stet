@@ -174,15 +174,17 @@ pub fn App.undo(edit self) {
 // Returns false if someone else had changed the file. Their version is then shown instead, because
 // the clerk made this change without having seen it.
 fn App.save(edit self, take roads: Frozen<Network>, outcome: Outcome) -> Bool {
+  before = @store.roads
   @store.save(roads) catch e {
     if e.reason is not :changed { fail NotSaved { reason: e.unquoted() } }
     @reload()
+    @refresh(before)
     @notice = Notice { text: "" }
     @has_conflict = true
     return false
   }
 
-  @refresh()
+  @refresh(before)
   @notice = Notice { text: outcome.message }
   if outcome.selection is some(record) {
     @tab = record.tab()
@@ -199,9 +201,8 @@ fn App.reload(edit self) {
 
   // Going back to one of these would throw away the other person's work.
   @history.clear()
-  @refresh()
 }
 
-fn App.refresh(edit self) {
-  for tab in Tab.all { @listings[Int(tab)].refresh(@store.roads, tab) }
+fn App.refresh(edit self, before: Network) {
+  for tab in Tab.all { @listings[Int(tab)].refresh(before, @store.roads, tab) }
 }

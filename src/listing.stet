@@ -109,19 +109,51 @@ pub fn Listing.show(edit self, record: Record?) {
   if record is some(wanted) and @rows.find(wanted) is some(row) { @selected = row }
 }
 
-// Lists `roads` instead, and keeps the selection on the record of the same name. An id alone won't
-// do, since it may stand for another record once the file has been read again.
-pub fn Listing.refresh(edit self, roads: Network, tab: Tab) {
+// Lists `roads` instead of `before`, and keeps the selection on the same record. Its id may stand
+// for another once the file has been read again, so this takes the most alike of those that have
+// its name, and the id only settles a tie.
+pub fn Listing.refresh(edit self, before: Network, roads: Network, tab: Tab) {
   var fresh = Listing.new(roads, tab)
   if @current() is some(record) and @records.find(record) is some(position) {
-    name = @names[position]
-    fresh.selected = match fresh.records.find(record) {
-      some(row) if fresh.names[row] == name => row
-      else => fresh.names.find(name) else min(position, max(fresh.rows.size - 1, 0))
+    wanted = record.traits_in(before)
+    var namesakes = List<Size>()
+    for row, name in fresh.names {
+      if name == @names[position] { namesakes.push(row) }
     }
+
+    closest = namesakes.max_by(row => {
+      (count_agreeing(fresh.records[row].traits_in(roads), wanted), fresh.records[row] == record)
+    })
+
+    fresh.selected = closest else min(position, max(fresh.rows.size - 1, 0))
   }
 
   self = fresh
+}
+
+// What tells a record from others of its name. Those that a split changes come last.
+fn Record.traits_in(self, roads: Network) -> List<Text> {
+  match self {
+    :segment(_) => []
+    :bridge(id) => {
+      Bridge { segment, milepost, max_weight, max_height, .. } = roads.bridges.at(id)
+      ["{milepost}", "{(max_weight, max_height)}", roads.segments.name_of(segment)]
+    }
+    :permit(id) => {
+      Permit { weight, height, from, to, route, flags, .. } = roads.permits.at(id)
+      legs = route.map(leg => copy roads.segments.name_of(leg.segment))
+      ["{(from, to)}", "{(weight, height)}", "{legs}", "{flags}"]
+    }
+  }
+}
+
+// Counts the traits that come before the first difference.
+fn count_agreeing(traits: [Text], others: [Text]) -> Int {
+  for index, text in traits {
+    if text != others[index] { return index }
+  }
+
+  traits.size
 }
 
 pub type Direction = next | previous
