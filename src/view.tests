@@ -267,6 +267,15 @@ test "c doesn't clear a flag that another clerk has added meanwhile" {
   expect flagged(saved()).has("P-1004")
 }
 
+test "a flag that another clerk has added is in sight, though the details had been scrolled" {
+  var first = Clerk.new()
+  _ = first.press("{start_split}32\rs20\r{down}s25\rn")
+  var second = Clerk.new()
+  _ = second.press("/lovel\rs50\r")
+  expect not first.press("\t{down.repeat(20)}").contains("Flagged:")
+  expect first.press("c{escape}").contains("Flagged: I-80 Fernley-Lovelock was split")
+}
+
 test "a flag stays if clearing it can't be saved" {
   var clerk = Clerk.new()
   _ = clerk.press("{start_split}32\rn")
