@@ -1,7 +1,7 @@
 // A Session runs the view with no terminal.
 import random
 import system { FakeDisk }
-import ./drawn { contents, drawn_network }
+import ./drawn { contents, draw_change, drawn_network }
 import ./listing { Record }
 import ./network { Bridge, Network, Permit, Segment }
 import ./network_file
@@ -600,5 +600,32 @@ test "after a conflict the same record is selected, whichever others were delete
     delete_others(saved(), record, edit rng)
     expect clerk.press("e\r").contains("Someone else changed the file first.")
     expect clerk.selected_contents() == wanted
+  }
+}
+
+fn Clerk.details(self) -> List<Text> {
+  record = @app.selected() else return []
+  details.of(@app.store.roads, record).map(line => line.text)
+}
+
+test "details that have changed start at the top, whoever changed them" (seed: u64, row: u8) {
+  var roads = drawn_network(seed), rng = random.new(seed)
+  var clerk = clerk_with(roads)
+  clerk.session.resize((80, 12))
+  _ = clerk.go_to(:permits, row) else return
+  for step, keys in ["c", "u", "e\t{erase}7\r", "u", "c", "c"] {
+    if step >= 4 {
+      for more in 0..5 { draw_change(edit roads, edit rng, 100 + 5 * step + more) }
+      Fs.files["roads.json"] = network_file.encode(roads).into_bytes()
+    }
+
+    if clerk.session.focused_name() == "permits" { _ = clerk.press("\t") }
+    _ = clerk.press(down.repeat(3))
+    before = clerk.details()
+    _ = clerk.press(keys)
+    screen = clerk.press(escape)
+    if clerk.details() != before and clerk.details().first() is some(top) {
+      expect screen.contains(top.first_bytes(70))
+    }
   }
 }
