@@ -103,4 +103,8 @@ fn details_panel(app: App) {
       ui.label(lines[index].text, style: lines[index].style)
     })
   })
+
+  // A new flag or mark could otherwise be above the lines that are in sight.
+  text = lines.map(line => Str(line.text)).join("\n")
+  if ui.has_changed("details", text) { ui.scroll_to(list_name, 0) }
 }
