@@ -149,6 +149,19 @@ test "a split that can't be saved isn't shown, and can be tried again" {
   expect clerk.press("\r").contains("3 permits flagged")
 }
 
+test "a change that reached the file before the disk failed can be tried again" {
+  var clerk = Clerk.new()
+
+  // The new file is synced and takes the old one's place, but its folder can't be synced.
+  Fs.syncs_before_failure = 1
+  screen = clerk.press("3aP-1005\t90000\t14'\tSchurz\t\r\t\r")
+  expect saved().permits.size() == 5
+  expect not screen.contains("Not saved") and screen.contains("This may or may not be saved")
+
+  Fs.syncs_before_failure = none
+  expect clerk.press("\r").contains("Added P-1005.") and saved().permits.size() == 5
+}
+
 test "after another clerk's change, this one sees it, and keeps their place" {
   var first = Clerk.new(), second = Clerk.new()
   _ = first.press("{start_split}32\r")
