@@ -497,6 +497,45 @@ test "in any session, flags change only as the keys say, and u retraces every sa
   }
 }
 
+// The keys that lead up to a change, and the one that makes it.
+table Change | lead_up: Str             | last: Str {
+  split      | "{down}s32"              | "\r"
+  clear      | "n"                      | "c"
+  add_permit | "3aP\t9\t9'\tReno\t\r\t" | "\r"
+  undo       | ""                       | "u"
+}
+
+fn clerk_about_to(change: Change) -> Clerk {
+  Fs.files["roads.json"] = sample_json
+  var clerk = Clerk.new()
+  _ = clerk.press("{start_split}25\r{change.lead_up}")
+  clerk
+}
+
+test "whichever call to the disk fails, the clerk is told the truth, and trying again works" {
+  change = each(Change.all)
+  var undisturbed = clerk_about_to(change)
+  _ = undisturbed.press(change.last)
+  wanted = contents(saved())
+
+  var clerk = clerk_about_to(change)
+  before = contents(saved())
+  Fs.failing_calls = [each(0..40)]
+  screen = clerk.press(change.last)
+  Fs.failing_calls = []
+  if contents(clerk.app.store.roads) == before {
+    expect screen.contains(
+      if contents(saved()) == before { "Not saved" } else { "may or may not be saved" }
+    )
+
+    _ = clerk.press(change.last)
+  }
+
+  expect contents(clerk.app.store.roads) == wanted and not clerk.app.has_conflict
+  Disk.restart(0)  // The power fails, and all that isn't synced is lost.
+  expect contents(saved()) == wanted
+}
+
 test "no keys or clicks cause a panic, on a screen of any size, even in an empty network" (
   columns: u8,
   rows: u8,
