@@ -33,6 +33,6 @@
 - A segment can't be deleted while a bridge or a route is on it. Its junctions can't be changed while a route is on it, and its range has to keep its bridges.
 - Undoing a split also takes away the flags that it added. Undo doesn't go back past the start of the session, or past someone else's change.
 - Another clerk's changes appear when this one next tries to save, or starts the editor again. The selection stays on the same record. If that's gone, it goes to the most alike of the same name, or else stays on that row.
-- A change that can't be saved isn't shown, and can be tried again.
+- A change that can't be saved isn't shown, and can be tried again. If the disk failed once the change was in the file, the clerk is told that it may or may not be saved, and their next save replaces it.
 - A field that the program doesn't know makes a file invalid, since saving would drop it.
 - The exit code is 0 after `q`, 130 after Ctrl-C, 1 if the file or the terminal can't be used, and 2 for a wrong command line.

@@ -45,7 +45,7 @@ With 50,000 segments, 50,000 bridges and 20,000 permits, a change takes about 0.
 
 **The file:**
 - A saved network reads back the same, with every record, name, flag and direction of travel, and none of its records is refused. That the JSON reader accepts the indented text at all is only tested.
-- After a save, the editor holds the network that it wrote. A save that fails doesn't change what it holds. Loading the other clerk's version after a conflict is only tested.
+- After a save, the editor holds the network that it wrote. A save that fails doesn't change the network that it holds. What such a save leaves in the file is only tested, and so is loading the other clerk's version after a conflict.
 - The only way that the program writes is by a library call that replaces the file if it's unchanged, and that call is given the bytes that were last read or written. What it does in a crash or a race is only tested.
 
 **The review:**

@@ -1,9 +1,10 @@
 // The state of the editor, and what a clerk can do to it.
 import idmap { Id }
+import io
 import ./forms { BridgeForm, Form, Outcome, PermitForm, SegmentForm }
 import ./listing { Direction, Listing, Record, Tab }
 import ./network { Network, Permit }
-import ./store { Store }
+import ./store { Store, Unconfirmed }
 
 // Each step of undo holds a whole network, so only the latest are kept.
 const undo_depth = 20
@@ -142,10 +143,15 @@ pub fn App.clear_flags(edit self, id: Id<Permit>) {
   }
 }
 
-data NotSaved { reason: Text }
+type SaveProblem = not_saved(Text) | unconfirmed(Text)
 
-NotSaved is Shown {
-  fn text(self) -> Text { "Not saved: {@reason}" }
+SaveProblem is Shown {
+  fn text(self) -> Text {
+    match self {
+      :not_saved(reason) => "Not saved: {reason}"
+      :unconfirmed(reason) => "This may or may not be saved, so try it again: {reason}"
+    }
+  }
 }
 
 // Edits a copy of the network, which is shown only once it has been saved.
@@ -176,7 +182,12 @@ pub fn App.undo(edit self) {
 fn App.save(edit self, take roads: Frozen<Network>, outcome: Outcome) -> Bool {
   before = @store.roads
   @store.save(roads) catch e {
-    if e.reason is not :changed { fail NotSaved { reason: e.unquoted() } }
+    match e {
+      io.Error { reason: :changed, .. } => {}
+      io.Error(error) => fail SaveProblem.not_saved(error.unquoted())
+      Unconfirmed(failed) => fail SaveProblem.unconfirmed(failed.reason)
+    }
+
     @reload()
     @refresh(before)
     @notice = Notice { text: "" }
@@ -196,7 +207,7 @@ fn App.save(edit self, take roads: Frozen<Network>, outcome: Outcome) -> Bool {
 
 fn App.reload(edit self) {
   @store = Store.open(@store.path) catch e {
-    fail NotSaved { reason: "the file has changed, and can't be read: {e}" }
+    fail SaveProblem.not_saved("the file has changed, and can't be read: {e}")
   }
 
   // Going back to one of these would throw away the other person's work.

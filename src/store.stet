@@ -7,7 +7,7 @@ import ./network_file
 pub type Store {
   pub readonly path: Path,
   pub readonly roads: Frozen<Network>,
-  // What the file held when it was last read or written here.
+  // What the file held when it was last read or written here, even by a save that then failed.
   seen: Frozen<Snapshot>,
 }
 
@@ -34,6 +34,9 @@ pub fn Store.open(path: Path) -> Store {
 
 pub fn Store.has_file(self) -> Bool { @seen.bytes is not none }
 
+// A save failed, but its change may be in the file, where a power cut could still lose it.
+pub data Unconfirmed { reason: Text }
+
 // Fails with `changed` if someone else has changed the file since it was seen here.
 pub fn Store.save(edit self, take roads: Frozen<Network>) {
   // It writes only this network, to this file, and over the version that it last saw.
@@ -51,10 +54,22 @@ pub fn Store.save(edit self, take roads: Frozen<Network>) {
       and @path == old @path
   }
 
-  claim if fails { identical(self, old self) }
+  claim if fails { identical(@roads, old @roads) and @path == old @path }
+
+  // After a failure, the only other version that it will write over is the one that it just wrote.
+  claim @seen.bytes == old @seen.bytes or @seen.bytes == network_file.encode(old roads).bytes
 
   bytes = network_file.encode(roads).into_bytes()
-  @seen.replace_if_unchanged(@path, bytes)
+  @seen.replace_if_unchanged(@path, bytes) catch e {
+    if e.reason is :changed { fail e }
+
+    // The disk can fail after the new file has taken the old one's place.
+    now = file_changes.snapshot(@path) catch _ { fail Unconfirmed { reason: e.unquoted() } }
+    if now.bytes != bytes { fail e }
+    @seen = Frozen.of(now)
+    fail Unconfirmed { reason: e.unquoted() }
+  }
+
   @seen = Frozen.of(Snapshot { bytes })
   @roads = roads
 }
