@@ -10,6 +10,10 @@ const heading_style = Style { bold: true }
 const over_limit_style = Style { color: :red, bold: true }
 
 pub fn of(roads: Network, record: Record) -> List<Run> {
+  claim if record is :permit(id) {
+    every leg in roads.permits.at(id).route { shows_bridges(result, roads, id, leg.segment) }
+  }
+
   match record {
     :segment(id) => of_segment(roads, id)
     :bridge(id) => permits_over(roads, roads.bridges.at(id).segment)
