@@ -4,6 +4,10 @@
 - **What happens to an earlier flag at a second split?** SPEC.md says that the flagged permits are "exactly those whose routes used the split segment". Read to the letter, a second split would unflag permits that nobody has reviewed yet. Here a split adds a flag to exactly those permits, and removes none.
 - **Can a route run against the mileposts?** Here every segment is two-way, and a route takes the two halves in the order that the load meets them.
 - **Where does the data come from?** SPEC.md names no format or units. Here it's one JSON file, in miles, pounds and inches.
+- **Do several clerks edit one file at once?** SPEC.md doesn't say. Here any other clerk's save, even to an unrelated record, makes this one's next change fail and closes its form, and "Nothing to review" can be out of date until then. The editor could instead watch the file, and keep the form. A save also waits for as long as another editor's is stuck, and Ctrl-C waits with it.
+- **What if the file is removed during a session?** Here that counts as someone else's change to an empty network, which replaces what's on the screen. It could instead be refused, as a damaged file is.
+- **Should a permit's details sum up its warnings?** Here `c` works although a bridge that the load is over may be below the lines in sight. A count at the top would show it.
+- **Should a bridge's details and its delete question say where it is?** Here they give only its name, and at 80 columns its row can cut off the "(1)" or "(2)" of its segment. Its form and its segment's details do show which half it's on.
 
 ## Rules that must always hold
 1. Every bridge is on exactly one segment, at a milepost within that segment's range.

@@ -20,7 +20,7 @@ To try a split, type `/reno-fern` and Enter, then `s`, `32` and Enter. Three per
 | `q` | Quits |
 
 ## The file
-Each change is saved as it's made, and a file that doesn't exist is created by the first one. If someone else has changed the file meanwhile, your change isn't made: the editor says so, and shows their version.
+Each change is saved as it's made, and a file that doesn't exist is created by the first one. If someone else has changed the file meanwhile, your change isn't made: the editor says so, and shows their version. Editors on one machine take turns to save. A change that another program or machine makes in the very instant of a save can be lost.
 
 The file is JSON, as in [examples/network.json](examples/network.json). Mileposts are in miles, with up to three decimals. Weights are in pounds and heights in inches. Two segments connect where they name the same junction in `from` or `to`, and a route lists its segments in the order of travel. A file that breaks a rule is refused, with the record at fault.
 
@@ -41,7 +41,7 @@ With 50,000 segments, 50,000 bridges and 20,000 permits, a change takes about 0.
 **Other changes:**
 - An addition, an edit or a deletion is accepted exactly when it keeps the rules in NOTES.md. It then changes that one record as asked, and no other. A refused one changes nothing.
 - None of them adds a flag, or removes one from a permit that still exists. Clearing a permit's flags changes nothing else.
-- These proofs and the split's start from the finished record or request. Making that from what a clerk types is only tested. So is undo, which puts back a whole earlier network with its flags.
+- Apart from the one about a new junction, these proofs and the split's start from the finished record or request. Making that from what a clerk types is only tested. So is undo, which puts back a whole earlier network with its flags.
 
 **The file:**
 - A saved network reads back the same, with every record, name, flag and direction of travel, and none of its records is refused. That the JSON reader accepts the indented text at all is only tested.
@@ -50,12 +50,12 @@ With 50,000 segments, 50,000 bridges and 20,000 permits, a change takes about 0.
 
 **The review:**
 - `n` and `p` go to the nearest flagged permit in the list, and pass over none. A newly made list has every permit. That the list and its selection are kept up to date is only tested.
-- A permit's details have a line for every bridge on its route, and a bridge's line is marked exactly when the load is over its weight or height limit. The order of the lines, and which limit a mark names, are only tested.
+- A permit's details have a line for every bridge on its route, and a bridge's line is marked exactly when the load is over its weight or height limit. The order of the lines, how a line words its bridge, and which limit a mark names are only tested.
 
 ## What's only tested
 Besides those named above: the screen, which key does what, finding by name, the default names in a split, the refusal of a damaged file, and the exit codes.
 
-The tests of the file, the review and the forms also run on networks drawn at random, with loops, parallel segments, out-and-back routes and repeated splits. Others run random sessions, fill the disk, crash during a save, and have several clerks save at once.
+The tests of the file, the review and the forms also run on networks drawn at random, with loops, parallel segments, out-and-back routes and repeated splits. Others run random sessions, fill the disk, fail each of a save's calls to it, crash during a save, and have several clerks save at once.
 
 ## What's checked as it runs
 Each value that's read or typed is checked: a name isn't blank, a milepost isn't negative, and a weight or a height is above 0. It's also checked, and not proved, that the record which the screen asks to show or change still exists.
