@@ -513,6 +513,7 @@ fn clerk_about_to(change: Change) -> Clerk {
 }
 
 test "whichever call to the disk fails, the clerk is told the truth, and trying again works" {
+  set_time_limit(120s)
   change = each(Change.all)
   var undisturbed = clerk_about_to(change)
   _ = undisturbed.press(change.last)
