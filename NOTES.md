@@ -1,25 +1,21 @@
 # Notes
 
 ## Open questions about the spec
-- **What happens to an earlier flag at a second split?** SPEC.md says that the flagged permits are "exactly those whose routes used the split segment". Read to the letter, a second split would unflag permits that nobody has reviewed yet. Here a split adds a flag to exactly those permits, and removes none.
-- **Can a route run against the mileposts?** Here every segment is two-way, and a route takes the two halves in the order that the load meets them.
-- **Where does the data come from?** SPEC.md names no format or units. Here it's one JSON file, in miles, pounds and inches.
-- **Do several clerks edit one file at once?** SPEC.md doesn't say. Here any other clerk's save, even to an unrelated record, makes this one's next change fail and closes its form, and "Nothing to review" can be out of date until then. The editor could instead watch the file, and keep the form. A save also waits for as long as another editor's is stuck, and Ctrl-C waits with it.
-- **What if the file is removed during a session?** Here that counts as someone else's change to an empty network, which replaces what's on the screen. It could instead be refused, as a damaged file is.
-- **Should a permit's details sum up its warnings?** Here `c` works although a bridge that the load is over may be below the lines in sight. A count at the top would show it.
-- **Should a bridge's details and its delete question say where it is?** Here they give only its name, and at 80 columns its row can cut off the "(1)" or "(2)" of its segment. Its form and its segment's details do show which half it's on.
+There are none.
 
 ## Rules that must always hold
 1. Every bridge is on exactly one segment, at a milepost within that segment's range.
 2. A split leaves each bridge at its milepost, on the correct half. A bridge exactly at the split point goes to the later half.
 3. Every permit's route is a connected chain of segments from its start to its end, and a split doesn't change which road it travels.
-4. A split flags every permit whose route used the segment, and no other.
+4. A split flags every permit whose route used the segment, and no other. It keeps the flags that nobody has reviewed.
 5. Only a split flags a permit, and a flag stays until a clerk clears it, undoes its split or deletes the permit.
 6. A change that the screen shows is in the file, and no clerk's save overwrites another's.
 7. A saved network reads back the same, with each leg's direction.
 8. `n` and `p` reach every flagged permit, and a permit's details mark every bridge that its load is over.
 
 ## Other rules
+- The data is one JSON file, in miles, pounds and inches.
+- Segments are two-way, and a route takes the halves of a split one in the order that the load meets them.
 - A segment ends at a higher milepost than it starts. Its range includes both of its ends, so a bridge may be at either. A split has to be strictly between them.
 - A split's interchange may be a junction that other segments already meet at, but not one of that segment's own ends.
 - Unless the clerk names them, the halves of X are "X (1)" and "X (2)", and the interchange is named as in "X MP 32". If one of those names is taken, the split is refused until the clerk types a name, so it never joins another road unasked.
@@ -36,7 +32,8 @@
 - A load that's over a bridge's limit is marked in the permit's details, but isn't refused. One that's exactly at the limit isn't marked.
 - A segment can't be deleted while a bridge or a route is on it. Its junctions can't be changed while a route is on it, and its range has to keep its bridges.
 - Undoing a split also takes away the flags that it added. Undo doesn't go back past the start of the session, or past someone else's change.
-- Another clerk's changes appear when this one next tries to save, or starts the editor again. The selection stays on the same record. If that's gone, it goes to the most alike of the same name, or else stays on that row.
+- A save may wait for another editor's, and Ctrl-C waits with it.
+- The editor doesn't watch the file. Another clerk's changes appear when this one next tries to save, or starts the editor again. The selection stays on the same record. If that's gone, it goes to the most alike of the same name, or else stays on that row.
 - A change that can't be saved isn't shown, and can be tried again. If the disk failed once the change was in the file, the clerk is told that it may or may not be saved, and their next save replaces it.
 - A field that the program doesn't know makes a file invalid, since saving would drop it.
 - The exit code is 0 after `q`, 130 after Ctrl-C, 1 if the file or the terminal can't be used, and 2 for a wrong command line.
