@@ -682,3 +682,30 @@ test "details that have changed start at the top, whoever changed them" (seed: u
     }
   }
 }
+
+const conflict = "Someone else changed the file first."
+
+// Finds the Truckee River that's on I-80, which comes before any that was added.
+const find_truckee = "2/truckee\r"
+
+fn add_second_truckee_river() {
+  var clerk = Clerk.new()
+  expect clerk.press("2aTruckee River\tus-50a\t3\t90000\t15'\r").contains("Added Truckee River.")
+}
+
+test "a clerk is told that someone else has deleted the bridge that they were deleting" {
+  add_second_truckee_river()
+  var first = Clerk.new(), second = Clerk.new()
+  _ = first.press("{find_truckee}dy")
+  screen = second.press("{find_truckee}dy")
+  expect screen.contains(conflict) and screen.contains("Truckee River was changed or deleted.")
+  expect saved().bridges.size() == 7
+}
+
+test "and isn't told so if it was another bridge" {
+  add_second_truckee_river()
+  var first = Clerk.new(), second = Clerk.new()
+  _ = first.press("2/walker\rdy")
+  screen = second.press("{find_truckee}dy")
+  expect screen.contains(conflict) and not screen.contains("was changed or deleted")
+}
