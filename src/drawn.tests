@@ -107,6 +107,56 @@ pub fn draw_change(edit roads: Network, edit rng: Rng, step: Int) {
   }
 }
 
+// Edits one field of a segment, one of a bridge and one of a permit. Any may keep its value.
+pub fn draw_edit(edit roads: Network, edit rng: Rng) {
+  edit_segment(edit roads, edit rng, any_segment(roads, edit rng))
+  if rng.choice(roads.bridges.ids()) is some(id) { edit_bridge(edit roads, edit rng, id) }
+  if rng.choice(roads.permits.ids()) is some(id) { edit_permit(edit roads, edit rng, id) }
+}
+
+fn edit_segment(edit roads: Network, edit rng: Rng, id: Id<Segment>) {
+  var name = copy roads.segments.name_of(id), segment = roads.segments.at(id)
+  match rng.below(5) {
+    0 => name = "{name}!"
+    1 => segment.from = pick(edit rng, junctions)
+    2 => segment.to = pick(edit rng, junctions)
+    3 => segment.start = 0
+    else => segment.end += 1
+  }
+
+  roads.update_segment(id, name, segment) catch :on_route(_) | :name_taken(_) {}
+}
+
+fn edit_bridge(edit roads: Network, edit rng: Rng, id: Id<Bridge>) {
+  var bridge = roads.bridges.at(id)
+  match rng.below(5) {
+    0 => bridge.name = pick(edit rng, roads.bridges.values).name
+    1 => bridge.segment = any_segment(roads, edit rng)
+    2 => bridge.milepost = any_milepost(roads.segments.at(bridge.segment), edit rng)
+    3 => bridge.max_weight = measure(edit rng)
+    else => bridge.max_height = measure(edit rng)
+  }
+
+  roads.update_bridge(id, bridge) catch :off_segment(_) {}
+}
+
+fn edit_permit(edit roads: Network, edit rng: Rng, id: Id<Permit>) {
+  var permit = roads.permits.at(id)
+  match rng.below(4) {
+    0 => permit.name = pick(edit rng, roads.permits.values).name
+    1 => permit.weight = measure(edit rng)
+    2 => permit.height = measure(edit rng)
+    else => {
+      // It goes back over its last segment, and then returns.
+      last = permit.route[permit.route.size - 1].segment
+      segments = permit.route.map(leg => leg.segment) + [last, last]
+      permit.route = roads.route_along(permit.from, segments)
+    }
+  }
+
+  roads.update_permit(id, permit)
+}
+
 pub fn drawn_network(seed: u64) -> Network {
   var roads = Network.new(), rng = random.new(seed)
   draw_segment(edit roads, edit rng, "First road")

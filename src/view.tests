@@ -1,7 +1,7 @@
 // A Session runs the view with no terminal.
 import random
 import system { FakeDisk }
-import ./drawn { contents, draw_change, drawn_network }
+import ./drawn { contents, draw_change, draw_edit, drawn_network }
 import ./listing { Record }
 import ./network { Bridge, Network, Permit, Segment }
 import ./network_file
@@ -708,4 +708,39 @@ test "and isn't told so if it was another bridge" {
   _ = first.press("2/walker\rdy")
   screen = second.press("{find_truckee}dy")
   expect screen.contains(conflict) and not screen.contains("was changed or deleted")
+}
+
+// Another clerk adds a road, and makes a few more changes of any kind.
+fn change_at_random(edit rng: random.Rng) {
+  var roads = saved()
+  _ = roads.add_segment("Their road", Segment { from: "A", to: "B", start: 0, end: 1 })
+  for step in 0..rng.below(12) {
+    if rng.below(2) == 0 {
+      draw_change(edit roads, edit rng, 100 + step)
+    } else {
+      draw_edit(edit roads, edit rng)
+    }
+  }
+
+  Fs.files["roads.json"] = network_file.encode(roads).into_bytes()
+}
+
+test "after a conflict, either the very same record is selected or the clerk is warned" (
+  seed: u64,
+) {
+  var rng = random.new(seed)
+  for tab in Tab.all {
+    var clerk = clerk_with(drawn_network(seed))
+    record = clerk.go_to(tab, u8(rng.below(256))) else continue
+    name = record.name_in(clerk.app.store.roads)
+    wanted = clerk.selected_contents() else panic("a record is selected")
+    change_at_random(edit rng)
+    screen = clerk.press("e\r")
+    expect screen.contains(conflict)
+    if contents(saved()).has(wanted) {
+      expect clerk.selected_contents() == wanted and not screen.contains("changed or deleted")
+    } else {
+      expect screen.contains("{name} was changed or deleted.")
+    }
+  }
 }
