@@ -5,6 +5,7 @@ import ./forms { BridgeForm, Form, Outcome, PermitForm, SegmentForm }
 import ./listing { Direction, Listing, Record, Tab }
 import ./network { Network, Permit }
 import ./store { Store, Unconfirmed }
+import ./versions
 
 // Each step of undo holds a whole network, so only the latest are kept.
 const undo_depth = 20
@@ -19,6 +20,10 @@ pub data Dialog { form: Form, problem: Text = "" }
 
 pub data Notice { text: Text, is_error: Bool = false }
 
+// Someone else changed the file first. `changed_name` is the name of the record that was selected,
+// if they changed or deleted it.
+pub data Conflict { changed_name: Text? }
+
 pub data App {
   store: Store,
   tab: Tab = :segments,
@@ -27,8 +32,8 @@ pub data App {
   history: List<UndoStep> = [],
   search: Search? = none,
   dialog: Dialog? = none,
-  // The clerk has yet to be told that someone else changed the file first.
-  has_conflict: Bool = false,
+  // It stays until the clerk has read it.
+  conflict: Conflict? = none,
   notice: Notice = Notice { text: "" },
 }
 
@@ -189,9 +194,9 @@ fn App.save(edit self, take roads: Frozen<Network>, outcome: Outcome) -> Bool {
     }
 
     @reload()
+    @conflict = Conflict { changed_name: @changed_selection(before) }
     @refresh(before)
     @notice = Notice { text: "" }
-    @has_conflict = true
     return false
   }
 
@@ -212,6 +217,12 @@ fn App.reload(edit self) {
 
   // Going back to one of these would throw away the other person's work.
   @history.clear()
+}
+
+// Returns the name of the record that's selected in `before`, unless it's still just the same.
+fn App.changed_selection(self, before: Network) -> Text? {
+  record = try @selected()
+  if versions.is_unchanged(before, record, @store.roads) { none } else { record.name_in(before) }
 }
 
 fn App.refresh(edit self, before: Network) {

@@ -5,29 +5,32 @@ import ./forms { BridgeForm, PermitForm, SegmentForm, SplitForm }
 import ./listing { Listing }
 import ./network { Network }
 
+const dialog_width = 72
 const label_width = 14
 const picker_rows = 4
 
 pub fn show(edit app: App) {
   form_dialog(edit app)
-  if app.has_conflict { conflict_dialog(edit app) }
+  conflict_dialog(edit app)
 }
 
 // This takes every key, so that those typed ahead can't act on records that the clerk hasn't seen.
 fn conflict_dialog(edit app: App) {
-  ui.dialog("conflict", "Not saved", gap: 1, () => {
+  conflict = app.conflict else return
+  ui.dialog("conflict", "Not saved", width: :fixed(dialog_width), gap: 1, () => {
     ui.text(
-      "Someone else changed the file first. You now have their version, without your last change."
+      "Someone else changed the file first.\nYou now have their version, without your last change."
     )
+    if conflict.changed_name is some(name) { ui.text("{name} was changed or deleted.") }
     ui.label("Esc close", style: ui.theme().muted)
-    if ui.is_pressed(:escape) { app.has_conflict = false }
+    if ui.is_pressed(:escape) { app.conflict = none }
   })
 }
 
 fn form_dialog(edit app: App) {
   edit dialog = app.dialog else return
   var is_submitted = false, is_canceled = false
-  ui.dialog("form", title(dialog, app.store.roads), width: :fixed(72), () => {
+  ui.dialog("form", title(dialog, app.store.roads), width: :fixed(dialog_width), () => {
     is_submitted = match edit dialog.form {
       :split(form) => split_fields(edit form, app.store.roads)
       :segment(form) => segment_fields(edit form)

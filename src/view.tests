@@ -532,7 +532,7 @@ test "whichever call to the disk fails, the clerk is told the truth, and trying 
     _ = clerk.press(change.last)
   }
 
-  expect contents(clerk.app.store.roads) == wanted and not clerk.app.has_conflict
+  expect contents(clerk.app.store.roads) == wanted and clerk.app.conflict is none
   Disk.restart(0)  // The power fails, and all that isn't synced is lost.
   expect contents(saved()) == wanted
 }
