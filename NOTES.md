@@ -28,6 +28,7 @@ There are none.
 - A route may use a segment more than once. A segment may start and end at one junction, and is then driven with its mileposts.
 - Editing a bridge, a segment or the permit itself neither adds a flag nor clears one.
 - A permit lists each split that hasn't been reviewed, and `c` clears them all and stays on that permit.
+- A bridge's details begin with its segment's whole name and its milepost, and its delete question gives both. A permit's delete question gives its start and end.
 - The details go back to their top whenever they change.
 - A load that's over a bridge's limit is marked in the permit's details, but isn't refused. One that's exactly at the limit isn't marked.
 - A segment can't be deleted while a bridge or a route is on it. Its junctions can't be changed while a route is on it, and its range has to keep its bridges.

@@ -16,7 +16,7 @@ pub fn of(roads: Network, record: Record) -> List<Run> {
 
   match record {
     :segment(id) => of_segment(roads, id)
-    :bridge(id) => permits_over(roads, roads.bridges.at(id).segment)
+    :bridge(id) => of_bridge(roads, roads.bridges.at(id))
     :permit(id) => of_permit(roads, id)
   }
 }
@@ -27,6 +27,14 @@ fn of_segment(roads: Network, id: Id<Segment>) -> List<Run> {
   lines =
     bridges.sorted_by(bridge => bridge.milepost).map(bridge => Run { text: bridge_text(bridge) })
   [heading] + lines + permits_over(roads, id)
+}
+
+fn of_bridge(roads: Network, bridge: Bridge) -> List<Run> {
+  [Run { text: place_of(roads, bridge) }] + permits_over(roads, bridge.segment)
+}
+
+pub fn place_of(roads: Network, bridge: Bridge) -> Text {
+  "{roads.segments.name_of(bridge.segment)}, milepost {milepost_text(bridge.milepost)}"
 }
 
 // Has what a clerk needs to re-check a permit: why it's flagged, and each bridge that the load

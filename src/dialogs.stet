@@ -1,8 +1,9 @@
 // The dialogs in which a clerk fills in a form.
 import extra/term_ui as ui
 import ./app { App, Dialog }
+import ./details
 import ./forms { BridgeForm, PermitForm, SegmentForm, SplitForm }
-import ./listing { Listing }
+import ./listing { Listing, Record }
 import ./network { Network }
 
 const dialog_width = 72
@@ -36,7 +37,7 @@ fn form_dialog(edit app: App) {
       :segment(form) => segment_fields(edit form)
       :bridge(form) => bridge_fields(edit form, app.store.roads)
       :permit(form) => permit_fields(edit form, app.store.roads)
-      :removal(record) => confirm_removal(record.name_in(app.store.roads))
+      :removal(record) => confirm_removal(record, app.store.roads)
     }
 
     ui.text(dialog.problem, style: ui.theme().error)
@@ -59,8 +60,15 @@ fn title(dialog: Dialog, roads: Network) -> Text {
   }
 }
 
-fn confirm_removal(name: Str) -> Bool {
-  ui.text("Delete {name}?")
+// Bridges and permits may share a name, so the question also says where they are.
+fn confirm_removal(record: Record, roads: Network) -> Bool {
+  ui.text("Delete {record.name_in(roads)}?")
+  match record {
+    :segment(_) => {}
+    :bridge(id) => ui.text("On {details.place_of(roads, roads.bridges.at(id))}")
+    :permit(id) => ui.text("From {roads.permits.at(id).from} to {roads.permits.at(id).to}")
+  }
+
   ui.is_pressed(:char('y'))
 }
 

@@ -100,7 +100,12 @@ fn details_panel(app: App) {
   list_name = app.selected().map(record => "details of {record} {name}") else "no details"
   ui.panel(name, height: :percent(50), padding: (1, 0), () => {
     ui.scroll_list(list_name, lines.size, takes_focus: app.search is none, index => {
-      ui.label(lines[index].text, style: lines[index].style)
+      // A bridge's place wraps, since it's the end of a segment's name that says which half it is.
+      if app.tab is :bridges and index == 0 {
+        ui.text(lines[index].text, style: lines[index].style)
+      } else {
+        ui.label(lines[index].text, style: lines[index].style)
+      }
     })
   })
 

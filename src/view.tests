@@ -700,6 +700,8 @@ test "a clerk is told that someone else has deleted the bridge that they were de
   screen = second.press("{find_truckee}dy")
   expect screen.contains(conflict) and screen.contains("Truckee River was changed or deleted.")
   expect saved().bridges.size() == 7
+  _ = second.press(escape)
+  expect second.press("d").contains("On US-50A Fernley-Fallon, milepost 3 ")
 }
 
 test "and isn't told so if it was another bridge" {
@@ -743,4 +745,35 @@ test "after a conflict, either the very same record is selected or the clerk is 
       expect screen.contains("{name} was changed or deleted.")
     }
   }
+}
+
+// Returns the first lines that are in sight in the lower panel, without its border.
+fn top_of_details(screen: Str, count: Size) -> Text {
+  lines = screen.lines()
+  top = lines.find_last_where(line => line.starts_with("╭")) else panic("there's no panel")
+  lines[top + 1..][..count]
+    .map(line => copy line.replace("│", "").replace("┃", "").trim())
+    .join(" ")
+}
+
+test "a bridge's details and delete question say where it is, and a permit's question does too" {
+  var clerk = Clerk.new()
+  _ = clerk.press("{start_split}32\r{down}s40\r")
+  expect top_of_details(clerk.press(find_truckee), 1) == "I-80 Reno-Fernley (2) (2), milepost 43.25"
+  screen = clerk.press("d")
+  expect screen.contains("Delete Truckee River?")
+  expect screen.contains("On I-80 Reno-Fernley (2) (2), milepost 43.25")
+
+  _ = clerk.press(escape)
+  expect clerk.press("3/excav\rd").contains("From Carson City to Schurz")
+}
+
+test "a segment's name that's wider than the screen isn't cut off there" {
+  name = "{"Old Highway ".repeat(8)}(2)"
+  var roads = Network.new()
+  segment = roads.add_segment(name, Segment { from: "A", to: "B", start: 0, end: 9 })
+  _ = roads.add_bridge(Bridge { name: "Creek", segment, milepost: 7, max_weight: 1, max_height: 1 })
+  var clerk = clerk_with(roads)
+  expect top_of_details(clerk.press("2"), 3) == "{name}, milepost 7 0 permits"
+  expect clerk.press("d").contains("Old Highway (2), milepost 7")
 }
