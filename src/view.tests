@@ -1,11 +1,12 @@
 // A Session runs the view with no terminal.
+import io
 import random
 import system { FakeDisk }
 import ./drawn { contents, draw_change, draw_edit, drawn_network }
 import ./listing { Record }
 import ./network { Bridge, Network, Permit, Segment }
 import ./network_file
-import ./samples { flagged, route_names, sample_json }
+import ./samples { flagged, route_names, sample, sample_json }
 import ./store { Store }
 
 fn disk_with_sample() -> FakeDisk {
@@ -776,4 +777,22 @@ test "a segment's name that's wider than the screen isn't cut off there" {
   var clerk = clerk_with(roads)
   expect top_of_details(clerk.press("2"), 3) == "{name}, milepost 7 0 permits"
   expect clerk.press("d").contains("Old Highway (2), milepost 7")
+}
+
+const missing = "Not saved: the file is missing."
+
+test "a change is refused while the file is missing, and works once it's back" {
+  var clerk = Clerk.new()
+  _ = clerk.press("{start_split}32\r")
+  io.rename("roads.json", "aside.json")
+  screen = clerk.press("s20\r")
+  expect screen.contains(missing) and screen.contains("Split I-80 Reno-Fernley (1)")
+  expect screen.contains("3 permits to review") and clerk.app.listing().rows.size == 7
+  expect Fs.files.keys() == ["aside.json"]
+
+  io.rename("aside.json", "roads.json")
+  _ = clerk.press("\r")
+  expect saved().segments.by_id.size() == 8
+  _ = clerk.press("uu")
+  expect contents(saved()) == contents(sample()) and flagged(saved()).is_empty()
 }
