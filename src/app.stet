@@ -185,6 +185,12 @@ pub fn App.undo(edit self) {
 // Returns false if someone else had changed the file. Their version is then shown instead, because
 // the clerk made this change without having seen it.
 fn App.save(edit self, take roads: Frozen<Network>, outcome: Outcome) -> Bool {
+  // The network that's shown is never swapped for that of a missing file.
+  claim if succeeds or (old @store).has_file() { @store.has_file() }
+  claim if fails {
+    identical(@store.roads, old @store.roads) and @history.size == old @history.size
+  }
+
   before = @store.roads
   @store.save(roads) catch e {
     match e {

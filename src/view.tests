@@ -29,8 +29,10 @@ fn saved() -> Network { Store.open("roads.json").roads.value }
 
 type Clerk { app: App, session: ui.Session }
 
-fn Clerk.new() -> Clerk {
-  Clerk { app: App.new(Store.open("roads.json")), session: ui.Session.new((80, 24)) }
+fn Clerk.new() -> Clerk { Clerk.at("roads.json") }
+
+fn Clerk.at(path: Path) -> Clerk {
+  Clerk { app: App.new(Store.open(path)), session: ui.Session.new((80, 24)) }
 }
 
 // Types the keys, and returns the text on the screen.
@@ -795,4 +797,37 @@ test "a change is refused while the file is missing, and works once it's back" {
   expect saved().segments.by_id.size() == 8
   _ = clerk.press("uu")
   expect contents(saved()) == contents(sample()) and flagged(saved()).is_empty()
+}
+
+test "whatever the change, it's refused while the file or its folder is away, and then works" {
+  change = each(Change.all)
+  var undisturbed = clerk_about_to(change)
+  _ = undisturbed.press(change.last)
+  wanted = contents(saved())
+
+  Fs.files["office/roads.json"] = sample_json
+  var clerk = Clerk.at("office/roads.json")
+  _ = clerk.press("{start_split}25\r{change.lead_up}")
+  shown = contents(clerk.app.store.roads)
+  moved: Path = if each(false, true) { "office" } else { "office/roads.json" }
+  io.rename(moved, "aside")
+  files = Fs.files.keys()
+  for _ in 0..2 { expect clerk.press(change.last).contains(missing) }
+  expect contents(clerk.app.store.roads) == shown and Fs.files.keys() == files
+
+  io.rename("aside", moved)
+  _ = clerk.press(change.last)
+  expect contents(Store.open("office/roads.json").roads) == wanted
+}
+
+test "a file that was new at the start isn't created again once it has existed" {
+  io.remove("roads.json")
+  var clerk = Clerk.new()
+
+  // The clerk's first change creates it, or else finds that someone else has.
+  if each(none, "\{}", "oops") is some(theirs) { io.save("roads.json", theirs) }
+  _ = clerk.press("aFirst\tA\tB\t0\t1\r{escape}")
+  _ = clerk.press(escape)
+  io.remove("roads.json")
+  expect clerk.press("aSecond\tA\tB\t0\t1\r").contains(missing) and Fs.files.is_empty()
 }
