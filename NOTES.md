@@ -12,6 +12,7 @@ There are none.
 6. A change that the screen shows is in the file, and no clerk's save overwrites another's.
 7. A saved network reads back the same, with each leg's direction.
 8. `n` and `p` reach every flagged permit, and a permit's details mark every bridge that its load is over.
+9. A missing file never takes the network off the screen.
 
 ## Other rules
 - The data is one JSON file, in miles, pounds and inches.
@@ -37,5 +38,6 @@ There are none.
 - The editor doesn't watch the file. Another clerk's changes appear when this one next tries to save, or starts the editor again. The selection stays on the same record. If that's gone, it goes to the most alike of the same name, or else stays on that row.
 - A record is the same in another clerk's version only if every field that the file has for it is the same, with its flags and its segments' names. If the one that's selected on the current tab isn't, the conflict message names it, and says that it "was changed or deleted".
 - A change that can't be saved isn't shown, and can be tried again. If the disk failed once the change was in the file, the clerk is told that it may or may not be saved, and their next save replaces it.
+- While the file or its folder is missing, a change is refused as it is for a damaged file, and nothing is created. The network, the form and undo are kept. The first change creates the file only if the editor has never found one there in this session.
 - A field that the program doesn't know makes a file invalid, since saving would drop it.
 - The exit code is 0 after `q`, 130 after Ctrl-C, 1 if the file or the terminal can't be used, and 2 for a wrong command line.

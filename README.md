@@ -20,7 +20,9 @@ To try a split, type `/reno-fern` and Enter, then `s`, `32` and Enter. Three per
 | `q` | Quits |
 
 ## The file
-Each change is saved as it's made, and a file that doesn't exist is created by the first one. If someone else has changed the file meanwhile, your change isn't made: the editor says so, and shows their version. It also says if they changed or deleted the record that you had selected. The file has no ids, so identical records can't be told apart: if they delete one of two, you aren't told.
+Each change is saved as it's made, and a file that doesn't exist is created by the first one. If it goes missing later, changes are refused until it's back, and you keep the network, your form and undo.
+
+If someone else has changed the file meanwhile, your change isn't made: the editor says so, and shows their version. It also says if they changed or deleted the record that you had selected. The file has no ids, so identical records can't be told apart: if they delete one of two, you aren't told.
 
 Editors on one machine take turns to save. A change that another program or machine makes in the very instant of a save can be lost.
 

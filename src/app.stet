@@ -148,12 +148,13 @@ pub fn App.clear_flags(edit self, id: Id<Permit>) {
   }
 }
 
-type SaveProblem = not_saved(Text) | unconfirmed(Text)
+type SaveProblem = not_saved(Text) | missing | unconfirmed(Text)
 
 SaveProblem is Shown {
   fn text(self) -> Text {
     match self {
       :not_saved(reason) => "Not saved: {reason}"
+      :missing => "Not saved: the file is missing. Put it back, and try again."
       :unconfirmed(reason) => "This may or may not be saved, so try it again: {reason}"
     }
   }
@@ -195,6 +196,7 @@ fn App.save(edit self, take roads: Frozen<Network>, outcome: Outcome) -> Bool {
   @store.save(roads) catch e {
     match e {
       io.Error { reason: :changed, .. } => {}
+      io.Error { reason: :missing, .. } if @store.has_file() => fail SaveProblem.missing
       io.Error(error) => fail SaveProblem.not_saved(error.unquoted())
       Unconfirmed(failed) => fail SaveProblem.unconfirmed(failed.reason)
     }
@@ -217,9 +219,12 @@ fn App.save(edit self, take roads: Frozen<Network>, outcome: Outcome) -> Bool {
 }
 
 fn App.reload(edit self) {
-  @store = Store.open(@store.path) catch e {
+  theirs = Store.open(@store.path) catch e {
     fail SaveProblem.not_saved("the file has changed, and can't be read: {e}")
   }
+
+  if not theirs.has_file() { fail SaveProblem.missing }
+  @store = theirs
 
   // Going back to one of these would throw away the other person's work.
   @history.clear()

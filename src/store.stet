@@ -1,5 +1,6 @@
 // The network, together with the file that holds it.
 import file_changes { Snapshot }
+import io
 import ./network { Network }
 import ./network_file
 
@@ -9,6 +10,9 @@ pub type Store {
   pub readonly roads: Frozen<Network>,
   // What the file held when it was last read or written here, even by a save that then failed.
   seen: Frozen<Snapshot>,
+  // There was no file, but a save found that someone else had made one. Even if theirs is damaged
+  // and then moved aside, it's too late to create it here.
+  is_made_elsewhere: Bool = false,
 }
 
 // A missing file is an empty network, and the first save creates it.
@@ -59,9 +63,13 @@ pub fn Store.save(edit self, take roads: Frozen<Network>) {
   // After a failure, the only other version that it will write over is the one that it just wrote.
   claim @seen.bytes == old @seen.bytes or @seen.bytes == network_file.encode(old roads).bytes
 
+  if @is_made_elsewhere { fail io.error(@path, :changed) }
   bytes = network_file.encode(roads).into_bytes()
   @seen.replace_if_unchanged(@path, bytes) catch e {
-    if e.reason is :changed { fail e }
+    if e.reason is :changed {
+      @is_made_elsewhere = not @has_file()
+      fail e
+    }
 
     // The disk can fail after the new file has taken the old one's place.
     now = file_changes.snapshot(@path) catch _ { fail Unconfirmed { reason: e.unquoted() } }
