@@ -831,3 +831,27 @@ test "a file that was new at the start isn't created again once it has existed" 
   io.remove("roads.json")
   expect clerk.press("aSecond\tA\tB\t0\t1\r").contains(missing) and Fs.files.is_empty()
 }
+
+// Fills in a new permit, and leaves the focus where Enter submits it.
+const type_crane = "3aP-1005 Crane\t90,000 lb\t14'2\"\tReno\treno-fern\r50a\r\t"
+
+const without = "without your last change"
+const may_have = "may already have your last change"
+
+fn cranes() -> List<Permit> {
+  saved().permits.values.filter(permit => permit.name == "P-1005 Crane")
+}
+
+test "a change that may be saved, and that another clerk has saved on top of, isn't called lost" {
+  var first = Clerk.new()
+  Fs.syncs_before_failure = 1
+  expect first.press("{type_crane}\r").contains("may or may not be saved")
+  Fs.syncs_before_failure = none
+
+  var second = Clerk.new()
+  _ = second.press("2/walker\rdy")
+  screen = first.press("\r")
+  expect screen.contains(may_have) and not screen.contains(without)
+  expect not screen.contains("Not saved")
+  expect not first.press(escape).contains("New permit") and cranes().size == 1
+}
