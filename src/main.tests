@@ -1,8 +1,9 @@
 // These tests run the real main on a simulated machine.
 import extra/tui
 import server/scenarios {
-  HostProcess, becomes_true, read_file, run_command, start_command, wait, write_file,
+  HostProcess, becomes_true, main_host, read_file, run_command, start_command, wait, write_file,
 }
+import sim
 import tasks
 import ./samples { flagged, sample_json }
 
@@ -117,5 +118,27 @@ test "of three clerks who split at once, one succeeds and the others are told" w
       editors.find_where(editor => screen(editor).contains("Split at")) else panic("nobody won")
     expect saved().segments.by_id.size() == 7
     expect saved().permits.values[0].flags.map(flag => flag.milepost.units) == [(winner + 1) * 1000]
+  })
+}
+
+test "a change isn't called lost, however soon after the disk fails someone saves on top of it"
+    with scenarios {
+  with_sample(() => {
+    editor = open_editor()
+
+    // The new file is synced and takes the old one's place, but its folder can't be synced.
+    main_host().edit_disk(disk => { disk.syncs_before_failure = 1 })
+    operation = each(1..=40)
+    (_, interruption) = sim.pause_at_file_operation(
+      operation,
+      1m,
+      () => press(editor, "/reno-fern\rs32\r", "saved"),
+      _ => if not flagged(saved()).is_empty() {
+        main_host().edit_disk(disk => { disk.files["roads.json"].push('\n') })
+      },
+    )
+
+    if operation == 40 { expect interruption is none }  // So no operation was left out.
+    expect flagged(saved()).size == 3 and screen(editor).contains("may or may not be saved")
   })
 }

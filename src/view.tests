@@ -855,3 +855,45 @@ test "a change that may be saved, and that another clerk has saved on top of, is
   expect not screen.contains("Not saved")
   expect not first.press(escape).contains("New permit") and cranes().size == 1
 }
+
+// Another clerk opens the file now, and saves a change that no test's form is about.
+fn save_on_top(name: Str) {
+  var clerk = Clerk.new()
+  expect clerk.press("a{name}\tA\tB\t0\t1\r").contains("Added {name}.")
+}
+
+test "whichever call to the disk failed, a later conflict says only what's so" {
+  set_time_limit(120s)
+  change = each(Change.all)
+  var clerk = clerk_about_to(change)
+  before = contents(saved())
+  Fs.failing_calls = [each(0..40)]
+  is_unsure = clerk.press(change.last).contains("may or may not be saved")
+  Fs.failing_calls = []
+  if contents(clerk.app.store.roads) != before { return }
+  is_in_file = contents(saved()) != before
+  save_on_top("Their road")
+
+  // A try that's refused settles nothing.
+  io.rename("roads.json", "aside.json")
+  expect clerk.press(change.last).contains(missing)
+  io.rename("aside.json", "roads.json")
+
+  screen = clerk.press(change.last)
+  expect screen.contains(if is_unsure { may_have } else { without })
+  if is_in_file {
+    expect not screen.contains(without) and clerk.app.dialog is none
+  }
+}
+
+test "once a save or a conflict has settled it, the next conflict is an ordinary one" {
+  var clerk = Clerk.new()
+  Fs.syncs_before_failure = 1
+  _ = clerk.press("{type_crane}\r")
+  Fs.syncs_before_failure = none
+  if each(false, true) { save_on_top("Their road") }
+  _ = clerk.press("\r{escape}")
+
+  save_on_top("Their next road")
+  expect clerk.press("dy").contains(without)
+}
