@@ -37,7 +37,8 @@ There are none.
 - A save may wait for another editor's, and Ctrl-C waits with it.
 - The editor doesn't watch the file. Another clerk's changes appear when this one next tries to save, or starts the editor again. The selection stays on the same record. If that's gone, it goes to the most alike of the same name, or else stays on that row.
 - A record is the same in another clerk's version only if every field that the file has for it is the same, with its flags and its segments' names. If the one that's selected on the current tab isn't, the conflict message names it, and says that it "was changed or deleted".
-- A change that can't be saved isn't shown, and can be tried again. If the disk failed once the change was in the file, the clerk is told that it may or may not be saved, and their next save replaces it.
+- A change that can't be saved isn't shown, and can be tried again. If the disk failed and the file is no longer as it was, the clerk is told that the change may or may not be saved, and their next save replaces it.
+- If that next save meets a conflict, the message says that the other clerk's version "may already have your last change", and the form closes. That's so even for a different change, since the editor can't tell one from a corrected second try.
 - While the file or its folder is missing, a change is refused as it is for a damaged file, and nothing is created. The network, the form and undo are kept. The first change creates the file only if the editor has never found one there in this session.
 - A field that the program doesn't know makes a file invalid, since saving would drop it.
 - The exit code is 0 after `q`, 130 after Ctrl-C, 1 if the file or the terminal can't be used, and 2 for a wrong command line.

@@ -22,7 +22,7 @@ pub data Notice { text: Text, is_error: Bool = false }
 
 // Someone else changed the file first. `changed_name` is the name of the record that was selected,
 // if they changed or deleted it.
-pub data Conflict { changed_name: Text? }
+pub data Conflict { changed_name: Text?, may_have_change: Bool }
 
 pub data App {
   store: Store,
@@ -34,6 +34,8 @@ pub data App {
   dialog: Dialog? = none,
   // It stays until the clerk has read it.
   conflict: Conflict? = none,
+  // A change may or may not be in the file, and no save or conflict has settled that since.
+  is_unconfirmed: Bool = false,
   notice: Notice = Notice { text: "" },
 }
 
@@ -198,16 +200,18 @@ fn App.save(edit self, take roads: Frozen<Network>, outcome: Outcome) -> Bool {
       io.Error { reason: :changed, .. } => {}
       io.Error { reason: :missing, .. } if @store.has_file() => fail SaveProblem.missing
       io.Error(error) => fail SaveProblem.not_saved(error.unquoted())
-      Unconfirmed(failed) => fail SaveProblem.unconfirmed(failed.reason)
+      Unconfirmed(failed) => {
+        @is_unconfirmed = true
+        fail SaveProblem.unconfirmed(failed.reason)
+      }
     }
 
     @reload()
-    @conflict = Conflict { changed_name: @changed_selection(before) }
-    @refresh(before)
-    @notice = Notice { text: "" }
+    @show_conflict(before)
     return false
   }
 
+  @is_unconfirmed = false
   @refresh(before)
   @notice = Notice { text: outcome.message }
   if outcome.selection is some(record) {
@@ -228,6 +232,18 @@ fn App.reload(edit self) {
 
   // Going back to one of these would throw away the other person's work.
   @history.clear()
+}
+
+// Moves the screen from `before` to the other clerk's version, which has just been loaded.
+fn App.show_conflict(edit self, before: Network) {
+  @conflict = Conflict {
+    changed_name: @changed_selection(before),
+    may_have_change: @is_unconfirmed,
+  }
+
+  @is_unconfirmed = false
+  @refresh(before)
+  @notice = Notice { text: "" }
 }
 
 // Returns the name of the record that's selected in `before`, unless it's still just the same.

@@ -18,10 +18,14 @@ pub fn show(edit app: App) {
 // This takes every key, so that those typed ahead can't act on records that the clerk hasn't seen.
 fn conflict_dialog(edit app: App) {
   conflict = app.conflict else return
-  ui.dialog("conflict", "Not saved", width: :fixed(dialog_width), gap: 1, () => {
-    ui.text(
-      "Someone else changed the file first.\nYou now have their version, without your last change."
-    )
+  (heading, version) = if conflict.may_have_change {
+    ("Check your change", "You now have their version, which may already have your last change.")
+  } else {
+    ("Not saved", "You now have their version, without your last change.")
+  }
+
+  ui.dialog("conflict", heading, width: :fixed(dialog_width), gap: 1, () => {
+    ui.text("Someone else changed the file first.\n{version}")
     if conflict.changed_name is some(name) { ui.text("{name} was changed or deleted.") }
     ui.label("Esc close", style: ui.theme().muted)
     if ui.is_pressed(:escape) { app.conflict = none }

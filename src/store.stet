@@ -71,10 +71,15 @@ pub fn Store.save(edit self, take roads: Frozen<Network>) {
       fail e
     }
 
-    // The disk can fail after the new file has taken the old one's place.
+    // The disk can fail after the new file has taken the old one's place, and someone else may have
+    // saved on top of that already.
     now = file_changes.snapshot(@path) catch _ { fail Unconfirmed { reason: e.unquoted() } }
-    if now.bytes != bytes { fail e }
-    @seen = Frozen.of(now)
+    if now.bytes == bytes {
+      @seen = Frozen.of(now)
+    } else if now.bytes == @seen.bytes or e.reason is :missing {
+      fail e
+    }
+
     fail Unconfirmed { reason: e.unquoted() }
   }
 
