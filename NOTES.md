@@ -13,6 +13,7 @@ There are none.
 7. A saved network reads back the same, with each leg's direction.
 8. `n` and `p` reach every flagged permit, and a permit's details mark every bridge that its load is over.
 9. A missing file never takes the network off the screen.
+10. A form that's kept after a conflict still means the same records, and never overwrites what the other clerk changed.
 
 ## Other rules
 - The data is one JSON file, in miles, pounds and inches.
@@ -37,6 +38,8 @@ There are none.
 - A save may wait for another editor's, and Ctrl-C waits with it.
 - The editor doesn't watch the file. Another clerk's changes appear when this one next tries to save, or starts the editor again. The selection stays on the same record. If that's gone, it goes to the most alike of the same name, or else stays on that row.
 - A record is the same in another clerk's version only if every field that the file has for it is the same, with its flags and its segments' names. If the one that's selected on the current tab isn't, the conflict message names it, and says that it "was changed or deleted".
+- After a conflict, a split, add or edit form stays open with all that was typed, if the record that it edits or splits and each segment chosen in it are the same in the other clerk's version. It applies to that version once the clerk submits it again. Otherwise it closes, and a delete question always does.
+- The chosen segments are a bridge's selected one, and those on a permit's route. The one that's only offered as the route's next isn't.
 - A change that can't be saved isn't shown, and can be tried again. If the disk failed and the file is no longer as it was, the clerk is told that the change may or may not be saved, and their next save replaces it.
 - If that next save meets a conflict, the message says that the other clerk's version "may already have your last change", and the form closes. That's so even for a different change, since the editor can't tell one from a corrected second try.
 - While the file or its folder is missing, a change is refused as it is for a damaged file, and nothing is created. The network, the form and undo are kept. The first change creates the file only if the editor has never found one there in this session.

@@ -24,6 +24,8 @@ Each change is saved as it's made, and a file that doesn't exist is created by t
 
 If someone else has changed the file meanwhile, your change isn't made: the editor says so, and shows their version. It also says if they changed or deleted the record that you had selected. The file has no ids, so identical records can't be told apart: if they delete one of two, you aren't told.
 
+A form stays open after that message, with all that you typed. Submit it again to make the change in their version. It closes if they changed the record that it edits or splits, or a segment that you chose in it. A delete question always closes.
+
 If the disk fails during a save, you may be told that the change may or may not be saved. Try it again. If someone else has saved by then, the editor says that their version may already have your change, so look before you enter it again.
 
 Editors on one machine take turns to save. A change that another program or machine makes in the very instant of a save can be lost.

@@ -77,14 +77,15 @@ pub fn App.start_editing(edit self, record: Record) {
 }
 
 // Makes the change that the dialog asks for. If it's refused, the dialog stays open and says why.
+// After a conflict, it's left as `show_conflict` decides.
 pub fn App.submit(edit self) {
   dialog = @dialog else return
-  @change((edit roads) => dialog.form.apply(edit roads)) catch e {
+  is_saved = @change((edit roads) => dialog.form.apply(edit roads)) catch e {
     @dialog = Dialog { ..dialog, problem: "{e}" }
     return
   }
 
-  @dialog = none
+  if is_saved { @dialog = none }
 }
 
 pub fn App.is_flagged(self, record: Record) -> Bool {
@@ -142,7 +143,7 @@ spec fn comes_no_later(
 
 // The selection stays put, so that a key that's held down can't clear a permit unseen.
 pub fn App.clear_flags(edit self, id: Id<Permit>) {
-  @change((edit roads) => {
+  _ = @change((edit roads) => {
     roads.clear_flags(id)
     Outcome { message: "Cleared the flag on {roads.permits.at(id).name}.", selection: :permit(id) }
   }) catch e {
@@ -162,14 +163,16 @@ SaveProblem is Shown {
   }
 }
 
-// Edits a copy of the network, which is shown only once it has been saved.
-fn App.change<E>(edit self, make: fn(edit Network) -> Outcome fails E) {
+// Edits a copy of the network, which is shown only once it has been saved. Returns false after a
+// conflict.
+fn App.change<E>(edit self, make: fn(edit Network) -> Outcome fails E) -> Bool {
   before = @store.roads
   var draft = before
   outcome = draft.edit_value((edit roads) => make(edit roads))
-  if not @save(draft, outcome) { return }
+  if not @save(draft, outcome) { return false }
   @history.push(UndoStep { roads: before, outcome })
   if @history.size > undo_depth { _ = @history.remove(0) }
+  true
 }
 
 pub fn App.undo(edit self) {
@@ -239,6 +242,13 @@ fn App.show_conflict(edit self, before: Network) {
   @conflict = Conflict {
     changed_name: @changed_selection(before),
     may_have_change: @is_unconfirmed,
+  }
+
+  // A form whose change may be there already would make it twice.
+  if @dialog.take() is some(dialog)
+      and not @is_unconfirmed
+      and dialog.form.carried_over(before, @store.roads) is some(form) {
+    @open(form)
   }
 
   @is_unconfirmed = false

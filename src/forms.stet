@@ -4,6 +4,7 @@ import unicode
 import ./listing { Listing, Record }
 import ./measures { Inches, Milepost, Name, Pounds, milepost_text, parse_milepost }
 import ./network { Bridge, Network, Permit, Segment, Split }
+import ./versions
 
 pub type Form =
   | split(SplitForm)
@@ -34,6 +35,18 @@ pub fn Form.apply(self, edit roads: Network) -> Outcome {
   }
 }
 
+// Returns the form as it was typed, but about the same records in `theirs`, which is another
+// clerk's version. Returns none if they changed one of those, and for a delete question.
+pub fn Form.carried_over(take self, ours: Network, theirs: Network) -> Form? {
+  match take self {
+    :split(form) => :split(try form.carried_over(ours, theirs))
+    :segment(form) => :segment(try form.carried_over(ours, theirs))
+    :bridge(form) => :bridge(try form.carried_over(ours, theirs))
+    :permit(form) => :permit(try form.carried_over(ours, theirs))
+    :removal(_) => none
+  }
+}
+
 pub data SplitForm {
   segment: Id<Segment>,
   milepost: Text = "",
@@ -49,6 +62,11 @@ pub fn SplitForm.default_names(self, roads: Network) -> SplitNames {
   name = roads.segments.name_of(@segment)
   milepost = parse_milepost(@milepost).map(at => milepost_text(at)) else "…"
   SplitNames { junction: "{name} MP {milepost}", earlier: "{name} (1)", later: "{name} (2)" }
+}
+
+fn SplitForm.carried_over(take self, ours: Network, theirs: Network) -> SplitForm? {
+  @segment = try versions.find_segment(ours, @segment, theirs)
+  self
 }
 
 fn SplitForm.apply(self, edit roads: Network) -> Outcome {
@@ -99,6 +117,11 @@ pub fn SegmentForm.of(roads: Network, id: Id<Segment>) -> SegmentForm {
   SegmentForm { id, name, from, to, start: milepost_text(start), end: milepost_text(end) }
 }
 
+fn SegmentForm.carried_over(take self, ours: Network, theirs: Network) -> SegmentForm? {
+  if @id is some(id) { @id = try versions.find_segment(ours, id, theirs) }
+  self
+}
+
 fn SegmentForm.apply(self, edit roads: Network) -> Outcome {
   name = read_name(@name, @id.map(id => Record.segment(id).name_in(roads)))
   segment = Segment {
@@ -134,6 +157,16 @@ pub fn BridgeForm.of(roads: Network, id: Id<Bridge>, take segments: Listing) -> 
     max_weight: measures.weight_text(bridge.max_weight),
     max_height: measures.height_text(bridge.max_height),
   }
+}
+
+fn BridgeForm.carried_over(take self, ours: Network, theirs: Network) -> BridgeForm? {
+  if @id is some(id) { @id = try versions.find_bridge(ours, id, theirs) }
+  some(:segment(chosen)) = @segments.current() else return none
+  segment = try versions.find_segment(ours, chosen, theirs)
+  var segments = Listing.new(theirs, :segments)
+  segments.resume(@segments)
+  segments.selected = segments.rows.find(:segment(segment)) else panic("its name still matches")
+  BridgeForm { ..self, segments }
 }
 
 fn BridgeForm.apply(self, edit roads: Network) -> Outcome {
@@ -210,6 +243,15 @@ fn segments_at(roads: Network, junction: Str) -> Listing {
   })
 
   Listing.of(roads, ids.map(id => Record.segment(id)))
+}
+
+// Only the route's segments are chosen, and not the one that's offered as the next.
+fn PermitForm.carried_over(take self, ours: Network, theirs: Network) -> PermitForm? {
+  if @id is some(id) { @id = try versions.find_permit(ours, id, theirs) }
+  for edit segment in @route { segment = try versions.find_segment(ours, segment, theirs) }
+  var next = segments_at(theirs, @reached(theirs))
+  next.resume(@next)
+  PermitForm { ..self, next }
 }
 
 fn PermitForm.apply(self, edit roads: Network) -> Outcome {

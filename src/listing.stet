@@ -131,6 +131,23 @@ pub fn Listing.refresh(edit self, before: Network, roads: Network, tab: Tab) {
   self = fresh
 }
 
+// Takes over the search and the selection from `other`, which lists the segments of another version
+// of the network. A segment is known by its name.
+pub fn Listing.resume(edit self, other: Listing) {
+  @selected =
+    @row_like(other, other.selected_of_all) else min(other.selected_of_all, max(@rows.size - 1, 0))
+  @search(other.query)
+  record = other.current() else return
+  if other.records.find(record) is some(position) and @row_like(other, position) is some(row) {
+    @selected = row
+  }
+}
+
+// Returns the row that has the name of the record at `position` in all of `other`.
+fn Listing.row_like(self, other: Listing, position: Size) -> Size? {
+  @rows.find(@records[try @names.find(try other.names.get(position))])
+}
+
 // What tells a record from others of its name. Those that a split changes come last.
 fn Record.traits_in(self, roads: Network) -> List<Text> {
   match self {

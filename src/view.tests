@@ -169,6 +169,7 @@ test "after another clerk's change, this one sees it, and keeps their place" {
   var first = Clerk.new(), second = Clerk.new()
   _ = first.press("{start_split}32\r")
   expect second.press("/schurz\rs5\r").contains("Someone else changed the file first.")
+  _ = second.press(escape)  // The form is kept, so it takes a second Esc to cancel that.
   expect second.press(escape).contains("Reno-Fernley (2)")
   expect second.selection().starts_with("US-95 Fallon-Schurz Fallon")
   expect second.press("s5\r").contains("2 permits flagged")
@@ -455,6 +456,7 @@ test "whatever two clerks do, the one who saved last sees exactly what's in the 
     saved_before = contents(saved())
     _ = clerk.press(action.keys)
     _ = clerk.press(escape)
+    if clerk.app.dialog is not none { _ = clerk.press(escape) }
 
     shown = contents(clerk.app.store.roads)
     if shown != shown_before { expect shown == contents(saved()) }
@@ -896,4 +898,92 @@ test "once a save or a conflict has settled it, the next conflict is an ordinary
 
   save_on_top("Their next road")
   expect clerk.press("dy").contains(without)
+}
+
+// Returns the lines of the form that's open, without what's beside it.
+fn form_on(screen: Str) -> List<Text> {
+  var lines = List<Text>()
+  for line in screen.lines() {
+    cells = line.char_list()
+    if cells.get(4) is some('╭' | '│') and cells.get(75) is some('╮' | '│') {
+      lines.push(cells[4..76].map(cell => "{cell}").join(""))
+    }
+  }
+
+  lines
+}
+
+test "a form outlasts someone's change to another road, and then applies to their version" {
+  var first = Clerk.new(), second = Clerk.new()
+  typed = form_on(second.press(type_crane))
+  expect typed.any(line => line.contains("2. US-50A Fernley-Fallon"))
+  _ = first.press("s10\r")
+
+  // An Enter that was typed ahead doesn't submit it again.
+  expect second.press("\r\r\r").contains(without) and cranes().is_empty()
+  expect form_on(second.press(escape)) == typed and cranes().is_empty()
+  expect second.press("\r").contains("Added P-1005 Crane.")
+
+  expect saved().segments.find("I-580 Carson-Reno (2)") is not none
+  expect flagged(saved()) == ["P-1001"]
+  [crane] = cranes() else panic("there isn't just one")
+  expect crane.from == "Reno"
+    and crane.to == "Fallon"
+    and (crane.weight, crane.height) == (90_000, 170)
+  expect route_names(saved(), crane) == ["I-80 Reno-Fernley", "US-50A Fernley-Fallon"]
+}
+
+test "a form closes if a segment on its route was split" {
+  var first = Clerk.new(), second = Clerk.new()
+  _ = second.press(type_crane)
+  _ = first.press("{start_split}32\r")
+  expect second.press("\r").contains(conflict)
+  expect form_on(second.press(escape)).is_empty() and cranes().is_empty()
+}
+
+test "but not if it was the segment that's only offered as the next" {
+  var first = Clerk.new(), second = Clerk.new()
+  expect second.press(type_crane).contains("> US-50 Carson-Fallon")
+  _ = first.press("/carson-fallon\rs5\r")
+  expect second.press("\r{escape}").contains("> US-50 Carson-Fallon (2)")
+  expect second.press("\r").contains("Added P-1005 Crane.")
+}
+
+test "a form closes if someone else has edited its record" {
+  var first = Clerk.new(), second = Clerk.new()
+  _ = second.press("2/vista\re{erase}Sparks Overpass")
+  _ = first.press("2/vista\re\t\t\t{erase}150,000 lb\r")
+  expect second.press("\r").contains("Vista Overpass was changed or deleted.")
+  expect form_on(second.press(escape)).is_empty()
+  vista = saved().bridges.values[0]
+  expect vista.name == "Vista Overpass" and vista.max_weight == 150_000
+}
+
+test "a delete question closes, whatever was changed" {
+  var clerk = Clerk.new()
+  save_on_top("Their road")
+  expect clerk.press("2dy").contains(conflict)
+  expect form_on(clerk.press(escape)).is_empty() and saved().bridges.size() == 7
+}
+
+test "a kept form has its search, the segment that was chosen, and the one to go back to" {
+  var clerk = Clerk.new()
+  _ = clerk.press("2/vista\re\tus-50{down}")
+  for name in ["A road", "US-50"] {
+    save_on_top(name)
+    screen = clerk.press("\r{escape}")
+    expect screen.contains("us-50") and screen.contains("> US-50A Fernley-Fallon")
+  }
+
+  expect clerk.press(erase).contains("> I-80 Reno-Fernley")
+}
+
+test "a kept form no longer shows why an earlier try was refused" {
+  var clerk = Clerk.new()
+  io.rename("roads.json", "aside.json")
+  expect clerk.press("s5\r").contains(missing)
+  io.rename("aside.json", "roads.json")
+  save_on_top("Their road")
+  screen = clerk.press("\r{escape}")
+  expect screen.contains("Split I-580 Carson-Reno") and not screen.contains(missing)
 }
