@@ -4,9 +4,10 @@ import random
 import system { FakeDisk }
 import ./drawn { contents, draw_change, draw_edit, drawn_network }
 import ./listing { Record }
-import ./network { Bridge, Network, Permit, Segment }
+import ./measures { Name }
+import ./network { Bridge, Network, Permit, Segment, Split }
 import ./network_file
-import ./samples { flagged, route_names, sample, sample_json }
+import ./samples { flagged, route_names, sample, sample_json, segment_named }
 import ./store { Store }
 
 fn disk_with_sample() -> FakeDisk {
@@ -618,10 +619,9 @@ test "a slip that's taken back, in any field or in a search, changes nothing" (
   expect clerk.app.selected() == record
 }
 
-// Returns all that the selected record holds.
-fn Clerk.selected_contents(self) -> Text? {
-  roads = @app.store.roads
-  position = match try @app.selected() {
+// Returns all that the record holds.
+fn contents_of(roads: Network, record: Record) -> Text {
+  position = match record {
     :segment(id) => roads.segments.by_id.position_of(id)
     :bridge(id) => roads.segments.by_id.size() + roads.bridges.position_of(id)
     :permit(id) =>
@@ -630,6 +630,8 @@ fn Clerk.selected_contents(self) -> Text? {
 
   contents(roads)[position]
 }
+
+fn Clerk.selected_contents(self) -> Text? { contents_of(@app.store.roads, try @app.selected()) }
 
 // Another clerk adds a road, and deletes some of the bridges and permits, but not `kept`.
 fn delete_others(take roads: Network, kept: Record, edit rng: random.Rng) {
@@ -986,4 +988,88 @@ test "a kept form no longer shows why an earlier try was refused" {
   save_on_top("Their road")
   screen = clerk.press("\r{escape}")
   expect screen.contains("Split I-580 Carson-Reno") and not screen.contains(missing)
+}
+
+type Typing = editing(Tab) | new_segment | new_bridge | new_permit | split
+
+// Fills in a form that would be accepted. A bridge, a route or a split is on the selected segment.
+fn Clerk.fill_in(edit self, typing: Typing) {
+  some(:segment(id)) = @app.listings[Int(Tab.segments)].current() else panic("there's no segment")
+  Segment { from, start, .. } = @app.store.roads.segments.at(id)
+  mile = start.units / 1000
+  _ = @press(match typing {
+    :editing(:segments) => "e\t\t\t\t0"
+    :editing(_) => "e!"
+    :new_segment => "aSpur\tReno\tMine\t0\t40"
+    :new_bridge => "2aCanal\t\t{mile}\t9\t9'"
+    :new_permit => "3aP\t9\t9'\t{from}\t\r\r\t"
+    :split => "s{mile}.5\tExit\tWest\tEast"
+  })
+}
+
+// Returns all that's held by the record which the form edits or splits, and by each chosen segment.
+fn Clerk.form_records(self) -> List<Text> {
+  dialog = @app.dialog else panic("no form is open")
+  records: List<Record?> = match dialog.form {
+    :split(form) => [Record.segment(form.segment)]
+    :segment(form) => [form.id.map(id => Record.segment(id))]
+    :bridge(form) => [form.id.map(id => Record.bridge(id)), form.segments.current()]
+    :permit(form) => {
+      form.route.map(id => some(Record.segment(id))) + [form.id.map(id => Record.permit(id))]
+    }
+    :removal(record) => [record]
+  }
+
+  records.filter_map(record => contents_of(@app.store.roads, try record))
+}
+
+// Returns `all` without one copy of each of `some_of_them`.
+fn minus(take all: List<Text>, some_of_them: [Text]) -> List<Text> {
+  for item in some_of_them {
+    if all.find(item) is some(position) { _ = all.remove(position) }
+  }
+
+  all
+}
+
+test "a form is kept just when its records are the same, and then changes only what was typed" (
+  seed: u64,
+  typing: Typing,
+  row: u8,
+) {
+  var clerk = clerk_with(drawn_network(seed)), rng = random.new(seed)
+  _ = clerk.go_to(if typing is :editing(tab) { tab } else { :segments }, row) else return
+  clerk.fill_in(typing)
+  needed = clerk.form_records()
+  split_name = clerk.app.selected().map(record => record.name_in(clerk.app.store.roads))
+
+  // This is what the form would have done, if nobody else had saved.
+  ours = saved()
+  var alone = saved()
+  _ = (clerk.app.dialog else panic("no form is open")).form.apply(edit alone)
+
+  change_at_random(edit rng)
+  var theirs = saved()
+  expect clerk.press("\r").contains(conflict) and contents(saved()) == contents(theirs)
+  _ = clerk.press(escape)
+  expect (clerk.app.dialog is not none) == needed.all(record => contents(theirs).has(record))
+  if clerk.app.dialog is none { return }
+
+  expect clerk.form_records() == needed
+  _ = clerk.press("\r")
+  if typing is :split {
+    id = segment_named(theirs, Name(split_name else panic("a segment was selected")))
+    milepost = theirs.segments.at(id).start + 0.5
+    _ = theirs.split(id, Split {
+      milepost,
+      junction: "Exit",
+      earlier_name: "West",
+      later_name: "East",
+    })
+
+    expect contents(saved()) == contents(theirs)
+  } else {
+    expect minus(contents(saved()), contents(theirs)) == minus(contents(alone), contents(ours))
+    expect minus(contents(theirs), contents(saved())) == minus(contents(ours), contents(alone))
+  }
 }
