@@ -197,6 +197,13 @@ fn App.save(edit self, take roads: Frozen<Network>, outcome: Outcome) -> Bool {
     identical(@store.roads, old @store.roads) and @history.size == old @history.size
   }
 
+  // After a conflict, a form that's still open means what it did, and its change isn't in doubt.
+  claim if succeeds and not result and @dialog is some(kept) {
+    old @dialog is some(was)
+      and forms.is_same_form(old @store.roads, was.form, @store.roads, kept.form)
+      and not old @is_unconfirmed
+  }
+
   before = @store.roads
   @store.save(roads) catch e {
     match e {

@@ -4,7 +4,7 @@ import unicode
 import ./listing { Listing, Record }
 import ./measures { Inches, Milepost, Name, Pounds, milepost_text, parse_milepost }
 import ./network { Bridge, Network, Permit, Segment, Split }
-import ./versions
+import ./versions { is_same_bridge, is_same_permit, is_same_segment }
 
 pub type Form =
   | split(SplitForm)
@@ -38,12 +38,55 @@ pub fn Form.apply(self, edit roads: Network) -> Outcome {
 // Returns the form as it was typed, but about the same records in `theirs`, which is another
 // clerk's version. Returns none if they changed one of those, and for a delete question.
 pub fn Form.carried_over(take self, ours: Network, theirs: Network) -> Form? {
+  claim if result is some(kept) { is_same_form(ours, old self, theirs, kept) }
+
   match take self {
     :split(form) => :split(try form.carried_over(ours, theirs))
     :segment(form) => :segment(try form.carried_over(ours, theirs))
     :bridge(form) => :bridge(try form.carried_over(ours, theirs))
     :permit(form) => :permit(try form.carried_over(ours, theirs))
     :removal(_) => none
+  }
+}
+
+// Both have the same text in each field, and each record that one is about is in the other's
+// network too, with every field the same.
+pub spec fn is_same_form(a: Network, in_a: Form, b: Network, in_b: Form) -> Bool {
+  match (in_a, in_b) {
+    (:split(was), :split(now)) => {
+      now == SplitForm { ..was, segment: now.segment }
+        and is_same_segment(a, was.segment, b, now.segment)
+    }
+    (:segment(was), :segment(now)) => {
+      now == SegmentForm { ..was, id: now.id }
+        and if was.id is some(id) {
+          now.id is some(same) and is_same_segment(a, id, b, same)
+        } else {
+          now.id is none
+        }
+    }
+    (:bridge(was), :bridge(now)) => {
+      identical(now, BridgeForm { ..was, id: now.id, segments: now.segments })
+        and was.segments.current() is some(:segment(chosen))
+        and now.segments.current() is some(:segment(kept))
+        and is_same_segment(a, chosen, b, kept)
+        and if was.id is some(id) {
+          now.id is some(same) and is_same_bridge(a, id, b, same)
+        } else {
+          now.id is none
+        }
+    }
+    (:permit(was), :permit(now)) => {
+      identical(now, PermitForm { ..was, id: now.id, route: now.route, next: now.next })
+        and now.route.size == was.route.size
+        and every i, chosen in was.route { is_same_segment(a, chosen, b, now.route[i]) }
+        and if was.id is some(id) {
+          now.id is some(same) and is_same_permit(a, id, b, same)
+        } else {
+          now.id is none
+        }
+    }
+    else => false
   }
 }
 
