@@ -1073,3 +1073,24 @@ test "a form is kept just when its records are the same, and then changes only w
     expect minus(contents(theirs), contents(saved())) == minus(contents(ours), contents(alone))
   }
 }
+
+test "a flagged permit's warning is in sight, though its bridge is far down the route" {
+  var roads = sample()
+  legs = List.filled(29, segment_named(roads, "US-50A Fernley-Fallon"))
+    + [segment_named(roads, "US-95 Fallon-Schurz")]
+  route = roads.route_along("Fernley", legs)
+  _ = roads.add_permit(Permit {
+    name: "Long",
+    weight: 130_001,
+    height: 1,
+    from: "Fernley",
+    to: "Schurz",
+    route,
+  })
+
+  var clerk = clerk_with(roads)
+  screen = clerk.press("/50a\rs5\rn")
+  expect clerk.selection().starts_with("Long") and not screen.contains("TOO HEAVY")
+  expect top_of_details(screen, 1) == "Over the limit of 1 bridge"
+  expect clerk.press("c").contains("Cleared the flag on Long.")
+}
