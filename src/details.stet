@@ -14,6 +14,18 @@ pub fn of(roads: Network, record: Record) -> List<Run> {
     every leg in roads.permits.at(id).route { shows_bridges(result, roads, id, leg.segment) }
   }
 
+  // A permit's details begin with a warning just when its load is over a bridge's limit.
+  claim if record is :permit(id) {
+    count = count_over_limit(roads, roads.permits.at(id))
+    result.first() is some(top)
+      and if count > 0 {
+        top.text == "Over the limit of {count.with_noun("bridge", "bridges")}"
+          and top.style == over_limit_style
+      } else {
+        not top.text.starts_with("Over") and top.style != over_limit_style
+      }
+  }
+
   match record {
     :segment(id) => of_segment(roads, id)
     :bridge(id) => of_bridge(roads, roads.bridges.at(id))
@@ -73,6 +85,13 @@ spec fn shows_bridges(lines: [Run], roads: Network, id: Id<Permit>, segment: Id<
   every bridge in roads.bridges.values {
     if bridge.segment == segment { lines.has(crossing(roads.permits.at(id), bridge)) }
   }
+}
+
+spec fn count_over_limit(roads: Network, permit: Permit) -> Int {
+  roads.bridges.values.count(bridge => {
+    (any leg in permit.route { leg.segment == bridge.segment })
+      and (permit.weight > bridge.max_weight or permit.height > bridge.max_height)
+  })
 }
 
 fn crossing(permit: Permit, bridge: Bridge) -> Run {

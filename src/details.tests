@@ -1,5 +1,6 @@
 import ./drawn { drawn_network }
 import ./measures { Inches, Pounds }
+import ./network { Split }
 import ./samples { sample, segment_named }
 
 test "a segment shows its bridges by milepost, and the permits that use it" {
@@ -76,6 +77,60 @@ test "in a drawn network, a permit marks just the bridges that its load is over,
       expect lines[at].text.contains("  {name} (")
       expect lines[at].text.contains("HEAVY") == is_too_heavy
       expect lines[at].text.contains("TALL") == is_too_tall
+    }
+  }
+}
+
+fn first_line(roads: Network, permit: Id<Permit>) -> Text { of(roads, :permit(permit))[0].text }
+
+fn first_line_of_transformer(weight: Pounds) -> Text {
+  var roads = sample()
+  id = roads.permits.id_at(0)
+  roads.update_permit(id, Permit { ..roads.permits.at(id), weight })
+  first_line(roads, id)
+}
+
+test first_line_of_transformer {
+  120_000 => `Load: 120,000 lb, 15'0" high`
+  138_000 => "Over the limit of 1 bridge"
+  140_000 => "Over the limit of 1 bridge"
+  140_001 => "Over the limit of 2 bridges"
+}
+
+test "the warning comes before a flag" {
+  var roads = sample()
+  at = Split { milepost: 32, junction: "Exit", earlier_name: "West", later_name: "East" }
+  _ = roads.split(segment_named(roads, "I-80 Reno-Fernley"), at)
+  expect first_line(roads, roads.permits.id_at(0)) == "Over the limit of 1 bridge"
+  expect first_line(roads, roads.permits.id_at(1)).starts_with("Flagged: ")
+}
+
+test "a bridge counts once, though it's crossed twice and both its limits are exceeded" {
+  var roads = sample()
+  route = roads.route_along("Reno", List.filled(2, segment_named(roads, "I-80 Reno-Fernley")))
+  id = roads.add_permit(Permit {
+    name: "P",
+    weight: 138_000,
+    height: 217,
+    from: "Reno",
+    to: "Reno",
+    route,
+  })
+
+  expect first_line(roads, id) == "Over the limit of 3 bridges"
+}
+
+test "in a drawn network, the warning counts the bridges that would stop the driver" (seed: u64) {
+  roads = drawn_network(seed)
+  for id in roads.permits.ids() {
+    // No two drawn bridges have the same name.
+    log = driver_log(roads, roads.permits.at(id))
+    count = Set.of(log.filter(entry => entry.1 or entry.2).map(entry => entry.0)).size
+    lines = of(roads, :permit(id))
+    expect lines.count(line => line.text.contains("Over the limit")) == min(count, 1)
+    if count > 0 {
+      expect lines[0].text == "Over the limit of {count} bridge{if count == 1 { "" } else { "s" }}"
+      expect lines.all(line => not line.text.contains("TOO ") or line.style == lines[0].style)
     }
   }
 }
