@@ -14,6 +14,7 @@ There are none.
 8. `n` and `p` reach every flagged permit, and a permit's details mark every bridge that its load is over.
 9. A missing file never takes the network off the screen.
 10. A form that's kept after a conflict still means the same records, and never overwrites what the other clerk changed.
+11. A permit's details begin with a warning exactly when its load is over a bridge's limit, and the count is right.
 
 ## Other rules
 - The data is one JSON file, in miles, pounds and inches.
@@ -33,6 +34,7 @@ There are none.
 - A bridge's details begin with its segment's whole name and its milepost, and its delete question gives both. A permit's delete question gives its start and end.
 - The details go back to their top whenever they change.
 - A load that's over a bridge's limit is marked in the permit's details, but isn't refused. One that's exactly at the limit isn't marked.
+- The warning at the top is "Over the limit of N bridges". A bridge counts once, however often it's crossed and whichever limits are exceeded. `c` still works.
 - A segment can't be deleted while a bridge or a route is on it. Its junctions can't be changed while a route is on it, and its range has to keep its bridges.
 - Undoing a split also takes away the flags that it added. Undo doesn't go back past the start of the session, or past someone else's change.
 - A save may wait for another editor's, and Ctrl-C waits with it.

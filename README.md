@@ -5,7 +5,7 @@ A full-screen editor of road segments, bridges and permits. Splitting a segment 
     cp examples/network.json roads.json
     out/main roads.json
 
-To try a split, type `/reno-fern` and Enter, then `s`, `32` and Enter. Three permits are flagged. Press `n` to see each one's route and bridges, and `c` to clear its flag.
+To try a split, type `/reno-fern` and Enter, then `s`, `32` and Enter. Three permits are flagged. Press `n` to see each one's route and bridges, and `c` to clear its flag. If a load is over any bridge's limit, the permit's details begin by saying how many.
 
 | Key | What it does |
 |-|-|

@@ -14,16 +14,8 @@ pub fn of(roads: Network, record: Record) -> List<Run> {
     every leg in roads.permits.at(id).route { shows_bridges(result, roads, id, leg.segment) }
   }
 
-  // A permit's details begin with a warning just when its load is over a bridge's limit.
   claim if record is :permit(id) {
-    count = count_over_limit(roads, roads.permits.at(id))
-    result.first() is some(top)
-      and if count > 0 {
-        top.text == "Over the limit of {count.with_noun("bridge", "bridges")}"
-          and top.style == over_limit_style
-      } else {
-        not top.text.starts_with("Over") and top.style != over_limit_style
-      }
+    warns_first(result, count_over_limit(roads, roads.permits.at(id)))
   }
 
   match record {
@@ -54,17 +46,16 @@ pub fn place_of(roads: Network, bridge: Bridge) -> Text {
 fn of_permit(roads: Network, id: Id<Permit>) -> List<Run> {
   // Every bridge on the route has its line, which `crossing` marks if the load is over a limit.
   claim every leg in roads.permits.at(id).route { shows_bridges(result, roads, id, leg.segment) }
+  claim warns_first(result, count_over_limit(roads, roads.permits.at(id)))
 
   permit = roads.permits.at(id)
-  var lines = permit.flags.map(flag => Run {
-    text: "Flagged: {flag.segment} was split at milepost {milepost_text(flag.milepost)}",
-    style: flag_style,
-  })
-
-  lines.push(Run { text: "Load: {weight_text(permit.weight)}, {height_text(permit.height)} high" })
   used = Set.of(permit.route.map(leg => leg.segment))
   bridges = roads.bridges.values.filter(bridge => used.has(bridge.segment))
+  over = bridges.count(bridge => warning_at(permit, bridge) is not none)
+  prove over == count_over_limit(roads, permit)
+  var lines = summary(permit, over)
   for done, leg in permit.route {
+    invariant warns_first(lines, over)
     invariant every passed in permit.route[..done] {
       shows_bridges(lines, roads, id, passed.segment)
     }
@@ -81,10 +72,40 @@ fn of_permit(roads: Network, id: Id<Permit>) -> List<Run> {
   lines
 }
 
+// `over` is how many bridges the load is over. That goes first, since their marks may be far below
+// the lines that are in sight.
+fn summary(permit: Permit, over: Int) -> List<Run> {
+  claim warns_first(result, over)
+
+  var lines = permit.flags.map(flag => Run {
+    text: "Flagged: {flag.segment} was split at milepost {milepost_text(flag.milepost)}",
+    style: flag_style,
+  })
+
+  lines.push(Run { text: "Load: {weight_text(permit.weight)}, {height_text(permit.height)} high" })
+  if over > 0 {
+    text = "Over the limit of {over.with_noun("bridge", "bridges")}"
+    lines.insert(0, Run { text, style: over_limit_style })
+  }
+
+  lines
+}
+
 spec fn shows_bridges(lines: [Run], roads: Network, id: Id<Permit>, segment: Id<Segment>) -> Bool {
   every bridge in roads.bridges.values {
     if bridge.segment == segment { lines.has(crossing(roads.permits.at(id), bridge)) }
   }
+}
+
+// The lines begin with a warning just when the load is over a bridge's limit.
+spec fn warns_first(lines: [Run], count: Int) -> Bool {
+  lines.first() is some(top)
+    and if count > 0 {
+      top.text == "Over the limit of {count.with_noun("bridge", "bridges")}"
+        and top.style == over_limit_style
+    } else {
+      not top.text.starts_with("Over") and top.style != over_limit_style
+    }
 }
 
 spec fn count_over_limit(roads: Network, permit: Permit) -> Int {
@@ -100,11 +121,14 @@ fn crossing(permit: Permit, bridge: Bridge) -> Run {
   claim result.text.starts_with("  TOO ") == is_over
   claim result.text.ends_with(bridge_text(bridge))
 
-  warning = over_limit(permit.weight > bridge.max_weight, permit.height > bridge.max_height)
-    else return Run { text: bridge_text(bridge) }
+  warning = warning_at(permit, bridge) else return Run { text: bridge_text(bridge) }
 
   // The warning goes first, where a narrow screen can't cut it off.
   Run { text: "  {warning}{bridge_text(bridge)}", style: over_limit_style }
+}
+
+fn warning_at(permit: Permit, bridge: Bridge) -> Str? {
+  over_limit(permit.weight > bridge.max_weight, permit.height > bridge.max_height)
 }
 
 table over_limit(is_too_heavy: Bool, is_too_tall: Bool) -> Str? {
