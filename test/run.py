@@ -1,5 +1,8 @@
 #!/usr/bin/env python3
-"""Splits a segment of a state-sized network in the built program, $PROGRAM, on a pseudo-terminal."""
+"""Splits a segment of a state-sized network in the built program, $PROGRAM, on a pseudo-terminal.
+
+On the way, the file goes missing and someone else changes it.
+"""
 import fcntl
 import json
 import os
@@ -59,7 +62,19 @@ def press(keys, expected):
 try:
     press("", road(0))
     press(f"/{SPLIT}\r", f"Bridge {SPLIT}")
-    press("s5\r", "15 permits to review")
+
+    os.rename("roads.json", "aside.json")
+    press("s5\r", "the file is missing")
+    assert "roads.json" not in os.listdir()
+
+    # It comes back without its first bridge, and with a segment in front of all the others.
+    del before["bridges"][0]
+    before["segments"].insert(0, {"name": "Spur", "from": "A", "to": "B", "start": 0, "end": 1})
+    with open("roads.json", "w") as file:
+        json.dump(before, file)
+    press("\r", "without your last change")
+    press("\x1b", "Earlier half")
+    press("\r", "15 permits to review")
     press("n", "Flagged:")
     press("c", "Cleared")
     press("q", "\x1b[?1049l")  # This leaves the full screen.
@@ -71,8 +86,8 @@ with open("roads.json") as file:
     after = json.load(file)
 
 earlier, later = f"{road(SPLIT)} (1)", f"{road(SPLIT)} (2)"
-assert len(after["segments"]) == SEGMENTS + 1
-before["bridges"][SPLIT]["segment"] = later
+assert len(after["segments"]) == SEGMENTS + 2
+before["bridges"][SPLIT - 1]["segment"] = later
 assert after["bridges"] == before["bridges"]
 
 crossing = [entry for entry in before["permits"] if road(SPLIT) in entry["route"]]
