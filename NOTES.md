@@ -1,7 +1,7 @@
 # Notes
 
 ## Open questions about the spec
-There are none.
+- **After "may or may not be saved", what if the clerk's next change is a different one?** If that meets a conflict, it's treated here as a second try: the message says "may already have your last change", and the form closes. The editor can't tell a new change from a corrected one, and keeping the form could enter a permit twice.
 
 ## Rules that must always hold
 1. Every bridge is on exactly one segment, at a milepost within that segment's range.
@@ -43,7 +43,7 @@ There are none.
 - After a conflict, a split, add or edit form stays open with all that was typed, if the record that it edits or splits and each segment chosen in it are the same in the other clerk's version. It applies to that version once the clerk submits it again. Otherwise it closes, and a delete question always does.
 - The chosen segments are a bridge's selected one, and those on a permit's route. The one that's only offered as the route's next isn't.
 - A change that can't be saved isn't shown, and can be tried again. If the disk failed and the file is no longer as it was, the clerk is told that the change may or may not be saved, and their next save replaces it.
-- If that next save meets a conflict, the message says that the other clerk's version "may already have your last change", and the form closes. That's so even for a different change, since the editor can't tell one from a corrected second try.
+- If that next save meets a conflict, the message says that the other clerk's version "may already have your last change", and the form closes.
 - While the file or its folder is missing, a change is refused as it is for a damaged file, and nothing is created. The network, the form and undo are kept. The first change creates the file only if the editor has never found one there in this session.
 - A field that the program doesn't know makes a file invalid, since saving would drop it.
 - The exit code is 0 after `q`, 130 after Ctrl-C, 1 if the file or the terminal can't be used, and 2 for a wrong command line.

@@ -22,9 +22,9 @@ To try a split, type `/reno-fern` and Enter, then `s`, `32` and Enter. Three per
 ## The file
 Each change is saved as it's made, and a file that doesn't exist is created by the first one. If it goes missing later, changes are refused until it's back, and you keep the network, your form and undo.
 
-If someone else has changed the file meanwhile, your change isn't made: the editor says so, and shows their version. It also says if they changed or deleted the record that you had selected. The file has no ids, so identical records can't be told apart: if they delete one of two, you aren't told.
+If someone else has changed the file meanwhile, your change isn't made: the editor says so, and shows their version. It also says if they changed or deleted the record that you had selected. The file has no ids, so identical records can't be told apart: if they change or delete one of two, the other is taken for yours.
 
-A form stays open after that message, with all that you typed. Submit it again to make the change in their version. It closes if they changed the record that it edits or splits, or a segment that you chose in it. A delete question always closes.
+A form stays open after that message, with all that you typed. Submit it again to make the change in their version. It closes if they changed or deleted the record that it edits or splits, or a segment that you chose in it. A delete question always closes.
 
 If the disk fails during a save, you may be told that the change may or may not be saved. Try it again. If someone else has saved by then, the editor says that their version may already have your change, so look before you enter it again.
 
@@ -55,15 +55,22 @@ With 50,000 segments, 50,000 bridges and 20,000 permits, a change takes about 0.
 - A saved network reads back the same, with every record, name, flag and direction of travel, and none of its records is refused. That the JSON reader accepts the indented text at all is only tested.
 - After a save, the editor holds the network that it wrote. A save that fails doesn't change the network that it holds. What such a save leaves in the file is only tested, and so is loading the other clerk's version after a conflict.
 - The only way that the program writes is by a library call that replaces the file if it's unchanged, and that call is given the bytes that were last read or written. What it does in a crash or a race is only tested.
+- Once the editor has read or written the file, it never swaps its network for the empty one of a missing file. That the change is then refused in those words, keeps the form and creates nothing is only tested.
+
+**After a conflict:**
+- A record counts as unchanged exactly when the other clerk's version has one with every field the same. That the message then names the selected record is only tested.
+- A form that stays open has the same text in its fields. The record that it edits or splits, and each segment chosen in it, are ones in their version with every field the same. A delete question never stays open.
+- That a form does stay open when it can, keeps its search for a segment, and then changes only what was typed is only tested. So is what happens after a change that may or may not be saved.
 
 **The review:**
 - `n` and `p` go to the nearest flagged permit in the list, and pass over none. A newly made list has every permit. That the list and its selection are kept up to date is only tested.
 - A permit's details have a line for every bridge on its route, and a bridge's line is marked exactly when the load is over its weight or height limit. The order of the lines, how a line words its bridge, and which limit a mark names are only tested.
+- A permit's details begin with "Over the limit of N bridges" exactly when the load is over a limit of a bridge on its route, and N counts each such bridge once.
 
 ## What's only tested
 Besides those named above: the screen, which key does what, finding by name, the default names in a split, the refusal of a damaged file, and the exit codes.
 
-The tests of the file, the review and the forms also run on networks drawn at random, with loops, parallel segments, out-and-back routes and repeated splits. Others run random sessions, fill the disk, fail each of a save's calls to it, crash during a save, and have several clerks save at once.
+The tests of the file, the review and the forms also run on networks drawn at random, with loops, parallel segments, out-and-back routes and repeated splits. Others run random sessions, fill the disk, fail each of a save's calls to it, crash during a save, move the file away, change it at random under an open form, and have several clerks save at once.
 
 ## What's checked as it runs
 Each value that's read or typed is checked: a name isn't blank, a milepost isn't negative, and a weight or a height is above 0. It's also checked, and not proved, that the record which the screen asks to show or change still exists.

@@ -21,7 +21,8 @@ pub data Dialog { form: Form, problem: Text = "" }
 pub data Notice { text: Text, is_error: Bool = false }
 
 // Someone else changed the file first. `changed_name` is the name of the record that was selected,
-// if they changed or deleted it.
+// if they changed or deleted it. Their version may have this clerk's change if that was
+// unconfirmed.
 pub data Conflict { changed_name: Text?, may_have_change: Bool }
 
 pub data App {
