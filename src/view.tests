@@ -719,10 +719,10 @@ test "and isn't told so if it was another bridge" {
   expect screen.contains(conflict) and not screen.contains("was changed or deleted")
 }
 
-// Another clerk adds a road, and makes a few more changes of any kind.
+// Another clerk makes a few changes of any kind, and then adds a road, so that the file does
+// change.
 fn change_at_random(edit rng: random.Rng) {
   var roads = saved()
-  _ = roads.add_segment("Their road", Segment { from: "A", to: "B", start: 0, end: 1 })
   for step in 0..rng.below(12) {
     if rng.below(2) == 0 {
       draw_change(edit roads, edit rng, 100 + step)
@@ -731,6 +731,7 @@ fn change_at_random(edit rng: random.Rng) {
     }
   }
 
+  _ = roads.add_segment("Their road", Segment { from: "A", to: "B", start: 0, end: 1 })
   Fs.files["roads.json"] = network_file.encode(roads).into_bytes()
 }
 
