@@ -1,7 +1,7 @@
 # Notes
 
 ## Open questions about the spec
-- **After "may or may not be saved", what if the clerk's next change is a different one?** If that meets a conflict, it's treated here as a second try: the message says "may already have your last change", and the form closes. The editor can't tell a new change from a corrected one, and keeping the form could enter a permit twice.
+None.
 
 ## Rules that must always hold
 1. Every bridge is on exactly one segment, at a milepost within that segment's range.
@@ -15,6 +15,9 @@
 9. A missing file never takes the network off the screen.
 10. A form that's kept after a conflict still means the same records, and never overwrites what the other clerk changed.
 11. A permit's details begin with a warning exactly when its load is over a bridge's limit, and the count is right.
+12. A route that the editor finds is connected, ends where the clerk asked, and crosses no bridge that the load is over.
+13. No route that fits is shorter than the one that it finds, and it says that none fits only when none does.
+14. The permits that are marked OVER, counted and reached by `o` are exactly those over a limit.
 
 ## Other rules
 - The data is one JSON file, in miles, pounds and inches.
@@ -35,15 +38,23 @@
 - The details go back to their top whenever they change.
 - A load that's over a bridge's limit is marked in the permit's details, but isn't refused. One that's exactly at the limit isn't marked.
 - The warning at the top is "Over the limit of N bridges". A bridge counts once, however often it's crossed and whichever limits are exceeded. `c` still works.
+- A permit is over a limit just when its details begin with that warning. That isn't stored, and `n`, `p`, `c` and the count to review ignore it.
+- A bridge's details list the permits that are over that bridge first, with their marks, and then the others on its segment.
+- After a bridge is added or edited, the message says how many permits are over its limit, unless none is. An undo that changes or brings back a bridge gives the count as it then is.
+- The best route is the shortest on which the load is over no bridge's limit. A segment's length is its end milepost less its start, and a bridge closes only its own segment, even at an end of it.
+- Among equally short routes, the best has the most miles on the permit's saved route, which a new permit doesn't have. Other ties go alike each time.
+- Saving what `r` proposes changes only that permit's route, and keeps its flags. A save that fails leaves the proposal open.
+- `r` proposes nothing for a permit that's on the best route, that no route fits or that ends where it starts. It says which, and that shows only while the permit is selected.
+- Ctrl-R keeps the legs so far, even if the load is over a limit on them. It adds nothing, and says why, if the weight, the height, From or To is blank or bad, a junction doesn't exist, the legs don't connect, they already end at To, or no route fits.
 - A segment can't be deleted while a bridge or a route is on it. Its junctions can't be changed while a route is on it, and its range has to keep its bridges.
 - Undoing a split also takes away the flags that it added. Undo doesn't go back past the start of the session, or past someone else's change.
 - A save may wait for another editor's, and Ctrl-C waits with it.
 - The editor doesn't watch the file. Another clerk's changes appear when this one next tries to save, or starts the editor again. The selection stays on the same record. If that's gone, it goes to the most alike of the same name, or else stays on that row.
 - A record is the same in another clerk's version only if every field that the file has for it is the same, with its flags and its segments' names. If the one that's selected on the current tab isn't, the conflict message names it, and says that it "was changed or deleted".
-- After a conflict, a split, add or edit form stays open with all that was typed, if the record that it edits or splits and each segment chosen in it are the same in the other clerk's version. It applies to that version once the clerk submits it again. Otherwise it closes, and a delete question always does.
+- After a conflict, a split, add or edit form stays open with all that was typed, if the record that it edits or splits and each segment chosen in it are the same in the other clerk's version. It applies to that version once the clerk submits it again. Otherwise it closes, and a delete question or a proposed route always does.
 - The chosen segments are a bridge's selected one, and those on a permit's route. The one that's only offered as the route's next isn't.
 - A change that can't be saved isn't shown, and can be tried again. If the disk failed and the file is no longer as it was, the clerk is told that the change may or may not be saved, and their next save replaces it.
-- If that next save meets a conflict, the message says that the other clerk's version "may already have your last change", and the form closes.
+- Any next change counts as the second try, even a different one. If it meets a conflict, the message says that the other clerk's version "may already have your last change", and the form closes.
 - While the file or its folder is missing, a change is refused as it is for a damaged file, and nothing is created. The network, the form and undo are kept. The first change creates the file only if the editor has never found one there in this session.
 - A field that the program doesn't know makes a file invalid, since saving would drop it.
 - The exit code is 0 after `q`, 130 after Ctrl-C, 1 if the file or the terminal can't be used, and 2 for a wrong command line.
