@@ -4,10 +4,9 @@ import extra/tui { Run, Style }
 import ./listing { Record }
 import ./measures { height_text, milepost_text, weight_text }
 import ./network { Bridge, Network, Permit, Segment }
-import ./tables { flag_style }
+import ./tables { flag_style, over_limit_style }
 
 const heading_style = Style { bold: true }
-const over_limit_style = Style { color: :red, bold: true }
 
 pub fn of(roads: Network, record: Record) -> List<Run> {
   claim if record is :permit(id) {

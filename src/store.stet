@@ -1,13 +1,17 @@
 // The network, together with the file that holds it.
 import file_changes { Snapshot }
+import idmap { Id }
 import io
-import ./network { Network }
+import ./loads { permits_over_a_limit }
+import ./network { Network, Permit }
 import ./network_file
 
 // `roads` is what's on the screen, and only a save that succeeded can change it.
 pub type Store {
   pub readonly path: Path,
   pub readonly roads: Frozen<Network>,
+  // The permits in `roads` that are over a limit. Finding them at every key would be too slow.
+  pub readonly over_limit: Frozen<Set<Id<Permit>>>,
   // What the file held when it was last read or written here, even by a save that then failed.
   seen: Frozen<Snapshot>,
   // There was no file, but a save found that someone else had made one. Even if theirs is damaged
@@ -33,7 +37,8 @@ pub fn Store.open(path: Path) -> Store {
 
   seen = file_changes.snapshot(path)
   roads = if seen.bytes is some(bytes) { network_file.decode(bytes) } else { Network.new() }
-  Store { path, roads: Frozen.of(roads), seen: Frozen.of(seen) }
+  over_limit = Frozen.of(permits_over_a_limit(roads))
+  Store { path, roads: Frozen.of(roads), over_limit, seen: Frozen.of(seen) }
 }
 
 pub fn Store.has_file(self) -> Bool { @seen.bytes is not none }
@@ -84,5 +89,6 @@ pub fn Store.save(edit self, take roads: Frozen<Network>) {
   }
 
   @seen = Frozen.of(Snapshot { bytes })
+  @over_limit = Frozen.of(permits_over_a_limit(roads))
   @roads = roads
 }

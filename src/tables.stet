@@ -4,6 +4,7 @@ import extra/tui { Style }
 import ./listing { Listing, Tab }
 import ./measures { height_text, milepost_text, weight_text }
 import ./network { Bridge, Network, Permit, Segment }
+import ./store { Store }
 
 const segment_columns = [
   ui.TableColumn { title: "Segment", width: :weighted(2) },
@@ -24,19 +25,22 @@ const permit_columns = [
   ui.TableColumn { title: "Permit", width: :weighted(2) },
   ui.TableColumn { title: "From" },
   ui.TableColumn { title: "To" },
+  ui.TableColumn { title: "Limit", width: :fixed(5) },
   ui.TableColumn { title: "Review", width: :fixed(7) },
 ]
 
 pub const flag_style = Style { color: :yellow, bold: true }
+pub const over_limit_style = Style { color: :red, bold: true }
 
 // During a search, the keys that move the selection work while the focus stays on the input.
-pub fn show(roads: Network, tab: Tab, edit records: Listing, is_searching: Bool) {
+pub fn show(store: Store, tab: Tab, edit records: Listing, is_searching: Bool) {
   columns: [ui.TableColumn] = match tab {
     :segments => segment_columns
     :bridges => bridge_columns
     :permits => permit_columns
   }
 
+  roads = store.roads
   rows = records.rows
   records.selected = ui.table_list(
     tab.name,
@@ -47,7 +51,7 @@ pub fn show(roads: Network, tab: Tab, edit records: Listing, is_searching: Bool)
     (row, column) => match rows[row] {
       :segment(id) => segment_cell(roads.segments.name_of(id), roads.segments.at(id), column)
       :bridge(id) => bridge_cell(roads, roads.bridges.at(id), column)
-      :permit(id) => permit_cell(roads.permits.at(id), column)
+      :permit(id) => permit_cell(roads.permits.at(id), store.over_limit.has(id), column)
     },
   )
 }
@@ -71,11 +75,12 @@ fn bridge_cell(roads: Network, bridge: Bridge, column: Size) {
   }
 }
 
-fn permit_cell(permit: Permit, column: Size) {
+fn permit_cell(permit: Permit, is_over: Bool, column: Size) {
   match column {
     0 => ui.label(permit.name)
     1 => ui.label(permit.from)
     2 => ui.label(permit.to)
+    3 => ui.label(if is_over { "OVER" } else { "" }, style: over_limit_style)
     else => ui.label(if permit.is_flagged() { "FLAGGED" } else { "" }, style: flag_style)
   }
 }

@@ -10,10 +10,10 @@ import ./tables
 
 // This runs again after every key, so it changes the state only inside a handler.
 pub fn show(edit app: App) {
-  tab_bar(edit app)
+  top_line(edit app)
   ui.panel("", () => {
     search_bar(edit app)
-    tables.show(app.store.roads, app.tab, edit app.listings[Int(app.tab)], app.search is not none)
+    tables.show(app.store, app.tab, edit app.listings[Int(app.tab)], app.search is not none)
   })
 
   details_panel(app)
@@ -53,8 +53,17 @@ fn editing_keys(edit app: App) {
   if ui.is_pressed(:char('d'), help: "delete") { app.open(:removal(record)) }
 }
 
+// The spacer has no gaps around it, so that counts of five digits fit in 80 columns.
+fn top_line(edit app: App) {
+  ui.row(padding: (1, 0), () => {
+    tab_bar(edit app)
+    ui.spacer()
+    counts(app)
+  })
+}
+
 fn tab_bar(edit app: App) {
-  ui.row(gap: 3, padding: (1, 0), () => {
+  ui.row(gap: 3, () => {
     for tab in Tab.all {
       is_open = tab == app.tab
       ui.label("{tab.key} {tab.title}", style: Style {
@@ -65,8 +74,16 @@ fn tab_bar(edit app: App) {
 
       if app.search is none and ui.is_pressed(:char(tab.key)) { app.tab = tab }
     }
+  })
+}
 
-    ui.spacer()
+fn counts(app: App) {
+  ui.row(gap: 2, () => {
+    over = app.store.over_limit.size
+    if over > 0 {
+      ui.label("{over.with_commas()} over limit", style: tables.over_limit_style)
+    }
+
     flagged = app.store.roads.flagged_count()
     if flagged == 0 {
       ui.label("Nothing to review", style: ui.theme().muted)

@@ -66,7 +66,7 @@ test "2 lists the bridges, and 1 goes back to the segment that was selected" {
 test "3 lists the permits" {
   var clerk = Clerk.new()
   _ = clerk.press("3")
-  expect clerk.selection() == "P-1001 Transformer Carson City Lovelock"
+  expect clerk.selection() == "P-1001 Transformer Carson City Lovelock OVER"
 }
 
 test "the lower panel follows the selection" {
@@ -390,7 +390,7 @@ test "a permit can be rerouted only to where it's going, and stays flagged" {
   _ = clerk.press("{back_tab}lovel\r\t\r")
   expect route_names(saved(), saved().permits.values[0])
     == ["US-50 Carson-Fallon", "US-50A Fernley-Fallon", "I-80 Fernley-Lovelock"]
-  expect clerk.selection() == "P-1001 Transformer Carson City Lovelock FLAGGED"
+  expect clerk.selection() == "P-1001 Transformer Carson City Lovelock OVER FLAGGED"
 }
 
 test "a segment can be deleted only once nothing is on it" {
@@ -459,6 +459,7 @@ test "whatever two clerks do, the one who saved last sees exactly what's in the 
     _ = clerk.press(escape)
     if clerk.app.dialog is not none { _ = clerk.press(escape) }
 
+    clerk.expect_over_limit_shown()
     shown = contents(clerk.app.store.roads)
     if shown != shown_before { expect shown == contents(saved()) }
     if Fs.files["roads.json"] != file_before {
@@ -1094,4 +1095,64 @@ test "a flagged permit's warning is in sight, though its bridge is far down the 
   expect clerk.selection().starts_with("Long") and not screen.contains("TOO HEAVY")
   expect top_of_details(screen, 1) == "Over the limit of 1 bridge"
   expect clerk.press("c").contains("Cleared the flag on Long.")
+}
+
+fn Clerk.top_line(edit self) -> Text { @press("").lines()[0] }
+
+// Returns where each permit whose details begin with the warning is in the file.
+fn warned_positions(roads: Network) -> List<Int> {
+  List.filled_by(roads.permits.size(), at => Int(at)).filter(at => {
+    details.of(roads, :permit(roads.permits.id_at(at)))[0].text.starts_with("Over the limit")
+  })
+}
+
+// Checks the top line, and the selected row, against the permits' details.
+fn Clerk.expect_over_limit_shown(edit self) {
+  warned = warned_positions(@app.store.roads)
+  if warned.is_empty() {
+    expect not @top_line().contains("over limit")
+  } else {
+    expect @top_line().contains(" {warned.size} over limit")
+  }
+
+  if @app.selected() is some(:permit(_)) {
+    expect @selection().contains("OVER") == warned.has(@selected_permit())
+  }
+}
+
+test "the top line counts the permits over a limit on every tab, and only their rows say so" {
+  var clerk = Clerk.new()
+  _ = clerk.press(each("1", "2", "3"))
+  expect clerk.top_line().trim().ends_with(" 1 over limit  Nothing to review")
+  expect clerk.press("3").count("OVER") == 1 and clerk.selection().ends_with("OVER")
+}
+
+test "in a drawn network, the marks and the count follow a change, its undo and a conflict" (
+  seed: u64,
+) {
+  var clerk = clerk_with(drawn_network(seed)), rng = random.new(seed)
+  _ = clerk.go_to(:bridges, u8(rng.below(256))) else return
+  for step, keys in ["e\t\t\t{erase}1\r", "u", "dy", "u{escape}"] {
+    if step == 3 { change_at_random(edit rng) }
+    _ = clerk.press("2{keys}3\x1b[H")
+    for _ in clerk.app.store.roads.permits.values {
+      clerk.expect_over_limit_shown()
+      _ = clerk.press(down)
+    }
+  }
+}
+
+test "the top line has room for both counts, with 20,000 permits" {
+  var roads = Network.new()
+  segment = roads.add_segment("Road", Segment { from: "A", to: "B", start: 0, end: 9 })
+  _ = roads.add_bridge(Bridge { name: "Creek", segment, milepost: 7, max_weight: 1, max_height: 1 })
+  route = roads.route_along("A", [segment])
+  for _ in 0..20_000 {
+    _ = roads.add_permit(Permit { name: "P", weight: 2, height: 1, from: "A", to: "B", route })
+  }
+
+  _ = roads.split(segment, Split { milepost: 5, junction: "C", earlier_name: "W", later_name: "E" })
+  var clerk = clerk_with(roads)
+  expect clerk.top_line().trim()
+    == "1 Segments   2 Bridges   3 Permits 20,000 over limit  20,000 permits to review"
 }

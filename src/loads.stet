@@ -1,0 +1,38 @@
+// Which loads are over which bridges' limits.
+import idmap { Id }
+import ./measures { Inches, Pounds }
+import ./network { Bridge, Network, Permit, Segment }
+
+pub data Load { weight: Pounds, height: Inches }
+
+pub fn Load.of(permit: Permit) -> Load { Load { weight: permit.weight, height: permit.height } }
+
+// The largest load that each segment takes. One that has no bridges takes any, and isn't listed.
+pub type Clearances { largest: Map<Id<Segment>, Load> }
+
+pub fn Clearances.of(roads: Network) -> Clearances {
+  var largest = Map<Id<Segment>, Load>()
+  for bridge in roads.bridges.values {
+    limit = Load { weight: bridge.max_weight, height: bridge.max_height }
+    so_far = largest.get(bridge.segment) else limit
+    largest[bridge.segment] = Load {
+      weight: min(so_far.weight, limit.weight),
+      height: min(so_far.height, limit.height),
+    }
+  }
+
+  Clearances { largest }
+}
+
+pub fn Clearances.allows(self, load: Load, segment: Id<Segment>) -> Bool {
+  limit = @largest.get(segment) else return true
+  load.weight <= limit.weight and load.height <= limit.height
+}
+
+pub fn permits_over_a_limit(roads: Network) -> Set<Id<Permit>> {
+  clearances = Clearances.of(roads)
+  Set.of(roads.permits.ids().filter(id => {
+    permit = roads.permits.at(id)
+    permit.route.any(leg => not clearances.allows(Load.of(permit), leg.segment))
+  }))
+}
