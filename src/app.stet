@@ -3,6 +3,7 @@ import idmap { Id }
 import io
 import ./forms { BridgeForm, Form, Outcome, PermitForm, SegmentForm }
 import ./listing { Direction, Listing, Record, Tab }
+import ./loads
 import ./network { Network, Permit }
 import ./store { Store, Unconfirmed }
 import ./versions
@@ -89,32 +90,39 @@ pub fn App.submit(edit self) {
   if is_saved { @dialog = none }
 }
 
-pub fn App.is_flagged(self, record: Record) -> Bool {
-  record is :permit(id) and @store.roads.permits.at(id).is_flagged()
+// What a permit's row can say about it.
+pub type Mark = flagged | over_limit
+
+pub fn App.has_mark(self, record: Record, mark: Mark) -> Bool {
+  :permit(id) = record else return false
+  match mark {
+    :flagged => @store.roads.permits.at(id).is_flagged()
+    :over_limit => @store.over_limit.has(id)
+  }
 }
 
-// Selects another flagged permit. From another tab, it starts at the first or the last.
-pub fn App.go_to_flagged(edit self, direction: Direction) {
+// Selects another permit that has the mark. From another tab, it starts at the first or the last.
+pub fn App.go_to_marked(edit self, mark: Mark, direction: Direction) {
   spec was = (old @listings)[Int(Tab.permits)]
   spec is_current = was.selected < was.rows.size
     and every record in was.rows { record is :permit(id) and (old @store).roads.permits.has(id) }
   claim identical(@store, old @store) and @listings[Int(Tab.permits)].rows == was.rows
 
-  // If the list has a flagged permit, it goes to one, and passes over none on the way.
+  // If the list has such a permit, it goes to one, and passes over none on the way.
   claim every row, record in was.rows {
-    if is_current and needs_review(record, @store.roads) {
+    if is_current and deserves(record, mark, @store.roads) {
       @tab is :permits
         and @selected() is some(found)
-        and needs_review(found, @store.roads)
+        and deserves(found, mark, @store.roads)
         and comes_no_later(@listing().selected, row, was, old @tab, direction)
     }
   }
 
   permits = @listings[Int(Tab.permits)]
   found = match (@tab, direction) {
-    (:permits, _) => permits.nearest(direction, record => @is_flagged(record))
-    (_, :next) => permits.rows.find_where(record => @is_flagged(record))
-    (_, :previous) => permits.rows.find_last_where(record => @is_flagged(record))
+    (:permits, _) => permits.nearest(direction, record => @has_mark(record, mark))
+    (_, :next) => permits.rows.find_where(record => @has_mark(record, mark))
+    (_, :previous) => permits.rows.find_last_where(record => @has_mark(record, mark))
   }
 
   row = found else return
@@ -122,8 +130,11 @@ pub fn App.go_to_flagged(edit self, direction: Direction) {
   @listing().selected = row
 }
 
-spec fn needs_review(record: Record, roads: Network) -> Bool {
-  record is :permit(id) and roads.permits.get(id) is some(permit) and permit.flags.size > 0
+spec fn deserves(record: Record, mark: Mark, roads: Network) -> Bool {
+  record is :permit(id) and roads.permits.get(id) is some(permit) and match mark {
+    :flagged => permit.flags.size > 0
+    :over_limit => loads.is_over_a_limit(roads, permit)
+  }
 }
 
 spec fn comes_no_later(

@@ -1,7 +1,7 @@
 // Which loads are over which bridges' limits.
 import idmap { Id }
 import ./measures { Inches, Pounds }
-import ./network { Bridge, Network, Permit, Segment }
+import ./network { Leg, Network, Permit, Segment }
 
 pub data Load { weight: Pounds, height: Inches }
 
@@ -35,4 +35,20 @@ pub fn permits_over_a_limit(roads: Network) -> Set<Id<Permit>> {
     permit = roads.permits.at(id)
     permit.route.any(leg => not clearances.allows(Load.of(permit), leg.segment))
   }))
+}
+
+// The load is over a limit of one of the segment's own bridges.
+pub spec fn is_closed(roads: Network, load: Load, segment: Id<Segment>) -> Bool {
+  any bridge in roads.bridges.values {
+    bridge.segment == segment
+      and (load.weight > bridge.max_weight or load.height > bridge.max_height)
+  }
+}
+
+pub spec fn fits(roads: Network, load: Load, route: [Leg]) -> Bool {
+  every leg in route { not is_closed(roads, load, leg.segment) }
+}
+
+pub spec fn is_over_a_limit(roads: Network, permit: Permit) -> Bool {
+  not fits(roads, Load { weight: permit.weight, height: permit.height }, permit.route)
 }

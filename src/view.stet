@@ -1,6 +1,6 @@
 // What the screen shows, and what each key does.
 import extra/term_ui as ui
-import extra/tui { Style }
+import extra/tui { Run, Style }
 import ./app { App }
 import ./details
 import ./dialogs
@@ -17,8 +17,8 @@ pub fn show(edit app: App) {
   })
 
   details_panel(app)
-  if app.search is none { shortcuts(edit app) }
   ui.text(app.notice.text, style: if app.notice.is_error { ui.theme().error } else { Style {} })
+  if app.search is none { shortcuts(edit app) }
   ui.key_help()
   dialogs.show(edit app)
 }
@@ -29,21 +29,42 @@ fn shortcuts(edit app: App) {
     app.open(:split(SplitForm { segment }))
   }
 
-  review_keys(edit app)
+  is_reviewing = app.store.roads.flagged_count() > 0
+  if is_reviewing { review_keys(edit app) }
+  routing_keys(edit app, has_own_line: is_reviewing)
   editing_keys(edit app)
   if not app.history.is_empty() and ui.is_pressed(:char('u'), help: "undo") { app.undo() }
   if ui.is_pressed(:char('q'), help: "quit") { ui.quit() }
 }
 
 fn review_keys(edit app: App) {
-  if app.store.roads.flagged_count() == 0 { return }
-  if ui.is_pressed(:char('n'), help: "next flag") { app.go_to_flagged(:next) }
-  if ui.is_pressed(:char('p'), help: "prev") { app.go_to_flagged(:previous) }
+  if ui.is_pressed(:char('n'), help: "next flag") { app.go_to_marked(:flagged, :next) }
+  if ui.is_pressed(:char('p'), help: "prev") { app.go_to_marked(:flagged, :previous) }
 
   some(:permit(id)) = app.selected() else return
-  if app.is_flagged(:permit(id)) and ui.is_pressed(:char('c'), help: "clear") {
+  if app.has_mark(:permit(id), :flagged) and ui.is_pressed(:char('c'), help: "clear") {
     app.clear_flags(id)
   }
+}
+
+// During a review the other keys fill 80 columns, and `key_help` would wrap between a key and what
+// it does. So these then have a line of their own.
+fn routing_keys(edit app: App, has_own_line: Bool) {
+  ui.row(gap: 2, () => {
+    if not app.store.over_limit.is_empty() and listed_key(app, 'o', "next over", has_own_line) {
+      app.go_to_marked(:over_limit, :next)
+    }
+  })
+}
+
+// Returns true when the key is pressed. Like all the help, it isn't shown under a dialog.
+fn listed_key(app: App, key: Char, help: Str, has_own_line: Bool) -> Bool {
+  if not has_own_line { return ui.is_pressed(:char(key), help: help) }
+  if app.dialog is none and app.conflict is none {
+    ui.styled_text([Run { text: "{key} " }, Run { text: help, style: ui.theme().muted }])
+  }
+
+  ui.is_pressed(:char(key))
 }
 
 fn editing_keys(edit app: App) {

@@ -1156,3 +1156,58 @@ test "the top line has room for both counts, with 20,000 permits" {
   expect clerk.top_line().trim()
     == "1 Segments   2 Bridges   3 Permits 20,000 over limit  20,000 permits to review"
 }
+
+// Presses `o` that many times, and returns the number of each permit that it selects.
+fn Clerk.tour_over_limit(edit self, count: Size) -> List<Text> {
+  List.filled_by(count, _ => {
+    _ = @press("o")
+    Text(@selection().cut(' ').0)
+  })
+}
+
+test "o goes to a permit that's over a limit, which n, p and c ignore" {
+  var clerk = Clerk.new()
+  _ = clerk.press("np")
+  expect clerk.app.tab is :segments
+  expect clerk.tour_over_limit(2) == ["P-1001", "P-1001"]
+  _ = clerk.press("c")
+  expect clerk.selection().ends_with("OVER") and Fs.files["roads.json"] == sample_json
+}
+
+test "o goes once round just the permits over a limit in a drawn network" (
+  seed: u64,
+  start: Start,
+) {
+  roads = drawn_network(seed)
+  wanted = warned_positions(roads)
+  var clerk = clerk_with(roads), visited = List<Int>()
+  _ = clerk.press(start.keys)
+  for _ in wanted {
+    _ = clerk.press("o")
+    visited.push(clerk.selected_permit())
+  }
+
+  expect visited.sorted() == wanted
+  selected = clerk.app.selected()
+  _ = clerk.press("o")
+  expect if wanted.is_empty() {
+    clerk.app.selected() == selected
+  } else {
+    clerk.selected_permit() == visited[0]
+  }
+}
+
+// Returns the last two lines of the screen.
+fn help_on(screen: Str) -> List<Text> { screen.lines().last_items(2).map(line => copy line.trim()) }
+
+test "at 80 by 24, the help has every key that works" {
+  var clerk = Clerk.new()
+  expect help_on(clerk.press(""))
+    == ["", "/ find  s split  o next over  a add  e edit  d delete  q quit"]
+  expect help_on(clerk.press("{start_split}32\r")) == [
+    "o next over",
+    "/ find  s split  n next flag  p prev  a add  e edit  d delete  u undo  q quit",
+  ]
+
+  expect not clerk.press(each("/", "e")).contains("next over")
+}
