@@ -235,13 +235,22 @@ fn App.save(edit self, take roads: Frozen<Network>, outcome: Outcome) -> Bool {
 
   @is_unconfirmed = false
   @refresh(before)
-  @notice = Notice { text: outcome.message }
+  @notice = Notice { text: message_for(outcome, @store.roads) }
   if outcome.selection is some(record) {
     @tab = record.tab()
     @listing().show(record)
   }
 
   true
+}
+
+// A bridge's count isn't kept in the outcome, since an undo repeats that with the old limits back.
+fn message_for(outcome: Outcome, roads: Network) -> Text {
+  some(:bridge(id)) = outcome.selection else return outcome.message
+  bridge = roads.bridges.get(id) else return outcome.message
+  over = loads.count_over(roads, bridge)
+  if over == 0 { return outcome.message }
+  "{outcome.message} {over.with_noun("permit is", "permits are")} over its limit."
 }
 
 fn App.reload(edit self) {

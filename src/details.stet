@@ -33,7 +33,7 @@ fn of_segment(roads: Network, id: Id<Segment>) -> List<Run> {
 }
 
 fn of_bridge(roads: Network, bridge: Bridge) -> List<Run> {
-  [Run { text: place_of(roads, bridge) }] + permits_over(roads, bridge.segment)
+  [Run { text: place_of(roads, bridge) }] + permits_over(roads, bridge.segment, bridge)
 }
 
 pub fn place_of(roads: Network, bridge: Bridge) -> Text {
@@ -142,12 +142,24 @@ fn bridge_text(bridge: Bridge) -> Text {
   "  MP {milepost_text(bridge.milepost)}  {bridge.name} ({limits})"
 }
 
-fn permits_over(roads: Network, segment: Id<Segment>) -> List<Run> {
-  lines = roads.permits.values.filter_map(permit => {
-    if not permit.crosses(segment) { return none }
-    if not permit.is_flagged() { return Run { text: "  {permit.name}" } }
-    Run { text: "  {permit.name} (flagged)", style: flag_style }
-  })
+// Lists the permits that use the segment. Those that are over a limit of `bridge` come first.
+fn permits_over(roads: Network, segment: Id<Segment>, bridge: Bridge? = none) -> List<Run> {
+  var marked = List<Run>(), others = List<Run>()
+  for permit in roads.permits.values {
+    if not permit.crosses(segment) { continue }
+    line = permit_line(permit)
+    if bridge is some(met) and warning_at(permit, met) is some(warning) {
+      marked.push(Run { text: "  {warning}{line.text}", style: over_limit_style })
+    } else {
+      others.push(line)
+    }
+  }
 
-  [Run { text: lines.size.with_noun("permit", "permits"), style: heading_style }] + lines
+  count = marked.size + others.size
+  [Run { text: count.with_noun("permit", "permits"), style: heading_style }] + marked + others
+}
+
+fn permit_line(permit: Permit) -> Run {
+  if not permit.is_flagged() { return Run { text: "  {permit.name}" } }
+  Run { text: "  {permit.name} (flagged)", style: flag_style }
 }

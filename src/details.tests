@@ -1,4 +1,5 @@
 import ./drawn { drawn_network }
+import ./loads
 import ./measures { Inches, Pounds }
 import ./network { Split }
 import ./samples { sample, segment_named }
@@ -132,5 +133,30 @@ test "in a drawn network, the warning counts the bridges that would stop the dri
       expect lines[0].text == "Over the limit of {count} bridge{if count == 1 { "" } else { "s" }}"
       expect lines.all(line => not line.text.contains("TOO ") or line.style == lines[0].style)
     }
+  }
+}
+
+test "in a drawn network, a bridge lists the permits that it would stop, and then the others" (
+  seed: u64,
+) {
+  roads = drawn_network(seed)
+  for id in roads.bridges.ids() {
+    var stopped = List<Text>(), passed = List<Text>()
+    bridge = roads.bridges.at(id)
+    for permit in roads.permits.values {
+      log = driver_log(roads, permit)
+      (_, is_too_heavy, is_too_tall) =
+        log.first_where(entry => entry.0 == bridge.name) else continue
+      name = if permit.is_flagged() { "{permit.name} (flagged)" } else { permit.name }
+      match (is_too_heavy, is_too_tall) {
+        (true, true) => stopped.push("  TOO HEAVY AND TALL  {name}")
+        (true, false) => stopped.push("  TOO HEAVY  {name}")
+        (false, true) => stopped.push("  TOO TALL  {name}")
+        (false, false) => passed.push("  {name}")
+      }
+    }
+
+    expect of(roads, :bridge(id))[2..].map(line => line.text) == stopped + passed
+    expect loads.count_over(roads, bridge) == stopped.size
   }
 }

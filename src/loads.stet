@@ -1,7 +1,7 @@
 // Which loads are over which bridges' limits.
 import idmap { Id }
 import ./measures { Inches, Pounds }
-import ./network { Leg, Network, Permit, Segment }
+import ./network { Bridge, Leg, Network, Permit, Segment }
 
 pub data Load { weight: Pounds, height: Inches }
 
@@ -35,6 +35,14 @@ pub fn permits_over_a_limit(roads: Network) -> Set<Id<Permit>> {
     permit = roads.permits.at(id)
     permit.route.any(leg => not clearances.allows(Load.of(permit), leg.segment))
   }))
+}
+
+// Counts the permits that cross this bridge with a load that's over either of its limits.
+pub fn count_over(roads: Network, bridge: Bridge) -> Int {
+  roads.permits.values.count(permit => {
+    (permit.weight > bridge.max_weight or permit.height > bridge.max_height)
+      and permit.crosses(bridge.segment)
+  })
 }
 
 // The load is over a limit of one of the segment's own bridges.

@@ -1211,3 +1211,33 @@ test "at 80 by 24, the help has every key that works" {
 
   expect not clerk.press(each("/", "e")).contains("next over")
 }
+
+// Returns the keys that give a bridge a new weight limit.
+fn limit_weight(bridge: Str, weight: Int) -> Text { "2/{bridge}\re\t\t\t{erase}{weight}\r" }
+
+test "lowering a bridge says how many permits are over it, and lists those first" {
+  var clerk = Clerk.new()
+  expect clerk.press("2/vista\re\t\t\t\t{erase}15'0\"\r")
+    .contains("Changed Vista Overpass. 1 permit is over its limit.")
+  expect clerk.details()[1..] == [
+    "3 permits",
+    "  TOO TALL  P-1004 Modular home",
+    "  P-1001 Transformer",
+    "  P-1002 Turbine blade",
+  ]
+
+  expect clerk.top_line().contains(" 2 over limit  Nothing to review")
+  expect clerk.tour_over_limit(3) == ["P-1001", "P-1004", "P-1001"]
+  expect not clerk.press("u").contains("over its limit")
+    and clerk.top_line().contains(" 1 over limit")
+}
+
+test "a bridge's message has the count as it now is, after an addition or an undo" {
+  var clerk = Clerk.new()
+  expect clerk.press("2aCanal\tschurz\t5\t9\t9'\r")
+    .contains("Added Canal. 2 permits are over its limit.")
+  expect not clerk.press("u").contains("over its limit")
+  expect not clerk.press(limit_weight("truckee", 138_000)).contains("over its limit")
+  expect clerk.press("u").contains("Undone: Changed Truckee River. 1 permit is over its limit.")
+  expect not clerk.press("dy").contains("over its limit")
+}
