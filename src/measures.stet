@@ -6,12 +6,19 @@ pub type Name = Text where not it.is_blank(), "can't be blank"
 pub type Miles = Decimal(3)
 pub type Milepost = Miles where it >= 0, "can't be negative"
 
+// In thousandths of a mile. A route can be longer than the highest milepost.
+pub type Distance = i128
+
 pub type Pounds = Int where it > 0, "has to be above 0"
 pub type Inches = Int where it > 0, "has to be above 0"
 
 pub fn milepost_text(milepost: Milepost) -> Text { milepost.text().without_trailing_zeros() }
 
 pub fn parse_milepost(typed: Str) -> Milepost? { Milepost.of(try Miles.read(typed.trim())) }
+
+pub fn distance_text(distance: Distance) -> Text {
+  "{distance / 1000}.{Int(distance % 1000).zero_pad(3)}".without_trailing_zeros()
+}
 
 pub fn weight_text(weight: Pounds) -> Text { "{weight.with_commas()} lb" }
 
@@ -39,6 +46,13 @@ test milepost_text {
   100    => "100"
   12.5   => "12.5"
   12.125 => "12.125"
+}
+
+test distance_text {
+  1       => "0.001"
+  90_000  => "90"
+  128_019 => "128.019"
+  148_900 => "148.9"
 }
 
 expect weight_text(80_000) == "80,000 lb" and height_text(162) == `13'6"`
