@@ -1,7 +1,7 @@
 // The state of the editor, and what a clerk can do to it.
 import idmap { Id }
 import io
-import ./forms { BridgeForm, Form, Outcome, PermitForm, SegmentForm }
+import ./forms { BridgeForm, Form, Outcome, PermitForm, Proposal, SegmentForm }
 import ./listing { Direction, Listing, Record, Tab }
 import ./loads
 import ./network { Network, Permit }
@@ -19,7 +19,8 @@ pub data Search { selected_before: Record? }
 // `problem` says why the form wasn't accepted.
 pub data Dialog { form: Form, problem: Text = "" }
 
-pub data Notice { text: Text, is_error: Bool = false }
+// One that's `about` a record doesn't name it, and so is shown only while that's selected.
+pub data Notice { text: Text, is_error: Bool = false, about: Record? = none }
 
 // Someone else changed the file first. `changed_name` is the name of the record that was selected,
 // if they changed or deleted it. Their version may have this clerk's change if that was
@@ -76,6 +77,15 @@ pub fn App.start_editing(edit self, record: Record) {
     :bridge(id) => @open(:bridge(BridgeForm.of(@store.roads, id, @listings[Int(Tab.segments)])))
     :permit(id) => @open(:permit(PermitForm.of(@store.roads, id)))
   }
+}
+
+pub fn App.start_rerouting(edit self, id: Id<Permit>) {
+  proposal = Proposal.of(@store.roads, id) catch e {
+    @notice = Notice { text: "{e}", about: :permit(id) }
+    return
+  }
+
+  @open(:reroute(proposal))
 }
 
 // Makes the change that the dialog asks for. If it's refused, the dialog stays open and says why.

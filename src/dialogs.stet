@@ -2,13 +2,16 @@
 import extra/term_ui as ui
 import ./app { App, Dialog }
 import ./details
-import ./forms { BridgeForm, PermitForm, SegmentForm, SplitForm }
+import ./forms { BridgeForm, Form, PermitForm, Proposal, SegmentForm, SplitForm }
 import ./listing { Listing, Record }
+import ./measures { distance_text }
 import ./network { Network }
+import ./routing { route_length }
 
 const dialog_width = 72
 const label_width = 14
 const picker_rows = 4
+const proposal_rows = 14
 
 pub fn show(edit app: App) {
   form_dialog(edit app)
@@ -42,11 +45,11 @@ fn form_dialog(edit app: App) {
       :bridge(form) => bridge_fields(edit form, app.store.roads)
       :permit(form) => permit_fields(edit form, app.store.roads)
       :removal(record) => confirm_removal(record, app.store.roads)
+      :reroute(proposal) => confirm_route(proposal, app.store.roads)
     }
 
     ui.text(dialog.problem, style: ui.theme().error)
-    keys = if dialog.form is :removal(_) { "y delete" } else { "Enter save   Tab next field" }
-    ui.label("{keys}   Esc cancel", style: ui.theme().muted)
+    ui.label("{keys_in(dialog.form)}   Esc cancel", style: ui.theme().muted)
     is_canceled = ui.is_pressed(:escape)
   })
 
@@ -61,6 +64,15 @@ fn title(dialog: Dialog, roads: Network) -> Text {
     :bridge(form) => if form.id is none { "New bridge" } else { "Edit bridge" }
     :permit(form) => if form.id is none { "New permit" } else { "Edit permit" }
     :removal(_) => "Delete"
+    :reroute(proposal) => "Reroute {roads.permits.at(proposal.permit).name}"
+  }
+}
+
+fn keys_in(form: Form) -> Text {
+  match form {
+    :split(_) | :segment(_) | :bridge(_) | :permit(_) => "Enter save   Tab next field"
+    :removal(_) => "y delete"
+    :reroute(_) => "y save   Up and Down scroll"
   }
 }
 
@@ -72,6 +84,18 @@ fn confirm_removal(record: Record, roads: Network) -> Bool {
     :bridge(id) => ui.text("On {details.place_of(roads, roads.bridges.at(id))}")
     :permit(id) => ui.text("From {roads.permits.at(id).from} to {roads.permits.at(id).to}")
   }
+
+  ui.is_pressed(:char('y'))
+}
+
+// A name wraps, since it's the end of it that says which half of a split segment it is.
+fn confirm_route(proposal: Proposal, roads: Network) -> Bool {
+  miles = distance_text(route_length(roads, proposal.route))
+  was = distance_text(route_length(roads, roads.permits.at(proposal.permit).route))
+  ui.text("{miles} miles, was {was}")
+  ui.scroll_list("proposal", proposal.route.size, height: :at_most(proposal_rows), index => {
+    ui.text("{index + 1}. {roads.segments.name_of(proposal.route[index].segment)}")
+  })
 
   ui.is_pressed(:char('y'))
 }

@@ -2,8 +2,10 @@
 import idmap { Id }
 import unicode
 import ./listing { Listing, Record }
+import ./loads { Load }
 import ./measures { Inches, Milepost, Name, Pounds, milepost_text, parse_milepost }
-import ./network { Bridge, Network, Permit, Segment, Split }
+import ./network { Bridge, Leg, Network, Permit, Segment, Split }
+import ./routing { best_route }
 import ./versions { is_same_bridge, is_same_permit, is_same_segment }
 
 pub type Form =
@@ -12,6 +14,7 @@ pub type Form =
   | bridge(BridgeForm)
   | permit(PermitForm)
   | removal(Record)
+  | reroute(Proposal)
 
 // What to tell the clerk after a change, and which record to select.
 pub data Outcome { message: Text, selection: Record? = none }
@@ -32,11 +35,13 @@ pub fn Form.apply(self, edit roads: Network) -> Outcome {
     :bridge(form) => form.apply(edit roads)
     :permit(form) => form.apply(edit roads)
     :removal(record) => remove(edit roads, record)
+    :reroute(proposal) => proposal.apply(edit roads)
   }
 }
 
 // Returns the form as it was typed, but about the same records in `theirs`, which is another
-// clerk's version. Returns none if they changed one of those, and for a delete question.
+// clerk's version. Returns none if they changed one of those, and for a delete question. It also
+// does for a proposal, since any bridge may have changed.
 pub fn Form.carried_over(take self, ours: Network, theirs: Network) -> Form? {
   claim if result is some(kept) { is_same_form(ours, old self, theirs, kept) }
 
@@ -45,7 +50,7 @@ pub fn Form.carried_over(take self, ours: Network, theirs: Network) -> Form? {
     :segment(form) => :segment(try form.carried_over(ours, theirs))
     :bridge(form) => :bridge(try form.carried_over(ours, theirs))
     :permit(form) => :permit(try form.carried_over(ours, theirs))
-    :removal(_) => none
+    :removal(_) | :reroute(_) => none
   }
 }
 
@@ -311,6 +316,41 @@ fn PermitForm.apply(self, edit roads: Network) -> Outcome {
   // allow(slow-guard): as above.
   roads.update_permit(id, permit)
   changed(name, :permit(id))
+}
+
+// The best route for a permit, which the clerk may save in place of the one that it has.
+pub data Proposal { permit: Id<Permit>, route: List<Leg> }
+
+// Why the editor has no route to offer.
+pub type NoOffer = none_fits(from: Text, to: Text) | already_best | round_trip
+
+pub NoOffer is Shown {
+  fn text(self) -> Text {
+    match self {
+      :none_fits(from, to) => "No route from {from} to {to} fits this load."
+      :already_best => "Already on the best route."
+      :round_trip => "This permit ends where it starts, so route it by hand."
+    }
+  }
+}
+
+pub fn Proposal.of(roads: Network, id: Id<Permit>) -> Proposal {
+  permit = roads.permits.at(id)
+  if permit.from == permit.to { fail NoOffer.round_trip }
+  route = best_route(roads, Load.of(permit), permit.from, permit.to, permit.route)
+    else fail NoOffer.none_fits(permit.from, permit.to)
+
+  // Ties go to the saved route, so if that's as good as any, it's the one that was found.
+  if route == permit.route { fail NoOffer.already_best }
+  Proposal { permit: id, route }
+}
+
+fn Proposal.apply(self, edit roads: Network) -> Outcome {
+  permit = Permit { ..roads.permits.at(@permit), route: @route }
+
+  // allow(slow-guard): it looks at each leg once, as the route's own check does.
+  roads.update_permit(@permit, permit)
+  Outcome { message: "Rerouted {permit.name}.", selection: :permit(@permit) }
 }
 
 fn remove(edit roads: Network, record: Record) -> Outcome {

@@ -17,10 +17,16 @@ pub fn show(edit app: App) {
   })
 
   details_panel(app)
-  ui.text(app.notice.text, style: if app.notice.is_error { ui.theme().error } else { Style {} })
+  notice_line(app)
   if app.search is none { shortcuts(edit app) }
   ui.key_help()
   dialogs.show(edit app)
+}
+
+fn notice_line(app: App) {
+  is_current = app.notice.about is none or app.notice.about == app.selected()
+  style = if app.notice.is_error { ui.theme().error } else { Style {} }
+  ui.text(if is_current { app.notice.text } else { "" }, style: style)
 }
 
 fn shortcuts(edit app: App) {
@@ -53,6 +59,10 @@ fn routing_keys(edit app: App, has_own_line: Bool) {
   ui.row(gap: 2, () => {
     if not app.store.over_limit.is_empty() and listed_key(app, 'o', "next over", has_own_line) {
       app.go_to_marked(:over_limit, :next)
+    }
+
+    if app.selected() is some(:permit(id)) and listed_key(app, 'r', "reroute", has_own_line) {
+      app.start_rerouting(id)
     }
   })
 }

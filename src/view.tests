@@ -441,6 +441,8 @@ table Action | keys: Str {
   add_loop   | "1aA ring\tReno\tReno\t0\t40\r"
   add_bridge | "2aCanal\t\t32\t9\t9'\r"
   add_permit | "3aP\t9\t9'\tReno\t\r\r\t\r"
+  low_bridge | "2aLow\tcarson-fallon\t5\t9\t9'\r"
+  reroute    | "ory"
   rename     | "e!\r"
   delete     | "dy"
   undo       | "u"
@@ -505,11 +507,12 @@ test "in any session, flags change only as the keys say, and u retraces every sa
 }
 
 // The keys that lead up to a change, and the one that makes it.
-table Change | lead_up: Str             | last: Str {
-  split      | "{down}s32"              | "\r"
-  clear      | "n"                      | "c"
-  add_permit | "3aP\t9\t9'\tReno\t\r\t" | "\r"
-  undo       | ""                       | "u"
+table Change | lead_up: Str                     | last: Str {
+  split      | "{down}s32"                      | "\r"
+  clear      | "n"                              | "c"
+  add_permit | "3aP\t9\t9'\tReno\t\r\t"         | "\r"
+  undo       | ""                               | "u"
+  reroute    | "aCut\tReno\tLovelock\t0\t9\ror" | "y"
 }
 
 fn clerk_about_to(change: Change) -> Clerk {
@@ -1020,6 +1023,7 @@ fn Clerk.form_records(self) -> List<Text> {
       form.route.map(id => some(Record.segment(id))) + [form.id.map(id => Record.permit(id))]
     }
     :removal(record) => [record]
+    :reroute(proposal) => [Record.permit(proposal.permit)]
   }
 
   records.filter_map(record => contents_of(@app.store.roads, try record))
@@ -1209,6 +1213,11 @@ test "at 80 by 24, the help has every key that works" {
     "/ find  s split  n next flag  p prev  a add  e edit  d delete  u undo  q quit",
   ]
 
+  expect help_on(clerk.press("n")) == [
+    "o next over  r reroute",
+    "/ find  n next flag  p prev  c clear  a add  e edit  d delete  u undo  q quit",
+  ]
+
   expect not clerk.press(each("/", "e")).contains("next over")
 }
 
@@ -1240,4 +1249,140 @@ test "a bridge's message has the count as it now is, after an addition or an und
   expect not clerk.press(limit_weight("truckee", 138_000)).contains("over its limit")
   expect clerk.press("u").contains("Undone: Changed Truckee River. 1 permit is over its limit.")
   expect not clerk.press("dy").contains("over its limit")
+}
+
+const no_route_to_lovelock = "No route from Carson City to Lovelock fits this load."
+const already_best = "Already on the best route."
+
+test "r says why it has nothing to propose, and changes nothing" {
+  var clerk = Clerk.new()
+  expect clerk.press("or").contains(no_route_to_lovelock)
+  expect not clerk.press("{down}{down}").contains("No route")
+  expect clerk.press("r").contains(already_best) and clerk.selection().starts_with("P-1003")
+  expect not clerk.press("").contains("undo") and Fs.files["roads.json"] == sample_json
+  expect clerk.press("aP\t9\t9'\tReno\treno-fern\rreno-fern\r\t\rr")
+    .contains("This permit ends where it starts, so route it by hand.")
+}
+
+// Returns the lines of the proposal that's open, from its miles to its last segment in sight.
+fn proposal_on(screen: Str) -> List<Text> {
+  lines = form_on(screen).map(line => copy line.replace("│", "").replace("┃", "").trim())
+  expect lines[0].contains("Reroute") and lines[lines.size - 1].starts_with("y save")
+  copy lines[1..lines.size - 2]
+}
+
+fn saved_route(position: Size) -> List<Text> {
+  route_names(saved(), saved().permits.values[position])
+}
+
+test "r proposes a route that fits, which Esc drops, y saves and u undoes" {
+  var clerk = Clerk.new()
+  expect clerk.press("{limit_weight("lahontan", 137_999)}or").contains(no_route_to_lovelock)
+  _ = clerk.press(limit_weight("lahontan", 138_000))
+  before = Fs.files["roads.json"]
+  expect proposal_on(clerk.press("or")) == [
+    "148.9 miles, was 128.019",
+    "1. US-50 Carson-Fallon",
+    "2. US-50A Fernley-Fallon",
+    "3. I-80 Fernley-Lovelock",
+  ]
+
+  expect form_on(clerk.press("\r{escape}")).is_empty() and Fs.files["roads.json"] == before
+  screen = clerk.press("ry")
+  expect screen.contains("Rerouted P-1001 Transformer.")
+  expect saved_route(0) == ["US-50 Carson-Fallon", "US-50A Fernley-Fallon", "I-80 Fernley-Lovelock"]
+  expect not screen.contains("OVER") and not screen.contains("over limit")
+  expect clerk.press("u").contains(" 1 over limit") and Fs.files["roads.json"] == before
+}
+
+test "a permit can be both over a limit and flagged, and neither cure touches the other" {
+  var clerk = Clerk.new()
+  expect clerk.press("{start_split}32\r{limit_weight("truckee", 90_000)}")
+    .contains("2 permits are over its limit")
+  _ = clerk.press("oo")
+  expect clerk.selection() == "P-1002 Turbine blade Lovelock Reno OVER FLAGGED"
+  expect proposal_on(clerk.press("r")) == [
+    "183.919 miles, was 93",
+    "1. I-80 Fernley-Lovelock",
+    "2. US-50A Fernley-Fallon",
+    "3. US-50 Carson-Fallon",
+    "4. I-580 Carson-Reno",
+  ]
+
+  expect top_of_details(clerk.press("y"), 1)
+    == "Flagged: I-80 Reno-Fernley was split at milepost 32"
+  expect clerk.top_line().contains(" 1 over limit  3 permits to review")
+  _ = clerk.press("oc")
+  expect clerk.selection() == "P-1001 Transformer Carson City Lovelock OVER"
+}
+
+test "among equally short routes r keeps to the saved one, but a thousandth of a mile outweighs that" {
+  var clerk = Clerk.new()
+  _ = clerk.press("aAlt 1\tReno\tWadsworth\t0\t13\raAlt 2\tFernley\tWadsworth\t5\t25\r")
+  _ = clerk.press("aAlt 3\tFernley\tLovelock\t0\t60\r")
+  start: List<Text> = ["1. I-580 Carson-Reno", "2. Alt 1", "3. Alt 2"]
+  expect proposal_on(clerk.press("or"))
+    == ["128.019 miles, was 128.019"] + start + ["4. I-80 Fernley-Lovelock"]
+  _ = clerk.press(escape)
+  expect clerk.press("{down}r").contains(already_best)
+
+  _ = clerk.press("1e\t\t\t\t{erase}59.999\r")
+  expect proposal_on(clerk.press("or")) == ["128.018 miles, was 128.019"] + start + ["4. Alt 3"]
+  _ = clerk.press(escape)
+  expect proposal_on(clerk.press("{down}r"))
+    == ["92.999 miles, was 93", "1. Alt 3", "2. I-80 Reno-Fernley"]
+}
+
+test "a proposal closes after a conflict, since a bridge may have changed" {
+  var earlier_clerk = Clerk.new()
+  _ = earlier_clerk.press(limit_weight("lahontan", 138_000))
+  var first = Clerk.new(), second = Clerk.new()
+  expect second.press("or").contains("148.9 miles")
+  _ = first.press(limit_weight("lahontan", 100_000))
+  expect second.press("y").contains(conflict)
+  expect form_on(second.press(escape)).is_empty() and second.top_line().contains(" 2 over limit")
+  expect saved_route(0) == ["I-580 Carson-Reno", "I-80 Reno-Fernley", "I-80 Fernley-Lovelock"]
+  expect second.press("r").contains(no_route_to_lovelock)
+}
+
+test "a long proposal scrolls, and stays open with its miles and keys in sight if it can't be saved" {
+  var roads = Network.new()
+  for mile in 0..40 {
+    _ = roads.add_segment("Mile {mile}", Segment {
+      from: "{mile}",
+      to: "{mile + 1}",
+      start: 0,
+      end: 1,
+    })
+  }
+
+  route = roads.route_along("0", [
+    roads.add_segment("Detour", Segment { from: "0", to: "40", start: 0, end: 41 }),
+  ])
+  _ = roads.add_permit(Permit { name: "P", weight: 1, height: 1, from: "0", to: "40", route })
+  var clerk = clerk_with(roads)
+  expect proposal_on(clerk.press("3r")).last() == "14. Mile 13"
+  expect proposal_on(clerk.press(down.repeat(26))).last() == "40. Mile 39"
+  Fs.free_bytes = 0
+  screen = clerk.press("y")
+  expect screen.contains("Not saved") and proposal_on(screen)[0] == "40 miles, was 41"
+  Fs.free_bytes = 1 << 20
+  expect clerk.press("y").contains("Rerouted P.") and saved_route(0).size == 40
+}
+
+test "in a drawn network, r and y change only that permit's route, which is then the best" (
+  seed: u64,
+  row: u8,
+) {
+  var clerk = clerk_with(drawn_network(seed)), wanted = saved()
+  _ = clerk.go_to(:permits, row) else return
+  id = wanted.permits.id_at(clerk.selected_permit())
+  _ = clerk.press("r")
+  if clerk.app.dialog is not none {
+    expect clerk.press("yr").contains(already_best) and not clerk.selection().contains("OVER")
+    route = saved().permits.values[clerk.selected_permit()].route
+    wanted.update_permit(id, Permit { ..wanted.permits.at(id), route })
+  }
+
+  expect contents(saved()) == contents(wanted)
 }
