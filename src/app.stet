@@ -16,7 +16,7 @@ pub data UndoStep { roads: Frozen<Network>, outcome: Outcome }
 
 pub data Search { selected_before: Record? }
 
-// `problem` says why the form wasn't accepted.
+// `problem` says why the form wasn't accepted, or why no route was added to it.
 pub data Dialog { form: Form, problem: Text = "" }
 
 // One that's `about` a record doesn't name it, and so is shown only while that's selected.

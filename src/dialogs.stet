@@ -43,7 +43,7 @@ fn form_dialog(edit app: App) {
       :split(form) => split_fields(edit form, app.store.roads)
       :segment(form) => segment_fields(edit form)
       :bridge(form) => bridge_fields(edit form, app.store.roads)
-      :permit(form) => permit_fields(edit form, app.store.roads)
+      :permit(form) => permit_fields(edit form, edit dialog.problem, app.store.roads)
       :removal(record) => confirm_removal(record, app.store.roads)
       :reroute(proposal) => confirm_route(proposal, app.store.roads)
     }
@@ -70,7 +70,8 @@ fn title(dialog: Dialog, roads: Network) -> Text {
 
 fn keys_in(form: Form) -> Text {
   match form {
-    :split(_) | :segment(_) | :bridge(_) | :permit(_) => "Enter save   Tab next field"
+    :split(_) | :segment(_) | :bridge(_) => "Enter save   Tab next field"
+    :permit(_) => "Enter save   Tab next field   Ctrl-R find route"
     :removal(_) => "y delete"
     :reroute(_) => "y save   Up and Down scroll"
   }
@@ -131,7 +132,7 @@ fn bridge_fields(edit form: BridgeForm, roads: Network) -> Bool {
   ].has(true)
 }
 
-fn permit_fields(edit form: PermitForm, roads: Network) -> Bool {
+fn permit_fields(edit form: PermitForm, edit problem: Text, roads: Network) -> Bool {
   is_entered = [
     field("Name", edit form.name),
     field("Weight", edit form.weight, "pounds"),
@@ -140,6 +141,11 @@ fn permit_fields(edit form: PermitForm, roads: Network) -> Bool {
   ].has(true)
 
   if ui.has_changed("origin", form.from) { form.list_next(roads) }
+  if ui.is_pressed(:char('r'), mods: :ctrl) {
+    problem.clear()
+    form.complete_route(roads) catch e { problem = "{e}" }
+  }
+
   route_builder(edit form, roads)
   field("To", edit form.to, form.reached(roads)) or is_entered
 }

@@ -285,6 +285,33 @@ pub fn PermitForm.remove_leg(edit self, roads: Network) {
   @list_next(roads)
 }
 
+// Adds the best route from where the legs have got to, to the junction in `to`.
+pub fn PermitForm.complete_route(edit self, roads: Network) {
+  load = Load { weight: read_weight(@weight), height: read_height(@height) }
+  from = existing_junction(roads, "junction where it starts", @from)
+  to = existing_junction(roads, "junction where it ends", @to)
+  reached = Name(@reached(roads))
+  if not @route.is_empty() {
+    route = roads.route_along(from, @route)
+
+    // allow(slow-guard): it looks at each leg once, as the check itself does.
+    roads.check_route(Permit {
+      name: "So far",
+      weight: load.weight,
+      height: load.height,
+      from,
+      to: reached,
+      route,
+    })
+  }
+
+  if reached == to { fail NoOffer.already_there(to) }
+  saved: [Leg] = if @id is some(id) { roads.permits.at(id).route } else { [] }
+  onward = best_route(roads, load, reached, to, saved) else fail NoOffer.none_fits(reached, to)
+  @route.append(onward.map(leg => leg.segment))
+  @list_next(roads)
+}
+
 fn segments_at(roads: Network, junction: Str) -> Listing {
   ids = roads.segments.by_id.ids().filter(id => {
     roads.segments.at(id).from == junction or roads.segments.at(id).to == junction
@@ -322,7 +349,7 @@ fn PermitForm.apply(self, edit roads: Network) -> Outcome {
 pub data Proposal { permit: Id<Permit>, route: List<Leg> }
 
 // Why the editor has no route to offer.
-pub type NoOffer = none_fits(from: Text, to: Text) | already_best | round_trip
+pub type NoOffer = none_fits(from: Text, to: Text) | already_best | round_trip | already_there(Text)
 
 pub NoOffer is Shown {
   fn text(self) -> Text {
@@ -330,6 +357,7 @@ pub NoOffer is Shown {
       :none_fits(from, to) => "No route from {from} to {to} fits this load."
       :already_best => "Already on the best route."
       :round_trip => "This permit ends where it starts, so route it by hand."
+      :already_there(junction) => "The route already ends at {junction}."
     }
   }
 }
@@ -394,6 +422,15 @@ fn new_junction(roads: Network, name: Str) -> Name {
   }
 
   Name(name)
+}
+
+fn existing_junction(roads: Network, field: Str, typed: Str) -> Name {
+  name = required(field, junction_in(roads, typed))
+  if not has_junction(roads, name) {
+    fail BadField { advice: "There's no junction named {name}." }
+  }
+
+  name
 }
 
 fn has_junction(roads: Network, name: Str) -> Bool {

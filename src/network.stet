@@ -384,7 +384,7 @@ pub fn Network.remove_permit(edit self, id: Id<Permit>) {
   _ = @permits.remove(id)
 }
 
-fn Network.check_route(self, permit: Permit) {
+pub fn Network.check_route(self, permit: Permit) {
   require every leg in permit.route { @segments.has(leg.segment) }
   claim succeeds == has_valid_route(permit, @segments)
 

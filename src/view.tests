@@ -2,6 +2,7 @@
 import io
 import random
 import system { FakeDisk }
+import ./app { Dialog }
 import ./drawn { contents, draw_change, draw_edit, drawn_network }
 import ./listing { Record }
 import ./measures { Name }
@@ -1385,4 +1386,84 @@ test "in a drawn network, r and y change only that permit's route, which is then
   }
 
   expect contents(saved()) == contents(wanted)
+}
+
+const find_route = "\x12"
+const remove_leg = "\x18"
+
+// Returns the names of the legs in the permit's form that's open.
+fn Clerk.legs(self) -> List<Text> {
+  some(Dialog { form: :permit(form), .. }) = @app.dialog else panic("no permit's form is open")
+  form.route.map(id => @app.store.roads.segments.name_of(id))
+}
+
+const by_way_of_fernley: List<Text> = [
+  "I-580 Carson-Reno",
+  "I-80 Reno-Fernley",
+  "US-50A Fernley-Fallon",
+  "US-95 Fallon-Schurz",
+]
+
+test "Ctrl-R adds the best route to To, and again by way of a stop" {
+  var clerk = Clerk.new()
+  screen = clerk.press("3aP-1005 Crane\t100,000 lb\t14'0\"\tCarson City\t\tFernley{find_route}")
+  expect screen.contains("2. I-80 Reno-Fernley") and screen.contains("> I-80 Fernley-Lovelock")
+  expect screen.contains("Enter save   Tab next field   Ctrl-R find route   Esc cancel")
+  expect clerk.press(find_route).contains("The route already ends at Fernley.")
+  expect clerk.press("{erase}Elko{find_route}").contains("There's no junction named Elko.")
+  expect clerk.legs() == by_way_of_fernley[..2]
+  expect not clerk.press("{erase}Schurz{find_route}").contains("Elko")
+  expect clerk.legs() == by_way_of_fernley and Fs.files["roads.json"] == sample_json
+  _ = clerk.press("\r")
+  expect saved_route(4) == by_way_of_fernley and flagged(saved()).is_empty()
+}
+
+test "Ctrl-R goes by the height as it's typed" {
+  var clerk = Clerk.new()
+  _ = clerk.press("3aP\t100,000 lb\t15'6\"\tCarson City\t\tSchurz{find_route}")
+  expect clerk.legs() == ["US-50 Carson-Fallon", "US-95 Fallon-Schurz"]
+  _ = clerk.press("{remove_leg.repeat(2)}{back_tab.repeat(3)}{erase}15'7\"{find_route}")
+  expect clerk.legs() == by_way_of_fernley
+  expect clerk.press("{remove_leg.repeat(4)}{erase}16'1\"{find_route}")
+    .contains("No route from Carson City to Schurz fits this load.")
+  expect clerk.legs().is_empty()
+}
+
+test "Ctrl-R works in any field, and a tie goes to the route that the permit has in the file" {
+  var clerk = Clerk.new()
+  _ = clerk.press("aAlt\tFernley\tLovelock\t0\t60\r")
+  if each(false, true) {
+    _ = clerk.press("3/turbine\re{remove_leg.repeat(2)}\t\t\t\talt\rreno\r\t\r")
+  }
+
+  _ = clerk.press("3/turbine\re{remove_leg.repeat(2)}{"\t".repeat(each(0..6))}{find_route}")
+  expect clerk.legs() == saved_route(1)
+}
+
+test "Ctrl-R keeps a leg that's over a limit, and such a route can still be saved" {
+  var clerk = Clerk.new()
+  _ = clerk.press("oe{remove_leg}{find_route}")
+  expect clerk.legs() == saved_route(0)
+  expect clerk.press("\r").contains("Changed P-1001") and clerk.selection().ends_with("OVER")
+}
+
+// The keys that fill in a new permit from its weight on, and why Ctrl-R then adds nothing.
+table Obstacle | keys: Str                                     | reason: Str {
+  blank_weight | "\t9'\tReno\t\tFallon"                        | "Type the weight in pounds"
+  bad_weight   | "9 tons\t9'\tReno\t\tFallon"                  | "Type the weight in pounds"
+  blank_height | "9\t\tReno\t\tFallon"                         | "Type the height in feet and inches"
+  bad_height   | "9\t9\tReno\t\tFallon"                        | "Type the height in feet and inches"
+  blank_from   | "9\t9'\t \t\tFallon"                          | "Type the junction where it starts."
+  blank_to     | "9\t9'\tReno\t\r\t"                           | "Type the junction where it ends."
+  unknown_from | "9\t9'\treno\t\tFallon"                       | "There's no junction named reno."
+  no_distance  | "9\t9'\tReno\t\t Reno "                       | "The route already ends at Reno."
+  gap          | "9\t9'\tSchurz\t\r\tReno\t\t\t\t\x15Lovelock" | "The route is at Lovelock, which US-95"
+}
+
+test "Ctrl-R adds nothing, and says why, if it can't tell what's wanted" {
+  obstacle = each(Obstacle.all)
+  var clerk = Clerk.new()
+  _ = clerk.press("3a\t{obstacle.keys}")
+  legs = clerk.legs()
+  expect clerk.press(find_route).contains(obstacle.reason) and clerk.legs() == legs
 }
