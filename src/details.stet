@@ -52,6 +52,7 @@ fn of_permit(roads: Network, id: Id<Permit>) -> List<Run> {
   bridges = roads.bridges.values.filter(bridge => used.has(bridge.segment))
   over = bridges.count(bridge => warning_at(permit, bridge) is not none)
   prove over == count_over_limit(roads, permit)
+  by_segment = bridges.group_by(bridge => bridge.segment)
   var lines = summary(permit, over)
   for done, leg in permit.route {
     invariant warns_first(lines, over)
@@ -63,7 +64,7 @@ fn of_permit(roads: Network, id: Id<Permit>) -> List<Run> {
     ends = "{segment.entry(leg.is_reversed)} to {segment.exit(leg.is_reversed)}"
     lines.push(Run { text: "{roads.segments.name_of(leg.segment)}: {ends}", style: heading_style })
 
-    var met = bridges.filter(bridge => bridge.segment == leg.segment)
+    var met = copy by_segment.get(leg.segment) else []
     met.sort_by(bridge => if leg.is_reversed { -bridge.milepost } else { bridge.milepost })
     lines.append(met.map(bridge => crossing(permit, bridge)))
   }

@@ -1,7 +1,8 @@
 #!/usr/bin/env python3
 """Splits a segment of a state-sized network in the built program, $PROGRAM, on a pseudo-terminal.
 
-On the way, the file goes missing and someone else changes it.
+On the way, the file goes missing and someone else changes it. Then a permit is routed along the
+whole road, and round a bridge that it's over.
 """
 import fcntl
 import json
@@ -49,14 +50,16 @@ modes = termios.tcgetattr(terminal)
 program = subprocess.Popen([os.environ["PROGRAM"], "roads.json"], stdin=terminal, stdout=terminal)
 
 
-def press(keys, expected):
+def press(keys, expected, seconds=None):
     """Types the keys, and reads until the program has drawn the text in one piece."""
     started, drawn = time.monotonic(), b""
     os.write(keyboard, keys.encode())
     while expected.encode() not in drawn:
         assert select.select([keyboard], [], [], 30)[0], f"it didn't draw {expected!r}: {drawn!r}"
         drawn += os.read(keyboard, 65536)
-    print(f"{keys!r}: {time.monotonic() - started:.2f} s")
+    taken = time.monotonic() - started
+    print(f"{keys!r}: {taken:.2f} s")
+    assert seconds is None or taken < seconds
 
 
 try:
@@ -77,6 +80,18 @@ try:
     press("\r", "15 permits to review")
     press("n", "Flagged:")
     press("c", "Cleared")
+
+    press(f"aLong haul\t95000\t14'\tJ0\t\tJ{SEGMENTS}", f"J{SEGMENTS}")
+    press("\x12", f"{SEGMENTS + 1}. {road(SEGMENTS - 1)}", seconds=1)
+    press("\r", "Added Long haul.")
+    press("1aBypass\tJ1\tJ2\t0\t11\r", "Added Bypass.")
+    press("2/Bridge 1\re\t\t\t\x1590000\r", "1 permit is over its limit.")
+    press("o", "Over the limit of 1 bridge")
+    press("r", "500001 miles, was 500000", seconds=1)
+    press("y", "Rerouted Long haul.")
+    with open("roads.json") as file:
+        assert json.load(file)["permits"][-1]["route"][:3] == [road(0), "Bypass", road(2)]
+    press("uuuu", "P-00000")
     press("q", "\x1b[?1049l")  # This leaves the full screen.
     assert program.wait(30) == 0 and termios.tcgetattr(terminal) == modes
 finally:
