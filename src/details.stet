@@ -2,6 +2,7 @@
 import idmap { Id }
 import extra/tui { Run, Style }
 import ./listing { Record }
+import ./loads
 import ./measures { height_text, milepost_text, weight_text }
 import ./network { Bridge, Network, Permit, Segment }
 import ./tables { flag_style, over_limit_style }
@@ -15,6 +16,11 @@ pub fn of(roads: Network, record: Record) -> List<Run> {
 
   claim if record is :permit(id) {
     warns_first(result, count_over_limit(roads, roads.permits.at(id)))
+  }
+
+  // So it has the warning just when it's one of those that are marked OVER.
+  claim if record is :permit(id) {
+    result[0].text.starts_with("Over") == loads.is_over_a_limit(roads, roads.permits.at(id))
   }
 
   match record {
@@ -66,6 +72,10 @@ fn of_permit(roads: Network, id: Id<Permit>) -> List<Run> {
 
     var met = copy by_segment.get(leg.segment) else []
     met.sort_by(bridge => if leg.is_reversed { -bridge.milepost } else { bridge.milepost })
+    prove every bridge in roads.bridges.values {
+      if bridge.segment == leg.segment { met.has(bridge) }
+    }
+
     lines.append(met.map(bridge => crossing(permit, bridge)))
   }
 

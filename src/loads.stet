@@ -11,8 +11,31 @@ pub fn Load.of(permit: Permit) -> Load { Load { weight: permit.weight, height: p
 pub type Clearances { largest: Map<Id<Segment>, Load> }
 
 pub fn Clearances.of(roads: Network) -> Clearances {
+  claim every load: Load {
+    every segment: Id<Segment> {
+      result.allows(load, segment) == not is_closed(roads, load, segment)
+    }
+  }
+
   var largest = Map<Id<Segment>, Load>()
-  for bridge in roads.bridges.values {
+  for done, bridge in roads.bridges.values {
+    invariant every passed in roads.bridges.values[..done] {
+      largest.get(passed.segment) is some(load)
+        and load.weight <= passed.max_weight
+        and load.height <= passed.max_height
+    }
+
+    invariant every segment: Id<Segment> {
+      if largest.get(segment) is some(load) {
+        (any passed in roads.bridges.values[..done] {
+          passed.segment == segment and passed.max_weight == load.weight
+        })
+          and (any passed in roads.bridges.values[..done] {
+            passed.segment == segment and passed.max_height == load.height
+          })
+      }
+    }
+
     limit = Load { weight: bridge.max_weight, height: bridge.max_height }
     so_far = largest.get(bridge.segment) else limit
     largest[bridge.segment] = Load {
@@ -30,6 +53,8 @@ pub fn Clearances.allows(self, load: Load, segment: Id<Segment>) -> Bool {
 }
 
 pub fn permits_over_a_limit(roads: Network) -> Set<Id<Permit>> {
+  claim are_over_a_limit(roads, result)
+
   clearances = Clearances.of(roads)
   Set.of(roads.permits.ids().filter(id => {
     permit = roads.permits.at(id)
@@ -59,4 +84,10 @@ pub spec fn fits(roads: Network, load: Load, route: [Leg]) -> Bool {
 
 pub spec fn is_over_a_limit(roads: Network, permit: Permit) -> Bool {
   not fits(roads, Load { weight: permit.weight, height: permit.height }, permit.route)
+}
+
+pub spec fn are_over_a_limit(roads: Network, ids: Set<Id<Permit>>) -> Bool {
+  every id: Id<Permit> {
+    ids.has(id) == (roads.permits.get(id) is some(permit) and is_over_a_limit(roads, permit))
+  }
 }

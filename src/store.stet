@@ -2,7 +2,7 @@
 import file_changes { Snapshot }
 import idmap { Id }
 import io
-import ./loads { permits_over_a_limit }
+import ./loads { are_over_a_limit, permits_over_a_limit }
 import ./network { Network, Permit }
 import ./network_file
 
@@ -18,6 +18,7 @@ pub type Store {
   // and then moved aside, it's too late to create it here.
   is_made_elsewhere: Bool = false,
 }
+  claim are_over_a_limit(@roads, @over_limit)
 
 // A missing file is an empty network, and the first save creates it.
 pub fn Store.open(path: Path) -> Store {
