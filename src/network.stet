@@ -138,7 +138,7 @@ spec fn is_placed(bridge: Bridge, segments: Segments) -> Bool {
   segments.get(bridge.segment) is some(segment) and segment.start <= bridge.milepost <= segment.end
 }
 
-spec fn is_chain(route: [Leg], from: Str, to: Str, segments: Segments) -> Bool {
+pub spec fn is_chain(route: [Leg], from: Str, to: Str, segments: Segments) -> Bool {
   route.size > 0
     and every leg in route { segments.has(leg.segment) }
     and entered_at(route[0], segments) == from
@@ -148,7 +148,7 @@ spec fn is_chain(route: [Leg], from: Str, to: Str, segments: Segments) -> Bool {
     and left_at(route[route.size - 1], segments) == to
 }
 
-spec fn takes_loops_forward(route: [Leg], segments: Segments) -> Bool {
+pub spec fn takes_loops_forward(route: [Leg], segments: Segments) -> Bool {
   every leg in route {
     if leg.is_reversed { entered_at(leg, segments) != left_at(leg, segments) }
   }
@@ -159,12 +159,12 @@ pub spec fn has_valid_route(permit: Permit, segments: Segments) -> Bool {
     and takes_loops_forward(permit.route, segments)
 }
 
-spec fn entered_at(leg: Leg, segments: Segments) -> Str {
+pub spec fn entered_at(leg: Leg, segments: Segments) -> Str {
   segment = segments.get(leg.segment) else return ""
   if leg.is_reversed { segment.to } else { segment.from }
 }
 
-spec fn left_at(leg: Leg, segments: Segments) -> Str {
+pub spec fn left_at(leg: Leg, segments: Segments) -> Str {
   segment = segments.get(leg.segment) else return ""
   if leg.is_reversed { segment.from } else { segment.to }
 }
