@@ -5,7 +5,7 @@ import ./listing { Listing, Record }
 import ./loads { Load }
 import ./measures { Inches, Milepost, Name, Pounds, milepost_text, parse_milepost }
 import ./network { Bridge, Leg, Network, Permit, Segment, Split }
-import ./routing { best_route }
+import ./routing { best_route, is_best, is_cut_off }
 import ./versions { is_same_bridge, is_same_permit, is_same_segment }
 
 pub type Form =
@@ -287,6 +287,21 @@ pub fn PermitForm.remove_leg(edit self, roads: Network) {
 
 // Adds the best route from where the legs have got to, to the junction in `to`.
 pub fn PermitForm.complete_route(edit self, roads: Network) {
+  spec was = old self
+  spec goal = junction_in(roads, was.to)
+  claim if fails { identical(self, was) }
+  claim identical(self, PermitForm { ..was, route: @route, next: @next })
+  claim if succeeds {
+    was.typed_load() is some(typed) and any onward: List<Leg> {
+      is_best(roads, typed, was.reached(roads), goal, was.saved_route(roads), onward)
+        and @route == was.route + onward.map(leg => leg.segment)
+    }
+  }
+
+  claim if fails NoOffer.none_fits(_, _) {
+    was.typed_load() is some(typed) and is_cut_off(roads, typed, was.reached(roads), goal)
+  }
+
   load = Load { weight: read_weight(@weight), height: read_height(@height) }
   from = existing_junction(roads, "junction where it starts", @from)
   to = existing_junction(roads, "junction where it ends", @to)
@@ -310,6 +325,14 @@ pub fn PermitForm.complete_route(edit self, roads: Network) {
   onward = best_route(roads, load, reached, to, saved) else fail NoOffer.none_fits(reached, to)
   @route.append(onward.map(leg => leg.segment))
   @list_next(roads)
+}
+
+spec fn PermitForm.typed_load(self) -> Load? {
+  Load { weight: try measures.parse_weight(@weight), height: try measures.parse_height(@height) }
+}
+
+spec fn PermitForm.saved_route(self, roads: Network) -> [Leg] {
+  if @id is some(id) and roads.permits.get(id) is some(permit) { permit.route } else { [] }
 }
 
 fn segments_at(roads: Network, junction: Str) -> Listing {
@@ -363,6 +386,19 @@ pub NoOffer is Shown {
 }
 
 pub fn Proposal.of(roads: Network, id: Id<Permit>) -> Proposal {
+  spec was = roads.permits.at(id)
+  spec load = Load { weight: was.weight, height: was.height }
+  claim if succeeds {
+    result.permit == id and is_best(roads, load, was.from, was.to, was.route, result.route)
+  }
+
+  // Whichever reason it gives is true.
+  claim (fails NoOffer.round_trip) == (was.from == was.to)
+  claim if fails NoOffer.none_fits(_, _) { is_cut_off(roads, load, was.from, was.to) }
+  claim if fails NoOffer.already_best {
+    is_best(roads, load, was.from, was.to, was.route, was.route)
+  }
+
   permit = roads.permits.at(id)
   if permit.from == permit.to { fail NoOffer.round_trip }
   route = best_route(roads, Load.of(permit), permit.from, permit.to, permit.route)
@@ -374,6 +410,11 @@ pub fn Proposal.of(roads: Network, id: Id<Permit>) -> Proposal {
 }
 
 fn Proposal.apply(self, edit roads: Network) -> Outcome {
+  claim if succeeds {
+    roads.permits.get(@permit) == Permit { ..(old roads).permits.at(@permit), route: @route }
+      and network.only_permit_differs(old roads, roads, @permit)
+  }
+
   permit = Permit { ..roads.permits.at(@permit), route: @route }
 
   // allow(slow-guard): it looks at each leg once, as the route's own check does.

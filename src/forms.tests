@@ -53,3 +53,30 @@ test "spaces that a clerk types around a name are dropped" {
   expect roads.segments.find("Spur") is some(id)
     and roads.segments.at(id) == Segment { from: "Reno", to: "Mine", start: 0, end: 1 }
 }
+
+test "in a drawn network, a route that's completed from any leg is saved as it was found" (
+  seed: u64,
+  dropped: u8,
+) {
+  var roads = drawn_network(seed)
+  for id in roads.permits.ids() {
+    was = roads.permits.at(id)
+    var form = PermitForm.of(roads, id)
+    for _ in 0..=dropped % was.route.size { form.remove_leg(roads) }
+    kept = was.route[..form.route.size]
+    reached = form.reached(roads)
+    found = if reached == was.to {
+      none
+    } else {
+      best_route(roads, Load.of(was), reached, was.to, was.route)
+    }
+
+    if found is some(onward) {
+      form.complete_route(roads)
+      _ = form.apply(edit roads)
+      expect roads.permits.at(id) == Permit { ..was, route: kept + onward }
+    } else {
+      expect form.complete_route(roads) fails NoOffer.none_fits(_, _) | NoOffer.already_there(_)
+    }
+  }
+}

@@ -195,7 +195,7 @@ spec fn only_bridge_differs(before: Network, after: Network, id: Id<Bridge>) -> 
     }
 }
 
-spec fn only_permit_differs(before: Network, after: Network, id: Id<Permit>) -> Bool {
+pub spec fn only_permit_differs(before: Network, after: Network, id: Id<Permit>) -> Bool {
   identical(after.segments, before.segments)
     and identical(after.bridges, before.bridges)
     and every other: Id<Permit> {
