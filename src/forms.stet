@@ -305,6 +305,8 @@ pub fn PermitForm.complete_route(edit self, roads: Network) {
   load = Load { weight: read_weight(@weight), height: read_height(@height) }
   from = existing_junction(roads, "junction where it starts", @from)
   to = existing_junction(roads, "junction where it ends", @to)
+
+  // allow(slow-guard): it looks at one junction's name.
   reached = Name(@reached(roads))
   if not @route.is_empty() {
     route = roads.route_along(from, @route)

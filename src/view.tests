@@ -1467,3 +1467,10 @@ test "Ctrl-R adds nothing, and says why, if it can't tell what's wanted" {
   legs = clerk.legs()
   expect clerk.press(find_route).contains(obstacle.reason) and clerk.legs() == legs
 }
+
+test "a proposal doesn't cut off a name that's wider than it" {
+  var clerk = Clerk.new()
+  name = "{"Old Highway ".repeat(8)}(2)"
+  lines = proposal_on(clerk.press("a{name}\tCarson City\tLovelock\t0\t9\ror"))
+  expect lines[1..].join(" ") == "1. {name}"
+}
