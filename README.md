@@ -1,5 +1,5 @@
 # Permit Route Editor
-A full-screen editor of road segments, bridges and permits. Splitting a segment moves each bridge to the correct half by milepost, and flags every permit that crosses it for review.
+A full-screen editor of road segments, bridges and permits. Splitting a segment moves each bridge to the correct half by milepost, and flags every permit that crosses it for review. It also shows which permits are over a bridge's limit, and finds them a route that fits.
 
     stet release
     cp examples/network.json roads.json
@@ -15,16 +15,26 @@ To try a split, type `/reno-fern` and Enter, then `s`, `32` and Enter. Three per
 | `s` | Splits the selected segment. Only the milepost is needed, unless one of the suggested names is taken |
 | `n` `p` | Goes to the next or the previous flagged permit |
 | `c` | Clears the selected permit's flag |
+| `o` | Goes to the next permit that's over a limit |
+| `r` | Proposes the best route for the selected permit. `y` saves it, and Esc changes nothing |
+| Ctrl-R | In a permit's form, adds the best route from the legs so far to the junction in To |
 | `a` `e` `d` | Adds, edits or deletes a record |
 | `u` | Undoes a change, up to 20 back |
 | `q` | Quits |
+
+## Limits and routes
+A permit whose load is over a bridge's limit says OVER in its row, and the top line counts those. That isn't a flag: it lasts just as long as the load doesn't fit. A bridge's details list the permits that are over it first, and the message after you add or edit one says how many there are.
+
+The best route is the shortest on which the load is over no bridge's limit. Among equally short ones, it's the one with the most miles on the permit's saved route. To try it, raise Lahontan Spillway to 138,000 lb, and press `o` and `r`. Saving the proposal changes only that permit's route, and keeps its flags.
+
+In a permit's form, Ctrl-R goes by the weight and height as typed. To route by way of a stop, put the stop in To and press it, and then do the same for the destination. It keeps the legs so far even if the load is over a limit on them, and such a route can still be saved.
 
 ## The file
 Each change is saved as it's made, and a file that doesn't exist is created by the first one. If it goes missing later, changes are refused until it's back, and you keep the network, your form and undo.
 
 If someone else has changed the file meanwhile, your change isn't made: the editor says so, and shows their version. It also says if they changed or deleted the record that you had selected. The file has no ids, so identical records can't be told apart: if they change or delete one of two, the other is taken for yours.
 
-A form stays open after that message, with all that you typed. Submit it again to make the change in their version. It closes if they changed or deleted the record that it edits or splits, or a segment that you chose in it. A delete question always closes.
+A form stays open after that message, with all that you typed. Submit it again to make the change in their version. It closes if they changed or deleted the record that it edits or splits, or a segment that you chose in it. A delete question always closes, and so does a proposed route.
 
 If the disk fails during a save, you may be told that the change may or may not be saved. Try it again. If someone else has saved by then, the editor says that their version may already have your change, so look before you enter it again.
 
@@ -32,7 +42,7 @@ Editors on one machine take turns to save. A change that another program or mach
 
 The file is JSON, as in [examples/network.json](examples/network.json). Mileposts are in miles, with up to three decimals. Weights are in pounds and heights in inches. Two segments connect where they name the same junction in `from` or `to`, and a route lists its segments in the order of travel. A file that breaks a rule is refused, with the record at fault.
 
-With 50,000 segments, 50,000 bridges and 20,000 permits, a change takes about 0.2 s. The editor then uses 100 MB, rising to 700 MB once it holds 20 changes to undo.
+With 50,000 segments, 50,000 bridges and 20,000 permits, a change takes about 0.2 s, and finding a route about 0.05 s. The editor then uses 100 MB, rising to 700 MB once it holds 20 changes to undo.
 
 ## What's proved
 **The network,** whether it was read from a file or edited:
@@ -59,7 +69,7 @@ With 50,000 segments, 50,000 bridges and 20,000 permits, a change takes about 0.
 
 **After a conflict:**
 - A record counts as unchanged exactly when the other clerk's version has one with every field the same. That the message then names the selected record is only tested.
-- A form that stays open has the same text in its fields. The record that it edits or splits, and each segment chosen in it, are ones in their version with every field the same. A delete question never stays open.
+- A form that stays open has the same text in its fields. The record that it edits or splits, and each segment chosen in it, are ones in their version with every field the same. A delete question or a proposed route never stays open.
 - That a form does stay open when it can, keeps its search for a segment, and then changes only what was typed is only tested. So is what happens after a change that may or may not be saved.
 
 **The review:**
@@ -67,10 +77,22 @@ With 50,000 segments, 50,000 bridges and 20,000 permits, a change takes about 0.
 - A permit's details have a line for every bridge on its route, and a bridge's line is marked exactly when the load is over its weight or height limit. The order of the lines, how a line words its bridge, and which limit a mark names are only tested.
 - A permit's details begin with "Over the limit of N bridges" exactly when the load is over a limit of a bridge on its route, and N counts each such bridge once.
 
+**Permits over a limit:**
+- Whatever is read, saved or undone, the set of permits that the editor holds as over a limit is exactly those whose details begin with that warning. That OVER and the top line show this set is only tested.
+- `o` goes to the nearest of them in the list, and passes over none. As for `n`, that the list is up to date is only tested.
+- The order and the marks in a bridge's details, and the count in its message, are only tested.
+
+**Finding a route:**
+- A route that's found is connected, runs between the two junctions, and crosses no bridge that the load is over.
+- No route that fits is shorter, or as short and with more miles on the saved one. It says that none fits only when none does.
+- `r` proposes such a route for the permit's own load and ends, and it says "Already on the best route" only if that's so. Accepting a proposal changes that permit's route and nothing else.
+- Ctrl-R keeps the legs so far, and adds the segments of such a route from where they end to To, for the weight and height that it reads from the form. If it refuses, the form is unchanged.
+- It's only tested that the search always ends, that other ties go alike each time, that `r` proposes nothing for a permit that's already on the best route, and that the proposal shows the right segments and miles. So are Ctrl-R's other reasons for refusing, and reading the typed fields.
+
 ## What's only tested
 Besides those named above: the screen, which key does what, finding by name, the default names in a split, the refusal of a damaged file, and the exit codes.
 
-The tests of the file, the review and the forms also run on networks drawn at random, with loops, parallel segments, out-and-back routes and repeated splits. Others run random sessions, fill the disk, fail each of a save's calls to it, crash during a save, move the file away, change it at random under an open form, and have several clerks save at once.
+The tests of the file, the review, the forms and the routes also run on networks drawn at random, with loops, parallel segments, out-and-back routes and repeated splits. Routes are compared with a slow search that tries every way. Others run random sessions, fill the disk, fail each of a save's calls to it, crash during a save, move the file away, change it at random under an open form, and have several clerks save at once.
 
 ## What's checked as it runs
 Each value that's read or typed is checked: a name isn't blank, a milepost isn't negative, and a weight or a height is above 0. It's also checked, and not proved, that the record which the screen asks to show or change still exists.
