@@ -87,7 +87,7 @@ With 50,000 segments, 50,000 bridges and 20,000 permits, a change takes about 0.
 - No route that fits is shorter, or as short and with more miles on the saved one. It says that none fits only when none does.
 - `r` proposes such a route for the permit's own load and ends, and it says "Already on the best route" only if that's so. Accepting a proposal changes that permit's route and nothing else.
 - Ctrl-R keeps the legs so far, and adds the segments of such a route from where they end to To, for the weight and height that it reads from the form. If it refuses, the form is unchanged.
-- It's only tested that the search always ends, that other ties go alike each time, that `r` proposes nothing for a permit that's already on the best route, and that the proposal shows the right segments and miles. So are Ctrl-R's other reasons for refusing, and reading the typed fields.
+- It's only tested that the search always ends, that other ties go alike each time, that `r` proposes nothing for a permit that's already on the best route, and that the proposal shows the right segments and miles. So are Ctrl-R's other reasons for refusing, reading the typed fields, and working out where the legs so far end.
 
 ## What's only tested
 Besides those named above: the screen, which key does what, finding by name, the default names in a split, the refusal of a damaged file, and the exit codes.
