@@ -1,7 +1,7 @@
 # Notes
 
 ## Open questions about the spec
-None.
+- **Should a join be allowed to turn a permit's leg round?** Joining the two ends of a segment makes it a loop, and the file can't say that a loop is driven against its mileposts. So if a permit drives that segment that way, the join is refused, to keep rule 7. Allowing it would reverse the order in which the load meets that segment's bridges, with no flag.
 
 ## Rules that must always hold
 1. Every bridge is on exactly one segment, at a milepost within that segment's range.
@@ -18,6 +18,8 @@ None.
 12. A route that the editor finds is connected, ends where the clerk asked, and crosses no bridge that the load is over.
 13. No route that fits is shorter than the one that it finds, and it says that none fits only when none does.
 14. The permits that are marked OVER, counted and reached by `o` are exactly those over a limit.
+15. After a rename, nothing starts or ends at the junction's old name.
+16. A rename changes no other junction's name, and no milepost, bridge, load or flag.
 
 ## Other rules
 - The data is one JSON file, in miles, pounds and inches.
@@ -46,13 +48,17 @@ None.
 - Saving what `r` proposes changes only that permit's route, and keeps its flags. A save that fails leaves the proposal open.
 - `r` proposes nothing for a permit that's on the best route, that no route fits or that ends where it starts. It says which, and that shows only while the permit is selected.
 - Ctrl-R keeps the legs so far, even if the load is over a limit on them. It adds nothing, and says why, if the weight, the height, From or To is blank or bad, a junction doesn't exist, the legs don't connect, they already end at To, or no route fits.
-- A segment can't be deleted while a bridge or a route is on it. Its junctions can't be changed while a route is on it, and its range has to keep its bridges.
+- A segment can't be deleted while a bridge or a route is on it. Editing it can't change its junctions while a route is on it, and its range has to keep its bridges.
+- A rename gives a junction its new name in every segment and permit. Segments keep their own names, and routes keep their legs and directions. The selection stays where it was, and so it does when the rename is undone.
+- If another junction has the new name, the two become one, and the message says "Joined" in place of "Renamed". A segment between them becomes a loop.
+- A rename is refused if a field is blank, the junction doesn't exist or the name is the same. A join is also refused if a permit drives a segment between the two against its mileposts.
 - Undoing a split also takes away the flags that it added. Undo doesn't go back past the start of the session, or past someone else's change.
 - A save may wait for another editor's, and Ctrl-C waits with it.
 - The editor doesn't watch the file. Another clerk's changes appear when this one next tries to save, or starts the editor again. The selection stays on the same record. If that's gone, it goes to the most alike of the same name, or else stays on that row.
 - A record is the same in another clerk's version only if every field that the file has for it is the same, with its flags and its segments' names. If the one that's selected on the current tab isn't, the conflict message names it, and says that it "was changed or deleted".
 - After a conflict, a split, add or edit form stays open with all that was typed, if the record that it edits or splits and each segment chosen in it are the same in the other clerk's version. It applies to that version once the clerk submits it again. Otherwise it closes, and a delete question or a proposed route always does.
 - The chosen segments are a bridge's selected one, and those on a permit's route. The one that's only offered as the route's next isn't.
+- A rename's form stays open after a conflict only if just the same segments meet at each of its two names in the other clerk's version. So it never turns into a join, or takes in other roads, unseen.
 - A change that can't be saved isn't shown, and can be tried again. If the disk failed and the file is no longer as it was, the clerk is told that the change may or may not be saved, and their next save replaces it.
 - Any next change counts as the second try, even a different one. If it meets a conflict, the message says that the other clerk's version "may already have your last change", and the form closes.
 - While the file or its folder is missing, a change is refused as it is for a damaged file, and nothing is created. The network, the form and undo are kept. The first change creates the file only if the editor has never found one there in this session.
