@@ -1,6 +1,6 @@
 // The road network, and the rules that every change to it keeps. Nothing here knows about the
 // screen or the file.
-part split
+part rename, split
 
 import idmap { Id, IdMap, NamedIdMap }
 import ./measures { Inches, Milepost, Name, Pounds, milepost_text }
@@ -48,6 +48,8 @@ pub type Refusal =
   | same_names
   | strands_bridge(Bridge)
   | on_route(permit: Text)
+  | same_junction(Text)
+  | turns_leg(segment: Text, permit: Text)
 
 pub Refusal is Shown {
   fn text(self) -> Text {
@@ -65,6 +67,11 @@ pub Refusal is Shown {
       :strands_bridge(bridge) =>
         "That would strand {bridge.name}, at milepost {milepost_text(bridge.milepost)}."
       :on_route(permit) => "That would break the route of {permit}. Change its route first."
+      :same_junction(name) => "That junction is already named {name}."
+      :turns_leg(segment, permit) => {
+        "That would make a loop of {segment}, which {permit} drives against its mileposts. "
+          + "Change its route first."
+      }
     }
   }
 }

@@ -1,4 +1,7 @@
+import random
+import ./drawn { contents, drawn_network }
 import ./measures { Miles }
+import ./network_file
 import ./samples { flagged, route_names, sample, segment_named }
 
 const i80 = "I-80 Reno-Fernley"
@@ -155,4 +158,61 @@ test "a loop can't be driven against its mileposts, which the file couldn't reco
   route: List<Leg> = [Leg { segment: ring, is_reversed: true }]
   permit = Permit { name: "P", weight: 1, height: 1, from: "A", to: "A", route }
   expect roads.add_permit(permit) fails Refusal.against_loop("Ring")
+}
+
+test "a rename reaches each segment and permit that starts or ends at the junction" {
+  var roads = sample()
+  roads.rename_junction("Reno", "Sparks")
+  expect roads.segments.by_id.values[..3].map(segment => "{segment.from} to {segment.to}")
+    == ["Sparks to Fernley", "Fernley to Lovelock", "Carson City to Sparks"]
+  expect roads.permits.values.map(permit => "{permit.from} to {permit.to}") == [
+    "Carson City to Lovelock",
+    "Lovelock to Sparks",
+    "Carson City to Schurz",
+    "Sparks to Schurz",
+  ]
+}
+
+test "a join may make a loop, but not of a segment that's driven against its mileposts" {
+  var roads = sample()
+  (a, b) = each(("Reno", "Fernley"), ("Fernley", "Reno"))
+  expect roads.rename_junction(a, b) fails Refusal.turns_leg(i80, "P-1002 Turbine blade")
+  expect contents(roads) == contents(sample())
+
+  roads.remove_permit(roads.permits.id_at(1))
+  roads.rename_junction(a, b)
+  expect roads.segments.at(segment_named(roads, i80))
+    == Segment { from: b, to: b, start: 13, end: 46 }
+}
+
+// The slow model of a rename: it replaces the name in the file's text, and reads that.
+fn renamed_in_file(roads: Network, old_name: Str, new_name: Str) -> Network {
+  var text = network_file.encode(roads)
+  for key in ["from", "to"] {
+    text = text.replace("\"{key}\": \"{old_name}\"", "\"{key}\": \"{new_name}\"")
+  }
+
+  network_file.decode(text.bytes)
+}
+
+fn directions(roads: Network) -> List<List<Bool>> {
+  roads.permits.values.map(permit => permit.route.map(leg => leg.is_reversed))
+}
+
+test "in a drawn network, a rename is the same as one in the file, unless that turns a leg round" (
+  seed: u64,
+) {
+  var roads = drawn_network(seed), rng = random.new(seed)
+  names = roads.segments.by_id.values.flat_map(segment => [segment.from, segment.to])
+  old_name = names[rng.below(names.size)]
+  new_name = if rng.below(4) == 0 { Name("Sparks") } else { names[rng.below(names.size)] }
+  wanted = renamed_in_file(roads, old_name, new_name)
+  if old_name == new_name {
+    expect roads.rename_junction(old_name, new_name) fails Refusal.same_junction(_)
+  } else if directions(wanted) != directions(roads) {
+    expect roads.rename_junction(old_name, new_name) fails Refusal.turns_leg(_, _)
+  } else {
+    roads.rename_junction(old_name, new_name)
+    expect contents(roads) == contents(wanted)
+  }
 }
