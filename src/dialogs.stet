@@ -2,7 +2,7 @@
 import extra/term_ui as ui
 import ./app { App, Dialog }
 import ./details
-import ./forms { BridgeForm, Form, PermitForm, Proposal, SegmentForm, SplitForm }
+import ./forms { BridgeForm, Form, PermitForm, Proposal, RenameForm, SegmentForm, SplitForm }
 import ./listing { Listing, Record }
 import ./measures { distance_text }
 import ./network { Network }
@@ -41,6 +41,7 @@ fn form_dialog(edit app: App) {
   ui.dialog("form", title(dialog, app.store.roads), width: :fixed(dialog_width), () => {
     is_submitted = match edit dialog.form {
       :split(form) => split_fields(edit form, app.store.roads)
+      :rename(form) => rename_fields(edit form)
       :segment(form) => segment_fields(edit form)
       :bridge(form) => bridge_fields(edit form, app.store.roads)
       :permit(form) => permit_fields(edit form, edit dialog.problem, app.store.roads)
@@ -60,6 +61,7 @@ fn form_dialog(edit app: App) {
 fn title(dialog: Dialog, roads: Network) -> Text {
   match dialog.form {
     :split(form) => "Split {roads.segments.name_of(form.segment)}"
+    :rename(_) => "Rename junction"
     :segment(form) => if form.id is none { "New segment" } else { "Edit segment" }
     :bridge(form) => if form.id is none { "New bridge" } else { "Edit bridge" }
     :permit(form) => if form.id is none { "New permit" } else { "Edit permit" }
@@ -70,7 +72,7 @@ fn title(dialog: Dialog, roads: Network) -> Text {
 
 fn keys_in(form: Form) -> Text {
   match form {
-    :split(_) | :segment(_) | :bridge(_) => "Enter save   Tab next field"
+    :split(_) | :rename(_) | :segment(_) | :bridge(_) => "Enter save   Tab next field"
     :permit(_) => "Enter save   Tab next field   Ctrl-R find route"
     :removal(_) => "y delete"
     :reroute(_) => "y save   Up and Down scroll"
@@ -110,6 +112,13 @@ fn split_fields(edit form: SplitForm, roads: Network) -> Bool {
     field("Earlier half", edit form.earlier_name, defaults.earlier),
     field("Later half", edit form.later_name, defaults.later),
   ].has(true)
+}
+
+fn rename_fields(edit form: RenameForm) -> Bool {
+  is_entered =
+    [field("Junction", edit form.junction), field("New name", edit form.new_name)].has(true)
+  ui.autofocus("New name")
+  is_entered
 }
 
 fn segment_fields(edit form: SegmentForm) -> Bool {

@@ -10,6 +10,7 @@ import ./versions { is_same_bridge, is_same_permit, is_same_segment }
 
 pub type Form =
   | split(SplitForm)
+  | rename(RenameForm)
   | segment(SegmentForm)
   | bridge(BridgeForm)
   | permit(PermitForm)
@@ -31,6 +32,7 @@ pub fn Form.apply(self, edit roads: Network) -> Outcome {
 
   match self {
     :split(form) => form.apply(edit roads)
+    :rename(form) => form.apply(edit roads)
     :segment(form) => form.apply(edit roads)
     :bridge(form) => form.apply(edit roads)
     :permit(form) => form.apply(edit roads)
@@ -50,7 +52,7 @@ pub fn Form.carried_over(take self, ours: Network, theirs: Network) -> Form? {
     :segment(form) => :segment(try form.carried_over(ours, theirs))
     :bridge(form) => :bridge(try form.carried_over(ours, theirs))
     :permit(form) => :permit(try form.carried_over(ours, theirs))
-    :removal(_) | :reroute(_) => none
+    :rename(_) | :removal(_) | :reroute(_) => none
   }
 }
 
@@ -147,6 +149,16 @@ fn SplitForm.apply(self, edit roads: Network) -> Outcome {
     message: "Split at {milepost_text(at.milepost)}: {moved} on the later half, {flagged} flagged.",
     selection: :segment(@segment),
   }
+}
+
+pub data RenameForm { junction: Text, new_name: Text = "" }
+
+fn RenameForm.apply(self, edit roads: Network) -> Outcome {
+  old_name = existing_junction(roads, "junction to rename", @junction)
+  new_name = required("new name", junction_in(roads, @new_name))
+  verb = if has_junction(roads, new_name) { "Joined" } else { "Renamed" }
+  roads.rename_junction(old_name, new_name)
+  Outcome { message: "{verb} {old_name} to {new_name}." }
 }
 
 // In this and the other forms for a record, `id` is none if it's a new one.

@@ -4,7 +4,7 @@ import extra/tui { Run, Style }
 import ./app { App }
 import ./details
 import ./dialogs
-import ./forms { SplitForm }
+import ./forms { RenameForm, SplitForm }
 import ./listing { Tab }
 import ./tables
 
@@ -37,7 +37,7 @@ fn shortcuts(edit app: App) {
 
   is_reviewing = app.store.roads.flagged_count() > 0
   if is_reviewing { review_keys(edit app) }
-  routing_keys(edit app, has_own_line: is_reviewing)
+  extra_keys(edit app, has_own_line: is_reviewing)
   editing_keys(edit app)
   if not app.history.is_empty() and ui.is_pressed(:char('u'), help: "undo") { app.undo() }
   if ui.is_pressed(:char('q'), help: "quit") { ui.quit() }
@@ -55,8 +55,12 @@ fn review_keys(edit app: App) {
 
 // During a review the other keys fill 80 columns, and `key_help` would wrap between a key and what
 // it does. So these then have a line of their own.
-fn routing_keys(edit app: App, has_own_line: Bool) {
+fn extra_keys(edit app: App, has_own_line: Bool) {
   ui.row(gap: 2, () => {
+    if app.selected() is some(:segment(id)) and listed_key(app, 'j', "rename", has_own_line) {
+      app.open(:rename(RenameForm { junction: app.store.roads.segments.at(id).to }))
+    }
+
     if not app.store.over_limit.is_empty() and listed_key(app, 'o', "next over", has_own_line) {
       app.go_to_marked(:over_limit, :next)
     }
