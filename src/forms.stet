@@ -6,7 +6,7 @@ import ./loads { Load }
 import ./measures { Inches, Milepost, Name, Pounds, milepost_text, parse_milepost }
 import ./network { Bridge, Leg, Network, Permit, Segment, Split }
 import ./routing { best_route, is_best, is_cut_off }
-import ./versions { is_same_bridge, is_same_permit, is_same_segment }
+import ./versions { is_same_bridge, is_same_junction, is_same_permit, is_same_segment }
 
 pub type Form =
   | split(SplitForm)
@@ -49,10 +49,11 @@ pub fn Form.carried_over(take self, ours: Network, theirs: Network) -> Form? {
 
   match take self {
     :split(form) => :split(try form.carried_over(ours, theirs))
+    :rename(form) => :rename(try form.carried_over(ours, theirs))
     :segment(form) => :segment(try form.carried_over(ours, theirs))
     :bridge(form) => :bridge(try form.carried_over(ours, theirs))
     :permit(form) => :permit(try form.carried_over(ours, theirs))
-    :rename(_) | :removal(_) | :reroute(_) => none
+    :removal(_) | :reroute(_) => none
   }
 }
 
@@ -63,6 +64,11 @@ pub spec fn is_same_form(a: Network, in_a: Form, b: Network, in_b: Form) -> Bool
     (:split(was), :split(now)) => {
       now == SplitForm { ..was, segment: now.segment }
         and is_same_segment(a, was.segment, b, now.segment)
+    }
+    (:rename(was), :rename(now)) => {
+      now == was
+        and means_same_junction(a, was.junction, b)
+        and means_same_junction(a, was.new_name, b)
     }
     (:segment(was), :segment(now)) => {
       now == SegmentForm { ..was, id: now.id }
@@ -95,6 +101,10 @@ pub spec fn is_same_form(a: Network, in_a: Form, b: Network, in_b: Form) -> Bool
     }
     else => false
   }
+}
+
+spec fn means_same_junction(a: Network, typed: Str, b: Network) -> Bool {
+  junction_in(a, typed) == junction_in(b, typed) and is_same_junction(a, junction_in(a, typed), b)
 }
 
 pub data SplitForm {
@@ -152,6 +162,20 @@ fn SplitForm.apply(self, edit roads: Network) -> Outcome {
 }
 
 pub data RenameForm { junction: Text, new_name: Text = "" }
+
+// The new name counts too, since a rename would become a join if they had used it.
+fn RenameForm.carried_over(take self, ours: Network, theirs: Network) -> RenameForm? {
+  if reads_alike(ours, @junction, theirs) and reads_alike(ours, @new_name, theirs) {
+    self
+  } else {
+    none
+  }
+}
+
+fn reads_alike(ours: Network, typed: Str, theirs: Network) -> Bool {
+  name = junction_in(ours, typed)
+  name == junction_in(theirs, typed) and versions.has_same_junction(ours, name, theirs)
+}
 
 fn RenameForm.apply(self, edit roads: Network) -> Outcome {
   old_name = existing_junction(roads, "junction to rename", @junction)

@@ -59,6 +59,25 @@ pub fn find_permit(ours: Network, id: Id<Permit>, theirs: Network) -> Id<Permit>
   theirs.permits.id_at(position)
 }
 
+// A junction is only a name, so it's the same one if just the same segments meet there.
+pub fn has_same_junction(ours: Network, name: Str, theirs: Network) -> Bool {
+  claim result == is_same_junction(ours, name, theirs)
+
+  has_segments_at(ours, name, theirs) and has_segments_at(theirs, name, ours)
+}
+
+fn has_segments_at(ours: Network, junction: Str, theirs: Network) -> Bool {
+  claim result == keeps_segments_at(ours, junction, theirs)
+
+  for id in ours.segments.by_id.ids() {
+    segment = ours.segments.at(id)
+    if segment.from != junction and segment.to != junction { continue }
+    if find_segment(ours, id, theirs) is none { return false }
+  }
+
+  true
+}
+
 // The file links a bridge or a route to a segment by its name alone.
 fn find_namesake(ours: Network, id: Id<Segment>, theirs: Network) -> Id<Segment>? {
   theirs.segments.find(ours.segments.name_of(id))
@@ -87,4 +106,18 @@ pub spec fn is_same_permit(a: Network, in_a: Id<Permit>, b: Network, in_b: Id<Pe
     and now == Permit { ..was, route: now.route }
     and now.route.size == was.route.size
     and every i, leg in was.route { has_same_name(a, leg.segment, b, now.route[i].segment) }
+}
+
+// It also holds of a name that no junction has in either.
+pub spec fn is_same_junction(a: Network, name: Str, b: Network) -> Bool {
+  keeps_segments_at(a, name, b) and keeps_segments_at(b, name, a)
+}
+
+spec fn keeps_segments_at(a: Network, junction: Str, b: Network) -> Bool {
+  every in_a: Id<Segment> {
+    if a.segments.get(in_a) is some(segment)
+        and (segment.from == junction or segment.to == junction) {
+      any in_b: Id<Segment> { is_same_segment(a, in_a, b, in_b) }
+    }
+  }
 }

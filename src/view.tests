@@ -1588,3 +1588,84 @@ test "j does nothing, and isn't in the help, unless a segment is selected" {
   screen = clerk.press(keys)
   expect not screen.contains("j rename") and clerk.press("j") == screen
 }
+
+test "a rename's form outlasts someone's change elsewhere, and then applies to their version" {
+  var first = Clerk.new(), second = Clerk.new()
+  _ = second.press("jSparks")
+  _ = first.press("/schurz\rs5\r3aP-1005\t9\t9'\tReno\t\r\t\r")
+  var wanted = saved()
+  expect second.press("\r\r").contains(without) and contents(saved()) == contents(wanted)
+  expect rename_on(second.press(escape)) == ["Junction Reno", "New name Sparks"]
+  expect second.press("\r").contains("Renamed Reno to Sparks.")
+  wanted.rename_junction("Reno", "Sparks")
+  expect contents(saved()) == contents(wanted) and wanted.permits.values[4].from == "Sparks"
+}
+
+test "it closes if they changed what either name stands for" {
+  their_keys = each(
+    "jVerdi\r",
+    "jVerdi\r{type_rename("Schurz", "Reno")}\r",
+    "{type_rename("Schurz", "Reno")}\r",
+    "{type_rename("Schurz", "Sparks")}\r",
+    "aSpur\tSparks\tMine\t0\t1\r",
+  )
+
+  var first = Clerk.new(), second = Clerk.new()
+  _ = first.press(their_keys)
+  theirs = Fs.files["roads.json"]
+  expect second.press("jSparks\r").contains(without)
+  expect form_on(second.press(escape)).is_empty() and Fs.files["roads.json"] == theirs
+}
+
+test "it also closes if the spaces that were typed now pick out a junction of theirs" {
+  var clerk = Clerk.new(), theirs = sample()
+  theirs.rename_junction("Schurz", "Sparks ")
+  Fs.files["roads.json"] = network_file.encode(theirs).into_bytes()
+  expect clerk.press("jSparks \r").contains(without) and form_on(clerk.press(escape)).is_empty()
+}
+
+test "another clerk's rename closes a form on one of that junction's segments, and no other" {
+  var first = Clerk.new(), second = Clerk.new(), third = Clerk.new()
+  _ = first.press("jSparks\r")
+  expect second.press("e!\r").contains("I-580 Carson-Reno was changed or deleted.")
+  expect form_on(second.press(escape)).is_empty()
+  _ = third.press("/schurz\rs5\r{escape}")
+  expect third.press("\r").contains("Split at 5")
+  expect saved().permits.values[3].from == "Sparks"
+}
+
+// Returns all that's held by each segment that starts or ends at one of these junctions.
+fn segments_at(roads: Network, junctions: [Text]) -> List<Text> {
+  ids = roads.segments.by_id.ids().filter(id => {
+    junctions.has(roads.segments.at(id).from) or junctions.has(roads.segments.at(id).to)
+  })
+
+  ids.map(id => contents_of(roads, :segment(id))).sorted()
+}
+
+test "in a drawn network, a rename's form is kept just when the same segments meet at both names" (
+  seed: u64,
+  row: u8,
+) {
+  var clerk = clerk_with(drawn_network(seed)), rng = random.new(seed)
+  some(:segment(id)) = clerk.go_to(:segments, row) else panic("there's no segment")
+  ours = saved()
+  old_name = ours.segments.at(id).to
+  new_name = Name(rng.choice(["Ely", "Exit Part 101", "Sparks"]) else panic("there are three"))
+  var alone = saved()
+  alone.rename_junction(old_name, new_name) catch _ { return }
+
+  change_at_random(edit rng)
+  theirs = saved()
+  expect clerk.press("j{new_name}\r").contains(conflict) and contents(saved()) == contents(theirs)
+  _ = clerk.press(escape)
+  names: List<Text> = [old_name, new_name]
+  expect (clerk.app.dialog is not none) == (segments_at(ours, names) == segments_at(theirs, names))
+  if clerk.app.dialog is none { return }
+
+  // One of their permits may stand in the way of a join.
+  var wanted = saved()
+  wanted.rename_junction(old_name, new_name) catch :turns_leg(_, _) {}
+  _ = clerk.press("\r")
+  expect contents(saved()) == contents(wanted)
+}
