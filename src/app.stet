@@ -244,7 +244,11 @@ fn App.save(edit self, take roads: Frozen<Network>, outcome: Outcome) -> Bool {
   }
 
   @is_unconfirmed = false
+
+  // Ids outlast this clerk's own changes, and undoing a join can make a namesake look more alike.
+  permit = @listings[Int(Tab.permits)].current()
   @refresh(before)
+  @listings[Int(Tab.permits)].show(permit)
   @notice = Notice { text: message_for(outcome, @store.roads) }
   if outcome.selection is some(record) {
     @tab = record.tab()

@@ -1669,3 +1669,13 @@ test "in a drawn network, a rename's form is kept just when the same segments me
   _ = clerk.press("\r")
   expect contents(saved()) == contents(wanted)
 }
+
+test "undoing a join leaves the selection on its permit, though a namesake has the joined ends" {
+  var clerk = Clerk.new()
+  _ = clerk.press("aSpur\tFernly\tLovelock\t0\t9\r")
+  _ = clerk.press("3aP\t9\t9'\tFernley\tlovel\r\t\raP\t9\t9'\tFernly\t\r\t\r")
+  _ = clerk.press("{type_rename("Fernly", "Fernley")}\r3")
+  expect clerk.selection() == "P Fernley Lovelock" and clerk.selected_permit() == 5
+  _ = clerk.press("u")
+  expect clerk.selection() == "P Fernly Lovelock"
+}
