@@ -8,6 +8,7 @@ import fcntl
 import json
 import os
 import pty
+import re
 import select
 import struct
 import subprocess
@@ -16,6 +17,7 @@ import time
 
 SEGMENTS, PERMITS, LEGS = 50_000, 20_000, 30
 SPLIT = 25_000
+END_OF_FRAME, LEAVE_FULL_SCREEN = b"\x1b[?2026l", b"\x1b[?1049l"
 
 
 def road(number):
@@ -48,18 +50,36 @@ keyboard, terminal = pty.openpty()
 fcntl.ioctl(terminal, termios.TIOCSWINSZ, struct.pack("4H", 24, 80, 0, 0))
 modes = termios.tcgetattr(terminal)
 program = subprocess.Popen([os.environ["PROGRAM"], "roads.json"], stdin=terminal, stdout=terminal)
+cells = {}
+
+
+def screen_after(drawn):
+    """Applies whole frames to the screen, and returns its text. Only what has changed is sent."""
+    row = column = 1
+    for numbers, command, char in re.findall(r"\x1b\[([\d;?]*)([A-Za-z])|(.)", drawn.decode()):
+        if char:
+            cells[row, column] = char
+            column += 1
+        elif command == "H":
+            row, column = map(int, (numbers or "1;1").split(";"))
+        elif command == "K":
+            cells.update({(row, at): " " for at in range(1, 81)})
+    return "\n".join("".join(cells.get((y, x), " ") for x in range(1, 81)) for y in range(1, 25))
 
 
 def press(keys, expected, seconds=None):
-    """Types the keys, and reads until the program has drawn the text in one piece."""
-    started, drawn = time.monotonic(), b""
+    """Types the keys, and reads frames until one of them leaves the text on the screen."""
+    started, drawn, screen = time.monotonic(), b"", ""
     os.write(keyboard, keys.encode())
-    while expected.encode() not in drawn:
-        assert select.select([keyboard], [], [], 30)[0], f"it didn't draw {expected!r}: {drawn!r}"
+    while expected not in screen:
+        assert select.select([keyboard], [], [], 30)[0], f"it didn't show {expected!r}:\n{screen}"
         drawn += os.read(keyboard, 65536)
+        if drawn.endswith(END_OF_FRAME):
+            drawn, screen = b"", screen_after(drawn)
     taken = time.monotonic() - started
     print(f"{keys!r}: {taken:.2f} s")
     assert seconds is None or taken < seconds
+    return screen
 
 
 try:
@@ -91,9 +111,10 @@ try:
     press("y", "Rerouted Long haul.")
     with open("roads.json") as file:
         assert json.load(file)["permits"][-1]["route"][:3] == [road(0), "Bypass", road(2)]
-    press("uuuu", "P-00000")
-    press("q", "\x1b[?1049l")  # This leaves the full screen.
+    assert "P-00000" in press("uuuu", "Undone: Added Long haul.")
+    os.write(keyboard, b"q")
     assert program.wait(30) == 0 and termios.tcgetattr(terminal) == modes
+    assert select.select([keyboard], [], [], 30)[0] and LEAVE_FULL_SCREEN in os.read(keyboard, 65536)
 finally:
     program.kill()
 
