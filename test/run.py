@@ -2,7 +2,7 @@
 """Splits a segment of a state-sized network in the built program, $PROGRAM, on a pseudo-terminal.
 
 On the way, the file goes missing and someone else changes it. Then a permit is routed along the
-whole road, and round a bridge that it's over.
+whole road, and round a bridge that it's over. Last, a junction is renamed and joined to another.
 """
 import fcntl
 import json
@@ -112,6 +112,14 @@ try:
     with open("roads.json") as file:
         assert json.load(file)["permits"][-1]["route"][:3] == [road(0), "Bypass", road(2)]
     assert "P-00000" in press("uuuu", "Undone: Added Long haul.")
+
+    press("1jDepot\x1b[Z\x15J32\r", "Renamed J32 to Depot.", seconds=1)
+    press("jJ40000\x1b[Z\x15Depot\r", "Joined Depot to J40000.", seconds=1)
+    with open("roads.json") as file:
+        joined = json.load(file)
+    press("u", "Undone: Joined", seconds=1)
+    press("u", "Undone: Renamed", seconds=1)
+
     os.write(keyboard, b"q")
     assert program.wait(30) == 0 and termios.tcgetattr(terminal) == modes
     assert select.select([keyboard], [], [], 30)[0] and LEAVE_FULL_SCREEN in os.read(keyboard, 65536)
@@ -133,3 +141,9 @@ for entry in crossing:
 for entry in crossing[1:]:  # The first was reviewed.
     entry["flags"] = [{"segment": road(SPLIT), "milepost": 5}]
 assert len(crossing) == 15 and after["permits"] == before["permits"]
+
+for entry in after["segments"] + after["permits"]:
+    for end in "from", "to":
+        if entry[end] == "J32":
+            entry[end] = "J40000"
+assert joined == after
