@@ -13,6 +13,7 @@ To try a split, type `/reno-fern` and Enter, then `s`, `32` and Enter. Three per
 | Up, Down, Page Up, Page Down | Moves through the list. Tab goes to the details below, to scroll those |
 | `/` | Finds a record in that list by part of its name. Enter goes to it, and Esc goes back |
 | `s` | Splits the selected segment. Only the milepost is needed, unless one of the suggested names is taken |
+| `j` | With a segment selected, renames a junction, or joins it to another |
 | `n` `p` | Goes to the next or the previous flagged permit |
 | `c` | Clears the selected permit's flag |
 | `o` | Goes to the next permit that's over a limit |
@@ -21,6 +22,11 @@ To try a split, type `/reno-fern` and Enter, then `s`, `32` and Enter. Three per
 | `a` `e` `d` | Adds, edits or deletes a record |
 | `u` | Undoes a change, up to 20 back |
 | `q` | Quits |
+
+## Renaming a junction
+`j` offers the selected segment's To, and you can type any other junction in its place. Every segment and permit that starts or ends there gets the new name. Segments keep their own names, and no permit is flagged.
+
+If another junction already has the new name, the two become one, which is how to mend a misspelling. A segment between them becomes a loop, and a loop is always driven with its mileposts. So the join is refused while a permit drives such a segment the other way.
 
 ## Limits and routes
 A permit whose load is over a bridge's limit says OVER in its row, and the top line counts those. That isn't a flag: it lasts just as long as the load doesn't fit. A bridge's details list the permits that are over it first, and the message after you add or edit one says how many there are.
@@ -34,7 +40,7 @@ Each change is saved as it's made, and a file that doesn't exist is created by t
 
 If someone else has changed the file meanwhile, your change isn't made: the editor says so, and shows their version. It also says if they changed or deleted the record that you had selected. The file has no ids, so identical records can't be told apart: if they change or delete one of two, the other is taken for yours.
 
-A form stays open after that message, with all that you typed. Submit it again to make the change in their version. It closes if they changed or deleted the record that it edits or splits, or a segment that you chose in it. A delete question always closes, and so does a proposed route.
+A form stays open after that message, with all that you typed. Submit it again to make the change in their version. It closes if they changed or deleted the record that it edits or splits, or a segment that you chose in it. A rename's closes if they added, changed or deleted a segment at either of its names. A delete question always closes, and so does a proposed route.
 
 If the disk fails during a save, you may be told that the change may or may not be saved. Try it again. If someone else has saved by then, the editor says that their version may already have your change, so look before you enter it again.
 
@@ -56,6 +62,12 @@ With 50,000 segments, 50,000 bridges and 20,000 permits, a change takes about 0.
 - Unless the clerk names the interchange, it's a new junction, which no other road meets.
 - It's accepted at any milepost inside the segment, unless a name clashes. A refused split changes nothing.
 
+**A rename:**
+- Afterward, no segment or permit starts or ends at the old name. Each end that had it has the new one.
+- Nothing else changes: no other junction, segment's name, milepost, bridge, load, flag, leg or direction of travel.
+- It's accepted unless the two names are the same, or a permit drives a segment between them against its mileposts. A refused one changes nothing.
+- These start from the two names. Reading those from the form, refusing a blank one or a junction that doesn't exist, the message and the selection are only tested.
+
 **Other changes:**
 - An addition, an edit or a deletion is accepted exactly when it keeps the rules in NOTES.md. It then changes that one record as asked, and no other. A refused one changes nothing.
 - None of them adds a flag, or removes one from a permit that still exists. Clearing a permit's flags changes nothing else.
@@ -69,7 +81,7 @@ With 50,000 segments, 50,000 bridges and 20,000 permits, a change takes about 0.
 
 **After a conflict:**
 - A record counts as unchanged exactly when the other clerk's version has one with every field the same. That the message then names the selected record is only tested.
-- A form that stays open has the same text in its fields. The record that it edits or splits, and each segment chosen in it, are ones in their version with every field the same. A delete question or a proposed route never stays open.
+- A form that stays open has the same text in its fields. The record that it edits or splits, and each segment chosen in it, are ones in their version with every field the same. For a rename, just the same segments meet at each of its two names. A delete question or a proposed route never stays open.
 - That a form does stay open when it can, keeps its search for a segment, and then changes only what was typed is only tested. So is what happens after a change that may or may not be saved.
 
 **The review:**
@@ -92,7 +104,7 @@ With 50,000 segments, 50,000 bridges and 20,000 permits, a change takes about 0.
 ## What's only tested
 Besides those named above: the screen, which key does what, finding by name, the default names in a split, the refusal of a damaged file, and the exit codes.
 
-The tests of the file, the review, the forms and the routes also run on networks drawn at random, with loops, parallel segments, out-and-back routes and repeated splits. Routes are compared with a slow search that tries every way. Others run random sessions, fill the disk, fail each of a save's calls to it, crash during a save, move the file away, change it at random under an open form, and have several clerks save at once.
+The tests of the file, the review, the forms and the routes also run on networks drawn at random, with loops, parallel segments, out-and-back routes and repeated splits. Routes are compared with a slow search that tries every way, and a rename with replacing the name in the file's text. Others run random sessions, fill the disk, fail each of a save's calls to it, crash during a save, move the file away, change it at random under an open form, and have several clerks save at once.
 
 ## What's checked as it runs
 Each value that's read or typed is checked: a name isn't blank, a milepost isn't negative, and a weight or a height is above 0. It's also checked, and not proved, that the record which the screen asks to show or change still exists.
