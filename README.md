@@ -51,6 +51,8 @@ The file is JSON, as in [examples/network.json](examples/network.json). Milepost
 With 50,000 segments, 50,000 bridges and 20,000 permits, a change takes about 0.2 s, and finding a route about 0.05 s. The editor then uses 100 MB, rising to 700 MB once it holds 20 changes to undo.
 
 ## What's proved
+The proofs are about what the editor does with a request once it has one. Unless a rule says otherwise, the steps on either side are only tested: which key does what, reading what a clerk types, keeping the lists and the selection up to date, the messages, and drawing the screen.
+
 **The network,** whether it was read from a file or edited:
 - Every bridge is on exactly one segment, at a milepost within that segment's range.
 - Every permit's route is a connected chain of existing segments, from its start to its end.
@@ -65,33 +67,34 @@ With 50,000 segments, 50,000 bridges and 20,000 permits, a change takes about 0.
 **A rename:**
 - Afterward, no segment or permit starts or ends at the old name. Each end that had it has the new one.
 - Nothing else changes: no other junction, segment's name, milepost, bridge, load, flag, leg or direction of travel.
-- It's accepted unless the two names are the same, or a permit drives a segment between them against its mileposts. A refused one changes nothing.
-- These start from the two names. Reading those from the form, refusing a blank one or a junction that doesn't exist, the message and the selection are only tested.
+- It's accepted unless the new name is the same, or it's a join and a permit drives a segment between the two against its mileposts. A refused rename changes nothing.
+- Refusing a blank name, or a junction that doesn't exist, is only tested.
 
 **Other changes:**
 - An addition, an edit or a deletion is accepted exactly when it keeps the rules in NOTES.md. It then changes that one record as asked, and no other. A refused one changes nothing.
 - None of them adds a flag, or removes one from a permit that still exists. Clearing a permit's flags changes nothing else.
-- Apart from the one about a new junction, these proofs and the split's start from the finished record or request. Making that from what a clerk types is only tested. So is undo, which puts back a whole earlier network with its flags.
+- Undo, which puts back a whole earlier network with its flags, is only tested.
 
 **The file:**
 - A saved network reads back the same, with every record, name, flag and direction of travel, and none of its records is refused. That the JSON reader accepts the indented text at all is only tested.
 - After a save, the editor holds the network that it wrote. A save that fails doesn't change the network that it holds. What such a save leaves in the file is only tested, and so is loading the other clerk's version after a conflict.
-- The only way that the program writes is by a library call that replaces the file if it's unchanged, and that call is given the bytes that were last read or written. What it does in a crash or a race is only tested.
-- Once the editor has read or written the file, it never swaps its network for the empty one of a missing file. That the change is then refused in those words, keeps the form and creates nothing is only tested.
+- Every save asks to replace the file only if it's still as this editor last read or wrote it. A library does the replacing, and what that does in a crash, or when two clerks save at once, is only tested.
+- Once the editor has read or written the file, it never swaps its network for the empty one of a missing file. It's only tested that the clerk is then told that the file is missing, that the form stays open and that nothing is created.
 
 **After a conflict:**
-- A record counts as unchanged exactly when the other clerk's version has one with every field the same. That the message then names the selected record is only tested.
-- A form that stays open has the same text in its fields. The record that it edits or splits, and each segment chosen in it, are ones in their version with every field the same. For a rename, just the same segments meet at each of its two names. A delete question or a proposed route never stays open.
+- A record counts as unchanged exactly when the other clerk's version has one with every field the same.
+- A form that stays open has the same text in its fields. The record that it edits or splits is unchanged, and so is each segment chosen in it. A delete question or a proposed route never stays open.
+- A rename's form stays open only if just the same segments meet at each of its two names. The other forms have no such check on a junction that you typed. The other clerk may have renamed it, or given that name to another place, so look before you submit again.
 - That a form does stay open when it can, keeps its search for a segment, and then changes only what was typed is only tested. So is what happens after a change that may or may not be saved.
 
 **The review:**
-- `n` and `p` go to the nearest flagged permit in the list, and pass over none. A newly made list has every permit. That the list and its selection are kept up to date is only tested.
+- `n` and `p` go to the nearest flagged permit in the list, and pass over none. A newly made list has every permit.
 - A permit's details have a line for every bridge on its route, and a bridge's line is marked exactly when the load is over its weight or height limit. The order of the lines, how a line words its bridge, and which limit a mark names are only tested.
 - A permit's details begin with "Over the limit of N bridges" exactly when the load is over a limit of a bridge on its route, and N counts each such bridge once.
 
 **Permits over a limit:**
-- Whatever is read, saved or undone, the set of permits that the editor holds as over a limit is exactly those whose details begin with that warning. That OVER and the top line show this set is only tested.
-- `o` goes to the nearest of them in the list, and passes over none. As for `n`, that the list is up to date is only tested.
+- After any change, undo or reading of the file, the editor takes a permit as over a limit exactly when its details begin with that warning. Showing that as OVER, and in the top line, is only tested.
+- `o` goes to the nearest such permit in the list, and passes over none.
 - The order and the marks in a bridge's details, and the count in its message, are only tested.
 
 **Finding a route:**
@@ -99,10 +102,14 @@ With 50,000 segments, 50,000 bridges and 20,000 permits, a change takes about 0.
 - No route that fits is shorter, or as short and with more miles on the saved one. It says that none fits only when none does.
 - `r` proposes such a route for the permit's own load and ends, and it says "Already on the best route" only if that's so. Accepting a proposal changes that permit's route and nothing else.
 - Ctrl-R keeps the legs so far, and adds the segments of such a route from where they end to To, for the weight and height that it reads from the form. If it refuses, the form is unchanged.
-- It's only tested that the search always ends, that other ties go alike each time, that `r` proposes nothing for a permit that's already on the best route, and that the proposal shows the right segments and miles. So are Ctrl-R's other reasons for refusing, reading the typed fields, and working out where the legs so far end.
+- It's only tested that the search always ends, that other ties go alike each time, and that `r` proposes nothing for a permit that's already on the best route. So are working out where the legs so far end, and Ctrl-R's reasons for refusing, apart from "no route fits".
+
+**The rules about loads and routes have two gaps:**
+- They go by the network as this editor last read or saved it. If another clerk has lowered a bridge since, you won't see that until you try to save, or restart.
+- A bridge counts only for routes that use its own segment. One that's right at a junction doesn't count for a load that passes through there on other segments.
 
 ## What's only tested
-Besides those named above: the screen, which key does what, finding by name, the default names in a split, the refusal of a damaged file, and the exit codes.
+Besides those named above: finding by name, the default names in a split, the refusal of a damaged file, and the exit codes.
 
 The tests of the file, the review, the forms and the routes also run on networks drawn at random, with loops, parallel segments, out-and-back routes and repeated splits. Routes are compared with a slow search that tries every way, and a rename with replacing the name in the file's text. Others run random sessions, fill the disk, fail each of a save's calls to it, crash during a save, move the file away, change it at random under an open form, and have several clerks save at once.
 
