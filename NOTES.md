@@ -1,7 +1,7 @@
 # Notes
 
 ## Open questions about the spec
-- **Should a join be allowed to turn a permit's leg round?** Joining the two ends of a segment makes it a loop, and the file can't say that a loop is driven against its mileposts. So if a permit drives that segment that way, the join is refused, to keep rule 7. Allowing it would reverse the order in which the load meets that segment's bridges, with no flag.
+None.
 
 ## Rules that must always hold
 1. Every bridge is on exactly one segment, at a milepost within that segment's range.
@@ -51,7 +51,7 @@
 - A segment can't be deleted while a bridge or a route is on it. Editing it can't change its junctions while a route is on it, and its range has to keep its bridges.
 - A rename gives a junction its new name in every segment and permit. Segments keep their own names, and routes keep their legs and directions. The selection stays where it was, and so it does when the rename is undone.
 - If another junction has the new name, the two become one, and the message says "Joined" in place of "Renamed". A segment between them becomes a loop.
-- A rename is refused if a field is blank, the junction doesn't exist or the name is the same. A join is also refused if a permit drives a segment between the two against its mileposts.
+- A rename is refused if a field is blank, the junction doesn't exist or the name is the same. A join is also refused if a permit drives a segment between the two against its mileposts, since the loop would turn that leg round.
 - Undoing a split also takes away the flags that it added. Undo doesn't go back past the start of the session, or past someone else's change.
 - A save may wait for another editor's, and Ctrl-C waits with it.
 - The editor doesn't watch the file. Another clerk's changes appear when this one next tries to save, or starts the editor again. The selection stays on the same record. If that's gone, it goes to the most alike of the same name, or else stays on that row.

@@ -53,3 +53,6 @@ Each was seen, starting from examples/network.json. The six above are still open
 7. **Down in a bridge's form can move the bridge to another road.** Down goes from Name to Segment, as it goes between the other fields, but there it chooses the next segment. Edit Truckee River, press Down twice, Tab on to Max weight, and save 115,000. The bridge is now on US-50 Carson-Fallon, and P-1001 is no longer OVER. The form and the details show the new road, but the message is only "Changed Truckee River." The wheel over that list moves it too. Should the message say that it moved?
 8. **A form's list of segments cuts names at 37 characters, so both halves of a split can look the same.** Rename I-80 Reno-Fernley to "I-80 Reno-Fernley via Patrick and Wadsworth", and split it at 32 as Patrick. A new permit from Patrick is offered "I-80 Reno-Fernley via Patrick and Wa…" twice, and they go opposite ways. A bridge's form has the same list. With a name of 61 characters, a permit's "Flagged:" line also loses the split's milepost at 80 columns. Should these wrap, as a proposal does?
 9. **A route from Ctrl-R is kept after a conflict, though it may no longer fit.** A has Ctrl-R route a new permit, for 100,000 lb at 14', from Carson City to Schurz. B lowers Lahontan Spillway to 90,000 lb. A's form stays open with that route, and the second Enter saves it. Only then is it marked OVER. A proposal from `r` closes for this reason. Should the form warn?
+
+## What the owner decided
+Cases 1, 2, 5 and 6 stay as they work. The ticket "Don't move a bridge unasked, and don't mislead me after a conflict" asks for the bug and cases 3, 4, 7, 8 and 9 to be mended.
