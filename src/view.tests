@@ -2,6 +2,7 @@
 import io
 import random
 import system { FakeDisk }
+import extra/tui { MouseAction, MouseEvent }
 import ./app { Dialog }
 import ./drawn { contents, draw_change, draw_edit, drawn_network }
 import ./listing { Record }
@@ -22,7 +23,9 @@ with Fs, Disk, FileInfo, FileControl = disk_with_sample()
 const escape = "\x1b"
 const erase = "\x15"
 const back_tab = "\x1b[Z"
+const up = "\x1b[A"
 const down = "\x1b[B"
+const page_down = "\x1b[6~"
 
 // Finds I-80 Reno-Fernley, and opens the dialog to split it.
 const start_split = "/reno-fern\rs"
@@ -1678,4 +1681,70 @@ test "undoing a join leaves the selection on its permit, though a namesake has t
   expect clerk.selection() == "P Fernley Lovelock" and clerk.selected_permit() == 5
   _ = clerk.press("u")
   expect clerk.selection() == "P Fernly Lovelock"
+}
+
+// Uses the mouse on the lowest line of the open form that has the text.
+fn Clerk.point_at(edit self, text: Str, act: MouseAction) -> Text {
+  lines = @press("").lines()
+  row = lines.find_last_where(line => line.contains(text) and not form_on(line).is_empty())
+    else panic("the form doesn't show {text}")
+  column = lines[row].cut_text(text).0.char_count()
+  @session.send_event(:mouse(MouseEvent { act, column, row, mods: :plain }))
+  @press("")
+}
+
+// Returns the message above the help, which may take two lines.
+fn message_on(screen: Str) -> Text {
+  lines = screen.lines()
+  border = lines.find_last_where(line => line.starts_with("╰")) else panic("there's no panel")
+  lines[border + 1..lines.size - 1].map(line => copy line.trim()).join(" ")
+}
+
+const truckee_on_i80 = "Truckee River I-80 Reno-Fernley 43.25"
+
+test "Down goes through a bridge's form, and leaves the bridge on its road" {
+  var clerk = Clerk.new()
+  _ = clerk.press("{find_truckee}e{down.repeat(3)}")
+  expect clerk.session.focused_name() == "Max weight"
+  expect message_on(clerk.press("{erase}115,000 lb\r"))
+    == "Changed Truckee River. 1 permit is over its limit."
+  expect clerk.selection() == "{truckee_on_i80} 115,000 lb 18'0\""
+}
+
+test "so does Up" {
+  var clerk = Clerk.new()
+  _ = clerk.press("{find_truckee}e\t\t{up}{up}")
+  expect clerk.session.focused_name() == "Name"
+  expect clerk.press("\r").contains("Changed") and clerk.selection().starts_with(truckee_on_i80)
+}
+
+test "nor is it moved by Page Down, the wheel, or a search that's erased" {
+  var clerk = Clerk.new()
+  _ = clerk.press("{find_truckee}e\t{each(page_down, "us-5{erase}", "")}")
+  if each(false, true) { _ = clerk.point_at("I-80 Fernley-Lovelock", :scroll_down) }
+  expect clerk.press("\r").contains("Changed") and clerk.selection().starts_with(truckee_on_i80)
+}
+
+test "the hint offers Up and Down for a route's next segment, and not for a bridge's" {
+  var clerk = Clerk.new()
+  screen = clerk.press("2{each("a", "e")}")
+  expect screen.contains("type part of a name") and not screen.contains("Up and Down")
+  _ = clerk.press(escape)
+  expect clerk.press("3e").contains("type part of a name, or use Up and Down")
+}
+
+test "a bridge is moved by typing or a click, and the message says from where to where" {
+  var clerk = Clerk.new()
+  screen = clerk.press("{find_truckee}e\tus-5{down}\t{erase}3\r")
+  expect message_on(screen)
+    == "Moved Truckee River from I-80 Reno-Fernley to US-50A Fernley-Fallon."
+  expect not screen.contains("over limit") and not clerk.press("3").contains("OVER")
+  _ = clerk.press("u")
+  expect clerk.selection().starts_with(truckee_on_i80)
+
+  _ = clerk.press("e")
+  _ = clerk.point_at("US-50 Carson-Fallon", :press(:left))
+  expect message_on(clerk.press("\t\t\t{erase}100,000 lb\r"))
+    == "Moved Truckee River from I-80 Reno-Fernley to US-50 Carson-Fallon. "
+      + "1 permit is over its limit."
 }
