@@ -2,7 +2,7 @@
 import io
 import random
 import system { FakeDisk }
-import extra/tui { MouseAction, MouseEvent }
+import extra/tui { Event, Key, MouseAction, MouseEvent }
 import ./app { Dialog }
 import ./drawn { contents, draw_change, draw_edit, drawn_network }
 import ./listing { Record }
@@ -1747,4 +1747,49 @@ test "a bridge is moved by typing or a click, and the message says from where to
   expect message_on(clerk.press("\t\t\t{erase}100,000 lb\r"))
     == "Moved Truckee River from I-80 Reno-Fernley to US-50 Carson-Fallon. "
       + "1 permit is over its limit."
+}
+
+// Returns what's typed in Segment in the bridge's form that's open, and the segment that's chosen.
+fn Clerk.segment_field(self) -> (Text, Record?) {
+  some(Dialog { form: :bridge(form), .. }) = @app.dialog else panic("no bridge's form is open")
+  (form.segments.query, form.segments.current())
+}
+
+const moving_keys: List<Key> = [:up, :down, :left, :right, :home, :end, :page_up, :page_down]
+
+test "whatever is pressed, a bridge moves only by typing or a click, and the message says so" (
+  seed: u64,
+  row: u8,
+) {
+  roads = drawn_network(seed)
+  var clerk = clerk_with(roads), rng = random.new(seed)
+  some(:bridge(id)) = clerk.go_to(:bridges, row) else return
+  was = clerk.app.store.roads.bridges.at(id)
+  _ = clerk.press("e\t")
+  expect clerk.segment_field().1 == :segment(was.segment)
+  for _ in 0..20 {
+    events = clerk.session.active_events() + moving_keys.map(key => Event.key(key, :plain))
+    event = events[rng.below(events.size)]
+    if event is :key(:enter | :escape, _) { continue }
+    before = clerk.segment_field()
+    clerk.session.send_event(event)
+    _ = clerk.press("")
+    after = clerk.segment_field()
+    is_click = event is :mouse(MouseEvent { act: :press(:left), .. })
+    if before.0.is_blank() and after.0.is_blank() and not is_click { expect after.1 == before.1 }
+  }
+
+  // The other fields are typed afresh, so that the form is accepted.
+  some(:segment(chosen)) = clerk.segment_field().1 else return
+  while clerk.session.focused_name() != "Name" { _ = clerk.press("\t") }
+  segments = clerk.app.store.roads.segments
+  retyped = ["Creek\t", "{segments.at(chosen).start}", "9", "9'"].map(text => "\x05{erase}{text}")
+  expect message_on(clerk.press("{retyped.join("\t")}\r"))
+    == if chosen == was.segment {
+      "Changed Creek."
+    } else {
+      "Moved Creek from {segments.name_of(was.segment)} to {segments.name_of(chosen)}."
+    }
+
+  expect clerk.app.store.roads.bridges.at(id).segment == chosen
 }
