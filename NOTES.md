@@ -20,6 +20,7 @@ None.
 14. The permits that are marked OVER, counted and reached by `o` are exactly those over a limit.
 15. After a rename, nothing starts or ends at the junction's old name.
 16. A rename changes no other junction's name, and no milepost, bridge, load or flag.
+17. A bridge's form moves it only if the clerk typed or clicked for another segment, and then says so.
 
 ## Other rules
 - The data is one JSON file, in miles, pounds and inches.
@@ -36,6 +37,8 @@ None.
 - A route may use a segment more than once. A segment may start and end at one junction, and is then driven with its mileposts.
 - Editing a bridge, a segment or the permit itself neither adds a flag nor clears one.
 - A permit lists each split that hasn't been reviewed, and `c` clears them all and stays on that permit.
+- While a bridge's Segment field is blank, Up and Down go on to the next field, Page Up, Page Down and the wheel do nothing to its list, and only a click chooses. With part of a name typed, they all choose among the matches.
+- An edit that changes a bridge's segment says "Moved NAME from OLD to NEW." in place of "Changed NAME.", before any count of permits.
 - A bridge's details begin with its segment's whole name and its milepost, and its delete question gives both. A permit's delete question gives its start and end.
 - The details go back to their top whenever they change.
 - A load that's over a bridge's limit is marked in the permit's details, but isn't refused. One that's exactly at the limit isn't marked.

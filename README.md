@@ -23,6 +23,8 @@ To try a split, type `/reno-fern` and Enter, then `s`, `32` and Enter. Three per
 | `u` | Undoes a change, up to 20 back |
 | `q` | Quits |
 
+To move a bridge, type part of another segment's name in its form, or click one. Up and Down choose among the matches, but while nothing is typed they only go through the form. The message then says which segment it left, and which it's on.
+
 ## Renaming a junction
 `j` offers the selected segment's To, and you can type any other junction in its place. Every segment and permit that starts or ends there gets the new name. Segments keep their own names, and no permit is flagged.
 

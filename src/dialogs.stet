@@ -134,7 +134,7 @@ fn segment_fields(edit form: SegmentForm) -> Bool {
 fn bridge_fields(edit form: BridgeForm, roads: Network) -> Bool {
   [
     field("Name", edit form.name),
-    segment_picker("Segment", edit form.segments, roads),
+    bridge_segment_picker(edit form.segments, roads),
     field("Milepost", edit form.milepost),
     field("Max weight", edit form.max_weight, "pounds"),
     field("Max height", edit form.max_height, `such as 13'6"`),
@@ -168,7 +168,7 @@ fn route_builder(edit form: PermitForm, roads: Network) {
     })
   })
 
-  if segment_picker("Next segment", edit form.next, roads) { form.add_leg(roads) }
+  if next_segment_picker(edit form.next, roads) { form.add_leg(roads) }
   if ui.is_pressed(:char('x'), mods: :ctrl) { form.remove_leg(roads) }
   ui.row(padding: (label_width, 0), () => {
     ui.label("Enter adds it, Ctrl-X removes the last", style: ui.theme().muted)
@@ -176,27 +176,50 @@ fn route_builder(edit form: PermitForm, roads: Network) {
 }
 
 // An input that narrows a list of segments, in which Up and Down choose one.
-fn segment_picker(label: Str, edit segments: Listing, roads: Network) -> Bool {
-  var typed = copy segments.query, is_entered = false
-  ui.component(label, () => {
-    is_entered = field(label, edit typed, "type part of a name, or use Up and Down")
-    segments.search(typed)
-    rows = segments.rows
-    ui.row(height: :fixed(picker_rows), padding: (label_width, 0), () => {
-      segments.selected = ui.list(
-        "matches",
-        rows.size,
-        segments.selected,
-        takes_focus: false,
-        row => {
-          mark = if row == segments.selected { ">" } else { " " }
-          ui.label("{mark} {rows[row].name_in(roads)}")
-        },
-      )
-    })
+fn next_segment_picker(edit segments: Listing, roads: Network) -> Bool {
+  var is_entered = false
+  ui.component("Next segment", () => {
+    is_entered = search_field("Next segment", edit segments, "or use Up and Down")
+    segment_list(edit segments, roads, is_click_only: false)
   })
 
   is_entered
+}
+
+// Until something is typed, only a click chooses, so going through the form can't move the bridge.
+fn bridge_segment_picker(edit segments: Listing, roads: Network) -> Bool {
+  var is_entered = false
+  ui.component("Segment", () => {
+    is_entered = search_field("Segment", edit segments, "or click one")
+    is_blank = segments.query.is_blank()
+
+    // The list would take these keys before the dialog could move the focus.
+    if is_blank and ui.is_pressed(:up) { ui.focus("Name") }
+    if is_blank and ui.is_pressed(:down) { ui.focus("Milepost") }
+    segment_list(edit segments, roads, is_click_only: is_blank)
+  })
+
+  is_entered
+}
+
+fn search_field(label: Str, edit segments: Listing, other_way: Str) -> Bool {
+  var typed = copy segments.query
+  is_entered = field(label, edit typed, "type part of a name, {other_way}")
+  segments.search(typed)
+  is_entered
+}
+
+fn segment_list(edit segments: Listing, roads: Network, is_click_only: Bool) {
+  rows = segments.rows
+  ui.row(height: :fixed(picker_rows), padding: (label_width, 0), () => {
+    moved_to = ui.list("matches", rows.size, segments.selected, takes_focus: false, row => {
+      mark = if row == segments.selected { ">" } else { " " }
+      ui.label("{mark} {rows[row].name_in(roads)}")
+      if is_click_only and ui.is_clicked() { segments.selected = row }
+    })
+
+    if not is_click_only { segments.selected = moved_to }
+  })
 }
 
 fn field(label: Str, edit value: Text, hint: Str = "") -> Bool {

@@ -265,8 +265,11 @@ fn BridgeForm.apply(self, edit roads: Network) -> Outcome {
   }
 
   id = @id else return added(name, :bridge(roads.add_bridge(bridge)))
+  was_on = roads.bridges.at(id).segment
   roads.update_bridge(id, bridge)
-  changed(name, :bridge(id))
+  if segment == was_on { return changed(name, :bridge(id)) }
+  (from, to) = (roads.segments.name_of(was_on), roads.segments.name_of(segment))
+  Outcome { message: "Moved {name} from {from} to {to}.", selection: :bridge(id) }
 }
 
 pub data PermitForm {

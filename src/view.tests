@@ -365,7 +365,7 @@ test "editing a bridge keeps it on its segment, unless another is chosen" {
   var clerk = Clerk.new()
   _ = clerk.press("2/vista\re!\r")
   expect clerk.selection() == `Vista Overpass! I-80 Reno-Fernley 20.5 160,000 lb 16'6"`
-  _ = clerk.press("e\t{down}\r")
+  _ = clerk.press("e\tus-50 carson\r")
   expect clerk.selection().starts_with("Vista Overpass! US-50 Carson-Fallon 20.5")
 }
 
@@ -1784,7 +1784,8 @@ test "whatever is pressed, a bridge moves only by typing or a click, and the mes
   while clerk.session.focused_name() != "Name" { _ = clerk.press("\t") }
   segments = clerk.app.store.roads.segments
   retyped = ["Creek\t", "{segments.at(chosen).start}", "9", "9'"].map(text => "\x05{erase}{text}")
-  expect message_on(clerk.press("{retyped.join("\t")}\r"))
+  _ = clerk.press("{retyped.join("\t")}\r")
+  expect clerk.app.notice.text
     == if chosen == was.segment {
       "Changed Creek."
     } else {
