@@ -1794,3 +1794,14 @@ test "whatever is pressed, a bridge moves only by typing or a click, and the mes
 
   expect clerk.app.store.roads.bridges.at(id).segment == chosen
 }
+
+test "a search that's erased after a conflict doesn't leave a bridge on a road that nobody chose" {
+  var first = Clerk.new(), second = Clerk.new()
+  _ = first.press("{find_truckee}e")
+  _ = first.point_at("I-580 Carson-Reno", :press(:left))
+  _ = first.press("\tcarson-fallon")
+  _ = second.press("e{erase}Washoe Freeway\r")
+  expect first.press("\r").contains(conflict)
+  expect first.press(escape).contains("> US-50 Carson-Fallon")
+  expect first.press(erase).contains("> I-80 Reno-Fernley")
+}
