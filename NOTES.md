@@ -31,7 +31,7 @@ None.
 - No two segments have the same name. Bridges and permits may share names.
 - The names of segments and junctions are compared exactly, so "Reno" and "reno" are different junctions. Finding ignores case.
 - Finding puts a record with just the typed name first, then names that contain what was typed, and then those that only have its letters.
-- When what was typed to find a record is erased, the selection goes back to where it was.
+- When what was typed to find a record is erased, the selection goes back to where it was. In a form that edits a bridge, it goes to the bridge's own segment if another clerk has taken that one away.
 - Spaces around a typed name are dropped, unless the record or a junction is already spelled with them, as it may be in a file.
 - Mileposts are 0 or more. Weights and heights are whole numbers above 0, and every bridge has both limits.
 - A route may use a segment more than once. A segment may start and end at one junction, and is then driven with its mileposts.

@@ -248,7 +248,7 @@ fn BridgeForm.carried_over(take self, ours: Network, theirs: Network) -> BridgeF
   some(:segment(chosen)) = @segments.current() else return none
   segment = try versions.find_segment(ours, chosen, theirs)
   var segments = Listing.new(theirs, :segments)
-  segments.resume(@segments)
+  segments.resume(@segments, fallback: @id.map(id => Record.segment(theirs.bridges.at(id).segment)))
   segments.selected = segments.rows.find(:segment(segment)) else panic("its name still matches")
   BridgeForm { ..self, segments }
 }

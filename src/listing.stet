@@ -132,10 +132,12 @@ pub fn Listing.refresh(edit self, before: Network, roads: Network, tab: Tab) {
 }
 
 // Takes over the search and the selection from `other`, which lists the segments of another version
-// of the network. A segment is known by its name.
-pub fn Listing.resume(edit self, other: Listing) {
-  @selected =
-    @row_like(other, other.selected_of_all) else min(other.selected_of_all, max(@rows.size - 1, 0))
+// of the network. A segment is known by its name. If the one that erasing the search would go back
+// to is gone, `fallback` takes its place, or else the one in its row.
+pub fn Listing.resume(edit self, other: Listing, fallback: Record? = none) {
+  @selected = min(other.selected_of_all, max(@rows.size - 1, 0))
+  @show(fallback)
+  if @row_like(other, other.selected_of_all) is some(row) { @selected = row }
   @search(other.query)
   record = other.current() else return
   if other.records.find(record) is some(position) and @row_like(other, position) is some(row) {
