@@ -1805,3 +1805,39 @@ test "a search that's erased after a conflict doesn't leave a bridge on a road t
   expect first.press(escape).contains("> US-50 Carson-Fallon")
   expect first.press(erase).contains("> I-80 Reno-Fernley")
 }
+
+const undo_not_made = "Your undo wasn't made"
+const may_have_undo = "may already have your undo"
+
+fn clerk_who_deleted_truckee() -> Clerk {
+  var clerk = Clerk.new()
+  expect clerk.press("{find_truckee}dy").contains("Deleted Truckee River.")
+  clerk
+}
+
+test "an undo that meets a conflict says that it wasn't made, and what it was for" {
+  var clerk = clerk_who_deleted_truckee()
+  save_on_top("Spur")
+  screen = clerk.press("u")
+  expect screen.contains(undo_not_made) and screen.contains("Deleted Truckee River")
+  expect not screen.contains(without)
+  expect saved().segments.find("Spur") is not none and saved().bridges.size() == 6
+}
+
+test "any other change that meets it says nothing of an undo" {
+  var clerk = clerk_who_deleted_truckee()
+  save_on_top("Spur")
+  screen = clerk.press("/walker\rdy")
+  expect screen.contains(without) and not screen.contains("undo")
+}
+
+test "an undo that may be saved, and that another clerk has saved on top of, isn't called lost" {
+  var clerk = clerk_who_deleted_truckee()
+  Fs.syncs_before_failure = 1
+  expect clerk.press("u").contains("may or may not be saved")
+  Fs.syncs_before_failure = none
+  save_on_top("Spur")
+  screen = clerk.press("u")
+  expect screen.contains(may_have_undo) and not screen.contains(undo_not_made)
+  expect saved().segments.find("Spur") is not none and saved().bridges.size() == 7
+}
