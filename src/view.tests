@@ -896,9 +896,15 @@ test "whichever call to the disk failed, a later conflict says only what's so" {
   io.rename("aside.json", "roads.json")
 
   screen = clerk.press(change.last)
-  expect screen.contains(if is_unsure { may_have } else { without })
+  (unsure, lost) = if change is :undo {
+    (may_have_undo, undo_not_made)
+  } else {
+    (may_have, without)
+  }
+
+  expect screen.contains(if is_unsure { unsure } else { lost })
   if is_in_file {
-    expect not screen.contains(without) and clerk.app.dialog is none
+    expect not screen.contains(lost) and clerk.app.dialog is none
   }
 }
 
@@ -1840,4 +1846,55 @@ test "an undo that may be saved, and that another clerk has saved on top of, isn
   screen = clerk.press("u")
   expect screen.contains(may_have_undo) and not screen.contains(undo_not_made)
   expect saved().segments.find("Spur") is not none and saved().bridges.size() == 7
+}
+
+// How the disk fails during a save.
+type DiskFault = full | after_replacing | throughout
+
+// Undoes the deletion of Truckee River, or else deletes Walker River.
+fn Clerk.attempt(edit self, is_undo: Bool) -> Text {
+  if @app.dialog is not none { _ = @press(escape) }
+  @press(if is_undo { "u" } else { "/walker\rdy" })
+}
+
+fn is_saved_bridge(name: Str) -> Bool { saved().bridges.values.any(bridge => bridge.name == name) }
+
+test "whatever saves failed before it, a conflict's message is true of the undo and of the change" {
+  var clerk = clerk_who_deleted_truckee(), is_undo_unsure = false, is_change_unsure = false
+  for _ in 0..each(0..=2) {
+    is_undo = each(false, true)
+    fault = each(DiskFault.all)
+    match fault {
+      :full => Fs.free_bytes = 0
+      :after_replacing => Fs.syncs_before_failure = 1
+      :throughout => Fs.failing_calls = List.filled_by(100, call => Int(call))
+    }
+
+    is_unsure = clerk.attempt(is_undo).contains("may or may not be saved")
+    expect is_unsure == (fault is not :full)
+    Fs.free_bytes = 1 << 20
+    Fs.syncs_before_failure = none
+    Fs.failing_calls = []
+
+    // Each try starts from what's on the screen, so one that reaches the file wipes out the last.
+    if fault is :after_replacing { (is_undo_unsure, is_change_unsure) = (false, false) }
+    if is_unsure and is_undo { is_undo_unsure = true }
+    if is_unsure and not is_undo { is_change_unsure = true }
+  }
+
+  save_on_top("Spur")
+  is_undo = each(false, true)
+  screen = clerk.attempt(is_undo)
+
+  // Whatever is in the file is owned up to.
+  if is_saved_bridge("Truckee River") { expect screen.contains(may_have_undo) }
+  if not is_saved_bridge("Walker River") { expect screen.contains(may_have) }
+
+  expect screen.contains(may_have_undo) == is_undo_unsure
+  expect screen.contains(may_have) == is_change_unsure
+  expect screen.contains(undo_not_made) == (is_undo and not is_undo_unsure)
+  expect screen.contains("Deleted Truckee River.") == is_undo
+  expect screen.contains(without) == not (is_undo or is_undo_unsure or is_change_unsure)
+  expect screen.contains("The change that you just tried wasn't made.")
+    == (not is_undo and is_undo_unsure and not is_change_unsure)
 }
