@@ -21,6 +21,7 @@ None.
 15. After a rename, nothing starts or ends at the junction's old name.
 16. A rename changes no other junction's name, and no milepost, bridge, load or flag.
 17. A bridge's form moves it only if the clerk typed or clicked for another segment, and then says so.
+18. A conflict message is true of what the clerk just tried.
 
 ## Other rules
 - The data is one JSON file, in miles, pounds and inches.
@@ -64,6 +65,8 @@ None.
 - A rename's form stays open after a conflict only if just the same segments meet at each of its two names in the other clerk's version. So it never turns into a join, or takes in other roads, unseen.
 - A change that can't be saved isn't shown, and can be tried again. If the disk failed and the file is no longer as it was, the clerk is told that the change may or may not be saved, and their next save replaces it.
 - Any next change counts as the second try, even a different one. If it meets a conflict, the message says that the other clerk's version "may already have your last change", and the form closes.
+- If the save in doubt was an undo, the message says "may already have your undo". If one of each is in doubt it says both, unless the later one was seen to replace the file. It also says that what was just tried wasn't made, unless a save of that kind is in doubt.
+- When `u` meets a conflict, the message repeats that of the change that it was for, without any count of permits. It says "Your undo wasn't made" unless an undo is in doubt, and never "without your last change".
 - While the file or its folder is missing, a change is refused as it is for a damaged file, and nothing is created. The network, the form and undo are kept. The first change creates the file only if the editor has never found one there in this session.
 - A field that the program doesn't know makes a file invalid, since saving would drop it.
 - The exit code is 0 after `q`, 130 after Ctrl-C, 1 if the file or the terminal can't be used, and 2 for a wrong command line.

@@ -40,11 +40,11 @@ In a permit's form, Ctrl-R goes by the weight and height as typed. To route by w
 ## The file
 Each change is saved as it's made, and a file that doesn't exist is created by the first one. If it goes missing later, changes are refused until it's back, and you keep the network, your form and undo.
 
-If someone else has changed the file meanwhile, your change isn't made: the editor says so, and shows their version. It also says if they changed or deleted the record that you had selected. The file has no ids, so identical records can't be told apart: if they change or delete one of two, the other is taken for yours.
+If someone else has changed the file meanwhile, your change isn't made: the editor says so, and shows their version. If it was an undo, it says that your undo wasn't made, and which change that was for. It also says if they changed or deleted the record that you had selected. The file has no ids, so identical records can't be told apart: if they change or delete one of two, the other is taken for yours.
 
 A form stays open after that message, with all that you typed. Submit it again to make the change in their version. It closes if they changed or deleted the record that it edits or splits, or a segment that you chose in it. A rename's closes if they added, changed or deleted a segment at either of its names. A delete question always closes, and so does a proposed route.
 
-If the disk fails during a save, you may be told that the change may or may not be saved. Try it again. If someone else has saved by then, the editor says that their version may already have your change, so look before you enter it again.
+If the disk fails during a save, you may be told that the change may or may not be saved. Try it again. If someone else has saved by then, the editor says that their version may already have your change, or your undo, so look before you enter it again.
 
 Editors on one machine take turns to save. A change that another program or machine makes in the very instant of a save can be lost.
 

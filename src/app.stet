@@ -22,10 +22,20 @@ pub data Dialog { form: Form, problem: Text = "" }
 // One that's `about` a record doesn't name it, and so is shown only while that's selected.
 pub data Notice { text: Text, is_error: Bool = false, about: Record? = none }
 
-// Someone else changed the file first. `changed_name` is the name of the record that was selected,
-// if they changed or deleted it. Their version may have this clerk's change if that was
-// unconfirmed.
-pub data Conflict { changed_name: Text?, may_have_change: Bool }
+// What a save is for. An undo has the message of the change that it takes back.
+pub type Attempt = change | undo(Text)
+
+// Which of this clerk's saves may or may not be in the file.
+pub data Doubts { has_change: Bool = false, has_undo: Bool = false }
+
+// Someone else changed the file first.
+pub data Conflict {
+  attempt: Attempt,
+  // These earlier saves may be in their version.
+  doubts: Doubts,
+  // The name of the record that was selected, if they changed or deleted it.
+  changed_name: Text?,
+}
 
 pub data App {
   store: Store,
@@ -37,8 +47,8 @@ pub data App {
   dialog: Dialog? = none,
   // It stays until the clerk has read it.
   conflict: Conflict? = none,
-  // A change may or may not be in the file, and no save or conflict has settled that since.
-  is_unconfirmed: Bool = false,
+  // They last until a save or a conflict settles them.
+  doubts: Doubts = Doubts {},
   notice: Notice = Notice { text: "" },
 }
 
@@ -191,7 +201,7 @@ fn App.change<E>(edit self, make: fn(edit Network) -> Outcome fails E) -> Bool {
   before = @store.roads
   var draft = before
   outcome = draft.edit_value((edit roads) => make(edit roads))
-  if not @save(draft, outcome) { return false }
+  if not @save(draft, :change, outcome) { return false }
   @history.push(UndoStep { roads: before, outcome })
   if @history.size > undo_depth { _ = @history.remove(0) }
   true
@@ -199,7 +209,7 @@ fn App.change<E>(edit self, make: fn(edit Network) -> Outcome fails E) -> Bool {
 
 pub fn App.undo(edit self) {
   step = @history.last() else return
-  is_saved = @save(step.roads, Outcome {
+  is_saved = @save(step.roads, :undo(step.outcome.message), Outcome {
     ..step.outcome,
     message: "Undone: {step.outcome.message}",
   }) catch e {
@@ -212,7 +222,7 @@ pub fn App.undo(edit self) {
 
 // Returns false if someone else had changed the file. Their version is then shown instead, because
 // the clerk made this change without having seen it.
-fn App.save(edit self, take roads: Frozen<Network>, outcome: Outcome) -> Bool {
+fn App.save(edit self, take roads: Frozen<Network>, attempt: Attempt, outcome: Outcome) -> Bool {
   // The network that's shown is never swapped for that of a missing file.
   claim if succeeds or (old @store).has_file() { @store.has_file() }
   claim if fails {
@@ -223,7 +233,7 @@ fn App.save(edit self, take roads: Frozen<Network>, outcome: Outcome) -> Bool {
   claim if succeeds and not result and @dialog is some(kept) {
     old @dialog is some(was)
       and forms.is_same_form(old @store.roads, was.form, @store.roads, kept.form)
-      and not old @is_unconfirmed
+      and old @doubts == Doubts {}
   }
 
   before = @store.roads
@@ -233,17 +243,23 @@ fn App.save(edit self, take roads: Frozen<Network>, outcome: Outcome) -> Bool {
       io.Error { reason: :missing, .. } if @store.has_file() => fail SaveProblem.missing
       io.Error(error) => fail SaveProblem.not_saved(error.unquoted())
       Unconfirmed(failed) => {
-        @is_unconfirmed = true
+        // No earlier try is part of this one, so it's gone if this has replaced the file.
+        if failed.is_in_file { @doubts = Doubts {} }
+        match attempt {
+          :change => @doubts.has_change = true
+          :undo(_) => @doubts.has_undo = true
+        }
+
         fail SaveProblem.unconfirmed(failed.reason)
       }
     }
 
     @reload()
-    @show_conflict(before)
+    @show_conflict(before, attempt)
     return false
   }
 
-  @is_unconfirmed = false
+  @doubts = Doubts {}
 
   // Ids outlast this clerk's own changes, and undoing a join can make a namesake look more alike.
   permit = @listings[Int(Tab.permits)].current()
@@ -280,20 +296,17 @@ fn App.reload(edit self) {
 }
 
 // Moves the screen from `before` to the other clerk's version, which has just been loaded.
-fn App.show_conflict(edit self, before: Network) {
-  @conflict = Conflict {
-    changed_name: @changed_selection(before),
-    may_have_change: @is_unconfirmed,
-  }
+fn App.show_conflict(edit self, before: Network, attempt: Attempt) {
+  @conflict = Conflict { attempt, doubts: @doubts, changed_name: @changed_selection(before) }
 
   // A form whose change may be there already would make it twice.
   if @dialog.take() is some(dialog)
-      and not @is_unconfirmed
+      and @doubts == Doubts {}
       and dialog.form.carried_over(before, @store.roads) is some(form) {
     @open(form)
   }
 
-  @is_unconfirmed = false
+  @doubts = Doubts {}
   @refresh(before)
   @notice = Notice { text: "" }
 }

@@ -1,6 +1,6 @@
 // The dialogs in which a clerk fills in a form.
 import extra/term_ui as ui
-import ./app { App, Dialog }
+import ./app { App, Conflict, Dialog }
 import ./details
 import ./forms { BridgeForm, Form, PermitForm, Proposal, RenameForm, SegmentForm, SplitForm }
 import ./listing { Listing, Record }
@@ -21,18 +21,39 @@ pub fn show(edit app: App) {
 // This takes every key, so that those typed ahead can't act on records that the clerk hasn't seen.
 fn conflict_dialog(edit app: App) {
   conflict = app.conflict else return
-  (heading, version) = if conflict.may_have_change {
-    ("Check your change", "You now have their version, which may already have your last change.")
-  } else {
-    ("Not saved", "You now have their version, without your last change.")
-  }
-
+  heading = conflict_heading(conflict.doubts.has_change, conflict.doubts.has_undo)
   ui.dialog("conflict", heading, width: :fixed(dialog_width), gap: 1, () => {
-    ui.text("Someone else changed the file first.\n{version}")
+    ui.text("Someone else changed the file first.\n{what_was_saved(conflict)}")
     if conflict.changed_name is some(name) { ui.text("{name} was changed or deleted.") }
     ui.label("Esc close", style: ui.theme().muted)
     if ui.is_pressed(:escape) { app.conflict = none }
   })
+}
+
+table conflict_heading(may_have_change: Bool, may_have_undo: Bool) -> Str {
+  true  | _     => "Check your change"
+  false | true  => "Check your undo"
+  false | false => "Not saved"
+}
+
+// Says what became of the save that was just tried, and of any earlier one that was in doubt.
+fn what_was_saved(conflict: Conflict) -> Text {
+  version = "You now have their version"
+  may_have_change = "may already have your last change."
+  may_have_undo = "may already have your undo."
+  text = match (conflict.doubts.has_change, conflict.doubts.has_undo, conflict.attempt) {
+    (true, true, _) => "{version}, which {may_have_undo}\nOr it {may_have_change}"
+    (true, false, _) => "{version}, which {may_have_change}"
+    (false, true, :undo(_)) => "{version}, which {may_have_undo}"
+    (false, true, :change) =>
+      "{version}, which {may_have_undo}\nThe change that you just tried wasn't made."
+    (false, false, :undo(_)) => "{version}."
+    (false, false, :change) => "{version}, without your last change."
+  }
+
+  :undo(message) = conflict.attempt else return text
+  verdict = if conflict.doubts.has_undo { "Your undo was" } else { "Your undo wasn't made. It was" }
+  "{text}\n\n{verdict} for this change:\n{message}"
 }
 
 fn form_dialog(edit app: App) {

@@ -45,7 +45,8 @@ pub fn Store.open(path: Path) -> Store {
 pub fn Store.has_file(self) -> Bool { @seen.bytes is not none }
 
 // A save failed, but its change may be in the file, where a power cut could still lose it.
-pub data Unconfirmed { reason: Text }
+// `is_in_file` is true if it was seen there.
+pub data Unconfirmed { reason: Text, is_in_file: Bool = false }
 
 // Fails with `changed` if someone else has changed the file since it was seen here.
 pub fn Store.save(edit self, take roads: Frozen<Network>) {
@@ -86,7 +87,7 @@ pub fn Store.save(edit self, take roads: Frozen<Network>) {
       fail e
     }
 
-    fail Unconfirmed { reason: e.unquoted() }
+    fail Unconfirmed { reason: e.unquoted(), is_in_file: @seen.bytes == bytes }
   }
 
   @seen = Frozen.of(Snapshot { bytes })

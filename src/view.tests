@@ -1867,14 +1867,23 @@ test "whatever saves failed before it, a conflict's message is true of the undo 
     match fault {
       :full => Fs.free_bytes = 0
       :after_replacing => Fs.syncs_before_failure = 1
-      :throughout => Fs.failing_calls = List.filled_by(100, call => Int(call))
+      :throughout => Fs.failing_calls = List.filled(100, 0)
     }
 
-    is_unsure = clerk.attempt(is_undo).contains("may or may not be saved")
-    expect is_unsure == (fault is not :full)
+    // An undo's message stays in sight below a later delete question.
+    shown = clerk.attempt(is_undo)
+    answer = if is_undo { message_on(shown) } else { form_on(shown).join("") }
+    is_unsure = answer.contains("may or may not be saved")
     Fs.free_bytes = 1 << 20
     Fs.syncs_before_failure = none
     Fs.failing_calls = []
+    is_in_file = if is_undo {
+      is_saved_bridge("Truckee River")
+    } else {
+      not is_saved_bridge("Walker River")
+    }
+
+    expect is_unsure == (is_in_file or fault is :throughout)
 
     // Each try starts from what's on the screen, so one that reaches the file wipes out the last.
     if fault is :after_replacing { (is_undo_unsure, is_change_unsure) = (false, false) }
