@@ -1907,3 +1907,49 @@ test "whatever saves failed before it, a conflict's message is true of the undo 
   expect screen.contains("The change that you just tried wasn't made.")
     == (not is_undo and is_undo_unsure and not is_change_unsure)
 }
+
+const junction_differs = "was added, renamed or removed"
+
+// Types a form, lets another clerk save a change, and then submits the form.
+fn Clerk.submit_after(edit self, own_keys: Str, their_keys: Str) -> Text {
+  var other = Clerk.new()
+  _ = @press(own_keys)
+  _ = other.press(their_keys)
+  screen = @press("\r")
+  expect screen.contains(conflict)
+  screen
+}
+
+const type_split = "{start_split}32\tPatrick"
+
+test "a split's form closes if someone else has given its interchange's name to another place" {
+  var clerk = Clerk.new()
+  screen = clerk.submit_after(type_split, "{type_rename("Schurz", "Patrick")}\r")
+  expect screen.contains("Patrick {junction_differs}") and form_on(clerk.press(escape)).is_empty()
+  expect saved().segments.by_id.size() == 6 and flagged(saved()).is_empty()
+}
+
+test "and stays open if they gave it another name" {
+  var clerk = Clerk.new()
+  screen = clerk.submit_after(type_split, "{type_rename("Schurz", "Hawthorne")}\r")
+  expect not screen.contains(junction_differs)
+  _ = clerk.press(escape)
+  _ = clerk.press("\r")
+  expect saved().segments.by_id.size() == 7 and flagged(saved()).size == 3
+}
+
+const type_sr_445 = "aSR-445\tReno\tPyramid\t0\t30"
+
+test "a segment's form closes if someone else has renamed one of its junctions" {
+  var clerk = Clerk.new()
+  expect clerk.submit_after(type_sr_445, "jSparks\r").contains("Reno {junction_differs}")
+  expect form_on(clerk.press(escape)).is_empty() and saved().segments.find("SR-445") is none
+}
+
+test "and stays open if they only changed a road that meets there" {
+  var clerk = Clerk.new()
+  expect not clerk.submit_after(type_sr_445, "{start_split}32\r").contains(junction_differs)
+  _ = clerk.press(escape)
+  expect clerk.press("\r").contains("Added SR-445.")
+  expect saved().segments.at(segment_named(saved(), "SR-445")).from == "Reno"
+}
