@@ -58,12 +58,14 @@ pub fn Form.carried_over(take self, ours: Network, theirs: Network) -> Form? {
 }
 
 // Both have the same text in each field, and each record that one is about is in the other's
-// network too, with every field the same.
+// network too, with every field the same. A junction that was new is still new, and one that
+// existed still does.
 pub spec fn is_same_form(a: Network, in_a: Form, b: Network, in_b: Form) -> Bool {
   match (in_a, in_b) {
     (:split(was), :split(now)) => {
       now == SplitForm { ..was, segment: now.segment }
         and is_same_segment(a, was.segment, b, now.segment)
+        and is_as_new(a, was.junction, b)
     }
     (:rename(was), :rename(now)) => {
       now == was
@@ -72,6 +74,8 @@ pub spec fn is_same_form(a: Network, in_a: Form, b: Network, in_b: Form) -> Bool
     }
     (:segment(was), :segment(now)) => {
       now == SegmentForm { ..was, id: now.id }
+        and is_as_new(a, was.from, b)
+        and is_as_new(a, was.to, b)
         and if was.id is some(id) {
           now.id is some(same) and is_same_segment(a, id, b, same)
         } else {
@@ -105,6 +109,16 @@ pub spec fn is_same_form(a: Network, in_a: Form, b: Network, in_b: Form) -> Bool
 
 spec fn means_same_junction(a: Network, typed: Str, b: Network) -> Bool {
   junction_in(a, typed) == junction_in(b, typed) and is_same_junction(a, junction_in(a, typed), b)
+}
+
+// What was typed is read as the same name in both, and that's a junction in both or in neither.
+spec fn is_as_new(a: Network, typed: Str, b: Network) -> Bool {
+  name = junction_in(a, typed)
+  name == junction_in(b, typed) and is_junction(a, name) == is_junction(b, name)
+}
+
+spec fn is_junction(roads: Network, name: Str) -> Bool {
+  any segment in roads.segments.by_id.values { segment.from == name or segment.to == name }
 }
 
 pub data SplitForm {

@@ -1953,3 +1953,50 @@ test "and stays open if they only changed a road that meets there" {
   expect clerk.press("\r").contains("Added SR-445.")
   expect saved().segments.at(segment_named(saved(), "SR-445")).from == "Reno"
 }
+
+fn junctions_of(roads: Network) -> Set<Text> {
+  Set.of(roads.segments.by_id.values.flat_map(segment => [Text(segment.from), Text(segment.to)]))
+}
+
+// Some are in most drawn networks, and some differ only in the spaces that a form may drop.
+const junction_names: List<Text> = ["Reno", "Reno ", "Ely", "Patrick", " Patrick"]
+
+fn rename_at_random(take roads: Network, edit rng: random.Rng) -> Network {
+  from = Name(junction_names[rng.below(junction_names.size)])
+  to = Name(junction_names[rng.below(junction_names.size)])
+  roads.rename_junction(from, to) catch :same_junction(_) | :turns_leg(_, _) {}
+  roads
+}
+
+test "a form closes just when a junction that was typed has come or gone, and that one is named" (
+  seed: u64,
+  is_split: Bool,
+  choices: [u8; 2],
+) {
+  var rng = random.new(seed)
+  var ours = rename_at_random(drawn_network(seed), edit rng)
+  _ = ours.add_segment("A road", Segment { from: "West", to: "East", start: 0, end: 9 })
+  var clerk = clerk_with(ours)
+  typed =
+    choices[..if is_split { 1 } else { 2 }].map(at => junction_names[at % junction_names.size])
+  _ = clerk.press(if is_split { "s5\t{typed[0]}" } else { "aSpur\t{typed.join("\t")}\t0\t1" })
+  var alone = saved()
+  _ = (clerk.app.dialog else panic("no form is open")).form.apply(edit alone)
+
+  theirs = rename_at_random(rename_at_random(saved(), edit rng), edit rng)
+  Fs.files["roads.json"] = network_file.encode(theirs).into_bytes() + "\n".bytes
+  screen = clerk.press("\r")
+  (before, after) = (junctions_of(ours), junctions_of(theirs))
+  meant =
+    typed.map(name => if before.has(name) or after.has(name) { name } else { Text(name.trim()) })
+  differing = Set.of(meant.filter(name => before.has(name) != after.has(name)))
+  expect screen.contains(conflict) and screen.count(junction_differs) == differing.size
+  for name in differing { expect screen.contains("Junction {name} {junction_differs}") }
+  expect (clerk.app.dialog is none) == not differing.is_empty()
+  if clerk.app.dialog is none { return }
+
+  // The form then makes just the junctions that it would have made, if nobody else had saved.
+  _ = clerk.press(escape)
+  _ = clerk.press("\r")
+  expect junctions_of(saved()).difference(after) == junctions_of(alone).difference(before)
+}
