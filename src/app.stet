@@ -35,6 +35,8 @@ pub data Conflict {
   doubts: Doubts,
   // The name of the record that was selected, if they changed or deleted it.
   changed_name: Text?,
+  // Those that were typed in the form, and that only one of the versions has.
+  junctions: List<Text>,
 }
 
 pub data App {
@@ -297,7 +299,12 @@ fn App.reload(edit self) {
 
 // Moves the screen from `before` to the other clerk's version, which has just been loaded.
 fn App.show_conflict(edit self, before: Network, attempt: Attempt) {
-  @conflict = Conflict { attempt, doubts: @doubts, changed_name: @changed_selection(before) }
+  @conflict = Conflict {
+    attempt,
+    doubts: @doubts,
+    changed_name: @changed_selection(before),
+    junctions: @dialog.map(dialog => dialog.form.unshared_junctions(before, @store.roads)) else [],
+  }
 
   // A form whose change may be there already would make it twice.
   if @dialog.take() is some(dialog)

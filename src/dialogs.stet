@@ -25,6 +25,7 @@ fn conflict_dialog(edit app: App) {
   ui.dialog("conflict", heading, width: :fixed(dialog_width), gap: 1, () => {
     ui.text("Someone else changed the file first.\n{what_was_saved(conflict)}")
     if conflict.changed_name is some(name) { ui.text("{name} was changed or deleted.") }
+    for name in conflict.junctions { ui.text("Junction {name} was added, renamed or removed.") }
     ui.label("Esc close", style: ui.theme().muted)
     if ui.is_pressed(:escape) { app.conflict = none }
   })

@@ -42,11 +42,12 @@ pub fn Form.apply(self, edit roads: Network) -> Outcome {
 }
 
 // Returns the form as it was typed, but about the same records in `theirs`, which is another
-// clerk's version. Returns none if they changed one of those, and for a delete question. It also
-// does for a proposal, since any bridge may have changed.
+// clerk's version. Returns none if they changed one of those, if it has an unshared junction, and
+// for a delete question. It also does for a proposal, since any bridge may have changed.
 pub fn Form.carried_over(take self, ours: Network, theirs: Network) -> Form? {
   claim if result is some(kept) { is_same_form(ours, old self, theirs, kept) }
 
+  if not @unshared_junctions(ours, theirs).is_empty() { return none }
   match take self {
     :split(form) => :split(try form.carried_over(ours, theirs))
     :rename(form) => :rename(try form.carried_over(ours, theirs))
@@ -55,6 +56,29 @@ pub fn Form.carried_over(take self, ours: Network, theirs: Network) -> Form? {
     :permit(form) => :permit(try form.carried_over(ours, theirs))
     :removal(_) | :reroute(_) => none
   }
+}
+
+// Returns the names that were typed for a segment's ends or a split's interchange, and that are
+// junctions in just one of the two versions. Roads connect wherever they name the same junction, so
+// the form would now join other roads than the clerk meant.
+pub fn Form.unshared_junctions(self, ours: Network, theirs: Network) -> List<Text> {
+  typed: List<Text> = match self {
+    :split(form) => [form.junction]
+    :segment(form) => [form.from, form.to]
+    :rename(_) | :bridge(_) | :permit(_) | :removal(_) | :reroute(_) => []
+  }
+
+  var names = typed.filter_map(text => unshared_junction(ours, text, theirs))
+  names.dedup()
+  names
+}
+
+fn unshared_junction(ours: Network, typed: Str, theirs: Network) -> Text? {
+  name = junction_in(ours, typed)
+
+  // Only one of them has a junction that's spelled with these very spaces.
+  if name != junction_in(theirs, typed) { return typed }
+  if has_junction(ours, name) == has_junction(theirs, name) { none } else { name }
 }
 
 // Both have the same text in each field, and each record that one is about is in the other's

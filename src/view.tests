@@ -1072,7 +1072,10 @@ test "a form is kept just when its records are the same, and then changes only w
   var theirs = saved()
   expect clerk.press("\r").contains(conflict) and contents(saved()) == contents(theirs)
   _ = clerk.press(escape)
-  expect (clerk.app.dialog is not none) == needed.all(record => contents(theirs).has(record))
+  has_lost_or_gained_reno = junctions_of(ours).has("Reno") != junctions_of(theirs).has("Reno")
+  expect (clerk.app.dialog is not none)
+    == (needed.all(record => contents(theirs).has(record))
+      and not (typing is :new_segment and has_lost_or_gained_reno))
   if clerk.app.dialog is none { return }
 
   expect clerk.form_records() == needed
