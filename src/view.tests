@@ -2003,3 +2003,50 @@ test "a form closes just when a junction that was typed has come or gone, and th
   _ = clerk.press("\r")
   expect junctions_of(saved()).difference(after) == junctions_of(alone).difference(before)
 }
+
+const long_name = "I-80 Reno-Fernley via Patrick and Wadsworth"
+
+fn clerk_with_long_halves() -> Clerk {
+  var clerk = Clerk.new()
+  expect clerk.press("/reno-fern\re{erase}{long_name}\rs32\tPatrick\r").contains("Split at 32")
+  clerk
+}
+
+// Returns the names that have lost their middle in these lines, from "I-80 Reno" to the first ")".
+fn shortened_halves(lines: [Text]) -> List<Text> {
+  lines.filter_map(line => {
+    name = "I-80 Reno{(try line.cut_text("I-80 Reno").1).cut(')').0})"
+    if name.count("…") == 1 { name } else { none }
+  })
+}
+
+// Returns the rows of the table that are in sight.
+fn table_on(screen: Str) -> List<Text> { screen.lines()[3..9].map(line => Text(line)) }
+
+test "the halves of a long name can be told apart in the table and in a form's lists" {
+  var clerk = clerk_with_long_halves()
+  lines = match each(0..4) {
+    0 => table_on(clerk.press(""))
+    1 => form_on(clerk.press("{find_truckee}e"))
+    2 => form_on(clerk.press("3aP\t9\t9'\tPatrick"))
+    else => form_on(clerk.press("3e"))
+  }
+
+  expect shortened_halves(lines).map(name => Text(name.last_bytes(3))) == ["(1)", "(2)"]
+}
+
+test "a flag's line wraps, so that its milepost is in sight" {
+  var clerk = clerk_with_long_halves()
+  expect top_of_details(clerk.press("n"), 3)
+    == "Over the limit of 1 bridge Flagged: {long_name} was split at milepost 32"
+}
+
+test "the tables show the ends of the default names" {
+  var clerk = Clerk.new()
+  _ = clerk.press("{start_split}32\r{down}s40\r")
+  expect clerk.selection() == "I-80 Reno-Fernley (2) (1) I-80 Ren…y MP 32 I-80 Ren…) MP 40 32 to 40"
+  _ = clerk.press("2/viaduct\r")
+  expect clerk.selection().contains("(2) (1) 32 140,000 lb")
+  _ = clerk.press(find_truckee)
+  expect clerk.selection().contains("(2) (2) 43.25 120,000 lb")
+}
