@@ -2,6 +2,7 @@
 import io
 import random
 import system { FakeDisk }
+import unicode
 import extra/tui { Event, Key, MouseAction, MouseEvent }
 import ./app { Dialog }
 import ./drawn { contents, draw_change, draw_edit, drawn_network }
@@ -2049,4 +2050,52 @@ test "the tables show the ends of the default names" {
   expect clerk.selection().contains("(2) (1) 32 140,000 lb")
   _ = clerk.press(find_truckee)
   expect clerk.selection().contains("(2) (2) 43.25 120,000 lb")
+}
+
+// Some are two columns wide, or made of several characters.
+const letters: List<Text> = ["a", "B", "7", "(", "é", "e\u{301}", "道", "路"]
+
+fn drawn_name(edit rng: random.Rng) -> Name {
+  Name(List.filled_by(1 + rng.below(70), _ => letters[rng.below(letters.size)]).join(""))
+}
+
+fn expect_both_ends(shown: Str, name: Str) {
+  if shown == name { return }
+  (start, some(end)) = shown.cut_text("…") else panic("{shown} isn't marked as a part of {name}")
+  expect name.starts_with(start) and name.ends_with(end) and not end.starts_with("\u{301}")
+  expect (unicode.display_width(start) - unicode.display_width(end)).abs() <= 2
+}
+
+// Returns the word that follows the mark in the form that's open.
+fn word_after(mark: Str, screen: Str) -> Text {
+  some(rest) = screen.cut_text(mark).1 else panic("the screen doesn't have {mark}")
+  rest.cut(' ').0.cut_text("│").0
+}
+
+test "on a screen of any width, every table and list shows both ends of a name, and a flag is whole" (
+  seed: u64,
+) {
+  var roads = Network.new(), rng = random.new(seed)
+  [name, from, to, bridge, permit] = List.filled_by(5, _ => drawn_name(edit rng)) else return
+  segment = roads.add_segment(name, Segment { from, to, start: 0, end: 9 })
+  _ = roads.add_bridge(Bridge { name: bridge, segment, milepost: 7, max_weight: 1, max_height: 1 })
+  route = roads.route_along(from, [segment])
+  _ = roads.add_permit(Permit { name: permit, weight: 1, height: 1, from, to, route })
+  var clerk = clerk_with(roads)
+  clerk.session.resize((50 + rng.below(100), 24))
+  rows: List<List<Name>> = [[name, from, to], [bridge, name], [permit, from, to]]
+  for tab in Tab.all {
+    _ = clerk.press("{tab.key}")
+    cells = clerk.selection().words().map(cell => Text(cell))
+    for column, wanted in rows[Int(tab)] { expect_both_ends(cells[column], wanted) }
+  }
+
+  for (keys, mark) in [("2e", "> "), ("3e", "> "), ("3e", " 1. ")] {
+    expect_both_ends(word_after(mark, clerk.press(keys)), name)
+    _ = clerk.press(escape)
+  }
+
+  expect top_of_details(clerk.press("1s5\tExit\rn"), 6)
+    .replace(" ", "")
+    .starts_with("Flagged:{name}wassplitatmilepost5Load")
 }
