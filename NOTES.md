@@ -42,6 +42,7 @@ None.
 - While a bridge's Segment field is blank, Up and Down go on to the next field, Page Up, Page Down and the wheel do nothing to its list, and only a click chooses. With part of a name typed, they all choose among the matches.
 - An edit that changes a bridge's segment says "Moved NAME from OLD to NEW." in place of "Changed NAME.", before any count of permits.
 - A bridge's details begin with its segment's whole name and its milepost, and its delete question gives both. A permit's delete question gives its start and end.
+- A name that doesn't fit a table's column or a form's list loses its middle to one "…", and keeps about as much of its end as of its start. A tab in it shows there as one space. A "Flagged:" line wraps.
 - The details go back to their top whenever they change.
 - A load that's over a bridge's limit is marked in the permit's details, but isn't refused. One that's exactly at the limit isn't marked.
 - The warning at the top is "Over the limit of N bridges". A bridge counts once, however often it's crossed and whichever limits are exceeded. `c` still works.

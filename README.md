@@ -23,6 +23,8 @@ To try a split, type `/reno-fern` and Enter, then `s`, `32` and Enter. Three per
 | `u` | Undoes a change, up to 20 back |
 | `q` | Quits |
 
+A name that's too long for a table or a form's list loses its middle, so that "(1)" and "(2)" stay in sight.
+
 To move a bridge, type part of another segment's name in its form, or click one. Up and Down choose among the matches, but while nothing is typed they only go through the form. The message then says which segment it left, and which it's on.
 
 ## Renaming a junction
@@ -114,7 +116,7 @@ The proofs are about what the editor does with a request once it has one. Unless
 - A bridge counts only for routes that use its own segment. One that's right at a junction doesn't count for a load that passes through there on other segments.
 
 ## What's only tested
-Besides those named above: finding by name, the default names in a split, the refusal of a damaged file, and the exit codes.
+Besides those named above: finding by name, the default names in a split, how a long name is shortened, the refusal of a damaged file, and the exit codes.
 
 The tests of the file, the review, the forms and the routes also run on networks drawn at random, with loops, parallel segments, out-and-back routes and repeated splits. Routes are compared with a slow search that tries every way, and a rename with replacing the name in the file's text. Others run random sessions, fill the disk, fail each of a save's calls to it, crash during a save, move the file away, change it at random under an open form, and have several clerks save at once.
 

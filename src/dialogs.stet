@@ -5,6 +5,7 @@ import ./details
 import ./forms { BridgeForm, Form, PermitForm, Proposal, RenameForm, SegmentForm, SplitForm }
 import ./listing { Listing, Record }
 import ./measures { distance_text }
+import ./names
 import ./network { Network }
 import ./routing { route_length }
 
@@ -186,7 +187,7 @@ fn route_builder(edit form: PermitForm, roads: Network) {
   ui.row(height: :fixed(picker_rows), () => {
     ui.label("Route", width: :fixed(label_width))
     ui.scroll_list("route", form.route.size, follows_end: true, takes_focus: false, index => {
-      ui.label("{index + 1}. {roads.segments.name_of(form.route[index])}")
+      marked_name("{index + 1}.", roads.segments.name_of(form.route[index]))
     })
   })
 
@@ -235,12 +236,18 @@ fn segment_list(edit segments: Listing, roads: Network, is_click_only: Bool) {
   rows = segments.rows
   ui.row(height: :fixed(picker_rows), padding: (label_width, 0), () => {
     moved_to = ui.list("matches", rows.size, segments.selected, takes_focus: false, row => {
-      mark = if row == segments.selected { ">" } else { " " }
-      ui.label("{mark} {rows[row].name_in(roads)}")
+      marked_name(if row == segments.selected { ">" } else { " " }, rows[row].name_in(roads))
       if is_click_only and ui.is_clicked() { segments.selected = row }
     })
 
     if not is_click_only { segments.selected = moved_to }
+  })
+}
+
+fn marked_name(mark: Str, name: Str) {
+  ui.row(gap: 1, () => {
+    ui.label(mark)
+    names.label(name)
   })
 }
 

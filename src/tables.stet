@@ -3,6 +3,7 @@ import extra/term_ui as ui
 import extra/tui { Style }
 import ./listing { Listing, Tab }
 import ./measures { height_text, milepost_text, weight_text }
+import ./names
 import ./network { Bridge, Network, Permit, Segment }
 import ./store { Store }
 
@@ -58,17 +59,17 @@ pub fn show(store: Store, tab: Tab, edit records: Listing, is_searching: Bool) {
 
 fn segment_cell(name: Str, segment: Segment, column: Size) {
   match column {
-    0 => ui.label(name)
-    1 => ui.label(segment.from)
-    2 => ui.label(segment.to)
+    0 => names.label(name)
+    1 => names.label(segment.from)
+    2 => names.label(segment.to)
     else => ui.label(segment.range_text())
   }
 }
 
 fn bridge_cell(roads: Network, bridge: Bridge, column: Size) {
   match column {
-    0 => ui.label(bridge.name)
-    1 => ui.label(roads.segments.name_of(bridge.segment))
+    0 => names.label(bridge.name)
+    1 => names.label(roads.segments.name_of(bridge.segment))
     2 => ui.label(milepost_text(bridge.milepost), align: :right)
     3 => ui.label(weight_text(bridge.max_weight), align: :right)
     else => ui.label(height_text(bridge.max_height), align: :right)
@@ -77,9 +78,9 @@ fn bridge_cell(roads: Network, bridge: Bridge, column: Size) {
 
 fn permit_cell(permit: Permit, is_over: Bool, column: Size) {
   match column {
-    0 => ui.label(permit.name)
-    1 => ui.label(permit.from)
-    2 => ui.label(permit.to)
+    0 => names.label(permit.name)
+    1 => names.label(permit.from)
+    2 => names.label(permit.to)
     3 => ui.label(if is_over { "OVER" } else { "" }, style: over_limit_style)
     else => ui.label(if permit.is_flagged() { "FLAGGED" } else { "" }, style: flag_style)
   }

@@ -152,8 +152,9 @@ fn details_panel(app: App) {
   list_name = app.selected().map(record => "details of {record} {name}") else "no details"
   ui.panel(name, height: :percent(50), padding: (1, 0), () => {
     ui.scroll_list(list_name, lines.size, takes_focus: app.search is none, index => {
-      // A bridge's place wraps, since it's the end of a segment's name that says which half it is.
-      if app.tab is :bridges and index == 0 {
+      // A bridge's place and a permit's flags wrap, since their ends say which half or milepost.
+      is_flag = app.tab is :permits and lines[index].style == tables.flag_style
+      if is_flag or (app.tab is :bridges and index == 0) {
         ui.text(lines[index].text, style: lines[index].style)
       } else {
         ui.label(lines[index].text, style: lines[index].style)

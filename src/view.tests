@@ -2026,14 +2026,19 @@ fn table_on(screen: Str) -> List<Text> { screen.lines()[3..9].map(line => Text(l
 
 test "the halves of a long name can be told apart in the table and in a form's lists" {
   var clerk = clerk_with_long_halves()
-  lines = match each(0..4) {
+  lines = match each(0..3) {
     0 => table_on(clerk.press(""))
     1 => form_on(clerk.press("{find_truckee}e"))
-    2 => form_on(clerk.press("3aP\t9\t9'\tPatrick"))
-    else => form_on(clerk.press("3e"))
+    else => form_on(clerk.press("3aP\t9\t9'\tPatrick"))
   }
 
   expect shortened_halves(lines).map(name => Text(name.last_bytes(3))) == ["(1)", "(2)"]
+}
+
+test "a route's list has room for the whole of those names" {
+  var clerk = clerk_with_long_halves()
+  screen = clerk.press("3e")
+  expect screen.contains("2. {long_name} (1)") and screen.contains("3. {long_name} (2)")
 }
 
 test "a flag's line wraps, so that its milepost is in sight" {
@@ -2045,7 +2050,7 @@ test "a flag's line wraps, so that its milepost is in sight" {
 test "the tables show the ends of the default names" {
   var clerk = Clerk.new()
   _ = clerk.press("{start_split}32\r{down}s40\r")
-  expect clerk.selection() == "I-80 Reno-Fernley (2) (1) I-80 Ren…y MP 32 I-80 Ren…) MP 40 32 to 40"
+  expect clerk.selection() == "I-80 Reno-Fernley (2) (1) I-80 Re…ey MP 32 I-80 Re…2) MP 40 32 to 40"
   _ = clerk.press("2/viaduct\r")
   expect clerk.selection().contains("(2) (1) 32 140,000 lb")
   _ = clerk.press(find_truckee)
@@ -2098,4 +2103,22 @@ test "on a screen of any width, every table and list shows both ends of a name, 
   expect top_of_details(clerk.press("1s5\tExit\rn"), 6)
     .replace(" ", "")
     .starts_with("Flagged:{name}wassplitatmilepost5Load")
+}
+
+test "a row that scrolls into sight shows both ends of its name at once" {
+  var roads = Network.new()
+  for number in 10..40 {
+    _ = roads.add_segment("{long_name} ({number})", Segment {
+      from: "A",
+      to: "B",
+      start: 0,
+      end: 9,
+    })
+  }
+
+  var clerk = clerk_with(roads)
+  for number in 11..40 {
+    rows = table_on(clerk.press(down))
+    expect rows.any(row => row.contains("({number}) A")) and shortened_halves(rows).size == 6
+  }
 }
