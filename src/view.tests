@@ -2122,3 +2122,29 @@ test "a row that scrolls into sight shows both ends of its name at once" {
     expect rows.any(row => row.contains("({number}) A")) and shortened_halves(rows).size == 6
   }
 }
+
+const route_crane = "3aP-1005 Crane\t100,000 lb\t14'0\"\tCarson City\t\tSchurz{find_route}"
+const route_is_over = "The route in your form is over the limit of"
+
+test "a kept route that no longer fits is said to be over, and can still be saved" {
+  var first = Clerk.new(), second = Clerk.new()
+  typed = form_on(first.press(route_crane))
+  _ = second.press(limit_weight("lahontan", 90_000))
+  expect first.press("\r").contains("{route_is_over} 1 bridge.")
+  expect form_on(first.press(escape)) == typed
+  _ = first.press("\r")
+  expect saved_route(4) == ["US-50 Carson-Fallon", "US-95 Fallon-Schurz"]
+  expect first.selection() == "P-1005 Crane Carson City Schurz OVER"
+}
+
+test "a bridge that it's too tall for counts too" {
+  var clerk = Clerk.new()
+  their_keys = "{limit_weight("lahontan", 90_000)}/walker\re\t\t\t\t{erase}13'11\"\r"
+  expect clerk.submit_after(route_crane, their_keys).contains("{route_is_over} 2 bridges.")
+}
+
+test "nothing is said of a kept route that's exactly at a limit" {
+  var clerk = Clerk.new()
+  expect not clerk.submit_after(route_crane, limit_weight("lahontan", 100_000))
+    .contains("The route")
+}
