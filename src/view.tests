@@ -2148,3 +2148,31 @@ test "nothing is said of a kept route that's exactly at a limit" {
   expect not clerk.submit_after(route_crane, limit_weight("lahontan", 100_000))
     .contains("The route")
 }
+
+test "in a drawn network, a conflict warns of just what the kept permit's details will" (
+  seed: u64,
+) {
+  var rng = random.new(seed)
+  roads = drawn_network(seed)
+  for row in 0..min(roads.permits.size(), 5) {
+    var clerk = clerk_with(roads)
+    _ = clerk.go_to(:permits, u8(row))
+
+    // It's the load in the form that counts, and not the one in the file.
+    _ = clerk.press("e\t{erase}{1 + rng.below(3)}")
+    change_at_random(edit rng)
+    screen = clerk.press("\r")
+    expect screen.contains(conflict)
+    if clerk.app.dialog is none {
+      expect not screen.contains("The route")
+      continue
+    }
+
+    _ = clerk.press(escape)
+    expect clerk.press("\r").contains("Changed")
+    match clerk.details()[0].strip_prefix("Over the limit of") {
+      some(count) => expect screen.contains("{route_is_over}{count}.")
+      none => expect not screen.contains("The route")
+    }
+  }
+}
