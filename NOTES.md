@@ -64,6 +64,7 @@ None.
 - A record is the same in another clerk's version only if every field that the file has for it is the same, with its flags and its segments' names. If the one that's selected on the current tab isn't, the conflict message names it, and says that it "was changed or deleted".
 - After a conflict, a split, add or edit form stays open with all that was typed, if the record that it edits or splits and each segment chosen in it are the same in the other clerk's version. It applies to that version once the clerk submits it again. Otherwise it closes, and a delete question or a proposed route always does.
 - A form also closes if a segment's From or To, or the interchange typed for a split, is a junction in just one of the two versions. The message says of each such junction that it "was added, renamed or removed", even if the form would have closed anyway. An interchange that's left blank doesn't close the form, since the split is refused if its default name has been taken.
+- If a permit's form stays open, and the load as typed is over a limit on its route in their version, the message adds "The route in your form is over the limit of N bridges", counted as in the details. It does so even if the load was over before, and the form can still be saved.
 - The chosen segments are a bridge's selected one, and those on a permit's route. The one that's only offered as the route's next isn't.
 - A rename's form stays open after a conflict only if just the same segments meet at each of its two names in the other clerk's version. So it never turns into a join, or takes in other roads, unseen.
 - A change that can't be saved isn't shown, and can be tried again. If the disk failed and the file is no longer as it was, the clerk is told that the change may or may not be saved, and their next save replaces it.

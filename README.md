@@ -46,6 +46,8 @@ If someone else has changed the file meanwhile, your change isn't made: the edit
 
 A form stays open after that message, with all that you typed. Submit it again to make the change in their version. It closes if they changed or deleted the record that it edits or splits, or a segment that you chose in it. A rename's closes if they added, changed or deleted a segment at either of its names. A delete question always closes, and so does a proposed route.
 
+If a permit's form stays open, and its load is over a limit on its route in their version, the message says of how many bridges. You can still save it.
+
 A form also closes if a segment's From or To, or the interchange that you typed for a split, is a junction in just one of the two versions. The message names that junction. This goes by the name alone, so a name that has passed from one place to another isn't noticed. If they renamed Reno to Sparks, and then Schurz to Reno, your new road from Reno starts at what was Schurz.
 
 If the disk fails during a save, you may be told that the change may or may not be saved. Try it again. If someone else has saved by then, the editor says that their version may already have your change, or your undo, so look before you enter it again.
@@ -92,7 +94,7 @@ The proofs are about what the editor does with a request once it has one. Unless
 - A form that stays open has the same text in its fields. The record that it edits or splits is unchanged, and so is each segment chosen in it. A delete question or a proposed route never stays open.
 - A rename's form stays open only if just the same segments meet at each of its two names.
 - In a segment's or a split's form that stays open, each junction that you typed is in both versions or in neither. It may still be another place of the same name. That the message names a junction is only tested.
-- That a form does stay open when it can, keeps its search for a segment, and then changes only what was typed is only tested. So is what happens after a change that may or may not be saved.
+- That a form does stay open when it can, keeps its search for a segment, and then changes only what was typed is only tested. So are what happens after a change or an undo that may or may not be saved, and the warning that a kept route is over a limit.
 
 **The review:**
 - `n` and `p` go to the nearest flagged permit in the list, and pass over none. A newly made list has every permit.

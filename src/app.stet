@@ -37,6 +37,8 @@ pub data Conflict {
   changed_name: Text?,
   // Those that were typed in the form, and that only one of the versions has.
   junctions: List<Text>,
+  // How many of their bridges a kept permit's form is over the limit of.
+  bridges_over: Int,
 }
 
 pub data App {
@@ -299,20 +301,19 @@ fn App.reload(edit self) {
 
 // Moves the screen from `before` to the other clerk's version, which has just been loaded.
 fn App.show_conflict(edit self, before: Network, attempt: Attempt) {
-  @conflict = Conflict {
-    attempt,
-    doubts: @doubts,
-    changed_name: @changed_selection(before),
-    junctions: @dialog.map(dialog => dialog.form.unshared_junctions(before, @store.roads)) else [],
+  var junctions = List<Text>(), bridges_over = 0
+  if @dialog.take() is some(dialog) {
+    junctions = dialog.form.unshared_junctions(before, @store.roads)
+
+    // A form whose change may be there already would make it twice.
+    if @doubts == Doubts {} and dialog.form.carried_over(before, @store.roads) is some(form) {
+      if form is :permit(permit) { bridges_over = permit.count_bridges_over(@store.roads) }
+      @open(form)
+    }
   }
 
-  // A form whose change may be there already would make it twice.
-  if @dialog.take() is some(dialog)
-      and @doubts == Doubts {}
-      and dialog.form.carried_over(before, @store.roads) is some(form) {
-    @open(form)
-  }
-
+  changed_name = @changed_selection(before)
+  @conflict = Conflict { attempt, doubts: @doubts, changed_name, junctions, bridges_over }
   @doubts = Doubts {}
   @refresh(before)
   @notice = Notice { text: "" }

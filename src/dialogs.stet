@@ -27,6 +27,11 @@ fn conflict_dialog(edit app: App) {
     ui.text("Someone else changed the file first.\n{what_was_saved(conflict)}")
     if conflict.changed_name is some(name) { ui.text("{name} was changed or deleted.") }
     for name in conflict.junctions { ui.text("Junction {name} was added, renamed or removed.") }
+    if conflict.bridges_over > 0 {
+      bridges = conflict.bridges_over.with_noun("bridge", "bridges")
+      ui.text("The route in your form is over the limit of {bridges}.")
+    }
+
     ui.label("Esc close", style: ui.theme().muted)
     if ui.is_pressed(:escape) { app.conflict = none }
   })

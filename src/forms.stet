@@ -406,6 +406,17 @@ pub fn PermitForm.complete_route(edit self, roads: Network) {
   @list_next(roads)
 }
 
+// Counts the bridges on the route that the typed load is over. Call it only on a form that was
+// accepted.
+pub fn PermitForm.count_bridges_over(self, roads: Network) -> Int {
+  load = Load {
+    weight: measures.parse_weight(@weight) else panic("the weight was accepted"),
+    height: measures.parse_height(@height) else panic("the height was accepted"),
+  }
+
+  loads.count_bridges_over(roads, load, @route)
+}
+
 spec fn PermitForm.typed_load(self) -> Load? {
   Load { weight: try measures.parse_weight(@weight), height: try measures.parse_height(@height) }
 }

@@ -70,6 +70,17 @@ pub fn count_over(roads: Network, bridge: Bridge) -> Int {
   })
 }
 
+// Counts the bridges on these segments that the load is over, each of them once.
+pub fn count_bridges_over(roads: Network, load: Load, segments: [Id<Segment>]) -> Int {
+  claim (result > 0) == any segment in segments { is_closed(roads, load, segment) }
+
+  used = Set.of(segments)
+  roads.bridges.values.count(bridge => {
+    used.has(bridge.segment)
+      and (load.weight > bridge.max_weight or load.height > bridge.max_height)
+  })
+}
+
 // The load is over a limit of one of the segment's own bridges.
 pub spec fn is_closed(roads: Network, load: Load, segment: Id<Segment>) -> Bool {
   any bridge in roads.bridges.values {
