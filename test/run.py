@@ -2,7 +2,8 @@
 """Splits a segment of a state-sized network in the built program, $PROGRAM, on a pseudo-terminal.
 
 On the way, the file goes missing and someone else changes it. Then a permit is routed along the
-whole road, and round a bridge that it's over. Last, a junction is renamed and joined to another.
+whole road, and round a bridge that it's over. A junction is renamed and joined to another.
+Last, an undo, a segment's form and a permit's form each meet a conflict.
 """
 import fcntl
 import json
@@ -77,13 +78,19 @@ def press(keys, expected, seconds=None):
         if drawn.endswith(END_OF_FRAME):
             drawn, screen = b"", screen_after(drawn)
     taken = time.monotonic() - started
-    print(f"{keys!r}: {taken:.2f} s")
+    print(f"{keys[:50]!r}: {taken:.2f} s")
     assert seconds is None or taken < seconds
     return screen
 
 
+def save_as_another_clerk(text):
+    with open("roads.json", "w") as file:
+        file.write(text)
+
+
 try:
     press("", road(0))
+    press("\x1b[B" * 100, f"╭ {road(100)}", seconds=2)
     press(f"/{SPLIT}\r", f"Bridge {SPLIT}")
 
     os.rename("roads.json", "aside.json")
@@ -119,6 +126,27 @@ try:
         joined = json.load(file)
     press("u", "Undone: Joined", seconds=1)
     press("u", "Undone: Renamed", seconds=1)
+
+    with open("roads.json") as file:
+        settled = file.read()
+    moved = f"Moved Bridge 1 from {road(1)} to {road(2)}."
+    press(f"2/Bridge 1\re\t{road(2)}\r", moved)
+    save_as_another_clerk(settled)
+    assert moved in press("u", "Your undo wasn't made")
+    press("\x1b", "q quit")
+
+    press("1aLink\tJ0\tMine\t0\t7.125", "7.125")
+    renamed = settled.replace('"J0"', '"Border"')
+    save_as_another_clerk(renamed)
+    press("\r", "J0 was added, renamed or removed")
+    press("\x1b", "q quit")
+
+    press(f"3aLong haul\t95000\t14'\tBorder\t\tJ{SEGMENTS}\x12", f"{SEGMENTS + 1}. ")
+    save_as_another_clerk(renamed.replace("100000", "90000"))
+    press("\r", f"is over the limit of {len(before['bridges']):,} bridges")
+    press("\x1b", "Enter adds it")
+    press("\x1b", "q quit")
+    save_as_another_clerk(settled)
 
     os.write(keyboard, b"q")
     assert program.wait(30) == 0 and termios.tcgetattr(terminal) == modes
