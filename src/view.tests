@@ -12,6 +12,14 @@ import ./network { Bridge, Network, Permit, Segment, Split }
 import ./network_file
 import ./samples { flagged, route_names, sample, sample_json, segment_named }
 import ./store { Store }
+import ./screen_tests/keys {
+  back_tab, down, erase, escape, find_route, find_truckee, limit_weight, page_down, remove_leg,
+  start_split, type_crane, type_rename, up,
+}
+import ./screen_tests/screens {
+  conflict, form_on, help_on, message_on, missing, no_route_to_lovelock, proposal_on, rename_on,
+  top_of_details, without,
+}
 
 fn disk_with_sample() -> FakeDisk {
   var disk = FakeDisk.new()
@@ -20,16 +28,6 @@ fn disk_with_sample() -> FakeDisk {
 }
 
 with Fs, Disk, FileInfo, FileControl = disk_with_sample()
-
-const escape = "\x1b"
-const erase = "\x15"
-const back_tab = "\x1b[Z"
-const up = "\x1b[A"
-const down = "\x1b[B"
-const page_down = "\x1b[6~"
-
-// Finds I-80 Reno-Fernley, and opens the dialog to split it.
-const start_split = "/reno-fern\rs"
 
 fn saved() -> Network { Store.open("roads.json").roads.value }
 
@@ -702,11 +700,6 @@ test "details that have changed start at the top, whoever changed them" (seed: u
   }
 }
 
-const conflict = "Someone else changed the file first."
-
-// Finds the Truckee River that's on I-80, which comes before any that was added.
-const find_truckee = "2/truckee\r"
-
 fn add_second_truckee_river() {
   var clerk = Clerk.new()
   expect clerk.press("2aTruckee River\tus-50a\t3\t90000\t15'\r").contains("Added Truckee River.")
@@ -767,15 +760,6 @@ test "after a conflict, either the very same record is selected or the clerk is 
   }
 }
 
-// Returns the first lines that are in sight in the lower panel, without its border.
-fn top_of_details(screen: Str, count: Size) -> Text {
-  lines = screen.lines()
-  top = lines.find_last_where(line => line.starts_with("╭")) else panic("there's no panel")
-  lines[top + 1..][..count]
-    .map(line => copy line.replace("│", "").replace("┃", "").trim())
-    .join(" ")
-}
-
 test "a bridge's details and delete question say where it is, and a permit's question does too" {
   var clerk = Clerk.new()
   _ = clerk.press("{start_split}32\r{down}s40\r")
@@ -797,8 +781,6 @@ test "a segment's name that's wider than the screen isn't cut off there" {
   expect top_of_details(clerk.press("2"), 3) == "{name}, milepost 7 0 permits"
   expect clerk.press("d").contains("Old Highway (2), milepost 7")
 }
-
-const missing = "Not saved: the file is missing."
 
 test "a change is refused while the file is missing, and works once it's back" {
   var clerk = Clerk.new()
@@ -849,10 +831,6 @@ test "a file that was new at the start isn't created again once it has existed" 
   expect clerk.press("aSecond\tA\tB\t0\t1\r").contains(missing) and Fs.files.is_empty()
 }
 
-// Fills in a new permit, and leaves the focus where Enter submits it.
-const type_crane = "3aP-1005 Crane\t90,000 lb\t14'2\"\tReno\treno-fern\r50a\r\t"
-
-const without = "without your last change"
 const may_have = "may already have your last change"
 
 fn cranes() -> List<Permit> {
@@ -919,19 +897,6 @@ test "once a save or a conflict has settled it, the next conflict is an ordinary
 
   save_on_top("Their next road")
   expect clerk.press("dy").contains(without)
-}
-
-// Returns the lines of the form that's open, without what's beside it.
-fn form_on(screen: Str) -> List<Text> {
-  var lines = List<Text>()
-  for line in screen.lines() {
-    cells = line.char_list()
-    if cells.get(4) is some('╭' | '│') and cells.get(75) is some('╮' | '│') {
-      lines.push(cells[4..76].map(cell => "{cell}").join(""))
-    }
-  }
-
-  lines
 }
 
 test "a form outlasts someone's change to another road, and then applies to their version" {
@@ -1219,9 +1184,6 @@ test "o goes once round just the permits over a limit in a drawn network" (
   }
 }
 
-// Returns the last two lines of the screen.
-fn help_on(screen: Str) -> List<Text> { screen.lines().last_items(2).map(line => copy line.trim()) }
-
 test "at 80 by 24, the help has every key that works" {
   var clerk = Clerk.new()
   expect help_on(clerk.press(""))
@@ -1238,9 +1200,6 @@ test "at 80 by 24, the help has every key that works" {
 
   expect not clerk.press(each("/", "e")).contains("next over")
 }
-
-// Returns the keys that give a bridge a new weight limit.
-fn limit_weight(bridge: Str, weight: Int) -> Text { "2/{bridge}\re\t\t\t{erase}{weight}\r" }
 
 test "lowering a bridge says how many permits are over it, and lists those first" {
   var clerk = Clerk.new()
@@ -1269,7 +1228,6 @@ test "a bridge's message has the count as it now is, after an addition or an und
   expect not clerk.press("dy").contains("over its limit")
 }
 
-const no_route_to_lovelock = "No route from Carson City to Lovelock fits this load."
 const already_best = "Already on the best route."
 
 test "r says why it has nothing to propose, and changes nothing" {
@@ -1280,13 +1238,6 @@ test "r says why it has nothing to propose, and changes nothing" {
   expect not clerk.press("").contains("undo") and Fs.files["roads.json"] == sample_json
   expect clerk.press("aP\t9\t9'\tReno\treno-fern\rreno-fern\r\t\rr")
     .contains("This permit ends where it starts, so route it by hand.")
-}
-
-// Returns the lines of the proposal that's open, from its miles to its last segment in sight.
-fn proposal_on(screen: Str) -> List<Text> {
-  lines = form_on(screen).map(line => copy line.replace("│", "").replace("┃", "").trim())
-  expect lines[0].contains("Reroute") and lines[lines.size - 1].starts_with("y save")
-  copy lines[1..lines.size - 2]
 }
 
 fn saved_route(position: Size) -> List<Text> {
@@ -1405,9 +1356,6 @@ test "in a drawn network, r and y change only that permit's route, which is then
   expect contents(saved()) == contents(wanted)
 }
 
-const find_route = "\x12"
-const remove_leg = "\x18"
-
 // Returns the names of the legs in the permit's form that's open.
 fn Clerk.legs(self) -> List<Text> {
   some(Dialog { form: :permit(form), .. }) = @app.dialog else panic("no permit's form is open")
@@ -1491,16 +1439,6 @@ test "a proposal doesn't cut off a name that's wider than it" {
   lines = proposal_on(clerk.press("a{name}\tCarson City\tLovelock\t0\t9\ror"))
   expect lines[1..].join(" ") == "1. {name}"
 }
-
-// Returns the two fields of the rename form that's open, with one space between their words.
-fn rename_on(screen: Str) -> List<Text> {
-  lines = form_on(screen).map(line => line.replace("│", "").words().list().join(" "))
-  expect lines[0].contains("Rename junction")
-  copy lines[1..3]
-}
-
-// Returns the keys that fill in the rename form for any junction.
-fn type_rename(junction: Str, new_name: Str) -> Text { "1j{new_name}{back_tab}{erase}{junction}" }
 
 test "j gives a split's interchange its real name, and keeps the selection and the flags" {
   var clerk = Clerk.new()
@@ -1701,13 +1639,6 @@ fn Clerk.point_at(edit self, text: Str, act: MouseAction) -> Text {
   column = lines[row].cut_text(text).0.char_count()
   @session.send_event(:mouse(MouseEvent { act, column, row, mods: :plain }))
   @press("")
-}
-
-// Returns the message above the help, which may take two lines.
-fn message_on(screen: Str) -> Text {
-  lines = screen.lines()
-  border = lines.find_last_where(line => line.starts_with("╰")) else panic("there's no panel")
-  lines[border + 1..lines.size - 1].map(line => copy line.trim()).join(" ")
 }
 
 const truckee_on_i80 = "Truckee River I-80 Reno-Fernley 43.25"
