@@ -1,17 +1,19 @@
 // A Session runs the view with no terminal.
 import io
 import random
-import system { FakeDisk }
 import unicode
-import extra/tui { Event, Key, MouseAction, MouseEvent }
+import extra/tui { Event, Key, MouseEvent }
 import ./app { Dialog }
-import ./drawn { contents, draw_change, draw_edit, drawn_network }
+import ./drawn { contents, draw_change, drawn_network }
 import ./listing { Record }
 import ./measures { Name }
 import ./network { Bridge, Network, Permit, Segment, Split }
 import ./network_file
 import ./samples { flagged, route_names, sample, sample_json, segment_named }
 import ./store { Store }
+import ./screen_tests/clerks {
+  Clerk, change_at_random, clerk_with, disk_with_sample, save_on_top, saved, saved_route,
+}
 import ./screen_tests/keys {
   back_tab, down, erase, escape, find_route, find_truckee, limit_weight, page_down, remove_leg,
   start_split, type_crane, type_rename, up,
@@ -21,35 +23,7 @@ import ./screen_tests/screens {
   top_of_details, without,
 }
 
-fn disk_with_sample() -> FakeDisk {
-  var disk = FakeDisk.new()
-  disk.files["roads.json"] = sample_json
-  disk
-}
-
 with Fs, Disk, FileInfo, FileControl = disk_with_sample()
-
-fn saved() -> Network { Store.open("roads.json").roads.value }
-
-type Clerk { app: App, session: ui.Session }
-
-fn Clerk.new() -> Clerk { Clerk.at("roads.json") }
-
-fn Clerk.at(path: Path) -> Clerk {
-  Clerk { app: App.new(Store.open(path)), session: ui.Session.new((80, 24)) }
-}
-
-// Types the keys, and returns the text on the screen.
-fn Clerk.press(edit self, keys: Str) -> Text {
-  @session.send_keys(keys)
-  @session.render((edit provider) => with ui.View = edit provider { show(edit @app) }).text()
-}
-
-// Returns the selected row, with one space between its words.
-fn Clerk.selection(edit self) -> Text {
-  frame = @session.render((edit provider) => with ui.View = edit provider { show(edit @app) })
-  ui.highlighted_text(frame).words().list().join(" ")
-}
 
 test "segments are listed by name" {
   var clerk = Clerk.new()
@@ -219,17 +193,6 @@ test "c clears only the selected permit, however often it's pressed" {
   expect clerk.press("{start_split}32\rnnccc").contains("Cleared the flag on P-1002")
   expect flagged(saved()) == ["P-1001", "P-1004"]
   expect clerk.press("ncncn").contains("Nothing to review") and flagged(saved()).is_empty()
-}
-
-fn clerk_with(roads: Network) -> Clerk {
-  Fs.files["roads.json"] = network_file.encode(roads).into_bytes()
-  Clerk.new()
-}
-
-// Returns where the selected permit is in the file, since permits may share a name.
-fn Clerk.selected_permit(self) -> Int {
-  some(:permit(id)) = @app.selected() else panic("no permit is selected")
-  @app.store.roads.permits.position_of(id)
 }
 
 fn flagged_positions(roads: Network) -> List<Int> {
@@ -597,14 +560,6 @@ test "e and Enter change nothing, even in names that a clerk couldn't type" {
     and contents(saved()) == contents(roads)
 }
 
-// Opens a tab, and goes down to one of its rows. Returns none if it has no rows.
-fn Clerk.go_to(edit self, tab: Tab, row: u8) -> Record? {
-  _ = @press("{tab.key}")
-  count = @app.listing().rows.size
-  if count > 0 { _ = @press(down.repeat(row % count)) }
-  @app.selected()
-}
-
 // Keys that leave an input saying what it said before.
 table Slip | keys: Str {
   erased   | "x\x7f"
@@ -673,11 +628,6 @@ test "after a conflict the same record is selected, whichever others were delete
   }
 }
 
-fn Clerk.details(self) -> List<Text> {
-  record = @app.selected() else return []
-  details.of(@app.store.roads, record).map(line => line.text)
-}
-
 test "details that have changed start at the top, whoever changed them" (seed: u64, row: u8) {
   var roads = drawn_network(seed), rng = random.new(seed)
   var clerk = clerk_with(roads)
@@ -722,22 +672,6 @@ test "and isn't told so if it was another bridge" {
   _ = first.press("2/walker\rdy")
   screen = second.press("{find_truckee}dy")
   expect screen.contains(conflict) and not screen.contains("was changed or deleted")
-}
-
-// Another clerk makes a few changes of any kind, and then adds a road, so that the file does
-// change.
-fn change_at_random(edit rng: random.Rng) {
-  var roads = saved()
-  for step in 0..rng.below(12) {
-    if rng.below(2) == 0 {
-      draw_change(edit roads, edit rng, 100 + step)
-    } else {
-      draw_edit(edit roads, edit rng)
-    }
-  }
-
-  _ = roads.add_segment("Their road", Segment { from: "A", to: "B", start: 0, end: 1 })
-  Fs.files["roads.json"] = network_file.encode(roads).into_bytes()
 }
 
 test "after a conflict, either the very same record is selected or the clerk is warned" (
@@ -849,12 +783,6 @@ test "a change that may be saved, and that another clerk has saved on top of, is
   expect screen.contains(may_have) and not screen.contains(without)
   expect not screen.contains("Not saved")
   expect not first.press(escape).contains("New permit") and cranes().size == 1
-}
-
-// Another clerk opens the file now, and saves a change that no test's form is about.
-fn save_on_top(name: Str) {
-  var clerk = Clerk.new()
-  expect clerk.press("a{name}\tA\tB\t0\t1\r").contains("Added {name}.")
 }
 
 test "whichever call to the disk failed, a later conflict says only what's so" {
@@ -1084,8 +1012,6 @@ test "a flagged permit's warning is in sight, though its bridge is far down the 
   expect clerk.press("c").contains("Cleared the flag on Long.")
 }
 
-fn Clerk.top_line(edit self) -> Text { @press("").lines()[0] }
-
 // Returns where each permit whose details begin with the warning is in the file.
 fn warned_positions(roads: Network) -> List<Int> {
   List.filled_by(roads.permits.size(), at => Int(at)).filter(at => {
@@ -1240,10 +1166,6 @@ test "r says why it has nothing to propose, and changes nothing" {
     .contains("This permit ends where it starts, so route it by hand.")
 }
 
-fn saved_route(position: Size) -> List<Text> {
-  route_names(saved(), saved().permits.values[position])
-}
-
 test "r proposes a route that fits, which Esc drops, y saves and u undoes" {
   var clerk = Clerk.new()
   expect clerk.press("{limit_weight("lahontan", 137_999)}or").contains(no_route_to_lovelock)
@@ -1354,12 +1276,6 @@ test "in a drawn network, r and y change only that permit's route, which is then
   }
 
   expect contents(saved()) == contents(wanted)
-}
-
-// Returns the names of the legs in the permit's form that's open.
-fn Clerk.legs(self) -> List<Text> {
-  some(Dialog { form: :permit(form), .. }) = @app.dialog else panic("no permit's form is open")
-  form.route.map(id => @app.store.roads.segments.name_of(id))
 }
 
 const by_way_of_fernley: List<Text> = [
@@ -1631,16 +1547,6 @@ test "undoing a join leaves the selection on its permit, though a namesake has t
   expect clerk.selection() == "P Fernly Lovelock"
 }
 
-// Uses the mouse on the lowest line of the open form that has the text.
-fn Clerk.point_at(edit self, text: Str, act: MouseAction) -> Text {
-  lines = @press("").lines()
-  row = lines.find_last_where(line => line.contains(text) and not form_on(line).is_empty())
-    else panic("the form doesn't show {text}")
-  column = lines[row].cut_text(text).0.char_count()
-  @session.send_event(:mouse(MouseEvent { act, column, row, mods: :plain }))
-  @press("")
-}
-
 const truckee_on_i80 = "Truckee River I-80 Reno-Fernley 43.25"
 
 test "Down goes through a bridge's form, and leaves the bridge on its road" {
@@ -1844,17 +1750,6 @@ test "whatever saves failed before it, a conflict's message is true of the undo 
 }
 
 const junction_differs = "was added, renamed or removed"
-
-// Types a form, lets another clerk save a change, and then submits the form.
-fn Clerk.submit_after(edit self, own_keys: Str, their_keys: Str) -> Text {
-  var other = Clerk.new()
-  _ = @press(own_keys)
-  _ = other.press(their_keys)
-  screen = @press("\r")
-  expect screen.contains(conflict)
-  screen
-}
-
 const type_split = "{start_split}32\tPatrick"
 
 test "a split's form closes if someone else has given its interchange's name to another place" {

@@ -1,0 +1,124 @@
+// A clerk at the editor, with no terminal, and the file that all the clerks share.
+import random
+import system { FakeDisk }
+import extra/term_ui as ui
+import extra/tui { MouseAction, MouseEvent }
+import /src/app { App, Dialog }
+import /src/details
+import /src/drawn { draw_change, draw_edit }
+import /src/listing { Record, Tab }
+import /src/network { Network, Segment }
+import /src/network_file
+import /src/samples { route_names, sample_json }
+import /src/store { Store }
+import /src/view
+import ./keys { down }
+import ./screens { conflict, form_on }
+
+pub fn disk_with_sample() -> FakeDisk {
+  var disk = FakeDisk.new()
+  disk.files["roads.json"] = sample_json
+  disk
+}
+
+with Fs, Disk, FileInfo, FileControl = disk_with_sample()
+
+pub fn saved() -> Network { Store.open("roads.json").roads.value }
+
+pub fn saved_route(position: Size) -> List<Text> {
+  route_names(saved(), saved().permits.values[position])
+}
+
+pub data Clerk { app: App, session: ui.Session }
+
+pub fn Clerk.new() -> Clerk { Clerk.at("roads.json") }
+
+pub fn Clerk.at(path: Path) -> Clerk {
+  Clerk { app: App.new(Store.open(path)), session: ui.Session.new((80, 24)) }
+}
+
+pub fn clerk_with(roads: Network) -> Clerk {
+  Fs.files["roads.json"] = network_file.encode(roads).into_bytes()
+  Clerk.new()
+}
+
+// Types the keys, and returns the text on the screen.
+pub fn Clerk.press(edit self, keys: Str) -> Text {
+  @session.send_keys(keys)
+  @session.render((edit provider) => with ui.View = edit provider { view.show(edit @app) }).text()
+}
+
+// Opens a tab, and goes down to one of its rows. Returns none if it has no rows.
+pub fn Clerk.go_to(edit self, tab: Tab, row: u8) -> Record? {
+  _ = @press("{tab.key}")
+  count = @app.listing().rows.size
+  if count > 0 { _ = @press(down.repeat(row % count)) }
+  @app.selected()
+}
+
+// Uses the mouse on the lowest line of the open form that has the text.
+pub fn Clerk.point_at(edit self, text: Str, act: MouseAction) -> Text {
+  lines = @press("").lines()
+  row = lines.find_last_where(line => line.contains(text) and not form_on(line).is_empty())
+    else panic("the form doesn't show {text}")
+  column = lines[row].cut_text(text).0.char_count()
+  @session.send_event(:mouse(MouseEvent { act, column, row, mods: :plain }))
+  @press("")
+}
+
+// Returns the selected row, with one space between its words.
+pub fn Clerk.selection(edit self) -> Text {
+  frame = @session.render((edit provider) => with ui.View = edit provider { view.show(edit @app) })
+  ui.highlighted_text(frame).words().list().join(" ")
+}
+
+pub fn Clerk.top_line(edit self) -> Text { @press("").lines()[0] }
+
+pub fn Clerk.details(self) -> List<Text> {
+  record = @app.selected() else return []
+  details.of(@app.store.roads, record).map(line => line.text)
+}
+
+// Returns where the selected permit is in the file, since permits may share a name.
+pub fn Clerk.selected_permit(self) -> Int {
+  some(:permit(id)) = @app.selected() else panic("no permit is selected")
+  @app.store.roads.permits.position_of(id)
+}
+
+// Returns the names of the legs in the permit's form that's open.
+pub fn Clerk.legs(self) -> List<Text> {
+  some(Dialog { form: :permit(form), .. }) = @app.dialog else panic("no permit's form is open")
+  form.route.map(id => @app.store.roads.segments.name_of(id))
+}
+
+// Another clerk opens the file now, and saves a change that no test's form is about.
+pub fn save_on_top(name: Str) {
+  var clerk = Clerk.new()
+  expect clerk.press("a{name}\tA\tB\t0\t1\r").contains("Added {name}.")
+}
+
+// Another clerk makes a few changes of any kind, and then adds a road, so that the file does
+// change.
+pub fn change_at_random(edit rng: random.Rng) {
+  var roads = saved()
+  for step in 0..rng.below(12) {
+    if rng.below(2) == 0 {
+      draw_change(edit roads, edit rng, 100 + step)
+    } else {
+      draw_edit(edit roads, edit rng)
+    }
+  }
+
+  _ = roads.add_segment("Their road", Segment { from: "A", to: "B", start: 0, end: 1 })
+  Fs.files["roads.json"] = network_file.encode(roads).into_bytes()
+}
+
+// Types a form, lets another clerk save a change, and then submits the form.
+pub fn Clerk.submit_after(edit self, own_keys: Str, their_keys: Str) -> Text {
+  var other = Clerk.new()
+  _ = @press(own_keys)
+  _ = other.press(their_keys)
+  screen = @press("\r")
+  expect screen.contains(conflict)
+  screen
+}
