@@ -1,5 +1,6 @@
 import ./drawn { contents, drawn_network }
 import ./listing { Tab }
+import ./samples { one_road }
 
 fn form_for(roads: Network, record: Record) -> Form {
   match record {
@@ -25,28 +26,27 @@ test "a form that's submitted as it was opened changes nothing in a drawn networ
   expect contents(resubmitted(roads)) == contents(roads)
 }
 
-fn one_of_each(name: Name, from: Name, to: Name) -> Network {
-  var roads = Network.new()
+// The second segment has nothing on it, so the network wouldn't refuse a change to its junctions.
+fn expect_names_kept(name: Name, from: Name, to: Name) {
+  var roads = one_road(name, from, to, bridges: [name], permits: [name])
   _ = roads.add_segment("Unused {name}", Segment { from, to, start: 0, end: 9 })
-  segment = roads.add_segment(name, Segment { from, to, start: 0, end: 9 })
-  _ = roads.add_bridge(Bridge { name, segment, milepost: 1, max_weight: 1, max_height: 1 })
-  route = roads.route_along(from, [segment])
-  _ = roads.add_permit(Permit { name, weight: 1, height: 1, from, to, route })
-  roads
+  expect contents(resubmitted(roads)) == contents(roads)
 }
 
-test "nor does it change any name that a file can hold" (name: Name, from: Name, to: Name) {
-  roads = one_of_each(name, from, to)
-  expect contents(resubmitted(roads)) == contents(roads)
+test "a form that's submitted as it was opened keeps any name that a file can hold" (
+  name: Name,
+  from: Name,
+  to: Name,
+) {
+  expect_names_kept(name, from, to)
 }
 
 test "a record whose names have stray spaces in the file can be edited" {
-  roads = one_of_each(" a", "Reno ", " Ely")
-  expect contents(resubmitted(roads)) == contents(roads)
+  expect_names_kept(" a", "Reno ", " Ely")
 }
 
 test "spaces that a clerk types around a name are dropped" {
-  var roads = one_of_each("Road", "Reno", "Ely")
+  var roads = one_road("Road", "Reno", "Ely")
   _ = SegmentForm { name: " Spur ", from: "Reno ", to: " Mine", start: "0", end: "1" }.apply(
     edit roads
   )

@@ -2,7 +2,7 @@ import random
 import ./drawn { contents, drawn_network }
 import ./measures { Miles }
 import ./network_file
-import ./samples { flagged, route_names, sample, segment_named }
+import ./samples { flagged, one_road, route_names, sample, segment_named }
 
 const i80 = "I-80 Reno-Fernley"
 
@@ -32,7 +32,7 @@ test halves_of_bridges {
 
 test "a split puts both halves in each route, in the order of travel" {
   roads = sample_split_at(32)
-  expect roads.permits.values.map(permit => route_names(roads, permit).join(", ")) == [
+  expect roads.permits.values.map(permit => route_names(roads, permit.route).join(", ")) == [
     "I-580 Carson-Reno, West, East, I-80 Fernley-Lovelock",
     "I-80 Fernley-Lovelock, East, West",
     "US-50 Carson-Fallon, US-95 Fallon-Schurz",
@@ -49,7 +49,7 @@ test "a route that goes out and back is split twice, and flagged once" {
   trip =
     roads.add_permit(Permit { name: "Trip", weight: 1, height: 1, from: "Reno", to: "Reno", route })
   _ = roads.split(id, split_at(32))
-  expect route_names(roads, roads.permits.at(trip)) == ["West", "East", "East", "West"]
+  expect route_names(roads, roads.permits.at(trip).route) == ["West", "East", "East", "West"]
   expect roads.permits.at(trip).flags == [Flag { segment: i80, milepost: 32 }]
 }
 
@@ -142,7 +142,8 @@ test "a segment can't be changed out from under a bridge or a route" {
 
   roads.update_segment(id, "Canyon", Segment { ..was, start: 20.5, end: 43.25 })
   expect roads.segments.at(id).range_text() == "20.5 to 43.25"
-  expect route_names(roads, roads.permits.values[1]).has("Canyon") and flagged(roads).is_empty()
+  expect route_names(roads, roads.permits.values[1].route).has("Canyon")
+    and flagged(roads).is_empty()
 }
 
 test "a copy of a flagged permit isn't flagged" {
@@ -153,8 +154,8 @@ test "a copy of a flagged permit isn't flagged" {
 }
 
 test "a loop can't be driven against its mileposts, which the file couldn't record" {
-  var roads = Network.new()
-  ring = roads.add_segment("Ring", Segment { from: "A", to: "A", start: 0, end: 9 })
+  var roads = one_road("Ring", "A", "A")
+  ring = segment_named(roads, "Ring")
   route: List<Leg> = [Leg { segment: ring, is_reversed: true }]
   permit = Permit { name: "P", weight: 1, height: 1, from: "A", to: "A", route }
   expect roads.add_permit(permit) fails Refusal.against_loop("Ring")

@@ -1,7 +1,7 @@
 import random
 import ./drawn { contents, draw_change, drawn_network }
 import ./network { Split }
-import ./samples { sample_json, segment_named }
+import ./samples { one_road, sample_json, segment_named }
 
 // Returns what's wrong with the example once `before` has been replaced by `after`.
 fn problem_with(before: Str, after: Str) -> Text {
@@ -75,11 +75,8 @@ test "a network reads back the same after a split, whatever its names" (name: Na
 }
 
 test "a route around a ring road keeps its direction through a split and a save" {
-  var roads = Network.new()
-  ring = roads.add_segment("Ring", Segment { from: "A", to: "A", start: 0, end: 9 })
-  route = roads.route_along("A", [ring, ring])
-  _ = roads.add_permit(Permit { name: "P", weight: 1, height: 1, from: "A", to: "A", route })
-  _ = roads.split(ring, Split {
+  var roads = one_road("Ring", "A", "A", permits: ["P"], legs: 2)
+  _ = roads.split(segment_named(roads, "Ring"), Split {
     milepost: 4,
     junction: "B",
     earlier_name: "North",

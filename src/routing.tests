@@ -4,14 +4,10 @@ import ./drawn { drawn_network }
 import ./measures { Milepost, Miles, Name }
 import ./network { Bridge, Permit }
 import ./network_file
-import ./samples { sample, segment_named }
-
-fn names(roads: Network, route: [Leg]) -> List<Text> {
-  route.map(leg => roads.segments.name_of(leg.segment))
-}
+import ./samples { route_names, sample, segment_named }
 
 fn from_carson_city(roads: Network, weight: Int, height: Int, to: Str) -> List<Text>? {
-  names(roads, try best_route(roads, Load { weight, height }, "Carson City", to, []))
+  route_names(roads, try best_route(roads, Load { weight, height }, "Carson City", to, []))
 }
 
 test "a load that's just at a limit passes, and one that's over it goes round" {
@@ -40,7 +36,7 @@ test "the longest segments that a file can hold add up exactly" {
   _ = roads.add_segment("Longer", Segment { from: "B", to: "C", start: 0, end })
   _ = roads.add_segment("Shorter", Segment { from: "C", to: "B", start: 0.001, end })
   route = best_route(roads, Load { weight: 1, height: 1 }, "A", "C", []) else panic("there's one")
-  expect names(roads, route) == ["First", "Shorter"]
+  expect route_names(roads, route) == ["First", "Shorter"]
   expect measures.distance_text(route_length(roads, route)) == "18446744073709551.613"
 }
 
@@ -92,10 +88,10 @@ fn expect_best(roads: Network, permit: Permit) {
   theirs = network_file.decode(network_file.encode(checked).bytes)
   saved = theirs.route_along(
     permit.from,
-    names(roads, permit.route).map(name => segment_named(theirs, Name(name))),
+    route_names(roads, permit.route).map(name => segment_named(theirs, Name(name))),
   )
   again = best_route(theirs, Load.of(permit), permit.from, permit.to, saved)
-  expect again.map(legs => names(theirs, legs)) == names(roads, route)
+  expect again.map(legs => route_names(theirs, legs)) == route_names(roads, route)
 }
 
 test "in a drawn network, no route is better than the one that's found" (seed: u64) {
@@ -103,7 +99,9 @@ test "in a drawn network, no route is better than the one that's found" (seed: u
   for permit in roads.permits.values { expect_best(roads, permit) }
 }
 
-test "nor in a town of short streets, where many routes tie" (seed: u64) {
+test "in a town of short streets, where many routes tie, none is better than the one that's found" (
+  seed: u64,
+) {
   var roads = Network.new(), rng = random.new(seed)
   for street in 0..16 {
     segment = roads.add_segment("Street {street}", Segment {

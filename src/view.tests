@@ -9,10 +9,11 @@ import ./listing { Record }
 import ./measures { Name }
 import ./network { Bridge, Network, Permit, Segment, Split }
 import ./network_file
-import ./samples { flagged, route_names, sample, sample_json, segment_named }
+import ./samples { flagged, one_road, route_names, sample, sample_json, segment_named }
 import ./store { Store }
 import ./screen_tests/clerks {
   Clerk, change_at_random, clerk_with, disk_with_sample, save_on_top, saved, saved_route,
+  write_roads,
 }
 import ./screen_tests/keys {
   back_tab, down, erase, escape, find_route, find_truckee, limit_weight, page_down, remove_leg,
@@ -354,8 +355,7 @@ test "a permit can be rerouted only to where it's going, and stays flagged" {
   expect clerk.press("\t\t\t\tus-50\r50a\r\t\r")
     .contains("The route ends at Fernley, not at Lovelock.")
   _ = clerk.press("{back_tab}lovel\r\t\r")
-  expect route_names(saved(), saved().permits.values[0])
-    == ["US-50 Carson-Fallon", "US-50A Fernley-Fallon", "I-80 Fernley-Lovelock"]
+  expect saved_route(0) == ["US-50 Carson-Fallon", "US-50A Fernley-Fallon", "I-80 Fernley-Lovelock"]
   expect clerk.selection() == "P-1001 Transformer Carson City Lovelock OVER FLAGGED"
 }
 
@@ -536,14 +536,7 @@ test "no keys or clicks cause a panic, on a screen of any size, even in an empty
 }
 
 test "a permit's details start at the top, even after another of the same name" {
-  var roads = Network.new()
-  road = roads.add_segment("Road", Segment { from: "A", to: "B", start: 0, end: 9 })
-  route = roads.route_along("A", List.filled(20, road))
-  for _ in 0..2 {
-    _ = roads.add_permit(Permit { name: "P", weight: 1, height: 1, from: "A", to: "A", route })
-  }
-
-  var clerk = clerk_with(roads)
+  var clerk = clerk_with(one_road(permits: ["P", "P"], legs: 20))
   expect clerk.press("s5\rn").contains("Flagged: Road")
   expect not clerk.press("\t{down}{down}").contains("Flagged: Road")
   expect clerk.press("n").contains("Flagged: Road")
@@ -551,10 +544,7 @@ test "a permit's details start at the top, even after another of the same name" 
 
 test "e and Enter change nothing, even in names that a clerk couldn't type" {
   name = each("a\tb", "a\nb ", "\x1b[2J", "a\u{a0}")
-  var roads = Network.new()
-  road = roads.add_segment(name, Segment { from: name, to: "B", start: 0, end: 9 })
-  route = roads.route_along(name, [road])
-  _ = roads.add_permit(Permit { name, weight: 1, height: 1, from: name, to: "B", route })
+  roads = one_road(name, from: name, permits: [name])
   var clerk = clerk_with(roads)
   expect clerk.press("{each("1", "3")}e\r").contains("Changed")
     and contents(saved()) == contents(roads)
@@ -609,7 +599,7 @@ fn delete_others(take roads: Network, kept: Record, edit rng: random.Rng) {
     if kept != :permit(id) and rng.below(3) == 0 { roads.remove_permit(id) }
   }
 
-  Fs.files["roads.json"] = network_file.encode(roads).into_bytes()
+  write_roads(roads)
 }
 
 test "after a conflict the same record is selected, whichever others were deleted" (seed: u64) {
@@ -636,7 +626,7 @@ test "details that have changed start at the top, whoever changed them" (seed: u
   for step, keys in ["c", "u", "e\t{erase}7\r", "u", "c", "c"] {
     if step >= 4 {
       for more in 0..5 { draw_change(edit roads, edit rng, 100 + 5 * step + more) }
-      Fs.files["roads.json"] = network_file.encode(roads).into_bytes()
+      write_roads(roads)
     }
 
     if clerk.session.focused_name() == "permits" { _ = clerk.press("\t") }
@@ -708,10 +698,7 @@ test "a bridge's details and delete question say where it is, and a permit's que
 
 test "a segment's name that's wider than the screen isn't cut off there" {
   name = "{"Old Highway ".repeat(8)}(2)"
-  var roads = Network.new()
-  segment = roads.add_segment(name, Segment { from: "A", to: "B", start: 0, end: 9 })
-  _ = roads.add_bridge(Bridge { name: "Creek", segment, milepost: 7, max_weight: 1, max_height: 1 })
-  var clerk = clerk_with(roads)
+  var clerk = clerk_with(one_road(name, bridges: ["Creek"]))
   expect top_of_details(clerk.press("2"), 3) == "{name}, milepost 7 0 permits"
   expect clerk.press("d").contains("Old Highway (2), milepost 7")
 }
@@ -844,7 +831,7 @@ test "a form outlasts someone's change to another road, and then applies to thei
   expect crane.from == "Reno"
     and crane.to == "Fallon"
     and (crane.weight, crane.height) == (90_000, 170)
-  expect route_names(saved(), crane) == ["I-80 Reno-Fernley", "US-50A Fernley-Fallon"]
+  expect route_names(saved(), crane.route) == ["I-80 Reno-Fernley", "US-50A Fernley-Fallon"]
 }
 
 test "a form closes if a segment on its route was split" {
@@ -1056,14 +1043,8 @@ test "in a drawn network, the marks and the count follow a change, its undo and 
 }
 
 test "the top line has room for both counts, with 20,000 permits" {
-  var roads = Network.new()
-  segment = roads.add_segment("Road", Segment { from: "A", to: "B", start: 0, end: 9 })
-  _ = roads.add_bridge(Bridge { name: "Creek", segment, milepost: 7, max_weight: 1, max_height: 1 })
-  route = roads.route_along("A", [segment])
-  for _ in 0..20_000 {
-    _ = roads.add_permit(Permit { name: "P", weight: 2, height: 1, from: "A", to: "B", route })
-  }
-
+  var roads = one_road(bridges: ["Creek"], permits: List.filled(20_000, Name("P")), weight: 2)
+  segment = segment_named(roads, "Road")
   _ = roads.split(segment, Split { milepost: 5, junction: "C", earlier_name: "W", later_name: "E" })
   var clerk = clerk_with(roads)
   expect clerk.top_line().trim()
@@ -1487,7 +1468,7 @@ test "it closes if they changed what either name stands for" {
 test "it also closes if the spaces that were typed now pick out a junction of theirs" {
   var clerk = Clerk.new(), theirs = sample()
   theirs.rename_junction("Schurz", "Sparks ")
-  Fs.files["roads.json"] = network_file.encode(theirs).into_bytes()
+  write_roads(theirs)
   expect clerk.press("jSparks \r").contains(without) and form_on(clerk.press(escape)).is_empty()
 }
 
@@ -1814,7 +1795,8 @@ test "a form closes just when a junction that was typed has come or gone, and th
   _ = (clerk.app.dialog else panic("no form is open")).form.apply(edit alone)
 
   theirs = rename_at_random(rename_at_random(saved(), edit rng), edit rng)
-  Fs.files["roads.json"] = network_file.encode(theirs).into_bytes() + "\n".bytes
+  write_roads(theirs)
+  Fs.files["roads.json"].push('\n')  // The file differs even if both renames were refused.
   screen = clerk.press("\r")
   (before, after) = (junctions_of(ours), junctions_of(theirs))
   meant =
@@ -1906,13 +1888,9 @@ fn word_after(mark: Str, screen: Str) -> Text {
 test "on a screen of any width, every table and list shows both ends of a name, and a flag is whole" (
   seed: u64,
 ) {
-  var roads = Network.new(), rng = random.new(seed)
+  var rng = random.new(seed)
   [name, from, to, bridge, permit] = List.filled_by(5, _ => drawn_name(edit rng)) else return
-  segment = roads.add_segment(name, Segment { from, to, start: 0, end: 9 })
-  _ = roads.add_bridge(Bridge { name: bridge, segment, milepost: 7, max_weight: 1, max_height: 1 })
-  route = roads.route_along(from, [segment])
-  _ = roads.add_permit(Permit { name: permit, weight: 1, height: 1, from, to, route })
-  var clerk = clerk_with(roads)
+  var clerk = clerk_with(one_road(name, from, to, bridges: [bridge], permits: [permit]))
   clerk.session.resize((50 + rng.below(100), 24))
   rows: List<List<Name>> = [[name, from, to], [bridge, name], [permit, from, to]]
   for tab in Tab.all {

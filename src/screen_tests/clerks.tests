@@ -26,7 +26,12 @@ with Fs, Disk, FileInfo, FileControl = disk_with_sample()
 pub fn saved() -> Network { Store.open("roads.json").roads.value }
 
 pub fn saved_route(position: Size) -> List<Text> {
-  route_names(saved(), saved().permits.values[position])
+  route_names(saved(), saved().permits.values[position].route)
+}
+
+// Replaces the file, without going through an editor.
+pub fn write_roads(roads: Network) {
+  Fs.files["roads.json"] = network_file.encode(roads).into_bytes()
 }
 
 pub data Clerk { app: App, session: ui.Session }
@@ -38,7 +43,7 @@ pub fn Clerk.at(path: Path) -> Clerk {
 }
 
 pub fn clerk_with(roads: Network) -> Clerk {
-  Fs.files["roads.json"] = network_file.encode(roads).into_bytes()
+  write_roads(roads)
   Clerk.new()
 }
 
@@ -110,7 +115,7 @@ pub fn change_at_random(edit rng: random.Rng) {
   }
 
   _ = roads.add_segment("Their road", Segment { from: "A", to: "B", start: 0, end: 1 })
-  Fs.files["roads.json"] = network_file.encode(roads).into_bytes()
+  write_roads(roads)
 }
 
 // Types a form, lets another clerk save a change, and then submits the form.
