@@ -12,8 +12,8 @@ import ./network_file
 import ./samples { flagged, one_road, route_names, sample, sample_json, segment_named }
 import ./store { Store }
 import ./screen_tests/clerks {
-  Clerk, change_at_random, clerk_with, disk_with_sample, save_on_top, saved, saved_route,
-  write_roads,
+  Clerk, another_clerk_saves, change_at_random, clerk_with, disk_with_sample, save_on_top, saved,
+  saved_route, write_roads,
 }
 import ./screen_tests/keys {
   back_tab, down, erase, escape, find_route, find_truckee, limit_weight, page_down, remove_leg,
@@ -145,25 +145,23 @@ test "a change that reached the file before the disk failed can be tried again" 
 }
 
 test "after another clerk's change, this one sees it, and keeps their place" {
-  var first = Clerk.new(), second = Clerk.new()
-  _ = first.press("{start_split}32\r")
-  expect second.press("/schurz\rs5\r").contains("Someone else changed the file first.")
-  _ = second.press(escape)  // The form is kept, so it takes a second Esc to cancel that.
-  expect second.press(escape).contains("Reno-Fernley (2)")
-  expect second.selection().starts_with("US-95 Fallon-Schurz Fallon")
-  expect second.press("s5\r").contains("2 permits flagged")
+  var clerk = Clerk.new()
+  _ = clerk.submit_after("/schurz\rs5", "{start_split}32\r")
+  _ = clerk.press(escape)  // The form is kept, so it takes a second Esc to cancel that.
+  expect clerk.press(escape).contains("Reno-Fernley (2)")
+  expect clerk.selection().starts_with("US-95 Fallon-Schurz Fallon")
+  expect clerk.press("s5\r").contains("2 permits flagged")
   expect saved().segments.by_id.size() == 8
 }
 
 test "a deletion that's tried again after a conflict takes the same bridge, and not its namesake" {
-  var earlier_clerk = Clerk.new()
-  _ = earlier_clerk.press("2aTruckee River\treno-fern\t15\t90000\t15'\r")
-  var first = Clerk.new(), second = Clerk.new()
-  _ = first.press("2/truckee{down}\r")
-  expect first.selection().starts_with("Truckee River I-80 Reno-Fernley 15")
-  _ = second.press("2/walker\rdy")
-  _ = first.press("dy{escape}")
-  _ = first.press("dy")
+  another_clerk_saves("2aTruckee River\treno-fern\t15\t90000\t15'\r")
+  var clerk = Clerk.new()
+  _ = clerk.press("2/truckee{down}\r")
+  expect clerk.selection().starts_with("Truckee River I-80 Reno-Fernley 15")
+  _ = clerk.submit_after("d", "2/walker\rdy", submit: "y")
+  _ = clerk.press(escape)
+  _ = clerk.press("dy")
   left = saved().bridges.values.filter(bridge => bridge.name == "Truckee River")
   expect left.map(bridge => bridge.milepost.units) == [43_250]
 }
@@ -244,21 +242,18 @@ test "a review of a drawn network clears one flagged permit at a time, until non
 }
 
 test "c doesn't clear a flag that another clerk has added meanwhile" {
-  var first = Clerk.new()
-  _ = first.press("{start_split}32\rp")
-  var second = Clerk.new()
-  _ = second.press("/schurz\rs5\r")
-  expect first.press("ccc{escape}").contains("Flagged: US-95 Fallon-Schurz was split at milepost 5")
+  var clerk = Clerk.new()
+  _ = clerk.submit_after("{start_split}32\rp", "/schurz\rs5\r", submit: "ccc")
+  expect clerk.press(escape).contains("Flagged: US-95 Fallon-Schurz was split at milepost 5")
   expect flagged(saved()).has("P-1004")
 }
 
 test "a flag that another clerk has added is in sight, though the details had been scrolled" {
-  var first = Clerk.new()
-  _ = first.press("{start_split}32\rs20\r{down}s25\rn")
-  var second = Clerk.new()
-  _ = second.press("/lovel\rs50\r")
-  expect not first.press("\t{down.repeat(20)}").contains("Flagged:")
-  expect first.press("c{escape}").contains("Flagged: I-80 Fernley-Lovelock was split")
+  var clerk = Clerk.new()
+  _ = clerk.press("{start_split}32\rs20\r{down}s25\rn")
+  another_clerk_saves("/lovel\rs50\r")
+  expect not clerk.press("\t{down.repeat(20)}").contains("Flagged:")
+  expect clerk.press("c{escape}").contains("Flagged: I-80 Fernley-Lovelock was split")
 }
 
 test "a flag stays if clearing it can't be saved" {
@@ -288,12 +283,10 @@ test "u goes back twenty changes" {
 }
 
 test "u never undoes another clerk's work" {
-  var first = Clerk.new()
-  _ = first.press("{start_split}32\r")
-  var second = Clerk.new()
-  _ = second.press("/schurz\rs5\r")
-  _ = first.press("u{escape}")
-  _ = first.press("u")
+  var clerk = Clerk.new()
+  _ = clerk.submit_after("{start_split}32\r", "/schurz\rs5\r", submit: "u")
+  _ = clerk.press(escape)
+  _ = clerk.press("u")
   expect saved().segments.by_id.size() == 8
 }
 
@@ -444,8 +437,7 @@ fn flag_count(roads: Network) -> Int { roads.permits.values.sum(permit => permit
 test "in any session, flags change only as the keys say, and u retraces every saved change" (
   steps: List<(Action, u8)>,
 ) {
-  var earlier_clerk = Clerk.new()
-  _ = earlier_clerk.press("{start_split}25\r")
+  another_clerk_saves("{start_split}25\r")
   var clerk = Clerk.new(), past = List<List<Text>>()
   for (action, luck) in steps.first_items(12) {
     is_disk_full = luck % 4 == 3
@@ -613,7 +605,7 @@ test "after a conflict the same record is selected, whichever others were delete
     record = clerk.go_to(tab, u8(rng.below(256))) else continue
     wanted = clerk.selected_contents()
     delete_others(saved(), record, edit rng)
-    expect clerk.press("e\r").contains("Someone else changed the file first.")
+    expect clerk.press("e\r").contains(conflict)
     expect clerk.selected_contents() == wanted
   }
 }
@@ -647,21 +639,19 @@ fn add_second_truckee_river() {
 
 test "a clerk is told that someone else has deleted the bridge that they were deleting" {
   add_second_truckee_river()
-  var first = Clerk.new(), second = Clerk.new()
-  _ = first.press("{find_truckee}dy")
-  screen = second.press("{find_truckee}dy")
-  expect screen.contains(conflict) and screen.contains("Truckee River was changed or deleted.")
+  var clerk = Clerk.new()
+  screen = clerk.submit_after("{find_truckee}d", "{find_truckee}dy", submit: "y")
+  expect screen.contains("Truckee River was changed or deleted.")
   expect saved().bridges.size() == 7
-  _ = second.press(escape)
-  expect second.press("d").contains("On US-50A Fernley-Fallon, milepost 3 ")
+  _ = clerk.press(escape)
+  expect clerk.press("d").contains("On US-50A Fernley-Fallon, milepost 3 ")
 }
 
 test "and isn't told so if it was another bridge" {
   add_second_truckee_river()
-  var first = Clerk.new(), second = Clerk.new()
-  _ = first.press("2/walker\rdy")
-  screen = second.press("{find_truckee}dy")
-  expect screen.contains(conflict) and not screen.contains("was changed or deleted")
+  var clerk = Clerk.new()
+  screen = clerk.submit_after("{find_truckee}d", "2/walker\rdy", submit: "y")
+  expect not screen.contains("was changed or deleted")
 }
 
 test "after a conflict, either the very same record is selected or the clerk is warned" (
@@ -759,17 +749,15 @@ fn cranes() -> List<Permit> {
 }
 
 test "a change that may be saved, and that another clerk has saved on top of, isn't called lost" {
-  var first = Clerk.new()
+  var clerk = Clerk.new()
   Fs.syncs_before_failure = 1
-  expect first.press("{type_crane}\r").contains("may or may not be saved")
+  expect clerk.press("{type_crane}\r").contains("may or may not be saved")
   Fs.syncs_before_failure = none
 
-  var second = Clerk.new()
-  _ = second.press("2/walker\rdy")
-  screen = first.press("\r")
+  screen = clerk.submit_after("", "2/walker\rdy")
   expect screen.contains(may_have) and not screen.contains(without)
   expect not screen.contains("Not saved")
-  expect not first.press(escape).contains("New permit") and cranes().size == 1
+  expect not clerk.press(escape).contains("New permit") and cranes().size == 1
 }
 
 test "whichever call to the disk failed, a later conflict says only what's so" {
@@ -815,15 +803,14 @@ test "once a save or a conflict has settled it, the next conflict is an ordinary
 }
 
 test "a form outlasts someone's change to another road, and then applies to their version" {
-  var first = Clerk.new(), second = Clerk.new()
-  typed = form_on(second.press(type_crane))
+  var clerk = Clerk.new()
+  typed = form_on(clerk.press(type_crane))
   expect typed.any(line => line.contains("2. US-50A Fernley-Fallon"))
-  _ = first.press("s10\r")
 
   // An Enter that was typed ahead doesn't submit it again.
-  expect second.press("\r\r\r").contains(without) and cranes().is_empty()
-  expect form_on(second.press(escape)) == typed and cranes().is_empty()
-  expect second.press("\r").contains("Added P-1005 Crane.")
+  expect clerk.submit_after("", "s10\r", submit: "\r\r\r").contains(without) and cranes().is_empty()
+  expect form_on(clerk.press(escape)) == typed and cranes().is_empty()
+  expect clerk.press("\r").contains("Added P-1005 Crane.")
 
   expect saved().segments.find("I-580 Carson-Reno (2)") is not none
   expect flagged(saved()) == ["P-1001"]
@@ -835,27 +822,24 @@ test "a form outlasts someone's change to another road, and then applies to thei
 }
 
 test "a form closes if a segment on its route was split" {
-  var first = Clerk.new(), second = Clerk.new()
-  _ = second.press(type_crane)
-  _ = first.press("{start_split}32\r")
-  expect second.press("\r").contains(conflict)
-  expect form_on(second.press(escape)).is_empty() and cranes().is_empty()
+  var clerk = Clerk.new()
+  _ = clerk.submit_after(type_crane, "{start_split}32\r")
+  expect form_on(clerk.press(escape)).is_empty() and cranes().is_empty()
 }
 
 test "but not if it was the segment that's only offered as the next" {
-  var first = Clerk.new(), second = Clerk.new()
-  expect second.press(type_crane).contains("> US-50 Carson-Fallon")
-  _ = first.press("/carson-fallon\rs5\r")
-  expect second.press("\r{escape}").contains("> US-50 Carson-Fallon (2)")
-  expect second.press("\r").contains("Added P-1005 Crane.")
+  var clerk = Clerk.new()
+  expect clerk.press(type_crane).contains("> US-50 Carson-Fallon")
+  _ = clerk.submit_after("", "/carson-fallon\rs5\r")
+  expect clerk.press(escape).contains("> US-50 Carson-Fallon (2)")
+  expect clerk.press("\r").contains("Added P-1005 Crane.")
 }
 
 test "a form closes if someone else has edited its record" {
-  var first = Clerk.new(), second = Clerk.new()
-  _ = second.press("2/vista\re{erase}Sparks Overpass")
-  _ = first.press("2/vista\re\t\t\t{erase}150,000 lb\r")
-  expect second.press("\r").contains("Vista Overpass was changed or deleted.")
-  expect form_on(second.press(escape)).is_empty()
+  var clerk = Clerk.new()
+  screen = clerk.submit_after("2/vista\re{erase}Sparks Overpass", limit_weight("vista", 150_000))
+  expect screen.contains("Vista Overpass was changed or deleted.")
+  expect form_on(clerk.press(escape)).is_empty()
   vista = saved().bridges.values[0]
   expect vista.name == "Vista Overpass" and vista.max_weight == 150_000
 }
@@ -871,7 +855,7 @@ test "a kept form has its search, the segment that was chosen, and the one to go
   var clerk = Clerk.new()
   _ = clerk.press("2/vista\re\tus-50{down}")
   for name in ["A road", "US-50"] {
-    save_on_top(name)
+    save_on_top(Name(name))
     screen = clerk.press("\r{escape}")
     expect screen.contains("us-50") and screen.contains("> US-50A Fernley-Fallon")
   }
@@ -1206,15 +1190,13 @@ test "among equally short routes r keeps to the saved one, but a thousandth of a
 }
 
 test "a proposal closes after a conflict, since a bridge may have changed" {
-  var earlier_clerk = Clerk.new()
-  _ = earlier_clerk.press(limit_weight("lahontan", 138_000))
-  var first = Clerk.new(), second = Clerk.new()
-  expect second.press("or").contains("148.9 miles")
-  _ = first.press(limit_weight("lahontan", 100_000))
-  expect second.press("y").contains(conflict)
-  expect form_on(second.press(escape)).is_empty() and second.top_line().contains(" 2 over limit")
+  another_clerk_saves(limit_weight("lahontan", 138_000))
+  var clerk = Clerk.new()
+  expect clerk.press("or").contains("148.9 miles")
+  _ = clerk.submit_after("", limit_weight("lahontan", 100_000), submit: "y")
+  expect form_on(clerk.press(escape)).is_empty() and clerk.top_line().contains(" 2 over limit")
   expect saved_route(0) == ["I-580 Carson-Reno", "I-80 Reno-Fernley", "I-80 Fernley-Lovelock"]
-  expect second.press("r").contains(no_route_to_lovelock)
+  expect clerk.press("r").contains(no_route_to_lovelock)
 }
 
 test "a long proposal scrolls, and stays open with its miles and keys in sight if it can't be saved" {
@@ -1438,13 +1420,12 @@ test "j does nothing, and isn't in the help, unless a segment is selected" {
 }
 
 test "a rename's form outlasts someone's change elsewhere, and then applies to their version" {
-  var first = Clerk.new(), second = Clerk.new()
-  _ = second.press("jSparks")
-  _ = first.press("/schurz\rs5\r3aP-1005\t9\t9'\tReno\t\r\t\r")
+  var clerk = Clerk.new()
+  their_keys = "/schurz\rs5\r3aP-1005\t9\t9'\tReno\t\r\t\r"
+  expect clerk.submit_after("jSparks", their_keys, submit: "\r\r").contains(without)
   var wanted = saved()
-  expect second.press("\r\r").contains(without) and contents(saved()) == contents(wanted)
-  expect rename_on(second.press(escape)) == ["Junction Reno", "New name Sparks"]
-  expect second.press("\r").contains("Renamed Reno to Sparks.")
+  expect rename_on(clerk.press(escape)) == ["Junction Reno", "New name Sparks"]
+  expect clerk.press("\r").contains("Renamed Reno to Sparks.")
   wanted.rename_junction("Reno", "Sparks")
   expect contents(saved()) == contents(wanted) and wanted.permits.values[4].from == "Sparks"
 }
@@ -1458,11 +1439,10 @@ test "it closes if they changed what either name stands for" {
     "aSpur\tSparks\tMine\t0\t1\r",
   )
 
-  var first = Clerk.new(), second = Clerk.new()
-  _ = first.press(their_keys)
+  var clerk = Clerk.new()
+  expect clerk.submit_after("jSparks", their_keys).contains(without)
   theirs = Fs.files["roads.json"]
-  expect second.press("jSparks\r").contains(without)
-  expect form_on(second.press(escape)).is_empty() and Fs.files["roads.json"] == theirs
+  expect form_on(clerk.press(escape)).is_empty() and Fs.files["roads.json"] == theirs
 }
 
 test "it also closes if the spaces that were typed now pick out a junction of theirs" {
@@ -1473,12 +1453,11 @@ test "it also closes if the spaces that were typed now pick out a junction of th
 }
 
 test "another clerk's rename closes a form on one of that junction's segments, and no other" {
-  var first = Clerk.new(), second = Clerk.new(), third = Clerk.new()
-  _ = first.press("jSparks\r")
-  expect second.press("e!\r").contains("I-580 Carson-Reno was changed or deleted.")
-  expect form_on(second.press(escape)).is_empty()
-  _ = third.press("/schurz\rs5\r{escape}")
-  expect third.press("\r").contains("Split at 5")
+  var clerk = Clerk.new(), bystander = Clerk.new()
+  expect clerk.submit_after("e!", "jSparks\r").contains("I-580 Carson-Reno was changed or deleted.")
+  expect form_on(clerk.press(escape)).is_empty()
+  _ = bystander.press("/schurz\rs5\r{escape}")
+  expect bystander.press("\r").contains("Split at 5")
   expect saved().permits.values[3].from == "Sparks"
 }
 
@@ -1624,14 +1603,12 @@ test "whatever is pressed, a bridge moves only by typing or a click, and the mes
 }
 
 test "a search that's erased after a conflict doesn't leave a bridge on a road that nobody chose" {
-  var first = Clerk.new(), second = Clerk.new()
-  _ = first.press("{find_truckee}e")
-  _ = first.point_at("I-580 Carson-Reno", :press(:left))
-  _ = first.press("\tcarson-fallon")
-  _ = second.press("e{erase}Washoe Freeway\r")
-  expect first.press("\r").contains(conflict)
-  expect first.press(escape).contains("> US-50 Carson-Fallon")
-  expect first.press(erase).contains("> I-80 Reno-Fernley")
+  var clerk = Clerk.new()
+  _ = clerk.press("{find_truckee}e")
+  _ = clerk.point_at("I-580 Carson-Reno", :press(:left))
+  _ = clerk.submit_after("\tcarson-fallon", "e{erase}Washoe Freeway\r")
+  expect clerk.press(escape).contains("> US-50 Carson-Fallon")
+  expect clerk.press(erase).contains("> I-80 Reno-Fernley")
 }
 
 const undo_not_made = "Your undo wasn't made"
@@ -1931,14 +1908,14 @@ const route_crane = "3aP-1005 Crane\t100,000 lb\t14'0\"\tCarson City\t\tSchurz{f
 const route_is_over = "The route in your form is over the limit of"
 
 test "a kept route that no longer fits is said to be over, and can still be saved" {
-  var first = Clerk.new(), second = Clerk.new()
-  typed = form_on(first.press(route_crane))
-  _ = second.press(limit_weight("lahontan", 90_000))
-  expect first.press("\r").contains("{route_is_over} 1 bridge.")
-  expect form_on(first.press(escape)) == typed
-  _ = first.press("\r")
+  var clerk = Clerk.new()
+  typed = form_on(clerk.press(route_crane))
+  screen = clerk.submit_after("", limit_weight("lahontan", 90_000))
+  expect screen.contains("{route_is_over} 1 bridge.")
+  expect form_on(clerk.press(escape)) == typed
+  _ = clerk.press("\r")
   expect saved_route(4) == ["US-50 Carson-Fallon", "US-95 Fallon-Schurz"]
-  expect first.selection() == "P-1005 Crane Carson City Schurz OVER"
+  expect clerk.selection() == "P-1005 Crane Carson City Schurz OVER"
 }
 
 test "a bridge that it's too tall for counts too" {

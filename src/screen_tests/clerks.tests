@@ -7,6 +7,7 @@ import /src/app { App, Dialog }
 import /src/details
 import /src/drawn { draw_change, draw_edit }
 import /src/listing { Record, Tab }
+import /src/measures { Name }
 import /src/network { Network, Segment }
 import /src/network_file
 import /src/samples { route_names, sample_json }
@@ -96,10 +97,18 @@ pub fn Clerk.legs(self) -> List<Text> {
   form.route.map(id => @app.store.roads.segments.name_of(id))
 }
 
-// Another clerk opens the file now, and saves a change that no test's form is about.
-pub fn save_on_top(name: Str) {
-  var clerk = Clerk.new()
-  expect clerk.press("a{name}\tA\tB\t0\t1\r").contains("Added {name}.")
+// Another clerk opens the file now, and types keys that save a change.
+pub fn another_clerk_saves(keys: Str) {
+  before = Fs.files["roads.json"]
+  var other = Clerk.new()
+  _ = other.press(keys)
+  expect Fs.files["roads.json"] != before
+}
+
+// Another clerk adds a road that no test's form is about.
+pub fn save_on_top(name: Name) {
+  another_clerk_saves("a{name}\tA\tB\t0\t1\r")
+  expect saved().segments.find(name) is not none
 }
 
 // Another clerk makes a few changes of any kind, and then adds a road, so that the file does
@@ -118,12 +127,13 @@ pub fn change_at_random(edit rng: random.Rng) {
   write_roads(roads)
 }
 
-// Types a form, lets another clerk save a change, and then submits the form.
-pub fn Clerk.submit_after(edit self, own_keys: Str, their_keys: Str) -> Text {
-  var other = Clerk.new()
+// Types the lead-up to a change, lets another clerk save first, and then types `submit`, which has
+// to meet a conflict and leave their file alone.
+pub fn Clerk.submit_after(edit self, own_keys: Str, their_keys: Str, submit: Str = "\r") -> Text {
   _ = @press(own_keys)
-  _ = other.press(their_keys)
-  screen = @press("\r")
-  expect screen.contains(conflict)
+  another_clerk_saves(their_keys)
+  theirs = Fs.files["roads.json"]
+  screen = @press(submit)
+  expect screen.contains(conflict) and Fs.files["roads.json"] == theirs
   screen
 }
