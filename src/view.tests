@@ -19,6 +19,9 @@ import ./screen_tests/keys {
   back_tab, down, erase, escape, find_route, find_truckee, limit_weight, page_down, remove_leg,
   start_split, type_crane, type_rename, up,
 }
+import ./screen_tests/marks {
+  Start, expect_once_round, expect_over_limit_shown, marked_positions, tour,
+}
 import ./screen_tests/screens {
   conflict, form_on, help_on, message_on, missing, no_route_to_lovelock, proposal_on, rename_on,
   top_of_details, without,
@@ -177,12 +180,7 @@ test "a file that someone has damaged meanwhile is left alone" {
 test "n and p step through just the flagged permits, and wrap around" {
   var clerk = Clerk.new()
   expect clerk.press("{start_split}32\r").contains("3 permits to review")
-  visited = "nnnnpp".char_list().map(key => {
-    _ = clerk.press("{key}")
-    Text(clerk.selection().cut(' ').0)
-  })
-
-  expect visited == ["P-1001", "P-1002", "P-1004", "P-1001", "P-1004", "P-1002"]
+  expect tour(edit clerk, "nnnnpp") == ["P-1001", "P-1002", "P-1004", "P-1001", "P-1004", "P-1002"]
   expect clerk.press("1p").contains("Flagged: I-80 Reno-Fernley was split at milepost 32")
   expect clerk.selection().starts_with("P-1004")
 }
@@ -194,48 +192,25 @@ test "c clears only the selected permit, however often it's pressed" {
   expect clerk.press("ncncn").contains("Nothing to review") and flagged(saved()).is_empty()
 }
 
-fn flagged_positions(roads: Network) -> List<Int> {
-  List
-    .filled_by(roads.permits.size(), at => Int(at))
-    .filter(at => roads.permits.values[at].is_flagged())
-}
-
-// Where the clerk is when the review begins.
-table Start   | keys: Str {
-  another_tab | ""
-  second_row  | "3\x1b[B"
-  after_find  | "3/P-3\r"
-  no_match    | "3/zzz\r"
-}
-
 test "n or p goes once round every flagged permit of a drawn network" (
   seed: u64,
   start: Start,
   is_forward: Bool,
 ) {
-  roads = drawn_network(seed)
-  wanted = flagged_positions(roads)
-  var clerk = clerk_with(roads), visited = List<Int>()
-  _ = clerk.press(start.keys)
-  for _ in wanted {
-    expect clerk.press(if is_forward { "n" } else { "p" }).contains("Flagged: ")
-    visited.push(clerk.selected_permit())
-  }
-
-  expect visited.sorted() == wanted
+  expect_once_round(drawn_network(seed), start, if is_forward { "n" } else { "p" }, :flagged)
 }
 
 test "a review of a drawn network clears one flagged permit at a time, until none is left" (
   seed: u64,
 ) {
   roads = drawn_network(seed)
-  var clerk = clerk_with(roads), left = flagged_positions(roads)
+  var clerk = clerk_with(roads), left = marked_positions(roads, :flagged)
   while not left.is_empty() {
     _ = clerk.press("n")
     shown = clerk.selected_permit()
     _ = left.remove(left.find(shown) else panic("n went to a permit that isn't flagged"))
     _ = clerk.press("c")
-    expect flagged_positions(saved()) == left and clerk.selected_permit() == shown
+    expect marked_positions(saved(), :flagged) == left and clerk.selected_permit() == shown
   }
 
   expect clerk.press("").contains("Nothing to review")
@@ -422,7 +397,7 @@ test "whatever two clerks do, the one who saved last sees exactly what's in the 
     _ = clerk.press(escape)
     if clerk.app.dialog is not none { _ = clerk.press(escape) }
 
-    clerk.expect_over_limit_shown()
+    expect_over_limit_shown(edit clerk)
     shown = contents(clerk.app.store.roads)
     if shown != shown_before { expect shown == contents(saved()) }
     if Fs.files["roads.json"] != file_before {
@@ -983,27 +958,6 @@ test "a flagged permit's warning is in sight, though its bridge is far down the 
   expect clerk.press("c").contains("Cleared the flag on Long.")
 }
 
-// Returns where each permit whose details begin with the warning is in the file.
-fn warned_positions(roads: Network) -> List<Int> {
-  List.filled_by(roads.permits.size(), at => Int(at)).filter(at => {
-    details.of(roads, :permit(roads.permits.id_at(at)))[0].text.starts_with("Over the limit")
-  })
-}
-
-// Checks the top line, and the selected row, against the permits' details.
-fn Clerk.expect_over_limit_shown(edit self) {
-  warned = warned_positions(@app.store.roads)
-  if warned.is_empty() {
-    expect not @top_line().contains("over limit")
-  } else {
-    expect @top_line().contains(" {warned.size} over limit")
-  }
-
-  if @app.selected() is some(:permit(_)) {
-    expect @selection().contains("OVER") == warned.has(@selected_permit())
-  }
-}
-
 test "the top line counts the permits over a limit on every tab, and only their rows say so" {
   var clerk = Clerk.new()
   _ = clerk.press(each("1", "2", "3"))
@@ -1020,7 +974,7 @@ test "in a drawn network, the marks and the count follow a change, its undo and 
     if step == 3 { change_at_random(edit rng) }
     _ = clerk.press("2{keys}3\x1b[H")
     for _ in clerk.app.store.roads.permits.values {
-      clerk.expect_over_limit_shown()
+      expect_over_limit_shown(edit clerk)
       _ = clerk.press(down)
     }
   }
@@ -1035,19 +989,11 @@ test "the top line has room for both counts, with 20,000 permits" {
     == "1 Segments   2 Bridges   3 Permits 20,000 over limit  20,000 permits to review"
 }
 
-// Presses `o` that many times, and returns the number of each permit that it selects.
-fn Clerk.tour_over_limit(edit self, count: Size) -> List<Text> {
-  List.filled_by(count, _ => {
-    _ = @press("o")
-    Text(@selection().cut(' ').0)
-  })
-}
-
 test "o goes to a permit that's over a limit, which n, p and c ignore" {
   var clerk = Clerk.new()
   _ = clerk.press("np")
   expect clerk.app.tab is :segments
-  expect clerk.tour_over_limit(2) == ["P-1001", "P-1001"]
+  expect tour(edit clerk, "oo") == ["P-1001", "P-1001"]
   _ = clerk.press("c")
   expect clerk.selection().ends_with("OVER") and Fs.files["roads.json"] == sample_json
 }
@@ -1056,23 +1002,7 @@ test "o goes once round just the permits over a limit in a drawn network" (
   seed: u64,
   start: Start,
 ) {
-  roads = drawn_network(seed)
-  wanted = warned_positions(roads)
-  var clerk = clerk_with(roads), visited = List<Int>()
-  _ = clerk.press(start.keys)
-  for _ in wanted {
-    _ = clerk.press("o")
-    visited.push(clerk.selected_permit())
-  }
-
-  expect visited.sorted() == wanted
-  selected = clerk.app.selected()
-  _ = clerk.press("o")
-  expect if wanted.is_empty() {
-    clerk.app.selected() == selected
-  } else {
-    clerk.selected_permit() == visited[0]
-  }
+  expect_once_round(drawn_network(seed), start, "o", :over_limit)
 }
 
 test "at 80 by 24, the help has every key that works" {
@@ -1104,7 +1034,7 @@ test "lowering a bridge says how many permits are over it, and lists those first
   ]
 
   expect clerk.top_line().contains(" 2 over limit  Nothing to review")
-  expect clerk.tour_over_limit(3) == ["P-1001", "P-1004", "P-1001"]
+  expect tour(edit clerk, "ooo") == ["P-1001", "P-1004", "P-1001"]
   expect not clerk.press("u").contains("over its limit")
     and clerk.top_line().contains(" 1 over limit")
 }
