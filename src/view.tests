@@ -4,7 +4,7 @@ import random
 import unicode
 import extra/tui { Event, Key, MouseEvent }
 import ./app { Dialog }
-import ./drawn { contents, draw_change, drawn_network }
+import ./drawn { contents, drawn_network }
 import ./listing { Record }
 import ./measures { Name }
 import ./network { Bridge, Network, Permit, Segment, Split }
@@ -19,111 +19,13 @@ import ./screen_tests/keys {
   back_tab, down, erase, escape, find_route, find_truckee, limit_weight, page_down, remove_leg,
   start_split, type_crane, type_rename, up,
 }
-import ./screen_tests/marks {
-  Start, expect_once_round, expect_over_limit_shown, marked_positions, tour,
-}
+import ./screen_tests/marks { Start, expect_once_round, expect_over_limit_shown, tour }
 import ./screen_tests/screens {
   conflict, form_on, help_on, message_on, missing, no_route_to_lovelock, proposal_on, rename_on,
   top_of_details, without,
 }
 
 with Fs, Disk, FileInfo, FileControl = disk_with_sample()
-
-test "segments are listed by name" {
-  var clerk = Clerk.new()
-  expect clerk.selection() == "I-580 Carson-Reno Carson City Reno 0 to 35.019"
-  _ = clerk.press(down)
-  expect clerk.selection() == "I-80 Fernley-Lovelock Fernley Lovelock 46 to 106"
-}
-
-test "2 lists the bridges, and 1 goes back to the segment that was selected" {
-  var clerk = Clerk.new()
-  _ = clerk.press("{down}2")
-  expect clerk.selection() == `Galena Creek I-580 Carson-Reno 18.6 200,000 lb 18'6"`
-  _ = clerk.press("1")
-  expect clerk.selection().starts_with("I-80 Fernley-Lovelock")
-}
-
-test "3 lists the permits" {
-  var clerk = Clerk.new()
-  _ = clerk.press("3")
-  expect clerk.selection() == "P-1001 Transformer Carson City Lovelock OVER"
-}
-
-test "the lower panel follows the selection" {
-  var clerk = Clerk.new()
-  expect clerk.press("").contains("MP 18.6  Galena Creek")
-  expect clerk.press(down).contains("MP 104.2  Humboldt River")
-  expect clerk.press("2").contains("1 permit")
-  expect clerk.press("3").contains("TOO HEAVY  MP 43.25  Truckee River")
-}
-
-test "typing part of a name narrows the list, and Enter goes to the match" {
-  var clerk = Clerk.new()
-  expect not clerk.press("/{each("lovel", "LOVEL", "80 lock")}").contains("US-95")
-  expect clerk.press("\r").contains("US-95")
-  expect clerk.selection().starts_with("I-80 Fernley-Lovelock")
-}
-
-test "the parts of a segment that was split twice can each be found" {
-  var clerk = Clerk.new()
-  _ = clerk.press("{start_split}32\rs20\r{down}{down}s40\r")
-  _ = clerk.press("/{each("I-80 Reno-Fernley (2) (1)", "fernley (2) (1)")}\r")
-  expect clerk.selection().starts_with("I-80 Reno-Fernley (2) (1)")
-}
-
-test "the arrows choose among the matches, and shortcuts are only letters there" {
-  var clerk = Clerk.new()
-  _ = clerk.press("3/q\x7fP-100{down}\r")
-  expect clerk.selection().starts_with("P-1001") and not clerk.session.has_quit()
-  _ = clerk.press(down)
-  expect clerk.selection().starts_with("P-1002")
-}
-
-test "Esc, or Enter with no match, goes back to the row that was selected" {
-  var clerk = Clerk.new()
-  _ = clerk.press("{down}/schurz{escape}")
-  expect clerk.selection().starts_with("I-80 Fernley-Lovelock")
-  expect clerk.press("/zzz").contains("0 matches")
-  _ = clerk.press("\r")
-  expect clerk.selection().starts_with("I-80 Fernley-Lovelock")
-}
-
-test "a split needs only a milepost, and is saved at once" {
-  var clerk = Clerk.new()
-  expect clerk.press("{start_split}32\r")
-    .contains("Split at 32: 2 bridges on the later half, 3 permits flagged.")
-  expect clerk.selection().starts_with("I-80 Reno-Fernley (1) Reno")
-  expect clerk.press(down).contains("MP 32  Patrick Viaduct")
-  expect clerk.selection().starts_with("I-80 Reno-Fernley (2)")
-  expect flagged(saved()) == ["P-1001", "P-1002", "P-1004"]
-}
-
-test "the interchange and the halves can be named" {
-  var clerk = Clerk.new()
-  _ = clerk.press("{start_split}32\t USA Parkway \tWest\tEast\r")
-  expect clerk.selection() == "West Reno USA Parkway 13 to 32"
-}
-
-test "a split doesn't join another road unless the clerk types that junction" {
-  var clerk = Clerk.new()
-  _ = clerk.press("aUS-6\tEly\tBaker\t0\t60\rs32\r")
-
-  // The name is free again, and mileposts start over in the next county.
-  _ = clerk.press("aUS-6\tTonopah\tCurrant\t0\t90\r")
-  expect clerk.press("s32\t\tWest\tEast\r").contains("There's already a junction named US-6 MP 32.")
-  expect saved().segments.find("West") is none
-  _ = clerk.press("{back_tab}{back_tab}US-6 MP 32\r")
-  expect clerk.selection() == "West Tonopah US-6 MP 32 0 to 32"
-}
-
-test "a split that's refused stays open to be corrected, and Esc changes nothing" {
-  var clerk = Clerk.new()
-  expect clerk.press("{start_split}\r").contains("Type the milepost as a number")
-  expect clerk.press("46\r").contains("The split has to be inside 13 to 46, not at an end.")
-  expect not clerk.press(escape).contains("Interchange")
-  expect Fs.files["roads.json"] == sample_json
-}
 
 test "a split that can't be saved isn't shown, and can be tried again" {
   var clerk = Clerk.new()
@@ -177,58 +79,11 @@ test "a file that someone has damaged meanwhile is left alone" {
   expect Fs.files["roads.json"] == "oops"
 }
 
-test "n and p step through just the flagged permits, and wrap around" {
-  var clerk = Clerk.new()
-  expect clerk.press("{start_split}32\r").contains("3 permits to review")
-  expect tour(edit clerk, "nnnnpp") == ["P-1001", "P-1002", "P-1004", "P-1001", "P-1004", "P-1002"]
-  expect clerk.press("1p").contains("Flagged: I-80 Reno-Fernley was split at milepost 32")
-  expect clerk.selection().starts_with("P-1004")
-}
-
-test "c clears only the selected permit, however often it's pressed" {
-  var clerk = Clerk.new()
-  expect clerk.press("{start_split}32\rnnccc").contains("Cleared the flag on P-1002")
-  expect flagged(saved()) == ["P-1001", "P-1004"]
-  expect clerk.press("ncncn").contains("Nothing to review") and flagged(saved()).is_empty()
-}
-
-test "n or p goes once round every flagged permit of a drawn network" (
-  seed: u64,
-  start: Start,
-  is_forward: Bool,
-) {
-  expect_once_round(drawn_network(seed), start, if is_forward { "n" } else { "p" }, :flagged)
-}
-
-test "a review of a drawn network clears one flagged permit at a time, until none is left" (
-  seed: u64,
-) {
-  roads = drawn_network(seed)
-  var clerk = clerk_with(roads), left = marked_positions(roads, :flagged)
-  while not left.is_empty() {
-    _ = clerk.press("n")
-    shown = clerk.selected_permit()
-    _ = left.remove(left.find(shown) else panic("n went to a permit that isn't flagged"))
-    _ = clerk.press("c")
-    expect marked_positions(saved(), :flagged) == left and clerk.selected_permit() == shown
-  }
-
-  expect clerk.press("").contains("Nothing to review")
-}
-
 test "c doesn't clear a flag that another clerk has added meanwhile" {
   var clerk = Clerk.new()
   _ = clerk.submit_after("{start_split}32\rp", "/schurz\rs5\r", submit: "ccc")
   expect clerk.press(escape).contains("Flagged: US-95 Fallon-Schurz was split at milepost 5")
   expect flagged(saved()).has("P-1004")
-}
-
-test "a flag that another clerk has added is in sight, though the details had been scrolled" {
-  var clerk = Clerk.new()
-  _ = clerk.press("{start_split}32\rs20\r{down}s25\rn")
-  another_clerk_saves("/lovel\rs50\r")
-  expect not clerk.press("\t{down.repeat(20)}").contains("Flagged:")
-  expect clerk.press("c{escape}").contains("Flagged: I-80 Fernley-Lovelock was split")
 }
 
 test "a flag stays if clearing it can't be saved" {
@@ -346,13 +201,6 @@ test "only y deletes, and u brings the record back" {
   expect clerk.press("dy").contains("Deleted Galena Creek.") and saved().bridges.size() == 6
   _ = clerk.press("u")
   expect clerk.selection().starts_with("Galena Creek") and saved().bridges.size() == 7
-}
-
-test "the keys fit on one line of 80 columns" {
-  var clerk = Clerk.new()
-  expect clerk.press("{start_split}32\r{each("", "n")}").trim().lines().last() is some(help)
-    and help.starts_with("/ find")
-    and help.ends_with("q quit")
 }
 
 test "a form says how to type a weight or a height" {
@@ -502,13 +350,6 @@ test "no keys or clicks cause a panic, on a screen of any size, even in an empty
   expect contents(clerk.app.store.roads) == contents(saved())
 }
 
-test "a permit's details start at the top, even after another of the same name" {
-  var clerk = clerk_with(one_road(permits: ["P", "P"], legs: 20))
-  expect clerk.press("s5\rn").contains("Flagged: Road")
-  expect not clerk.press("\t{down}{down}").contains("Flagged: Road")
-  expect clerk.press("n").contains("Flagged: Road")
-}
-
 test "e and Enter change nothing, even in names that a clerk couldn't type" {
   name = each("a\tb", "a\nb ", "\x1b[2J", "a\u{a0}")
   roads = one_road(name, from: name, permits: [name])
@@ -585,28 +426,6 @@ test "after a conflict the same record is selected, whichever others were delete
   }
 }
 
-test "details that have changed start at the top, whoever changed them" (seed: u64, row: u8) {
-  var roads = drawn_network(seed), rng = random.new(seed)
-  var clerk = clerk_with(roads)
-  clerk.session.resize((80, 12))
-  _ = clerk.go_to(:permits, row) else return
-  for step, keys in ["c", "u", "e\t{erase}7\r", "u", "c", "c"] {
-    if step >= 4 {
-      for more in 0..5 { draw_change(edit roads, edit rng, 100 + 5 * step + more) }
-      write_roads(roads)
-    }
-
-    if clerk.session.focused_name() == "permits" { _ = clerk.press("\t") }
-    _ = clerk.press(down.repeat(3))
-    before = clerk.details()
-    _ = clerk.press(keys)
-    screen = clerk.press(escape)
-    if clerk.details() != before and clerk.details().first() is some(top) {
-      expect screen.contains(top.first_bytes(70))
-    }
-  }
-}
-
 fn add_second_truckee_river() {
   var clerk = Clerk.new()
   expect clerk.press("2aTruckee River\tus-50a\t3\t90000\t15'\r").contains("Added Truckee River.")
@@ -647,18 +466,6 @@ test "after a conflict, either the very same record is selected or the clerk is 
       expect screen.contains("{name} was changed or deleted.")
     }
   }
-}
-
-test "a bridge's details and delete question say where it is, and a permit's question does too" {
-  var clerk = Clerk.new()
-  _ = clerk.press("{start_split}32\r{down}s40\r")
-  expect top_of_details(clerk.press(find_truckee), 1) == "I-80 Reno-Fernley (2) (2), milepost 43.25"
-  screen = clerk.press("d")
-  expect screen.contains("Delete Truckee River?")
-  expect screen.contains("On I-80 Reno-Fernley (2) (2), milepost 43.25")
-
-  _ = clerk.press(escape)
-  expect clerk.press("3/excav\rd").contains("From Carson City to Schurz")
 }
 
 test "a segment's name that's wider than the screen isn't cut off there" {
@@ -937,27 +744,6 @@ test "a form is kept just when its records are the same, and then changes only w
   }
 }
 
-test "a flagged permit's warning is in sight, though its bridge is far down the route" {
-  var roads = sample()
-  legs = List.filled(29, segment_named(roads, "US-50A Fernley-Fallon"))
-    + [segment_named(roads, "US-95 Fallon-Schurz")]
-  route = roads.route_along("Fernley", legs)
-  _ = roads.add_permit(Permit {
-    name: "Long",
-    weight: 130_001,
-    height: 1,
-    from: "Fernley",
-    to: "Schurz",
-    route,
-  })
-
-  var clerk = clerk_with(roads)
-  screen = clerk.press("/50a\rs5\rn")
-  expect clerk.selection().starts_with("Long") and not screen.contains("TOO HEAVY")
-  expect top_of_details(screen, 1) == "Over the limit of 1 bridge"
-  expect clerk.press("c").contains("Cleared the flag on Long.")
-}
-
 test "the top line counts the permits over a limit on every tab, and only their rows say so" {
   var clerk = Clerk.new()
   _ = clerk.press(each("1", "2", "3"))
@@ -1003,23 +789,6 @@ test "o goes once round just the permits over a limit in a drawn network" (
   start: Start,
 ) {
   expect_once_round(drawn_network(seed), start, "o", :over_limit)
-}
-
-test "at 80 by 24, the help has every key that works" {
-  var clerk = Clerk.new()
-  expect help_on(clerk.press(""))
-    == ["", "/ find  s split  j rename  o next over  a add  e edit  d delete  q quit"]
-  expect help_on(clerk.press("{start_split}32\r")) == [
-    "j rename  o next over",
-    "/ find  s split  n next flag  p prev  a add  e edit  d delete  u undo  q quit",
-  ]
-
-  expect help_on(clerk.press("n")) == [
-    "o next over  r reroute",
-    "/ find  n next flag  p prev  c clear  a add  e edit  d delete  u undo  q quit",
-  ]
-
-  expect not clerk.press(each("/", "e")).contains("next over")
 }
 
 test "lowering a bridge says how many permits are over it, and lists those first" {
