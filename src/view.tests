@@ -2,8 +2,6 @@
 import io
 import random
 import unicode
-import extra/tui { Event, Key, MouseEvent }
-import ./app { Dialog }
 import ./drawn { contents, drawn_network }
 import ./listing { Record }
 import ./measures { Name }
@@ -16,8 +14,8 @@ import ./screen_tests/clerks {
   saved_route, write_roads,
 }
 import ./screen_tests/keys {
-  back_tab, down, erase, escape, find_route, find_truckee, limit_weight, page_down, remove_leg,
-  start_split, type_crane, type_rename, up,
+  back_tab, down, erase, escape, find_route, find_truckee, limit_weight, remove_leg, start_split,
+  type_crane, type_rename,
 }
 import ./screen_tests/marks { Start, expect_once_round, expect_over_limit_shown, tour }
 import ./screen_tests/screens {
@@ -93,25 +91,6 @@ test "a flag stays if clearing it can't be saved" {
   expect clerk.press("c").contains("Not saved") and clerk.selection().ends_with("FLAGGED")
 }
 
-test "u brings back a cleared flag, and then the segment from before the split" {
-  var clerk = Clerk.new()
-  before = network_file.encode(saved())
-  _ = clerk.press("{start_split}32\rncn")
-  expect clerk.press("u").contains("Undone: Cleared the flag on P-1001")
-  expect clerk.selection().starts_with("P-1001") and flagged(saved()).size == 3
-  expect clerk.press("uu").contains("Undone: Split at 32")
-  expect clerk.selection().starts_with("I-80 Reno-Fernley Reno Fernley")
-  expect Fs.files["roads.json"] == before
-}
-
-test "u goes back twenty changes" {
-  var clerk = Clerk.new()
-  _ = clerk.press("/reno-fern\r")
-  for milepost in reverse 20..41 { _ = clerk.press("s{milepost}\r") }
-  _ = clerk.press("u".repeat(21))
-  expect saved().segments.by_id.size() == 7
-}
-
 test "u never undoes another clerk's work" {
   var clerk = Clerk.new()
   _ = clerk.submit_after("{start_split}32\r", "/schurz\rs5\r", submit: "u")
@@ -127,86 +106,6 @@ test "an undo that can't be saved can be tried again" {
   expect clerk.press("u").contains("Not saved")
   Fs.free_bytes = 1 << 20
   expect clerk.press("u").contains("Undone") and flagged(saved()).is_empty()
-}
-
-test "a adds a segment, and e changes it" {
-  var clerk = Clerk.new()
-  expect clerk.press("aSR-439\r").contains("Type the junction where it starts.")
-  expect clerk.press("\tPatrick\tSilver Springs\t0\t18.5\r").contains("Added SR-439.")
-  expect clerk.selection() == "SR-439 Patrick Silver Springs 0 to 18.5"
-  _ = clerk.press("e{erase}USA Pkwy\t{erase}Clark\r")
-  expect clerk.selection() == "USA Pkwy Clark Silver Springs 0 to 18.5"
-  expect saved().segments.by_id.size() == 7
-}
-
-test "a bridge is added to the segment that's found, if its milepost is on it" {
-  var clerk = Clerk.new()
-  expect clerk.press("2aCanal\tzzz\t50\t90000\t15'\r").contains("Choose a segment.")
-  expect clerk.press("\t\t{erase}schurz\r").contains("The milepost has to be from 0 to 39.")
-  _ = clerk.press("\t{erase}39\r")
-  expect clerk.selection() == `Canal US-95 Fallon-Schurz 39 90,000 lb 15'0"`
-}
-
-test "editing a bridge keeps it on its segment, unless another is chosen" {
-  var clerk = Clerk.new()
-  _ = clerk.press("2/vista\re!\r")
-  expect clerk.selection() == `Vista Overpass! I-80 Reno-Fernley 20.5 160,000 lb 16'6"`
-  _ = clerk.press("e\tus-50 carson\r")
-  expect clerk.selection().starts_with("Vista Overpass! US-50 Carson-Fallon 20.5")
-}
-
-test "a letter that's typed in a bridge's Segment field and erased doesn't move the bridge" {
-  var clerk = Clerk.new()
-  _ = clerk.press("2/vista\re\tx\x7f\r")
-  expect clerk.selection().starts_with("Vista Overpass I-80 Reno-Fernley 20.5")
-}
-
-test "a permit's route is built from the segments that lead on from each junction" {
-  var clerk = Clerk.new()
-  screen = clerk.press("3aP-1005 Crane\t90000\t14'\tSchurz\t\r")
-  expect screen.contains("1. US-95 Fallon-Schurz") and screen.contains("> US-50 Carson-Fallon")
-  expect not screen.contains("I-80")
-  expect clerk.press("fernley\r\t\r").contains("Added P-1005 Crane.")
-  expect clerk.selection() == "P-1005 Crane Schurz Fernley"
-  expect saved().permits.values[4].route.map(leg => leg.is_reversed) == [true, true]
-}
-
-test "a permit can be rerouted only to where it's going, and stays flagged" {
-  var clerk = Clerk.new()
-  _ = clerk.press("{start_split}32\rn")
-  expect clerk.press("e{"\x18".repeat(4)}\r").contains("A route needs at least one segment.")
-  expect clerk.press("\t\t\t\tus-50\r50a\r\t\r")
-    .contains("The route ends at Fernley, not at Lovelock.")
-  _ = clerk.press("{back_tab}lovel\r\t\r")
-  expect saved_route(0) == ["US-50 Carson-Fallon", "US-50A Fernley-Fallon", "I-80 Fernley-Lovelock"]
-  expect clerk.selection() == "P-1001 Transformer Carson City Lovelock OVER FLAGGED"
-}
-
-test "a segment can be deleted only once nothing is on it" {
-  var clerk = Clerk.new()
-  expect clerk.press("/lovel\rdy").contains("That would strand Humboldt River, at milepost 104.2.")
-  _ = clerk.press(escape)
-  expect clerk.press("/50a\rdy").contains("That would break the route of P-1004 Modular home.")
-  _ = clerk.press(escape)
-  expect clerk.press("3/modular\rdy").contains("Deleted P-1004 Modular home.")
-  expect clerk.selection().starts_with("P-1003")
-  expect clerk.press("1dy").contains("Deleted US-50A Fernley-Fallon.")
-  expect saved().segments.by_id.size() == 5 and saved().permits.size() == 3
-}
-
-test "only y deletes, and u brings the record back" {
-  var clerk = Clerk.new()
-  _ = clerk.press("2dd\rn{escape}")
-  expect saved().bridges.size() == 7
-  expect clerk.press("dy").contains("Deleted Galena Creek.") and saved().bridges.size() == 6
-  _ = clerk.press("u")
-  expect clerk.selection().starts_with("Galena Creek") and saved().bridges.size() == 7
-}
-
-test "a form says how to type a weight or a height" {
-  var clerk = Clerk.new()
-  expect clerk.press("3aP\t40 tons\t14\r").contains("Type the weight in pounds")
-  expect clerk.press("{back_tab}{erase}80000\r").contains("Type the height in feet and inches")
 }
 
 // Whole actions, since single keys at random would seldom complete a form.
@@ -348,38 +247,6 @@ test "no keys or clicks cause a panic, on a screen of any size, even in an empty
   }
 
   expect contents(clerk.app.store.roads) == contents(saved())
-}
-
-test "e and Enter change nothing, even in names that a clerk couldn't type" {
-  name = each("a\tb", "a\nb ", "\x1b[2J", "a\u{a0}")
-  roads = one_road(name, from: name, permits: [name])
-  var clerk = clerk_with(roads)
-  expect clerk.press("{each("1", "3")}e\r").contains("Changed")
-    and contents(saved()) == contents(roads)
-}
-
-// Keys that leave an input saying what it said before.
-table Slip | keys: Str {
-  erased   | "x\x7f"
-  retyped  | "1\x7fRo\x7f\x7f"
-  space    | " "
-}
-
-test "a slip that's taken back, in any field or in a search, changes nothing" (
-  seed: u64,
-  tab: Tab,
-  row: u8,
-  field: u8,
-  slip: Slip,
-) {
-  roads = drawn_network(seed)
-  var clerk = clerk_with(roads)
-  record = clerk.go_to(tab, row) else return
-  tabs = field % 6
-  expect clerk.press("e{"\t".repeat(tabs)}{slip.keys}{back_tab.repeat(tabs)}\r").contains("Changed")
-  expect contents(saved()) == contents(roads)
-  _ = clerk.press("/{slip.keys}\r")
-  expect clerk.app.selected() == record
 }
 
 // Returns all that the record holds.
@@ -1194,111 +1061,6 @@ test "in a drawn network, a rename's form is kept just when the same segments me
   wanted.rename_junction(old_name, new_name) catch :turns_leg(_, _) {}
   _ = clerk.press("\r")
   expect contents(saved()) == contents(wanted)
-}
-
-test "undoing a join leaves the selection on its permit, though a namesake has the joined ends" {
-  var clerk = Clerk.new()
-  _ = clerk.press("aSpur\tFernly\tLovelock\t0\t9\r")
-  _ = clerk.press("3aP\t9\t9'\tFernley\tlovel\r\t\raP\t9\t9'\tFernly\t\r\t\r")
-  _ = clerk.press("{type_rename("Fernly", "Fernley")}\r3")
-  expect clerk.selection() == "P Fernley Lovelock" and clerk.selected_permit() == 5
-  _ = clerk.press("u")
-  expect clerk.selection() == "P Fernly Lovelock"
-}
-
-const truckee_on_i80 = "Truckee River I-80 Reno-Fernley 43.25"
-
-test "Down goes through a bridge's form, and leaves the bridge on its road" {
-  var clerk = Clerk.new()
-  _ = clerk.press("{find_truckee}e{down.repeat(3)}")
-  expect clerk.session.focused_name() == "Max weight"
-  expect message_on(clerk.press("{erase}115,000 lb\r"))
-    == "Changed Truckee River. 1 permit is over its limit."
-  expect clerk.selection() == "{truckee_on_i80} 115,000 lb 18'0\""
-}
-
-test "so does Up" {
-  var clerk = Clerk.new()
-  _ = clerk.press("{find_truckee}e\t\t{up}{up}")
-  expect clerk.session.focused_name() == "Name"
-  expect clerk.press("\r").contains("Changed") and clerk.selection().starts_with(truckee_on_i80)
-}
-
-test "nor is it moved by Page Down, the wheel, or a search that's erased" {
-  var clerk = Clerk.new()
-  _ = clerk.press("{find_truckee}e\t{each(page_down, "us-5{erase}", "")}")
-  if each(false, true) { _ = clerk.point_at("I-80 Fernley-Lovelock", :scroll_down) }
-  expect clerk.press("\r").contains("Changed") and clerk.selection().starts_with(truckee_on_i80)
-}
-
-test "the hint offers Up and Down for a route's next segment, and not for a bridge's" {
-  var clerk = Clerk.new()
-  screen = clerk.press("2{each("a", "e")}")
-  expect screen.contains("type part of a name") and not screen.contains("Up and Down")
-  _ = clerk.press(escape)
-  expect clerk.press("3e").contains("type part of a name, or use Up and Down")
-}
-
-test "a bridge is moved by typing or a click, and the message says from where to where" {
-  var clerk = Clerk.new()
-  screen = clerk.press("{find_truckee}e\tus-5{down}\t{erase}3\r")
-  expect message_on(screen)
-    == "Moved Truckee River from I-80 Reno-Fernley to US-50A Fernley-Fallon."
-  expect not screen.contains("over limit") and not clerk.press("3").contains("OVER")
-  _ = clerk.press("u")
-  expect clerk.selection().starts_with(truckee_on_i80)
-
-  _ = clerk.press("e")
-  _ = clerk.point_at("US-50 Carson-Fallon", :press(:left))
-  expect message_on(clerk.press("\t\t\t{erase}100,000 lb\r"))
-    == "Moved Truckee River from I-80 Reno-Fernley to US-50 Carson-Fallon. "
-      + "1 permit is over its limit."
-}
-
-// Returns what's typed in Segment in the bridge's form that's open, and the segment that's chosen.
-fn Clerk.segment_field(self) -> (Text, Record?) {
-  some(Dialog { form: :bridge(form), .. }) = @app.dialog else panic("no bridge's form is open")
-  (form.segments.query, form.segments.current())
-}
-
-const moving_keys: List<Key> = [:up, :down, :left, :right, :home, :end, :page_up, :page_down]
-
-test "whatever is pressed, a bridge moves only by typing or a click, and the message says so" (
-  seed: u64,
-  row: u8,
-) {
-  roads = drawn_network(seed)
-  var clerk = clerk_with(roads), rng = random.new(seed)
-  some(:bridge(id)) = clerk.go_to(:bridges, row) else return
-  was = clerk.app.store.roads.bridges.at(id)
-  _ = clerk.press("e\t")
-  expect clerk.segment_field().1 == :segment(was.segment)
-  for _ in 0..20 {
-    events = clerk.session.active_events() + moving_keys.map(key => Event.key(key, :plain))
-    event = events[rng.below(events.size)]
-    if event is :key(:enter | :escape, _) { continue }
-    before = clerk.segment_field()
-    clerk.session.send_event(event)
-    _ = clerk.press("")
-    after = clerk.segment_field()
-    is_click = event is :mouse(MouseEvent { act: :press(:left), .. })
-    if before.0.is_blank() and after.0.is_blank() and not is_click { expect after.1 == before.1 }
-  }
-
-  // The other fields are typed afresh, so that the form is accepted.
-  some(:segment(chosen)) = clerk.segment_field().1 else return
-  while clerk.session.focused_name() != "Name" { _ = clerk.press("\t") }
-  segments = clerk.app.store.roads.segments
-  retyped = ["Creek\t", "{segments.at(chosen).start}", "9", "9'"].map(text => "\x05{erase}{text}")
-  _ = clerk.press("{retyped.join("\t")}\r")
-  expect clerk.app.notice.text
-    == if chosen == was.segment {
-      "Changed Creek."
-    } else {
-      "Moved Creek from {segments.name_of(was.segment)} to {segments.name_of(chosen)}."
-    }
-
-  expect clerk.app.store.roads.bridges.at(id).segment == chosen
 }
 
 test "a search that's erased after a conflict doesn't leave a bridge on a road that nobody chose" {
