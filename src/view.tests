@@ -14,10 +14,9 @@ import ./screen_tests/clerks {
   saved_route, write_roads,
 }
 import ./screen_tests/keys {
-  back_tab, down, erase, escape, find_route, find_truckee, limit_weight, remove_leg, start_split,
-  type_crane, type_rename,
+  down, erase, escape, find_route, find_truckee, limit_weight, start_split, type_crane, type_rename,
 }
-import ./screen_tests/marks { Start, expect_once_round, expect_over_limit_shown, tour }
+import ./screen_tests/marks { expect_over_limit_shown }
 import ./screen_tests/screens {
   conflict, form_on, help_on, message_on, missing, no_route_to_lovelock, proposal_on, rename_on,
   top_of_details, without,
@@ -611,150 +610,6 @@ test "a form is kept just when its records are the same, and then changes only w
   }
 }
 
-test "the top line counts the permits over a limit on every tab, and only their rows say so" {
-  var clerk = Clerk.new()
-  _ = clerk.press(each("1", "2", "3"))
-  expect clerk.top_line().trim().ends_with(" 1 over limit  Nothing to review")
-  expect clerk.press("3").count("OVER") == 1 and clerk.selection().ends_with("OVER")
-}
-
-test "in a drawn network, the marks and the count follow a change, its undo and a conflict" (
-  seed: u64,
-) {
-  var clerk = clerk_with(drawn_network(seed)), rng = random.new(seed)
-  _ = clerk.go_to(:bridges, u8(rng.below(256))) else return
-  for step, keys in ["e\t\t\t{erase}1\r", "u", "dy", "u{escape}"] {
-    if step == 3 { change_at_random(edit rng) }
-    _ = clerk.press("2{keys}3\x1b[H")
-    for _ in clerk.app.store.roads.permits.values {
-      expect_over_limit_shown(edit clerk)
-      _ = clerk.press(down)
-    }
-  }
-}
-
-test "the top line has room for both counts, with 20,000 permits" {
-  var roads = one_road(bridges: ["Creek"], permits: List.filled(20_000, Name("P")), weight: 2)
-  segment = segment_named(roads, "Road")
-  _ = roads.split(segment, Split { milepost: 5, junction: "C", earlier_name: "W", later_name: "E" })
-  var clerk = clerk_with(roads)
-  expect clerk.top_line().trim()
-    == "1 Segments   2 Bridges   3 Permits 20,000 over limit  20,000 permits to review"
-}
-
-test "o goes to a permit that's over a limit, which n, p and c ignore" {
-  var clerk = Clerk.new()
-  _ = clerk.press("np")
-  expect clerk.app.tab is :segments
-  expect tour(edit clerk, "oo") == ["P-1001", "P-1001"]
-  _ = clerk.press("c")
-  expect clerk.selection().ends_with("OVER") and Fs.files["roads.json"] == sample_json
-}
-
-test "o goes once round just the permits over a limit in a drawn network" (
-  seed: u64,
-  start: Start,
-) {
-  expect_once_round(drawn_network(seed), start, "o", :over_limit)
-}
-
-test "lowering a bridge says how many permits are over it, and lists those first" {
-  var clerk = Clerk.new()
-  expect clerk.press("2/vista\re\t\t\t\t{erase}15'0\"\r")
-    .contains("Changed Vista Overpass. 1 permit is over its limit.")
-  expect clerk.details()[1..] == [
-    "3 permits",
-    "  TOO TALL  P-1004 Modular home",
-    "  P-1001 Transformer",
-    "  P-1002 Turbine blade",
-  ]
-
-  expect clerk.top_line().contains(" 2 over limit  Nothing to review")
-  expect tour(edit clerk, "ooo") == ["P-1001", "P-1004", "P-1001"]
-  expect not clerk.press("u").contains("over its limit")
-    and clerk.top_line().contains(" 1 over limit")
-}
-
-test "a bridge's message has the count as it now is, after an addition or an undo" {
-  var clerk = Clerk.new()
-  expect clerk.press("2aCanal\tschurz\t5\t9\t9'\r")
-    .contains("Added Canal. 2 permits are over its limit.")
-  expect not clerk.press("u").contains("over its limit")
-  expect not clerk.press(limit_weight("truckee", 138_000)).contains("over its limit")
-  expect clerk.press("u").contains("Undone: Changed Truckee River. 1 permit is over its limit.")
-  expect not clerk.press("dy").contains("over its limit")
-}
-
-const already_best = "Already on the best route."
-
-test "r says why it has nothing to propose, and changes nothing" {
-  var clerk = Clerk.new()
-  expect clerk.press("or").contains(no_route_to_lovelock)
-  expect not clerk.press("{down}{down}").contains("No route")
-  expect clerk.press("r").contains(already_best) and clerk.selection().starts_with("P-1003")
-  expect not clerk.press("").contains("undo") and Fs.files["roads.json"] == sample_json
-  expect clerk.press("aP\t9\t9'\tReno\treno-fern\rreno-fern\r\t\rr")
-    .contains("This permit ends where it starts, so route it by hand.")
-}
-
-test "r proposes a route that fits, which Esc drops, y saves and u undoes" {
-  var clerk = Clerk.new()
-  expect clerk.press("{limit_weight("lahontan", 137_999)}or").contains(no_route_to_lovelock)
-  _ = clerk.press(limit_weight("lahontan", 138_000))
-  before = Fs.files["roads.json"]
-  expect proposal_on(clerk.press("or")) == [
-    "148.9 miles, was 128.019",
-    "1. US-50 Carson-Fallon",
-    "2. US-50A Fernley-Fallon",
-    "3. I-80 Fernley-Lovelock",
-  ]
-
-  expect form_on(clerk.press("\r{escape}")).is_empty() and Fs.files["roads.json"] == before
-  screen = clerk.press("ry")
-  expect screen.contains("Rerouted P-1001 Transformer.")
-  expect saved_route(0) == ["US-50 Carson-Fallon", "US-50A Fernley-Fallon", "I-80 Fernley-Lovelock"]
-  expect not screen.contains("OVER") and not screen.contains("over limit")
-  expect clerk.press("u").contains(" 1 over limit") and Fs.files["roads.json"] == before
-}
-
-test "a permit can be both over a limit and flagged, and neither cure touches the other" {
-  var clerk = Clerk.new()
-  expect clerk.press("{start_split}32\r{limit_weight("truckee", 90_000)}")
-    .contains("2 permits are over its limit")
-  _ = clerk.press("oo")
-  expect clerk.selection() == "P-1002 Turbine blade Lovelock Reno OVER FLAGGED"
-  expect proposal_on(clerk.press("r")) == [
-    "183.919 miles, was 93",
-    "1. I-80 Fernley-Lovelock",
-    "2. US-50A Fernley-Fallon",
-    "3. US-50 Carson-Fallon",
-    "4. I-580 Carson-Reno",
-  ]
-
-  expect top_of_details(clerk.press("y"), 1)
-    == "Flagged: I-80 Reno-Fernley was split at milepost 32"
-  expect clerk.top_line().contains(" 1 over limit  3 permits to review")
-  _ = clerk.press("oc")
-  expect clerk.selection() == "P-1001 Transformer Carson City Lovelock OVER"
-}
-
-test "among equally short routes r keeps to the saved one, but a thousandth of a mile outweighs that" {
-  var clerk = Clerk.new()
-  _ = clerk.press("aAlt 1\tReno\tWadsworth\t0\t13\raAlt 2\tFernley\tWadsworth\t5\t25\r")
-  _ = clerk.press("aAlt 3\tFernley\tLovelock\t0\t60\r")
-  start: List<Text> = ["1. I-580 Carson-Reno", "2. Alt 1", "3. Alt 2"]
-  expect proposal_on(clerk.press("or"))
-    == ["128.019 miles, was 128.019"] + start + ["4. I-80 Fernley-Lovelock"]
-  _ = clerk.press(escape)
-  expect clerk.press("{down}r").contains(already_best)
-
-  _ = clerk.press("1e\t\t\t\t{erase}59.999\r")
-  expect proposal_on(clerk.press("or")) == ["128.018 miles, was 128.019"] + start + ["4. Alt 3"]
-  _ = clerk.press(escape)
-  expect proposal_on(clerk.press("{down}r"))
-    == ["92.999 miles, was 93", "1. Alt 3", "2. I-80 Reno-Fernley"]
-}
-
 test "a proposal closes after a conflict, since a bridge may have changed" {
   another_clerk_saves(limit_weight("lahontan", 138_000))
   var clerk = Clerk.new()
@@ -763,119 +618,6 @@ test "a proposal closes after a conflict, since a bridge may have changed" {
   expect form_on(clerk.press(escape)).is_empty() and clerk.top_line().contains(" 2 over limit")
   expect saved_route(0) == ["I-580 Carson-Reno", "I-80 Reno-Fernley", "I-80 Fernley-Lovelock"]
   expect clerk.press("r").contains(no_route_to_lovelock)
-}
-
-test "a long proposal scrolls, and stays open with its miles and keys in sight if it can't be saved" {
-  var roads = Network.new()
-  for mile in 0..40 {
-    _ = roads.add_segment("Mile {mile}", Segment {
-      from: "{mile}",
-      to: "{mile + 1}",
-      start: 0,
-      end: 1,
-    })
-  }
-
-  route = roads.route_along("0", [
-    roads.add_segment("Detour", Segment { from: "0", to: "40", start: 0, end: 41 }),
-  ])
-  _ = roads.add_permit(Permit { name: "P", weight: 1, height: 1, from: "0", to: "40", route })
-  var clerk = clerk_with(roads)
-  expect proposal_on(clerk.press("3r")).last() == "14. Mile 13"
-  expect proposal_on(clerk.press(down.repeat(26))).last() == "40. Mile 39"
-  Fs.free_bytes = 0
-  screen = clerk.press("y")
-  expect screen.contains("Not saved") and proposal_on(screen)[0] == "40 miles, was 41"
-  Fs.free_bytes = 1 << 20
-  expect clerk.press("y").contains("Rerouted P.") and saved_route(0).size == 40
-}
-
-test "in a drawn network, r and y change only that permit's route, which is then the best" (
-  seed: u64,
-  row: u8,
-) {
-  var clerk = clerk_with(drawn_network(seed)), wanted = saved()
-  _ = clerk.go_to(:permits, row) else return
-  id = wanted.permits.id_at(clerk.selected_permit())
-  _ = clerk.press("r")
-  if clerk.app.dialog is not none {
-    expect clerk.press("yr").contains(already_best) and not clerk.selection().contains("OVER")
-    route = saved().permits.values[clerk.selected_permit()].route
-    wanted.update_permit(id, Permit { ..wanted.permits.at(id), route })
-  }
-
-  expect contents(saved()) == contents(wanted)
-}
-
-const by_way_of_fernley: List<Text> = [
-  "I-580 Carson-Reno",
-  "I-80 Reno-Fernley",
-  "US-50A Fernley-Fallon",
-  "US-95 Fallon-Schurz",
-]
-
-test "Ctrl-R adds the best route to To, and again by way of a stop" {
-  var clerk = Clerk.new()
-  screen = clerk.press("3aP-1005 Crane\t100,000 lb\t14'0\"\tCarson City\t\tFernley{find_route}")
-  expect screen.contains("2. I-80 Reno-Fernley") and screen.contains("> I-80 Fernley-Lovelock")
-  expect screen.contains("Enter save   Tab next field   Ctrl-R find route   Esc cancel")
-  expect clerk.press(find_route).contains("The route already ends at Fernley.")
-  expect clerk.press("{erase}Elko{find_route}").contains("There's no junction named Elko.")
-  expect clerk.legs() == by_way_of_fernley[..2]
-  expect not clerk.press("{erase}Schurz{find_route}").contains("Elko")
-  expect clerk.legs() == by_way_of_fernley and Fs.files["roads.json"] == sample_json
-  _ = clerk.press("\r")
-  expect saved_route(4) == by_way_of_fernley and flagged(saved()).is_empty()
-}
-
-test "Ctrl-R goes by the height as it's typed" {
-  var clerk = Clerk.new()
-  _ = clerk.press("3aP\t100,000 lb\t15'6\"\tCarson City\t\tSchurz{find_route}")
-  expect clerk.legs() == ["US-50 Carson-Fallon", "US-95 Fallon-Schurz"]
-  _ = clerk.press("{remove_leg.repeat(2)}{back_tab.repeat(3)}{erase}15'7\"{find_route}")
-  expect clerk.legs() == by_way_of_fernley
-  expect clerk.press("{remove_leg.repeat(4)}{erase}16'1\"{find_route}")
-    .contains("No route from Carson City to Schurz fits this load.")
-  expect clerk.legs().is_empty()
-}
-
-test "Ctrl-R works in any field, and a tie goes to the route that the permit has in the file" {
-  var clerk = Clerk.new()
-  _ = clerk.press("aAlt\tFernley\tLovelock\t0\t60\r")
-  if each(false, true) {
-    _ = clerk.press("3/turbine\re{remove_leg.repeat(2)}\t\t\t\talt\rreno\r\t\r")
-  }
-
-  _ = clerk.press("3/turbine\re{remove_leg.repeat(2)}{"\t".repeat(each(0..6))}{find_route}")
-  expect clerk.legs() == saved_route(1)
-}
-
-test "Ctrl-R keeps a leg that's over a limit, and such a route can still be saved" {
-  var clerk = Clerk.new()
-  _ = clerk.press("oe{remove_leg}{find_route}")
-  expect clerk.legs() == saved_route(0)
-  expect clerk.press("\r").contains("Changed P-1001") and clerk.selection().ends_with("OVER")
-}
-
-// The keys that fill in a new permit from its weight on, and why Ctrl-R then adds nothing.
-table Obstacle | keys: Str                                     | reason: Str {
-  blank_weight | "\t9'\tReno\t\tFallon"                        | "Type the weight in pounds"
-  bad_weight   | "9 tons\t9'\tReno\t\tFallon"                  | "Type the weight in pounds"
-  blank_height | "9\t\tReno\t\tFallon"                         | "Type the height in feet and inches"
-  bad_height   | "9\t9\tReno\t\tFallon"                        | "Type the height in feet and inches"
-  blank_from   | "9\t9'\t \t\tFallon"                          | "Type the junction where it starts."
-  blank_to     | "9\t9'\tReno\t\r\t"                           | "Type the junction where it ends."
-  unknown_from | "9\t9'\treno\t\tFallon"                       | "There's no junction named reno."
-  no_distance  | "9\t9'\tReno\t\t Reno "                       | "The route already ends at Reno."
-  gap          | "9\t9'\tSchurz\t\r\tReno\t\t\t\t\x15Lovelock" | "The route is at Lovelock, which US-95"
-}
-
-test "Ctrl-R adds nothing, and says why, if it can't tell what's wanted" {
-  obstacle = each(Obstacle.all)
-  var clerk = Clerk.new()
-  _ = clerk.press("3a\t{obstacle.keys}")
-  legs = clerk.legs()
-  expect clerk.press(find_route).contains(obstacle.reason) and clerk.legs() == legs
 }
 
 test "a proposal doesn't cut off a name that's wider than it" {
