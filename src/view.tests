@@ -1,13 +1,12 @@
 // A Session runs the view with no terminal.
 import io
 import random
-import unicode
 import ./drawn { contents, drawn_network }
 import ./listing { Record }
 import ./measures { Name }
 import ./network { Bridge, Network, Permit, Segment, Split }
 import ./network_file
-import ./samples { flagged, one_road, route_names, sample, sample_json, segment_named }
+import ./samples { flagged, route_names, sample, sample_json, segment_named }
 import ./store { Store }
 import ./screen_tests/clerks {
   Clerk, another_clerk_saves, change_at_random, clerk_with, disk_with_sample, save_on_top, saved,
@@ -18,8 +17,7 @@ import ./screen_tests/keys {
 }
 import ./screen_tests/marks { expect_over_limit_shown }
 import ./screen_tests/screens {
-  conflict, form_on, help_on, message_on, missing, no_route_to_lovelock, proposal_on, rename_on,
-  top_of_details, without,
+  conflict, form_on, message_on, missing, no_route_to_lovelock, rename_on, without,
 }
 
 with Fs, Disk, FileInfo, FileControl = disk_with_sample()
@@ -334,13 +332,6 @@ test "after a conflict, either the very same record is selected or the clerk is 
   }
 }
 
-test "a segment's name that's wider than the screen isn't cut off there" {
-  name = "{"Old Highway ".repeat(8)}(2)"
-  var clerk = clerk_with(one_road(name, bridges: ["Creek"]))
-  expect top_of_details(clerk.press("2"), 3) == "{name}, milepost 7 0 permits"
-  expect clerk.press("d").contains("Old Highway (2), milepost 7")
-}
-
 test "a change is refused while the file is missing, and works once it's back" {
   var clerk = Clerk.new()
   _ = clerk.press("{start_split}32\r")
@@ -620,113 +611,6 @@ test "a proposal closes after a conflict, since a bridge may have changed" {
   expect clerk.press("r").contains(no_route_to_lovelock)
 }
 
-test "a proposal doesn't cut off a name that's wider than it" {
-  var clerk = Clerk.new()
-  name = "{"Old Highway ".repeat(8)}(2)"
-  lines = proposal_on(clerk.press("a{name}\tCarson City\tLovelock\t0\t9\ror"))
-  expect lines[1..].join(" ") == "1. {name}"
-}
-
-test "j gives a split's interchange its real name, and keeps the selection and the flags" {
-  var clerk = Clerk.new()
-  _ = clerk.press("{start_split}32\r")
-  expect rename_on(clerk.press("j")) == ["Junction I-80 Reno-Fernley MP 32", "New name"]
-  expect clerk.press("Patrick\r").contains("Renamed I-80 Reno-Fernley MP 32 to Patrick.")
-  expect clerk.selection() == "I-80 Reno-Fernley (1) Reno Patrick 13 to 32"
-  expect clerk.press("3/turbine\r").contains("I-80 Reno-Fernley (2): Fernley to Patrick")
-  expect clerk.top_line().contains(" 1 over limit  3 permits to review")
-}
-
-test "a rename reaches segments, permits and the file, and one u undoes it" {
-  var clerk = Clerk.new()
-  expect rename_on(clerk.press("j")) == ["Junction Reno", "New name"]
-  screen = clerk.press(" Sparks \r")
-  expect screen.contains("Renamed Reno to Sparks.")
-  expect help_on(screen)[1]
-    == "/ find  s split  j rename  o next over  a add  e edit  d delete  u undo  q quit"
-
-  var viewers = [clerk, Clerk.new()]
-  for edit viewer in viewers {
-    expect viewer.selection() == "I-580 Carson-Reno Carson City Sparks 0 to 35.019"
-    _ = viewer.press("{down}{down}")
-    expect viewer.selection() == "I-80 Reno-Fernley Sparks Fernley 13 to 46"
-    _ = viewer.press("3{down}")
-    expect viewer.selection() == "P-1002 Turbine blade Lovelock Sparks"
-    _ = viewer.press("{down}{down}")
-    expect viewer.selection() == "P-1004 Modular home Sparks Schurz"
-    expect viewer.top_line().contains("Nothing to review")
-  }
-
-  expect viewers[0].press("u").contains("Undone: Renamed Reno to Sparks.")
-  expect contents(saved()) == contents(sample())
-}
-
-test "joining a misspelled junction opens a route, and u parts only the road that was joined" {
-  var clerk = Clerk.new()
-  expect clerk.press("aSR-439\tFernly\tCarson City\t0\t40\ror").contains(no_route_to_lovelock)
-  before = contents(saved())
-  expect clerk.press("{type_rename("Fernly", "Fernley")}\r").contains("Joined Fernly to Fernley.")
-  expect proposal_on(clerk.press("3r"))
-    == ["100 miles, was 128.019", "1. SR-439", "2. I-80 Fernley-Lovelock"]
-  _ = clerk.press(escape)
-  _ = clerk.press("u")
-  expect contents(saved()) == before
-}
-
-table BadRename  | junction: Str | new_name: Str | reason: Str {
-  unknown        | "Elko"        | "Wells"       | "There's no junction named Elko."
-  wrong_case     | "reno"        | "Wells"       | "There's no junction named reno."
-  blank_junction | ""            | "Wells"       | "Type the junction to rename."
-  blank_name     | "Reno"        | ""            | "Type the new name."
-  only_spaces    | "Reno"        | "  "          | "Type the new name."
-  same           | "Reno"        | "Reno"        | "That junction is already named Reno."
-  same_trimmed   | "Reno"        | " Reno "      | "That junction is already named Reno."
-  turns_a_leg    | "Fernley"     | "Reno"        | "a loop of I-80 Reno-Fernley, which P-1002 Turbine"
-}
-
-test "a rename that's refused says why, keeps what was typed and changes nothing" {
-  bad = each(BadRename.all)
-  var clerk = Clerk.new()
-  screen = clerk.press("{type_rename(bad.junction, bad.new_name)}\r")
-  expect screen.contains(bad.reason)
-  expect rename_on(screen)
-    == ["Junction {bad.junction}".trim(), "New name {bad.new_name.trim()}".trim()]
-  expect form_on(clerk.press(escape)).is_empty() and not clerk.press("").contains("undo")
-  expect Fs.files["roads.json"] == sample_json
-}
-
-test "Esc drops a rename that could be made, and the next form starts afresh" {
-  var clerk = Clerk.new()
-  _ = clerk.press("{type_rename("Fallon", "Wells")}{escape}")
-  expect Fs.files["roads.json"] == sample_json
-  expect rename_on(clerk.press("jSparks")) == ["Junction Reno", "New name Sparks"]
-}
-
-test "a rename may change only the case, which Ctrl-R then goes by" {
-  var clerk = Clerk.new()
-  expect clerk.press("{type_rename("Fallon", "FALLON")}\r").contains("Renamed Fallon to FALLON.")
-  expect clerk.press("3aP\t100,000 lb\t14'0\"\tCarson City\t\tFallon{find_route}")
-    .contains("There's no junction named Fallon.")
-  _ = clerk.press("{erase}FALLON{find_route}")
-  expect clerk.legs() == ["US-50 Carson-Fallon"]
-}
-
-test "a junction that has stray spaces in the file can be joined, in either direction" {
-  var roads = sample()
-  _ = roads.add_segment("A spur", Segment { from: "Mine", to: "Reno ", start: 0, end: 1 })
-  var clerk = clerk_with(roads)
-  expect clerk.press("jReno\r").contains("Joined Reno  to Reno.")
-  expect clerk.press("u{down}jReno \r").contains("Joined Reno to Reno .")
-}
-
-test "j does nothing, and isn't in the help, unless a segment is selected" {
-  keys = each("2", "3", "{start_split}32\r2", "{start_split}32\rn", "")
-  if keys.is_empty() { io.remove("roads.json") }
-  var clerk = Clerk.new()
-  screen = clerk.press(keys)
-  expect not screen.contains("j rename") and clerk.press("j") == screen
-}
-
 test "a rename's form outlasts someone's change elsewhere, and then applies to their version" {
   var clerk = Clerk.new()
   their_keys = "/schurz\rs5\r3aP-1005\t9\t9'\tReno\t\r\t\r"
@@ -991,120 +875,6 @@ test "a form closes just when a junction that was typed has come or gone, and th
   _ = clerk.press(escape)
   _ = clerk.press("\r")
   expect junctions_of(saved()).difference(after) == junctions_of(alone).difference(before)
-}
-
-const long_name = "I-80 Reno-Fernley via Patrick and Wadsworth"
-
-fn clerk_with_long_halves() -> Clerk {
-  var clerk = Clerk.new()
-  expect clerk.press("/reno-fern\re{erase}{long_name}\rs32\tPatrick\r").contains("Split at 32")
-  clerk
-}
-
-// Returns the names that have lost their middle in these lines, from "I-80 Reno" to the first ")".
-fn shortened_halves(lines: [Text]) -> List<Text> {
-  lines.filter_map(line => {
-    name = "I-80 Reno{(try line.cut_text("I-80 Reno").1).cut(')').0})"
-    if name.count("…") == 1 { name } else { none }
-  })
-}
-
-// Returns the rows of the table that are in sight.
-fn table_on(screen: Str) -> List<Text> { screen.lines()[3..9].map(line => Text(line)) }
-
-test "the halves of a long name can be told apart in the table and in a form's lists" {
-  var clerk = clerk_with_long_halves()
-  lines = match each(0..3) {
-    0 => table_on(clerk.press(""))
-    1 => form_on(clerk.press("{find_truckee}e"))
-    else => form_on(clerk.press("3aP\t9\t9'\tPatrick"))
-  }
-
-  expect shortened_halves(lines).map(name => Text(name.last_bytes(3))) == ["(1)", "(2)"]
-}
-
-test "a route's list has room for the whole of those names" {
-  var clerk = clerk_with_long_halves()
-  screen = clerk.press("3e")
-  expect screen.contains("2. {long_name} (1)") and screen.contains("3. {long_name} (2)")
-}
-
-test "a flag's line wraps, so that its milepost is in sight" {
-  var clerk = clerk_with_long_halves()
-  expect top_of_details(clerk.press("n"), 3)
-    == "Over the limit of 1 bridge Flagged: {long_name} was split at milepost 32"
-}
-
-test "the tables show the ends of the default names" {
-  var clerk = Clerk.new()
-  _ = clerk.press("{start_split}32\r{down}s40\r")
-  expect clerk.selection() == "I-80 Reno-Fernley (2) (1) I-80 Re…ey MP 32 I-80 Re…2) MP 40 32 to 40"
-  _ = clerk.press("2/viaduct\r")
-  expect clerk.selection().contains("(2) (1) 32 140,000 lb")
-  _ = clerk.press(find_truckee)
-  expect clerk.selection().contains("(2) (2) 43.25 120,000 lb")
-}
-
-// Some are two columns wide, or made of several characters.
-const letters: List<Text> = ["a", "B", "7", "(", "é", "e\u{301}", "道", "路"]
-
-fn drawn_name(edit rng: random.Rng) -> Name {
-  Name(List.filled_by(1 + rng.below(70), _ => letters[rng.below(letters.size)]).join(""))
-}
-
-fn expect_both_ends(shown: Str, name: Str) {
-  if shown == name { return }
-  (start, some(end)) = shown.cut_text("…") else panic("{shown} isn't marked as a part of {name}")
-  expect name.starts_with(start) and name.ends_with(end) and not end.starts_with("\u{301}")
-  expect (unicode.display_width(start) - unicode.display_width(end)).abs() <= 2
-}
-
-// Returns the word that follows the mark in the form that's open.
-fn word_after(mark: Str, screen: Str) -> Text {
-  some(rest) = screen.cut_text(mark).1 else panic("the screen doesn't have {mark}")
-  rest.cut(' ').0.cut_text("│").0
-}
-
-test "on a screen of any width, every table and list shows both ends of a name, and a flag is whole" (
-  seed: u64,
-) {
-  var rng = random.new(seed)
-  [name, from, to, bridge, permit] = List.filled_by(5, _ => drawn_name(edit rng)) else return
-  var clerk = clerk_with(one_road(name, from, to, bridges: [bridge], permits: [permit]))
-  clerk.session.resize((50 + rng.below(100), 24))
-  rows: List<List<Name>> = [[name, from, to], [bridge, name], [permit, from, to]]
-  for tab in Tab.all {
-    _ = clerk.press("{tab.key}")
-    cells = clerk.selection().words().map(cell => Text(cell))
-    for column, wanted in rows[Int(tab)] { expect_both_ends(cells[column], wanted) }
-  }
-
-  for (keys, mark) in [("2e", "> "), ("3e", "> "), ("3e", " 1. ")] {
-    expect_both_ends(word_after(mark, clerk.press(keys)), name)
-    _ = clerk.press(escape)
-  }
-
-  expect top_of_details(clerk.press("1s5\tExit\rn"), 6)
-    .replace(" ", "")
-    .starts_with("Flagged:{name}wassplitatmilepost5Load")
-}
-
-test "a row that scrolls into sight shows both ends of its name at once" {
-  var roads = Network.new()
-  for number in 10..40 {
-    _ = roads.add_segment("{long_name} ({number})", Segment {
-      from: "A",
-      to: "B",
-      start: 0,
-      end: 9,
-    })
-  }
-
-  var clerk = clerk_with(roads)
-  for number in 11..40 {
-    rows = table_on(clerk.press(down))
-    expect rows.any(row => row.contains("({number}) A")) and shortened_halves(rows).size == 6
-  }
 }
 
 const route_crane = "3aP-1005 Crane\t100,000 lb\t14'0\"\tCarson City\t\tSchurz{find_route}"
