@@ -5,44 +5,19 @@ import ./drawn { contents, drawn_network }
 import ./listing { Record }
 import ./measures { Name }
 import ./network { Bridge, Network, Permit, Segment, Split }
-import ./network_file
-import ./samples { flagged, route_names, sample, sample_json, segment_named }
-import ./store { Store }
+import ./samples { flagged, route_names, sample, segment_named }
 import ./screen_tests/clerks {
-  Clerk, another_clerk_saves, change_at_random, clerk_with, disk_with_sample, save_on_top, saved,
-  saved_route, write_roads,
+  Change, Clerk, another_clerk_saves, change_at_random, clerk_about_to, clerk_with,
+  disk_with_sample, save_on_top, saved, saved_route, write_roads,
 }
 import ./screen_tests/keys {
   down, erase, escape, find_route, find_truckee, limit_weight, start_split, type_crane, type_rename,
 }
-import ./screen_tests/marks { expect_over_limit_shown }
 import ./screen_tests/screens {
   conflict, form_on, message_on, missing, no_route_to_lovelock, rename_on, without,
 }
 
 with Fs, Disk, FileInfo, FileControl = disk_with_sample()
-
-test "a split that can't be saved isn't shown, and can be tried again" {
-  var clerk = Clerk.new()
-  Fs.free_bytes = 0
-  expect clerk.press("{start_split}32\r").contains("Not saved: roads.json")
-  expect flagged(clerk.app.store.roads).is_empty() and Fs.files["roads.json"] == sample_json
-  Fs.free_bytes = 1 << 20
-  expect clerk.press("\r").contains("3 permits flagged")
-}
-
-test "a change that reached the file before the disk failed can be tried again" {
-  var clerk = Clerk.new()
-
-  // The new file is synced and takes the old one's place, but its folder can't be synced.
-  Fs.syncs_before_failure = 1
-  screen = clerk.press("3aP-1005\t90000\t14'\tSchurz\t\r\t\r")
-  expect saved().permits.size() == 5
-  expect not screen.contains("Not saved") and screen.contains("This may or may not be saved")
-
-  Fs.syncs_before_failure = none
-  expect clerk.press("\r").contains("Added P-1005.") and saved().permits.size() == 5
-}
 
 test "after another clerk's change, this one sees it, and keeps their place" {
   var clerk = Clerk.new()
@@ -66,26 +41,11 @@ test "a deletion that's tried again after a conflict takes the same bridge, and 
   expect left.map(bridge => bridge.milepost.units) == [43_250]
 }
 
-test "a file that someone has damaged meanwhile is left alone" {
-  var clerk = Clerk.new()
-  Fs.files["roads.json"] = copy "oops".bytes
-  expect clerk.press("{start_split}32\r")
-    .contains("Not saved: the file has changed, and can't be read")
-  expect Fs.files["roads.json"] == "oops"
-}
-
 test "c doesn't clear a flag that another clerk has added meanwhile" {
   var clerk = Clerk.new()
   _ = clerk.submit_after("{start_split}32\rp", "/schurz\rs5\r", submit: "ccc")
   expect clerk.press(escape).contains("Flagged: US-95 Fallon-Schurz was split at milepost 5")
   expect flagged(saved()).has("P-1004")
-}
-
-test "a flag stays if clearing it can't be saved" {
-  var clerk = Clerk.new()
-  _ = clerk.press("{start_split}32\rn")
-  Fs.free_bytes = 0
-  expect clerk.press("c").contains("Not saved") and clerk.selection().ends_with("FLAGGED")
 }
 
 test "u never undoes another clerk's work" {
@@ -94,156 +54,6 @@ test "u never undoes another clerk's work" {
   _ = clerk.press(escape)
   _ = clerk.press("u")
   expect saved().segments.by_id.size() == 8
-}
-
-test "an undo that can't be saved can be tried again" {
-  var clerk = Clerk.new()
-  _ = clerk.press("{start_split}32\r")
-  Fs.free_bytes = 0
-  expect clerk.press("u").contains("Not saved")
-  Fs.free_bytes = 1 << 20
-  expect clerk.press("u").contains("Undone") and flagged(saved()).is_empty()
-}
-
-// Whole actions, since single keys at random would seldom complete a form.
-table Action | keys: Str {
-  segments   | "1"
-  bridges    | "2"
-  permits    | "3"
-  move_down  | "\x1b[B"
-  find       | "/80\r"
-  split_low  | "1s20.5\r"
-  split_high | "1s32\r"
-  review     | "nc"
-  add_road   | "1aSpur\tReno\tMine\t0\t40\r"
-  add_loop   | "1aA ring\tReno\tReno\t0\t40\r"
-  add_bridge | "2aCanal\t\t32\t9\t9'\r"
-  add_permit | "3aP\t9\t9'\tReno\t\r\r\t\r"
-  low_bridge | "2aLow\tcarson-fallon\t5\t9\t9'\r"
-  reroute    | "ory"
-  rename     | "e!\r"
-  junction   | "1jSparks\r"
-  join       | "1jReno\r"
-  delete     | "dy"
-  undo       | "u"
-}
-
-test "whatever two clerks do, the one who saved last sees exactly what's in the file" (
-  steps: List<(Bool, Action)>,
-) {
-  var clerks = [Clerk.new(), Clerk.new()]
-  for (is_second, action) in steps.first_items(25) {
-    edit clerk = clerks[Int(is_second)]
-    file_before = Fs.files["roads.json"]
-    shown_before = contents(clerk.app.store.roads)
-    saved_before = contents(saved())
-    _ = clerk.press(action.keys)
-    _ = clerk.press(escape)
-    if clerk.app.dialog is not none { _ = clerk.press(escape) }
-
-    expect_over_limit_shown(edit clerk)
-    shown = contents(clerk.app.store.roads)
-    if shown != shown_before { expect shown == contents(saved()) }
-    if Fs.files["roads.json"] != file_before {
-      expect Fs.files["roads.json"] == network_file.encode(clerk.app.store.roads)
-      expect shown == contents(saved()) and shown_before == saved_before
-    }
-  }
-}
-
-fn flag_count(roads: Network) -> Int { roads.permits.values.sum(permit => permit.flags.size) }
-
-test "in any session, flags change only as the keys say, and u retraces every saved change" (
-  steps: List<(Action, u8)>,
-) {
-  another_clerk_saves("{start_split}25\r")
-  var clerk = Clerk.new(), past = List<List<Text>>()
-  for (action, luck) in steps.first_items(12) {
-    is_disk_full = luck % 4 == 3
-    Fs.free_bytes = if is_disk_full { 0 } else { 1 << 20 }
-    before = saved()
-    _ = clerk.press(action.keys)
-    _ = clerk.press(escape)
-
-    after = saved()
-    expect contents(clerk.app.store.roads) == contents(after)
-    if is_disk_full {
-      expect contents(after) == contents(before)
-    } else if action is :undo {
-      expect contents(after) == (past.pop() else contents(before))
-    } else if contents(after) != contents(before) {
-      past.push(contents(before))
-      if action is not :split_low | :split_high { expect flag_count(after) <= flag_count(before) }
-      if action is not :review | :delete { expect flag_count(after) >= flag_count(before) }
-    }
-  }
-
-  Fs.free_bytes = 1 << 20
-  for earlier in reverse past {
-    _ = clerk.press("u")
-    expect contents(saved()) == earlier
-  }
-}
-
-// The keys that lead up to a change, and the one that makes it.
-table Change | lead_up: Str                     | last: Str {
-  split      | "{down}s32"                      | "\r"
-  clear      | "n"                              | "c"
-  add_permit | "3aP\t9\t9'\tReno\t\r\t"         | "\r"
-  undo       | ""                               | "u"
-  rename     | "jPatrick"                       | "\r"
-  reroute    | "aCut\tReno\tLovelock\t0\t9\ror" | "y"
-}
-
-fn clerk_about_to(change: Change) -> Clerk {
-  Fs.files["roads.json"] = sample_json
-  var clerk = Clerk.new()
-  _ = clerk.press("{start_split}25\r{change.lead_up}")
-  clerk
-}
-
-test "whichever call to the disk fails, the clerk is told the truth, and trying again works" {
-  set_time_limit(120s)
-  change = each(Change.all)
-  var undisturbed = clerk_about_to(change)
-  _ = undisturbed.press(change.last)
-  wanted = contents(saved())
-
-  var clerk = clerk_about_to(change)
-  before = contents(saved())
-  Fs.failing_calls = [each(0..40)]
-  screen = clerk.press(change.last)
-  Fs.failing_calls = []
-  if contents(clerk.app.store.roads) == before {
-    expect screen.contains(
-      if contents(saved()) == before { "Not saved" } else { "may or may not be saved" }
-    )
-
-    _ = clerk.press(change.last)
-  }
-
-  expect contents(clerk.app.store.roads) == wanted and clerk.app.conflict is none
-  Disk.restart(0)  // The power fails, and all that isn't synced is lost.
-  expect contents(saved()) == wanted
-}
-
-test "no keys or clicks cause a panic, on a screen of any size, even in an empty network" (
-  columns: u8,
-  rows: u8,
-  is_empty: Bool,
-  choices: List<u8>,
-) {
-  if is_empty { Fs.files["roads.json"] = copy "\{}".bytes }
-  var clerk = Clerk.new()
-  clerk.session.resize((Int(columns), Int(rows)))
-  _ = clerk.press("")
-  for choice in choices.first_items(40) {
-    events = clerk.session.active_events()
-    clerk.session.send_event(events[choice % events.size])
-    _ = clerk.press("")
-  }
-
-  expect contents(clerk.app.store.roads) == contents(saved())
 }
 
 // Returns all that the record holds.
@@ -330,55 +140,6 @@ test "after a conflict, either the very same record is selected or the clerk is 
       expect screen.contains("{name} was changed or deleted.")
     }
   }
-}
-
-test "a change is refused while the file is missing, and works once it's back" {
-  var clerk = Clerk.new()
-  _ = clerk.press("{start_split}32\r")
-  io.rename("roads.json", "aside.json")
-  screen = clerk.press("s20\r")
-  expect screen.contains(missing) and screen.contains("Split I-80 Reno-Fernley (1)")
-  expect screen.contains("3 permits to review") and clerk.app.listing().rows.size == 7
-  expect Fs.files.keys() == ["aside.json"]
-
-  io.rename("aside.json", "roads.json")
-  _ = clerk.press("\r")
-  expect saved().segments.by_id.size() == 8
-  _ = clerk.press("uu")
-  expect contents(saved()) == contents(sample()) and flagged(saved()).is_empty()
-}
-
-test "whatever the change, it's refused while the file or its folder is away, and then works" {
-  change = each(Change.all)
-  var undisturbed = clerk_about_to(change)
-  _ = undisturbed.press(change.last)
-  wanted = contents(saved())
-
-  Fs.files["office/roads.json"] = sample_json
-  var clerk = Clerk.at("office/roads.json")
-  _ = clerk.press("{start_split}25\r{change.lead_up}")
-  shown = contents(clerk.app.store.roads)
-  moved: Path = if each(false, true) { "office" } else { "office/roads.json" }
-  io.rename(moved, "aside")
-  files = Fs.files.keys()
-  for _ in 0..2 { expect clerk.press(change.last).contains(missing) }
-  expect contents(clerk.app.store.roads) == shown and Fs.files.keys() == files
-
-  io.rename("aside", moved)
-  _ = clerk.press(change.last)
-  expect contents(Store.open("office/roads.json").roads) == wanted
-}
-
-test "a file that was new at the start isn't created again once it has existed" {
-  io.remove("roads.json")
-  var clerk = Clerk.new()
-
-  // The clerk's first change creates it, or else finds that someone else has.
-  if each(none, "\{}", "oops") is some(theirs) { io.save("roads.json", theirs) }
-  _ = clerk.press("aFirst\tA\tB\t0\t1\r{escape}")
-  _ = clerk.press(escape)
-  io.remove("roads.json")
-  expect clerk.press("aSecond\tA\tB\t0\t1\r").contains(missing) and Fs.files.is_empty()
 }
 
 const may_have = "may already have your last change"

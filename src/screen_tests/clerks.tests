@@ -13,7 +13,7 @@ import /src/network_file
 import /src/samples { route_names, sample_json }
 import /src/store { Store }
 import /src/view
-import ./keys { down }
+import ./keys { down, start_split }
 import ./screens { conflict, form_on }
 
 pub fn disk_with_sample() -> FakeDisk {
@@ -136,4 +136,21 @@ pub fn Clerk.submit_after(edit self, own_keys: Str, their_keys: Str, submit: Str
   screen = @press(submit)
   expect screen.contains(conflict) and Fs.files["roads.json"] == theirs
   screen
+}
+
+// The keys that lead up to a change, and the one that makes it.
+pub table Change | lead_up: Str                     | last: Str {
+  split          | "{down}s32"                      | "\r"
+  clear          | "n"                              | "c"
+  add_permit     | "3aP\t9\t9'\tReno\t\r\t"         | "\r"
+  undo           | ""                               | "u"
+  rename         | "jPatrick"                       | "\r"
+  reroute        | "aCut\tReno\tLovelock\t0\t9\ror" | "y"
+}
+
+pub fn clerk_about_to(change: Change) -> Clerk {
+  Fs.files["roads.json"] = sample_json
+  var clerk = Clerk.new()
+  _ = clerk.press("{start_split}25\r{change.lead_up}")
+  clerk
 }
