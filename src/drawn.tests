@@ -2,6 +2,7 @@
 // double back, repeated splits, gaps left by deletions, and records that share a name.
 import idmap { Id }
 import random { Rng }
+import ./listing { Record }
 import ./measures { Milepost, Miles }
 import ./network { Bridge, Leg, Network, Permit, Segment, Split }
 
@@ -181,6 +182,22 @@ pub fn contents(roads: Network) -> List<Text> {
   })
 
   segments + bridges + permits
+}
+
+// Returns all that the record holds.
+pub fn contents_of(roads: Network, record: Record) -> Text {
+  position = match record {
+    :segment(id) => roads.segments.by_id.position_of(id)
+    :bridge(id) => roads.segments.by_id.size() + roads.bridges.position_of(id)
+    :permit(id) =>
+      roads.segments.by_id.size() + roads.bridges.size() + roads.permits.position_of(id)
+  }
+
+  contents(roads)[position]
+}
+
+pub fn junctions_of(roads: Network) -> Set<Text> {
+  Set.of(roads.segments.by_id.values.flat_map(segment => [Text(segment.from), Text(segment.to)]))
 }
 
 fn has_loop_on_a_route(roads: Network) -> Bool {

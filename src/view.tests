@@ -1,206 +1,23 @@
 // A Session runs the view with no terminal.
 import io
 import random
-import ./drawn { contents, drawn_network }
+import ./drawn { contents, contents_of, drawn_network, junctions_of }
 import ./listing { Record }
 import ./measures { Name }
-import ./network { Bridge, Network, Permit, Segment, Split }
+import ./network { Network, Segment, Split }
 import ./samples { flagged, route_names, sample, segment_named }
 import ./screen_tests/clerks {
-  Change, Clerk, another_clerk_saves, change_at_random, clerk_about_to, clerk_with,
-  disk_with_sample, save_on_top, saved, saved_route, write_roads,
+  Clerk, another_clerk_saves, change_at_random, clerk_with, cranes, disk_with_sample, save_on_top,
+  saved, saved_route, write_roads,
 }
 import ./screen_tests/keys {
   down, erase, escape, find_route, find_truckee, limit_weight, start_split, type_crane, type_rename,
 }
 import ./screen_tests/screens {
-  conflict, form_on, message_on, missing, no_route_to_lovelock, rename_on, without,
+  conflict, form_on, missing, no_route_to_lovelock, rename_on, without,
 }
 
 with Fs, Disk, FileInfo, FileControl = disk_with_sample()
-
-test "after another clerk's change, this one sees it, and keeps their place" {
-  var clerk = Clerk.new()
-  _ = clerk.submit_after("/schurz\rs5", "{start_split}32\r")
-  _ = clerk.press(escape)  // The form is kept, so it takes a second Esc to cancel that.
-  expect clerk.press(escape).contains("Reno-Fernley (2)")
-  expect clerk.selection().starts_with("US-95 Fallon-Schurz Fallon")
-  expect clerk.press("s5\r").contains("2 permits flagged")
-  expect saved().segments.by_id.size() == 8
-}
-
-test "a deletion that's tried again after a conflict takes the same bridge, and not its namesake" {
-  another_clerk_saves("2aTruckee River\treno-fern\t15\t90000\t15'\r")
-  var clerk = Clerk.new()
-  _ = clerk.press("2/truckee{down}\r")
-  expect clerk.selection().starts_with("Truckee River I-80 Reno-Fernley 15")
-  _ = clerk.submit_after("d", "2/walker\rdy", submit: "y")
-  _ = clerk.press(escape)
-  _ = clerk.press("dy")
-  left = saved().bridges.values.filter(bridge => bridge.name == "Truckee River")
-  expect left.map(bridge => bridge.milepost.units) == [43_250]
-}
-
-test "c doesn't clear a flag that another clerk has added meanwhile" {
-  var clerk = Clerk.new()
-  _ = clerk.submit_after("{start_split}32\rp", "/schurz\rs5\r", submit: "ccc")
-  expect clerk.press(escape).contains("Flagged: US-95 Fallon-Schurz was split at milepost 5")
-  expect flagged(saved()).has("P-1004")
-}
-
-test "u never undoes another clerk's work" {
-  var clerk = Clerk.new()
-  _ = clerk.submit_after("{start_split}32\r", "/schurz\rs5\r", submit: "u")
-  _ = clerk.press(escape)
-  _ = clerk.press("u")
-  expect saved().segments.by_id.size() == 8
-}
-
-// Returns all that the record holds.
-fn contents_of(roads: Network, record: Record) -> Text {
-  position = match record {
-    :segment(id) => roads.segments.by_id.position_of(id)
-    :bridge(id) => roads.segments.by_id.size() + roads.bridges.position_of(id)
-    :permit(id) =>
-      roads.segments.by_id.size() + roads.bridges.size() + roads.permits.position_of(id)
-  }
-
-  contents(roads)[position]
-}
-
-fn Clerk.selected_contents(self) -> Text? { contents_of(@app.store.roads, try @app.selected()) }
-
-// Another clerk adds a road, and deletes some of the bridges and permits, but not `kept`.
-fn delete_others(take roads: Network, kept: Record, edit rng: random.Rng) {
-  _ = roads.add_segment("Their road", Segment { from: "A", to: "B", start: 0, end: 1 })
-  for id in roads.bridges.ids() {
-    if kept != :bridge(id) and rng.below(3) == 0 { roads.remove_bridge(id) }
-  }
-
-  for id in roads.permits.ids() {
-    if kept != :permit(id) and rng.below(3) == 0 { roads.remove_permit(id) }
-  }
-
-  write_roads(roads)
-}
-
-test "after a conflict the same record is selected, whichever others were deleted" (seed: u64) {
-  var roads = drawn_network(seed), rng = random.new(seed)
-  for id in roads.bridges.ids() {
-    roads.update_bridge(id, Bridge { ..roads.bridges.at(id), name: "Creek" })
-  }
-
-  for tab in Tab.all {
-    var clerk = clerk_with(roads)
-    record = clerk.go_to(tab, u8(rng.below(256))) else continue
-    wanted = clerk.selected_contents()
-    delete_others(saved(), record, edit rng)
-    expect clerk.press("e\r").contains(conflict)
-    expect clerk.selected_contents() == wanted
-  }
-}
-
-fn add_second_truckee_river() {
-  var clerk = Clerk.new()
-  expect clerk.press("2aTruckee River\tus-50a\t3\t90000\t15'\r").contains("Added Truckee River.")
-}
-
-test "a clerk is told that someone else has deleted the bridge that they were deleting" {
-  add_second_truckee_river()
-  var clerk = Clerk.new()
-  screen = clerk.submit_after("{find_truckee}d", "{find_truckee}dy", submit: "y")
-  expect screen.contains("Truckee River was changed or deleted.")
-  expect saved().bridges.size() == 7
-  _ = clerk.press(escape)
-  expect clerk.press("d").contains("On US-50A Fernley-Fallon, milepost 3 ")
-}
-
-test "and isn't told so if it was another bridge" {
-  add_second_truckee_river()
-  var clerk = Clerk.new()
-  screen = clerk.submit_after("{find_truckee}d", "2/walker\rdy", submit: "y")
-  expect not screen.contains("was changed or deleted")
-}
-
-test "after a conflict, either the very same record is selected or the clerk is warned" (
-  seed: u64,
-) {
-  var rng = random.new(seed)
-  for tab in Tab.all {
-    var clerk = clerk_with(drawn_network(seed))
-    record = clerk.go_to(tab, u8(rng.below(256))) else continue
-    name = record.name_in(clerk.app.store.roads)
-    wanted = clerk.selected_contents() else panic("a record is selected")
-    change_at_random(edit rng)
-    screen = clerk.press("e\r")
-    expect screen.contains(conflict)
-    if contents(saved()).has(wanted) {
-      expect clerk.selected_contents() == wanted and not screen.contains("changed or deleted")
-    } else {
-      expect screen.contains("{name} was changed or deleted.")
-    }
-  }
-}
-
-const may_have = "may already have your last change"
-
-fn cranes() -> List<Permit> {
-  saved().permits.values.filter(permit => permit.name == "P-1005 Crane")
-}
-
-test "a change that may be saved, and that another clerk has saved on top of, isn't called lost" {
-  var clerk = Clerk.new()
-  Fs.syncs_before_failure = 1
-  expect clerk.press("{type_crane}\r").contains("may or may not be saved")
-  Fs.syncs_before_failure = none
-
-  screen = clerk.submit_after("", "2/walker\rdy")
-  expect screen.contains(may_have) and not screen.contains(without)
-  expect not screen.contains("Not saved")
-  expect not clerk.press(escape).contains("New permit") and cranes().size == 1
-}
-
-test "whichever call to the disk failed, a later conflict says only what's so" {
-  set_time_limit(120s)
-  change = each(Change.all)
-  var clerk = clerk_about_to(change)
-  before = contents(saved())
-  Fs.failing_calls = [each(0..40)]
-  is_unsure = clerk.press(change.last).contains("may or may not be saved")
-  Fs.failing_calls = []
-  if contents(clerk.app.store.roads) != before { return }
-  is_in_file = contents(saved()) != before
-  save_on_top("Their road")
-
-  // A try that's refused settles nothing.
-  io.rename("roads.json", "aside.json")
-  expect clerk.press(change.last).contains(missing)
-  io.rename("aside.json", "roads.json")
-
-  screen = clerk.press(change.last)
-  (unsure, lost) = if change is :undo {
-    (may_have_undo, undo_not_made)
-  } else {
-    (may_have, without)
-  }
-
-  expect screen.contains(if is_unsure { unsure } else { lost })
-  if is_in_file {
-    expect not screen.contains(lost) and clerk.app.dialog is none
-  }
-}
-
-test "once a save or a conflict has settled it, the next conflict is an ordinary one" {
-  var clerk = Clerk.new()
-  Fs.syncs_before_failure = 1
-  _ = clerk.press("{type_crane}\r")
-  Fs.syncs_before_failure = none
-  if each(false, true) { save_on_top("Their road") }
-  _ = clerk.press("\r{escape}")
-
-  save_on_top("Their next road")
-  expect clerk.press("dy").contains(without)
-}
 
 test "a form outlasts someone's change to another road, and then applies to their version" {
   var clerk = Clerk.new()
@@ -459,102 +276,6 @@ test "a search that's erased after a conflict doesn't leave a bridge on a road t
   expect clerk.press(erase).contains("> I-80 Reno-Fernley")
 }
 
-const undo_not_made = "Your undo wasn't made"
-const may_have_undo = "may already have your undo"
-
-fn clerk_who_deleted_truckee() -> Clerk {
-  var clerk = Clerk.new()
-  expect clerk.press("{find_truckee}dy").contains("Deleted Truckee River.")
-  clerk
-}
-
-test "an undo that meets a conflict says that it wasn't made, and what it was for" {
-  var clerk = clerk_who_deleted_truckee()
-  save_on_top("Spur")
-  screen = clerk.press("u")
-  expect screen.contains(undo_not_made) and screen.contains("Deleted Truckee River")
-  expect not screen.contains(without)
-  expect saved().segments.find("Spur") is not none and saved().bridges.size() == 6
-}
-
-test "any other change that meets it says nothing of an undo" {
-  var clerk = clerk_who_deleted_truckee()
-  save_on_top("Spur")
-  screen = clerk.press("/walker\rdy")
-  expect screen.contains(without) and not screen.contains("undo")
-}
-
-test "an undo that may be saved, and that another clerk has saved on top of, isn't called lost" {
-  var clerk = clerk_who_deleted_truckee()
-  Fs.syncs_before_failure = 1
-  expect clerk.press("u").contains("may or may not be saved")
-  Fs.syncs_before_failure = none
-  save_on_top("Spur")
-  screen = clerk.press("u")
-  expect screen.contains(may_have_undo) and not screen.contains(undo_not_made)
-  expect saved().segments.find("Spur") is not none and saved().bridges.size() == 7
-}
-
-// How the disk fails during a save.
-type DiskFault = full | after_replacing | throughout
-
-// Undoes the deletion of Truckee River, or else deletes Walker River.
-fn Clerk.attempt(edit self, is_undo: Bool) -> Text {
-  if @app.dialog is not none { _ = @press(escape) }
-  @press(if is_undo { "u" } else { "/walker\rdy" })
-}
-
-fn is_saved_bridge(name: Str) -> Bool { saved().bridges.values.any(bridge => bridge.name == name) }
-
-test "whatever saves failed before it, a conflict's message is true of the undo and of the change" {
-  var clerk = clerk_who_deleted_truckee(), is_undo_unsure = false, is_change_unsure = false
-  for _ in 0..each(0..=2) {
-    is_undo = each(false, true)
-    fault = each(DiskFault.all)
-    match fault {
-      :full => Fs.free_bytes = 0
-      :after_replacing => Fs.syncs_before_failure = 1
-      :throughout => Fs.failing_calls = List.filled(100, 0)
-    }
-
-    // An undo's message stays in sight below a later delete question.
-    shown = clerk.attempt(is_undo)
-    answer = if is_undo { message_on(shown) } else { form_on(shown).join("") }
-    is_unsure = answer.contains("may or may not be saved")
-    Fs.free_bytes = 1 << 20
-    Fs.syncs_before_failure = none
-    Fs.failing_calls = []
-    is_in_file = if is_undo {
-      is_saved_bridge("Truckee River")
-    } else {
-      not is_saved_bridge("Walker River")
-    }
-
-    expect is_unsure == (is_in_file or fault is :throughout)
-
-    // Each try starts from what's on the screen, so one that reaches the file wipes out the last.
-    if fault is :after_replacing { (is_undo_unsure, is_change_unsure) = (false, false) }
-    if is_unsure and is_undo { is_undo_unsure = true }
-    if is_unsure and not is_undo { is_change_unsure = true }
-  }
-
-  save_on_top("Spur")
-  is_undo = each(false, true)
-  screen = clerk.attempt(is_undo)
-
-  // Whatever is in the file is owned up to.
-  if is_saved_bridge("Truckee River") { expect screen.contains(may_have_undo) }
-  if not is_saved_bridge("Walker River") { expect screen.contains(may_have) }
-
-  expect screen.contains(may_have_undo) == is_undo_unsure
-  expect screen.contains(may_have) == is_change_unsure
-  expect screen.contains(undo_not_made) == (is_undo and not is_undo_unsure)
-  expect screen.contains("Deleted Truckee River.") == is_undo
-  expect screen.contains(without) == not (is_undo or is_undo_unsure or is_change_unsure)
-  expect screen.contains("The change that you just tried wasn't made.")
-    == (not is_undo and is_undo_unsure and not is_change_unsure)
-}
-
 const junction_differs = "was added, renamed or removed"
 const type_split = "{start_split}32\tPatrick"
 
@@ -588,10 +309,6 @@ test "and stays open if they only changed a road that meets there" {
   _ = clerk.press(escape)
   expect clerk.press("\r").contains("Added SR-445.")
   expect saved().segments.at(segment_named(saved(), "SR-445")).from == "Reno"
-}
-
-fn junctions_of(roads: Network) -> Set<Text> {
-  Set.of(roads.segments.by_id.values.flat_map(segment => [Text(segment.from), Text(segment.to)]))
 }
 
 // Some are in most drawn networks, and some differ only in the spaces that a form may drop.

@@ -8,7 +8,7 @@ import /src/details
 import /src/drawn { draw_change, draw_edit }
 import /src/listing { Record, Tab }
 import /src/measures { Name }
-import /src/network { Network, Segment }
+import /src/network { Network, Permit, Segment }
 import /src/network_file
 import /src/samples { route_names, sample_json }
 import /src/store { Store }
@@ -28,6 +28,11 @@ pub fn saved() -> Network { Store.open("roads.json").roads.value }
 
 pub fn saved_route(position: Size) -> List<Text> {
   route_names(saved(), saved().permits.values[position].route)
+}
+
+// Returns the permits in the file that `type_crane` fills in.
+pub fn cranes() -> List<Permit> {
+  saved().permits.values.filter(permit => permit.name == "P-1005 Crane")
 }
 
 // Replaces the file, without going through an editor.
