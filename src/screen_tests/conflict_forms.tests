@@ -14,7 +14,7 @@ import ./clerks {
 import ./keys {
   down, erase, escape, find_route, find_truckee, limit_weight, start_split, type_crane,
 }
-import ./screens { conflict, form_on, missing, no_route_to_lovelock, without }
+import ./screens { conflict, form_on, message_on, missing, no_route_to_lovelock, without }
 
 with Fs, Disk, FileInfo, FileControl = disk_with_sample()
 
@@ -209,6 +209,16 @@ test "a kept route that no longer fits is said to be over, and can still be save
   _ = clerk.press("\r")
   expect saved_route(4) == ["US-50 Carson-Fallon", "US-95 Fallon-Schurz"]
   expect clerk.selection() == "P-1005 Crane Carson City Schurz OVER"
+}
+
+test "a kept route is said to be over even if it was before, and its permit can still be saved" {
+  var clerk = Clerk.new()
+  _ = clerk.press("3e{erase}P-1001 Generator")
+  save_on_top("Spur")
+  expect clerk.press("\r").contains("{route_is_over} 1 bridge.")
+  _ = clerk.press(escape)
+  expect message_on(clerk.press("\r")) == "Changed P-1001 Generator."
+  expect clerk.selection().ends_with("OVER")
 }
 
 test "a kept route's warning counts a bridge that the load is too tall for" {

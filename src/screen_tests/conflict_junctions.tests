@@ -6,7 +6,7 @@ import /src/network { Network, Segment }
 import /src/samples { flagged, sample, segment_named }
 import ./clerks { Clerk, change_at_random, clerk_with, disk_with_sample, saved, write_roads }
 import ./keys { escape, start_split, type_rename }
-import ./screens { conflict, form_on, rename_on, without }
+import ./screens { conflict, dialog_lines, form_on, rename_on, without }
 
 with Fs, Disk, FileInfo, FileControl = disk_with_sample()
 
@@ -30,10 +30,28 @@ test "a split's form stays open if someone else has renamed a junction to anothe
   expect saved().segments.by_id.size() == 7 and flagged(saved()).size == 3
 }
 
+test "a blank interchange doesn't close a split's form, which is refused if its default was taken" {
+  default_name = "I-80 Reno-Fernley MP 32"
+  var clerk = Clerk.new()
+  screen = clerk.submit_after("{start_split}32", "{type_rename("Schurz", default_name)}\r")
+  expect not screen.contains(junction_differs) and not form_on(clerk.press(escape)).is_empty()
+  expect clerk.press("\r").contains("There's already a junction named {default_name}.")
+  expect saved().segments.by_id.size() == 6
+}
+
 test "a segment's form closes if someone else has renamed one of its junctions" {
   var clerk = Clerk.new()
   expect clerk.submit_after(type_sr_445, "jSparks\r").contains("Reno {junction_differs}")
   expect form_on(clerk.press(escape)).is_empty() and saved().segments.find("SR-445") is none
+}
+
+test "each junction that has come or gone is named once, in the order of the form" {
+  (to, named) = each(("Sparks", "Reno Sparks"), ("Reno", "Reno"))
+  var clerk = Clerk.new()
+  screen = clerk.submit_after("aSpur\tReno\t{to}\t0\t1", "jSparks\r")
+  expect dialog_lines(screen).filter(line => line.contains(junction_differs))
+    == named.words().map(name => "Junction {name} {junction_differs}.")
+  expect form_on(clerk.press(escape)).is_empty()
 }
 
 test "a segment's form stays open if someone else only changed a road at its junction" {

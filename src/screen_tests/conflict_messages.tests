@@ -3,8 +3,8 @@
 import io
 import /src/drawn { contents }
 import ./clerks { Change, Clerk, clerk_about_to, cranes, disk_with_sample, save_on_top, saved }
-import ./keys { escape, find_truckee, start_split, type_crane }
-import ./screens { form_on, message_on, missing, without }
+import ./keys { escape, find_truckee, limit_weight, start_split, type_crane }
+import ./screens { dialog_lines, form_on, message_on, missing, without }
 
 with Fs, Disk, FileInfo, FileControl = disk_with_sample()
 
@@ -25,6 +25,19 @@ test "an undo that meets a conflict says that it wasn't made, and what it was fo
   expect screen.contains(undo_not_made) and screen.contains("Deleted Truckee River")
   expect not screen.contains(without)
   expect saved().segments.find("Spur") is not none and saved().bridges.size() == 6
+}
+
+test "an undo's conflict leaves out the change's count of permits, and nothing is left to undo" {
+  var clerk = Clerk.new()
+  expect message_on(clerk.press(limit_weight("truckee", 90_000)))
+    == "Changed Truckee River. 2 permits are over its limit."
+  save_on_top("Spur")
+  lines = dialog_lines(clerk.press("u"))
+  expect lines[0].contains("Not saved") and lines.has("Changed Truckee River.")
+  expect lines.has("{undo_not_made}. It was for this change:")
+  expect not lines.any(line => line.contains("permits"))
+  expect not clerk.press(escape).contains("u undo") and clerk.selection().contains(" 90,000 lb")
+  expect saved().bridges.values[2].max_weight == 90_000
 }
 
 test "a change that meets a conflict says nothing of an undo" {
@@ -54,6 +67,17 @@ test "a change that may be saved, and that another clerk has saved on top of, is
   expect not clerk.press(escape).contains("New permit") and cranes().size == 1
 }
 
+test "a deletion that may be saved, and that another clerk has saved on top of, is named" {
+  var clerk = Clerk.new()
+  Fs.syncs_before_failure = 1
+  expect clerk.press("2/walker\rdy").contains("may or may not be saved")
+  Fs.syncs_before_failure = none
+  save_on_top("Spur")
+  lines = dialog_lines(clerk.press("y"))
+  expect lines[0].contains("Check your change")
+    and lines.has("Walker River was changed or deleted.")
+}
+
 test "an undo that may be saved, and that another clerk has saved on top of, isn't called lost" {
   var clerk = clerk_who_deleted_truckee()
   Fs.syncs_before_failure = 1
@@ -62,6 +86,9 @@ test "an undo that may be saved, and that another clerk has saved on top of, isn
   save_on_top("Spur")
   screen = clerk.press("u")
   expect screen.contains(may_have_undo) and not screen.contains(undo_not_made)
+  lines = dialog_lines(screen)
+  expect lines[0].contains("Check your undo")
+  expect lines.has("Your undo was for this change:") and lines.has("Deleted Truckee River.")
   expect saved().segments.find("Spur") is not none and saved().bridges.size() == 7
 }
 
@@ -158,6 +185,15 @@ test "whatever saves failed before it, a conflict's message is true of the undo 
   if is_saved_bridge("Truckee River") { expect screen.contains(may_have_undo) }
   if not is_saved_bridge("Walker River") { expect screen.contains(may_have) }
 
+  heading = if is_change_unsure {
+    "Check your change"
+  } else if is_undo_unsure {
+    "Check your undo"
+  } else {
+    "Not saved"
+  }
+
+  expect dialog_lines(screen)[0].contains(heading)
   expect screen.contains(may_have_undo) == is_undo_unsure
   expect screen.contains(may_have) == is_change_unsure
   expect screen.contains(undo_not_made) == (is_undo and not is_undo_unsure)

@@ -3,7 +3,7 @@ import /src/drawn { contents, drawn_network }
 import /src/listing { Tab }
 import /src/samples { one_road }
 import ./clerks { Clerk, clerk_with, disk_with_sample, saved, saved_route }
-import ./keys { back_tab, erase, escape, start_split }
+import ./keys { back_tab, erase, escape, find_truckee, start_split }
 
 with Fs, Disk, FileInfo, FileControl = disk_with_sample()
 
@@ -103,4 +103,14 @@ test "only y deletes, and u brings the record back" {
   expect clerk.press("dy").contains("Deleted Galena Creek.") and saved().bridges.size() == 6
   _ = clerk.press("u")
   expect clerk.selection().starts_with("Galena Creek") and saved().bridges.size() == 7
+}
+
+test "after a deletion, the most alike of the same name is selected, and not just the next row" {
+  var clerk = Clerk.new()
+  for milepost in ["15", "43.25"] {
+    _ = clerk.press("2aTruckee River\treno-fern\t{milepost}\t90000\t15'\r")
+  }
+
+  expect clerk.press("{find_truckee}dy").contains("Deleted Truckee River.")
+  expect clerk.selection() == `Truckee River I-80 Reno-Fernley 43.25 90,000 lb 15'0"`
 }

@@ -7,7 +7,7 @@ import /src/network { Network, Segment }
 import /src/samples { one_road }
 import ./clerks { Clerk, clerk_with, disk_with_sample }
 import ./keys { down, erase, escape, find_truckee, start_split }
-import ./screens { form_on, proposal_on, top_of_details }
+import ./screens { details_on, form_on, proposal_on, top_of_details }
 
 with Fs, Disk, FileInfo, FileControl = disk_with_sample()
 
@@ -79,6 +79,17 @@ test "a flag's line wraps, so that its milepost is in sight" {
   var clerk = clerk_with_long_halves()
   expect top_of_details(clerk.press("n"), 3)
     == "Over the limit of 1 bridge Flagged: {long_name} was split at milepost 32"
+}
+
+test "a flagged permit's long name takes one row in the details of a segment or a bridge" {
+  name = "P-1002 Turbine blade for the Spring Valley wind farm, second of three loads in convoy"
+  var clerk = Clerk.new()
+  _ = clerk.press("3{down}e{erase}{name}\r1{start_split}32\r")
+  rows = details_on(clerk.press(each("", "2/vista\r")))
+  at = rows.find_where(row => row.starts_with("P-1002")) else panic("it isn't listed")
+  expect rows[at].ends_with("…") and name.starts_with(rows[at].trim_suffix("…"))
+  expect rows[at - 1] == "P-1001 Transformer (flagged)"
+  expect rows[at + 1] == "P-1004 Modular home (flagged)"
 }
 
 test "a bridge's details and delete question don't cut off its segment's name" {

@@ -7,7 +7,7 @@ import /src/samples { one_road, sample_json, segment_named }
 import ./clerks { Clerk, change_at_random, clerk_with, disk_with_sample }
 import ./keys { down, erase, escape, limit_weight, start_split }
 import ./marks { Start, expect_once_round, expect_over_limit_shown, tour }
-import ./screens { proposal_on, top_of_details }
+import ./screens { message_on, proposal_on, top_of_details }
 
 with Fs, Disk, FileInfo, FileControl = disk_with_sample()
 
@@ -73,6 +73,20 @@ test "lowering a bridge says how many permits are over it, and lists those first
   expect tour(edit clerk, "ooo") == ["P-1001", "P-1004", "P-1001"]
   expect not clerk.press("u").contains("over its limit")
     and clerk.top_line().contains(" 1 over limit")
+}
+
+test "a new bridge stops one permit by its weight and another by its height" {
+  var clerk = Clerk.new()
+  screen = clerk.press("/schurz\r2aCanal{down}{down}5{down}100,000{down}15'6\"\r")
+  expect message_on(screen) == "Added Canal. 2 permits are over its limit."
+  expect clerk.details() == [
+    "US-95 Fallon-Schurz, milepost 5",
+    "2 permits",
+    "  TOO HEAVY  P-1003 Excavator",
+    "  TOO TALL  P-1004 Modular home",
+  ]
+
+  expect clerk.top_line().contains(" 3 over limit")
 }
 
 test "a bridge's message has the count as it now is, after an addition or an undo" {

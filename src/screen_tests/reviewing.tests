@@ -4,6 +4,7 @@ import /src/samples { flagged }
 import ./clerks { Clerk, clerk_with, disk_with_sample, saved }
 import ./keys { start_split }
 import ./marks { Start, expect_once_round, marked_positions, tour }
+import ./screens { details_on }
 
 with Fs, Disk, FileInfo, FileControl = disk_with_sample()
 
@@ -28,6 +29,20 @@ test "c clears only the selected permit, however often it's pressed" {
   expect clerk.press("{start_split}32\rnnccc").contains("Cleared the flag on P-1002")
   expect flagged(saved()) == ["P-1001", "P-1004"]
   expect clerk.press("ncncn").contains("Nothing to review") and flagged(saved()).is_empty()
+}
+
+test "one c clears both of a permit's flags, and one u brings them back in their order" {
+  flags: List<Text> = [
+    "Flagged: I-80 Reno-Fernley was split at milepost 32",
+    "Flagged: US-95 Fallon-Schurz was split at milepost 5",
+  ]
+
+  var clerk = Clerk.new()
+  expect clerk.press("{start_split}32\r/schurz\rs5\r").contains("4 permits to review")
+  expect details_on(clerk.press("p"))[..2] == flags and clerk.selection().starts_with("P-1004")
+  screen = clerk.press("c")
+  expect screen.contains("3 permits to review") and not screen.contains("Flagged:")
+  expect details_on(clerk.press("u"))[..2] == flags
 }
 
 test "a review of a drawn network clears one flagged permit at a time, until none is left" (

@@ -5,14 +5,16 @@ pub const without = "without your last change"
 pub const missing = "Not saved: the file is missing."
 pub const no_route_to_lovelock = "No route from Carson City to Lovelock fits this load."
 
-// Returns the first lines that are in sight in the lower panel, without its border.
-pub fn top_of_details(screen: Str, count: Size) -> Text {
+fn without_border(line: Str) -> Text { line.replace("│", "").replace("┃", "").trim() }
+
+// Returns the screen's rows from the first in the lower panel on, without their border.
+pub fn details_on(screen: Str) -> List<Text> {
   lines = screen.lines()
   top = lines.find_last_where(line => line.starts_with("╭")) else panic("there's no panel")
-  lines[top + 1..][..count]
-    .map(line => copy line.replace("│", "").replace("┃", "").trim())
-    .join(" ")
+  lines[top + 1..].map(line => without_border(line))
 }
+
+pub fn top_of_details(screen: Str, count: Size) -> Text { details_on(screen)[..count].join(" ") }
 
 // Returns the message above the help, which may take two lines.
 pub fn message_on(screen: Str) -> Text {
@@ -39,16 +41,19 @@ pub fn form_on(screen: Str) -> List<Text> {
   lines
 }
 
+// Returns the text in the dialog that's open. The first line has its heading.
+pub fn dialog_lines(screen: Str) -> List<Text> { form_on(screen).map(line => without_border(line)) }
+
 // Returns the lines of the proposal that's open, from its miles to its last segment in sight.
 pub fn proposal_on(screen: Str) -> List<Text> {
-  lines = form_on(screen).map(line => copy line.replace("│", "").replace("┃", "").trim())
+  lines = dialog_lines(screen)
   expect lines[0].contains("Reroute") and lines[lines.size - 1].starts_with("y save")
   copy lines[1..lines.size - 2]
 }
 
 // Returns the two fields of the rename form that's open, with one space between their words.
 pub fn rename_on(screen: Str) -> List<Text> {
-  lines = form_on(screen).map(line => line.replace("│", "").words().list().join(" "))
+  lines = dialog_lines(screen).map(line => line.words().list().join(" "))
   expect lines[0].contains("Rename junction")
   copy lines[1..3]
 }
