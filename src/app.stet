@@ -28,6 +28,15 @@ pub type Attempt = change | undo(Text)
 // Which of this clerk's saves may or may not be in the file.
 pub data Doubts { has_change: Bool = false, has_undo: Bool = false }
 
+// No earlier try is part of this one, so they're all gone if this was seen to replace the file.
+fn Doubts.add(edit self, attempt: Attempt, is_in_file: Bool) {
+  if is_in_file { self = Doubts {} }
+  match attempt {
+    :change => @has_change = true
+    :undo(_) => @has_undo = true
+  }
+}
+
 // Someone else changed the file first.
 pub data Conflict {
   attempt: Attempt,
@@ -241,41 +250,42 @@ fn App.save(edit self, take roads: Frozen<Network>, attempt: Attempt, outcome: O
   }
 
   before = @store.roads
+  if @write(roads, attempt) {
+    @show_change(before, outcome)
+    return true
+  }
+
+  @reload()
+  @show_conflict(before, attempt)
+  false
+}
+
+// Returns false if someone else had changed the file, and fails if anything else went wrong.
+fn App.write(edit self, take roads: Frozen<Network>, attempt: Attempt) -> Bool {
   @store.save(roads) catch e {
     match e {
-      io.Error { reason: :changed, .. } => {}
+      io.Error { reason: :changed, .. } => return false
       io.Error { reason: :missing, .. } if @store.has_file() => fail SaveProblem.missing
       io.Error(error) => fail SaveProblem.not_saved(error.unquoted())
       Unconfirmed(failed) => {
-        // No earlier try is part of this one, so it's gone if this has replaced the file.
-        if failed.is_in_file { @doubts = Doubts {} }
-        match attempt {
-          :change => @doubts.has_change = true
-          :undo(_) => @doubts.has_undo = true
-        }
-
+        @doubts.add(attempt, failed.is_in_file)
         fail SaveProblem.unconfirmed(failed.reason)
       }
     }
-
-    @reload()
-    @show_conflict(before, attempt)
-    return false
   }
 
   @doubts = Doubts {}
+  true
+}
 
-  // Ids outlast this clerk's own changes, and undoing a join can make a namesake look more alike.
-  permit = @listings[Int(Tab.permits)].current()
-  @refresh(before)
-  @listings[Int(Tab.permits)].show(permit)
+// Moves the screen from `before` to this clerk's change, which has just been saved.
+fn App.show_change(edit self, before: Network, outcome: Outcome) {
+  for tab in Tab.all { @listings[Int(tab)].follow_change(before, @store.roads, tab) }
   @notice = Notice { text: message_for(outcome, @store.roads) }
   if outcome.selection is some(record) {
     @tab = record.tab()
     @listing().show(record)
   }
-
-  true
 }
 
 // A bridge's count isn't kept in the outcome, since an undo repeats that with the old limits back.
@@ -315,7 +325,7 @@ fn App.show_conflict(edit self, before: Network, attempt: Attempt) {
   changed_name = @changed_selection(before)
   @conflict = Conflict { attempt, doubts: @doubts, changed_name, junctions, bridges_over }
   @doubts = Doubts {}
-  @refresh(before)
+  for tab in Tab.all { @listings[Int(tab)].follow_reload(before, @store.roads, tab) }
   @notice = Notice { text: "" }
 }
 
@@ -323,8 +333,4 @@ fn App.show_conflict(edit self, before: Network, attempt: Attempt) {
 fn App.changed_selection(self, before: Network) -> Text? {
   record = try @selected()
   if versions.is_unchanged(before, record, @store.roads) { none } else { record.name_in(before) }
-}
-
-fn App.refresh(edit self, before: Network) {
-  for tab in Tab.all { @listings[Int(tab)].refresh(before, @store.roads, tab) }
 }

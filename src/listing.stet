@@ -109,26 +109,46 @@ pub fn Listing.show(edit self, record: Record?) {
   if record is some(wanted) and @rows.find(wanted) is some(row) { @selected = row }
 }
 
-// Lists `roads` instead of `before`, and keeps the selection on the same record. Its id may stand
-// for another once the file has been read again, so this takes the most alike of those that have
-// its name, and the id only settles a tie.
-pub fn Listing.refresh(edit self, before: Network, roads: Network, tab: Tab) {
+// Lists `roads`, which this clerk's own change or undo has made of `before`. Ids outlast that, so
+// the selection stays on its record unless that's gone.
+pub fn Listing.follow_change(edit self, before: Network, roads: Network, tab: Tab) {
   var fresh = Listing.new(roads, tab)
-  if @current() is some(record) and @records.find(record) is some(position) {
-    wanted = record.traits_in(before)
-    var namesakes = List<Size>()
-    for row, name in fresh.names {
-      if name == @names[position] { namesakes.push(row) }
-    }
-
-    closest = namesakes.max_by(row => {
-      (count_agreeing(fresh.records[row].traits_in(roads), wanted), fresh.records[row] == record)
-    })
-
-    fresh.selected = closest else min(position, max(fresh.rows.size - 1, 0))
+  if @current() is some(record) {
+    fresh.selected = fresh.rows.find(record) else @closest_row(before, record, fresh, roads)
   }
 
   self = fresh
+}
+
+// Lists `roads`, which was read from the file in place of `before`. An id may now stand for another
+// record, so the selection goes by what its record holds.
+pub fn Listing.follow_reload(edit self, before: Network, roads: Network, tab: Tab) {
+  var fresh = Listing.new(roads, tab)
+  if @current() is some(record) { fresh.selected = @closest_row(before, record, fresh, roads) }
+  self = fresh
+}
+
+// Returns the row of `fresh` for the most alike of the records that have this one's name, and the
+// id only settles a tie. If there are none, it's the row where this one was.
+fn Listing.closest_row(
+  self,
+  before: Network,
+  record: Record,
+  fresh: Listing,
+  roads: Network,
+) -> Size {
+  position = @records.find(record) else panic("each row is one of the records")
+  wanted = record.traits_in(before)
+  var namesakes = List<Size>()
+  for row, name in fresh.names {
+    if name == @names[position] { namesakes.push(row) }
+  }
+
+  closest = namesakes.max_by(row => {
+    (count_agreeing(fresh.records[row].traits_in(roads), wanted), fresh.records[row] == record)
+  })
+
+  closest else min(position, max(fresh.rows.size - 1, 0))
 }
 
 // Takes over the search and the selection from `other`, which lists the segments of another version
