@@ -1,6 +1,6 @@
 // The dialogs in which a clerk fills in a form.
 import extra/term_ui as ui
-import ./app { App, Conflict, Dialog }
+import ./app { App, Attempt, Dialog, Doubts }
 import ./details
 import ./forms { BridgeForm, Form, PermitForm, Proposal, RenameForm, SegmentForm, SplitForm }
 import ./listing { Listing, Record }
@@ -22,9 +22,9 @@ pub fn show(edit app: App) {
 // This takes every key, so that those typed ahead can't act on records that the clerk hasn't seen.
 fn conflict_dialog(edit app: App) {
   conflict = app.conflict else return
-  heading = conflict_heading(conflict.doubts.has_change, conflict.doubts.has_undo)
+  (heading, verdict) = what_was_saved(conflict.doubts, conflict.attempt)
   ui.dialog("conflict", heading, width: :fixed(dialog_width), gap: 1, () => {
-    ui.text("Someone else changed the file first.\n{what_was_saved(conflict)}")
+    ui.text("Someone else changed the file first.\n{verdict}")
     if conflict.changed_name is some(name) { ui.text("{name} was changed or deleted.") }
     for name in conflict.junctions { ui.text("Junction {name} was added, renamed or removed.") }
     if conflict.bridges_over > 0 {
@@ -37,30 +37,26 @@ fn conflict_dialog(edit app: App) {
   })
 }
 
-table conflict_heading(may_have_change: Bool, may_have_undo: Bool) -> Str {
-  true  | _     => "Check your change"
-  false | true  => "Check your undo"
-  false | false => "Not saved"
-}
-
-// Says what became of the save that was just tried, and of any earlier one that was in doubt.
-fn what_was_saved(conflict: Conflict) -> Text {
-  version = "You now have their version"
-  may_have_change = "may already have your last change."
-  may_have_undo = "may already have your undo."
-  text = match (conflict.doubts.has_change, conflict.doubts.has_undo, conflict.attempt) {
-    (true, true, _) => "{version}, which {may_have_undo}\nOr it {may_have_change}"
-    (true, false, _) => "{version}, which {may_have_change}"
-    (false, true, :undo(_)) => "{version}, which {may_have_undo}"
-    (false, true, :change) =>
-      "{version}, which {may_have_undo}\nThe change that you just tried wasn't made."
-    (false, false, :undo(_)) => "{version}."
-    (false, false, :change) => "{version}, without your last change."
+// Returns the dialog's heading, and what became of the save that was just tried and of any earlier
+// ones that are in doubt.
+fn what_was_saved(doubts: Doubts, attempt: Attempt) -> (Str, Text) {
+  theirs = "You now have their version"
+  maybe_change = "{theirs}, which may already have your last change."
+  maybe_undo = "{theirs}, which may already have your undo."
+  maybe_both = "{maybe_undo}\nOr it may already have your last change."
+  change_lost = "\nThe change that you just tried wasn't made."
+  undo_lost = "\n\nYour undo wasn't made. It was for this change:\n"
+  undo_unsure = "\n\nYour undo was for this change:\n"
+  match (doubts.has_change, doubts.has_undo, attempt) {
+    (false, false, :change) => ("Not saved", "{theirs}, without your last change.")
+    (false, false, :undo(message)) => ("Not saved", "{theirs}.{undo_lost}{message}")
+    (false, true, :change) => ("Check your undo", "{maybe_undo}{change_lost}")
+    (false, true, :undo(message)) => ("Check your undo", "{maybe_undo}{undo_unsure}{message}")
+    (true, false, :change) => ("Check your change", maybe_change)
+    (true, false, :undo(message)) => ("Check your change", "{maybe_change}{undo_lost}{message}")
+    (true, true, :change) => ("Check your change", maybe_both)
+    (true, true, :undo(message)) => ("Check your change", "{maybe_both}{undo_unsure}{message}")
   }
-
-  :undo(message) = conflict.attempt else return text
-  verdict = if conflict.doubts.has_undo { "Your undo was" } else { "Your undo wasn't made. It was" }
-  "{text}\n\n{verdict} for this change:\n{message}"
 }
 
 fn form_dialog(edit app: App) {
