@@ -1,10 +1,11 @@
 // The state of the editor, and what a clerk can do to it.
 import idmap { Id }
 import io
-import ./forms { BridgeForm, Form, Outcome, PermitForm, Proposal, SegmentForm }
+import ./forms { BridgeForm, Form, Outcome, PermitForm, SegmentForm }
 import ./listing { Direction, Listing, Record, Tab }
 import ./loads
 import ./network { Network, Permit }
+import ./proposals { Proposal }
 import ./store { Store, Unconfirmed }
 import ./versions
 

@@ -2,11 +2,12 @@
 import extra/term_ui as ui
 import ./app { App, Attempt, Dialog, Doubts }
 import ./details
-import ./forms { BridgeForm, Form, PermitForm, Proposal, RenameForm, SegmentForm, SplitForm }
+import ./forms { BridgeForm, Form, PermitForm, RenameForm, SegmentForm, SplitForm }
 import ./listing { Listing, Record }
 import ./measures { distance_text }
 import ./names
 import ./network { Network }
+import ./proposals { Proposal }
 import ./routing { route_length }
 
 const dialog_width = 72

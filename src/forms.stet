@@ -1,10 +1,14 @@
 // What a clerk types into a dialog, and the change that it asks for.
 import idmap { Id }
-import unicode
+import ./fields {
+  BadField, existing_junction, junction_in, name_or, new_junction, read_height, read_milepost,
+  read_name, read_weight, required,
+}
 import ./listing { Listing, Record }
 import ./loads { Load }
-import ./measures { Inches, Milepost, Name, Pounds, milepost_text, parse_milepost }
+import ./measures { Name, milepost_text, parse_milepost }
 import ./network { Bridge, Leg, Network, Permit, Segment, Split }
+import ./proposals { NoOffer, Proposal }
 import ./routing { best_route, is_best, is_cut_off }
 import ./versions { is_same_bridge, is_same_junction, is_same_permit, is_same_segment }
 
@@ -19,13 +23,6 @@ pub type Form =
 
 // What to tell the clerk after a change, and which record to select.
 pub data Outcome { message: Text, selection: Record? = none }
-
-// A field holds something that can't be used.
-pub data BadField { advice: Text }
-
-pub BadField is Shown {
-  fn text(self) -> Text { @advice }
-}
 
 pub fn Form.apply(self, edit roads: Network) -> Outcome {
   claim self is :split(_) or network.adds_no_flag(old roads, roads)
@@ -78,7 +75,7 @@ fn unshared_junction(ours: Network, typed: Str, theirs: Network) -> Text? {
 
   // Only one of them has a junction that's spelled with these very spaces.
   if name != junction_in(theirs, typed) { return typed }
-  if has_junction(ours, name) == has_junction(theirs, name) { none } else { name }
+  if ours.has_junction(name) == theirs.has_junction(name) { none } else { name }
 }
 
 // Both have the same text in each field, and each record that one is about is in the other's
@@ -218,7 +215,7 @@ fn reads_alike(ours: Network, typed: Str, theirs: Network) -> Bool {
 fn RenameForm.apply(self, edit roads: Network) -> Outcome {
   old_name = existing_junction(roads, "junction to rename", @junction)
   new_name = required("new name", junction_in(roads, @new_name))
-  verb = if has_junction(roads, new_name) { "Joined" } else { "Renamed" }
+  verb = if roads.has_junction(new_name) { "Joined" } else { "Renamed" }
   roads.rename_junction(old_name, new_name)
   Outcome { message: "{verb} {old_name} to {new_name}." }
 }
@@ -335,7 +332,7 @@ pub fn PermitForm.of(roads: Network, id: Id<Permit>) -> PermitForm {
     from: permit.from,
     to: permit.to,
     route: permit.route.map(leg => leg.segment),
-    next: segments_at(roads, permit.to),
+    next: listing_at(roads, permit.to),
   }
 }
 
@@ -348,7 +345,7 @@ pub fn PermitForm.reached(self, roads: Network) -> Text {
 
 // Call this after a change to `from` or `route`.
 pub fn PermitForm.list_next(edit self, roads: Network) {
-  @next = segments_at(roads, @reached(roads))
+  @next = listing_at(roads, @reached(roads))
 }
 
 pub fn PermitForm.add_leg(edit self, roads: Network) {
@@ -425,19 +422,15 @@ spec fn PermitForm.saved_route(self, roads: Network) -> [Leg] {
   if @id is some(id) and roads.permits.get(id) is some(permit) { permit.route } else { [] }
 }
 
-fn segments_at(roads: Network, junction: Str) -> Listing {
-  ids = roads.segments.by_id.ids().filter(id => {
-    roads.segments.at(id).from == junction or roads.segments.at(id).to == junction
-  })
-
-  Listing.of(roads, ids.map(id => Record.segment(id)))
+fn listing_at(roads: Network, junction: Str) -> Listing {
+  Listing.of(roads, roads.segments_at(junction).map(id => Record.segment(id)))
 }
 
 // Only the route's segments are chosen, and not the one that's offered as the next.
 fn PermitForm.carried_over(take self, ours: Network, theirs: Network) -> PermitForm? {
   if @id is some(id) { @id = try versions.find_permit(ours, id, theirs) }
   for edit segment in @route { segment = try versions.find_segment(ours, segment, theirs) }
-  var next = segments_at(theirs, @reached(theirs))
+  var next = listing_at(theirs, @reached(theirs))
   next.resume(@next)
   PermitForm { ..self, next }
 }
@@ -458,60 +451,6 @@ fn PermitForm.apply(self, edit roads: Network) -> Outcome {
   changed(name, :permit(id))
 }
 
-// The best route for a permit, which the clerk may save in place of the one that it has.
-pub data Proposal { permit: Id<Permit>, route: List<Leg> }
-
-// Why the editor has no route to offer.
-pub type NoOffer = none_fits(from: Text, to: Text) | already_best | round_trip | already_there(Text)
-
-pub NoOffer is Shown {
-  fn text(self) -> Text {
-    match self {
-      :none_fits(from, to) => "No route from {from} to {to} fits this load."
-      :already_best => "Already on the best route."
-      :round_trip => "This permit ends where it starts, so route it by hand."
-      :already_there(junction) => "The route already ends at {junction}."
-    }
-  }
-}
-
-pub fn Proposal.of(roads: Network, id: Id<Permit>) -> Proposal {
-  spec was = roads.permits.at(id)
-  spec load = Load { weight: was.weight, height: was.height }
-  claim if succeeds {
-    result.permit == id and is_best(roads, load, was.from, was.to, was.route, result.route)
-  }
-
-  // Whichever reason it gives is true.
-  claim (fails NoOffer.round_trip) == (was.from == was.to)
-  claim if fails NoOffer.none_fits(_, _) { is_cut_off(roads, load, was.from, was.to) }
-  claim if fails NoOffer.already_best {
-    is_best(roads, load, was.from, was.to, was.route, was.route)
-  }
-
-  permit = roads.permits.at(id)
-  if permit.from == permit.to { fail NoOffer.round_trip }
-  route = best_route(roads, Load.of(permit), permit.from, permit.to, permit.route)
-    else fail NoOffer.none_fits(permit.from, permit.to)
-
-  // Ties go to the saved route, so if that's as good as any, it's the one that was found.
-  if route == permit.route { fail NoOffer.already_best }
-  Proposal { permit: id, route }
-}
-
-fn Proposal.apply(self, edit roads: Network) -> Outcome {
-  claim if succeeds {
-    roads.permits.get(@permit) == Permit { ..(old roads).permits.at(@permit), route: @route }
-      and network.only_permit_differs(old roads, roads, @permit)
-  }
-
-  permit = Permit { ..roads.permits.at(@permit), route: @route }
-
-  // allow(slow-guard): it looks at each leg once, as the route's own check does.
-  roads.update_permit(@permit, permit)
-  Outcome { message: "Rerouted {permit.name}.", selection: :permit(@permit) }
-}
-
 fn remove(edit roads: Network, record: Record) -> Outcome {
   name = record.name_in(roads)
   match record {
@@ -530,64 +469,4 @@ fn added(name: Str, record: Record) -> Outcome {
 
 fn changed(name: Str, record: Record) -> Outcome {
   Outcome { message: "Changed {name}.", selection: record }
-}
-
-// Spaces around a name are dropped, unless the record has them already, as one from a file may.
-fn read_name(typed: Str, current: Text?) -> Name {
-  required("name", if current == typed { typed } else { unicode.trim(typed) })
-}
-
-// Drops the spaces around a junction's name, unless there's a junction that has just those.
-fn junction_in(roads: Network, typed: Str) -> Str {
-  trimmed = unicode.trim(typed)
-  if trimmed == typed or has_junction(roads, typed) { typed } else { trimmed }
-}
-
-// Roads connect wherever they name the same junction, so a name that the editor made up has to be
-// free. Numbering it instead would leave them apart when the clerk did mean to join them.
-fn new_junction(roads: Network, name: Str) -> Name {
-  if has_junction(roads, name) {
-    fail BadField {
-      advice: "There's already a junction named {name}. Type that name to join it, or another.",
-    }
-  }
-
-  Name(name)
-}
-
-fn existing_junction(roads: Network, field: Str, typed: Str) -> Name {
-  name = required(field, junction_in(roads, typed))
-  if not has_junction(roads, name) {
-    fail BadField { advice: "There's no junction named {name}." }
-  }
-
-  name
-}
-
-fn has_junction(roads: Network, name: Str) -> Bool {
-  roads.segments.by_id.values.any(segment => segment.from == name or segment.to == name)
-}
-
-fn required(field: Str, name: Str) -> Name {
-  Name.of(name) else fail BadField { advice: "Type the {field}." }
-}
-
-fn name_or(typed: Str, default_name: Str) -> Name {
-  Name.of(unicode.trim(typed)) else Name(default_name)
-}
-
-fn read_milepost(field: Str, typed: Str) -> Milepost {
-  parse_milepost(typed) else fail BadField {
-    advice: "Type the {field} as a number such as 12.5, with up to 3 decimals.",
-  }
-}
-
-fn read_weight(typed: Str) -> Pounds {
-  measures.parse_weight(typed)
-    else fail BadField { advice: "Type the weight in pounds, such as 80,000." }
-}
-
-fn read_height(typed: Str) -> Inches {
-  measures.parse_height(typed)
-    else fail BadField { advice: `Type the height in feet and inches, such as 13'6".` }
 }

@@ -80,6 +80,8 @@ pub fn Segment.range_text(self) -> Text { "{milepost_text(@start)} to {milepost_
 
 pub fn Segment.holds(self, milepost: Milepost) -> Bool { @start <= milepost <= @end }
 
+pub fn Segment.meets(self, junction: Str) -> Bool { @from == junction or @to == junction }
+
 pub fn Segment.entry(self, is_reversed: Bool) -> Str {
   if is_reversed { @to } else { @from }
 }
@@ -482,3 +484,12 @@ pub fn Network.restore_flags(edit self, id: Id<Permit>, flags: [Flag]) {
 }
 
 pub fn Network.flagged_count(self) -> Int { @permits.values.count(permit => permit.is_flagged()) }
+
+// A junction has no record of its own. It exists while a segment starts or ends there.
+pub fn Network.has_junction(self, name: Str) -> Bool {
+  @segments.by_id.values.any(segment => segment.meets(name))
+}
+
+pub fn Network.segments_at(self, junction: Str) -> List<Id<Segment>> {
+  @segments.by_id.ids().filter(id => @segments.at(id).meets(junction))
+}

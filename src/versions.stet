@@ -70,8 +70,7 @@ fn has_segments_at(ours: Network, junction: Str, theirs: Network) -> Bool {
   claim result == keeps_segments_at(ours, junction, theirs)
 
   for id in ours.segments.by_id.ids() {
-    segment = ours.segments.at(id)
-    if segment.from != junction and segment.to != junction { continue }
+    if not ours.segments.at(id).meets(junction) { continue }
     if find_segment(ours, id, theirs) is none { return false }
   }
 
