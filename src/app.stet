@@ -2,6 +2,7 @@
 import idmap { Id }
 import io
 import ./forms { BridgeForm, Form, Outcome, PermitForm, SegmentForm }
+import ./kept_forms
 import ./listing { Direction, Listing, Record, Tab }
 import ./loads
 import ./network { Network, Permit }
@@ -246,7 +247,7 @@ fn App.save(edit self, take roads: Frozen<Network>, attempt: Attempt, outcome: O
   // After a conflict, a form that's still open means what it did, and its change isn't in doubt.
   claim if succeeds and not result and @dialog is some(kept) {
     old @dialog is some(was)
-      and forms.is_same_form(old @store.roads, was.form, @store.roads, kept.form)
+      and kept_forms.is_same_form(old @store.roads, was.form, @store.roads, kept.form)
       and old @doubts == Doubts {}
   }
 
@@ -314,12 +315,12 @@ fn App.reload(edit self) {
 fn App.show_conflict(edit self, before: Network, attempt: Attempt) {
   var junctions = List<Text>(), bridges_over = 0
   if @dialog.take() is some(dialog) {
-    junctions = dialog.form.unshared_junctions(before, @store.roads)
-
-    // A form whose change may be there already would make it twice.
-    if @doubts == Doubts {} and dialog.form.carried_over(before, @store.roads) is some(form) {
-      if form is :permit(permit) { bridges_over = permit.count_bridges_over(@store.roads) }
-      @open(form)
+    match kept_forms.fate_of(dialog.form, before, @store.roads, is_in_doubt: @doubts != Doubts {}) {
+      :kept(form) => {
+        if form is :permit(permit) { bridges_over = permit.count_bridges_over(@store.roads) }
+        @open(form)
+      }
+      :closed(names) => junctions = names
     }
   }
 

@@ -10,7 +10,6 @@ import ./measures { Name, milepost_text, parse_milepost }
 import ./network { Bridge, Leg, Network, Permit, Segment, Split }
 import ./proposals { NoOffer, Proposal }
 import ./routing { best_route, is_best, is_cut_off }
-import ./versions { is_same_bridge, is_same_junction, is_same_permit, is_same_segment }
 
 pub type Form =
   | split(SplitForm)
@@ -38,110 +37,6 @@ pub fn Form.apply(self, edit roads: Network) -> Outcome {
   }
 }
 
-// Returns the form as it was typed, but about the same records in `theirs`, which is another
-// clerk's version. Returns none if they changed one of those, if it has an unshared junction, and
-// for a delete question. It also does for a proposal, since any bridge may have changed.
-pub fn Form.carried_over(take self, ours: Network, theirs: Network) -> Form? {
-  claim if result is some(kept) { is_same_form(ours, old self, theirs, kept) }
-
-  if not @unshared_junctions(ours, theirs).is_empty() { return none }
-  match take self {
-    :split(form) => :split(try form.carried_over(ours, theirs))
-    :rename(form) => :rename(try form.carried_over(ours, theirs))
-    :segment(form) => :segment(try form.carried_over(ours, theirs))
-    :bridge(form) => :bridge(try form.carried_over(ours, theirs))
-    :permit(form) => :permit(try form.carried_over(ours, theirs))
-    :removal(_) | :reroute(_) => none
-  }
-}
-
-// Returns the names that were typed for a segment's ends or a split's interchange, and that are
-// junctions in just one of the two versions. Roads connect wherever they name the same junction, so
-// the form would now join other roads than the clerk meant.
-pub fn Form.unshared_junctions(self, ours: Network, theirs: Network) -> List<Text> {
-  typed: List<Text> = match self {
-    :split(form) => [form.junction]
-    :segment(form) => [form.from, form.to]
-    :rename(_) | :bridge(_) | :permit(_) | :removal(_) | :reroute(_) => []
-  }
-
-  var names = typed.filter_map(text => unshared_junction(ours, text, theirs))
-  names.dedup()
-  names
-}
-
-fn unshared_junction(ours: Network, typed: Str, theirs: Network) -> Text? {
-  name = junction_in(ours, typed)
-
-  // Only one of them has a junction that's spelled with these very spaces.
-  if name != junction_in(theirs, typed) { return typed }
-  if ours.has_junction(name) == theirs.has_junction(name) { none } else { name }
-}
-
-// Both have the same text in each field, and each record that one is about is in the other's
-// network too, with every field the same. A junction that was new is still new, and one that
-// existed still does.
-pub spec fn is_same_form(a: Network, in_a: Form, b: Network, in_b: Form) -> Bool {
-  match (in_a, in_b) {
-    (:split(was), :split(now)) => {
-      now == SplitForm { ..was, segment: now.segment }
-        and is_same_segment(a, was.segment, b, now.segment)
-        and is_as_new(a, was.junction, b)
-    }
-    (:rename(was), :rename(now)) => {
-      now == was
-        and means_same_junction(a, was.junction, b)
-        and means_same_junction(a, was.new_name, b)
-    }
-    (:segment(was), :segment(now)) => {
-      now == SegmentForm { ..was, id: now.id }
-        and is_as_new(a, was.from, b)
-        and is_as_new(a, was.to, b)
-        and if was.id is some(id) {
-          now.id is some(same) and is_same_segment(a, id, b, same)
-        } else {
-          now.id is none
-        }
-    }
-    (:bridge(was), :bridge(now)) => {
-      identical(now, BridgeForm { ..was, id: now.id, segments: now.segments })
-        and was.segments.current() is some(:segment(chosen))
-        and now.segments.current() is some(:segment(kept))
-        and is_same_segment(a, chosen, b, kept)
-        and if was.id is some(id) {
-          now.id is some(same) and is_same_bridge(a, id, b, same)
-        } else {
-          now.id is none
-        }
-    }
-    (:permit(was), :permit(now)) => {
-      identical(now, PermitForm { ..was, id: now.id, route: now.route, next: now.next })
-        and now.route.size == was.route.size
-        and every i, chosen in was.route { is_same_segment(a, chosen, b, now.route[i]) }
-        and if was.id is some(id) {
-          now.id is some(same) and is_same_permit(a, id, b, same)
-        } else {
-          now.id is none
-        }
-    }
-    else => false
-  }
-}
-
-spec fn means_same_junction(a: Network, typed: Str, b: Network) -> Bool {
-  junction_in(a, typed) == junction_in(b, typed) and is_same_junction(a, junction_in(a, typed), b)
-}
-
-// What was typed is read as the same name in both, and that's a junction in both or in neither.
-spec fn is_as_new(a: Network, typed: Str, b: Network) -> Bool {
-  name = junction_in(a, typed)
-  name == junction_in(b, typed) and is_junction(a, name) == is_junction(b, name)
-}
-
-spec fn is_junction(roads: Network, name: Str) -> Bool {
-  any segment in roads.segments.by_id.values { segment.from == name or segment.to == name }
-}
-
 pub data SplitForm {
   segment: Id<Segment>,
   milepost: Text = "",
@@ -157,11 +52,6 @@ pub fn SplitForm.default_names(self, roads: Network) -> SplitNames {
   name = roads.segments.name_of(@segment)
   milepost = parse_milepost(@milepost).map(at => milepost_text(at)) else "…"
   SplitNames { junction: "{name} MP {milepost}", earlier: "{name} (1)", later: "{name} (2)" }
-}
-
-fn SplitForm.carried_over(take self, ours: Network, theirs: Network) -> SplitForm? {
-  @segment = try versions.find_segment(ours, @segment, theirs)
-  self
 }
 
 fn SplitForm.apply(self, edit roads: Network) -> Outcome {
@@ -198,20 +88,6 @@ fn SplitForm.apply(self, edit roads: Network) -> Outcome {
 
 pub data RenameForm { junction: Text, new_name: Text = "" }
 
-// The new name counts too, since a rename would become a join if they had used it.
-fn RenameForm.carried_over(take self, ours: Network, theirs: Network) -> RenameForm? {
-  if reads_alike(ours, @junction, theirs) and reads_alike(ours, @new_name, theirs) {
-    self
-  } else {
-    none
-  }
-}
-
-fn reads_alike(ours: Network, typed: Str, theirs: Network) -> Bool {
-  name = junction_in(ours, typed)
-  name == junction_in(theirs, typed) and versions.has_same_junction(ours, name, theirs)
-}
-
 fn RenameForm.apply(self, edit roads: Network) -> Outcome {
   old_name = existing_junction(roads, "junction to rename", @junction)
   new_name = required("new name", junction_in(roads, @new_name))
@@ -234,11 +110,6 @@ pub fn SegmentForm.of(roads: Network, id: Id<Segment>) -> SegmentForm {
   Segment { from, to, start, end } = roads.segments.at(id)
   name = roads.segments.name_of(id)
   SegmentForm { id, name, from, to, start: milepost_text(start), end: milepost_text(end) }
-}
-
-fn SegmentForm.carried_over(take self, ours: Network, theirs: Network) -> SegmentForm? {
-  if @id is some(id) { @id = try versions.find_segment(ours, id, theirs) }
-  self
 }
 
 fn SegmentForm.apply(self, edit roads: Network) -> Outcome {
@@ -276,16 +147,6 @@ pub fn BridgeForm.of(roads: Network, id: Id<Bridge>, take segments: Listing) -> 
     max_weight: measures.weight_text(bridge.max_weight),
     max_height: measures.height_text(bridge.max_height),
   }
-}
-
-fn BridgeForm.carried_over(take self, ours: Network, theirs: Network) -> BridgeForm? {
-  if @id is some(id) { @id = try versions.find_bridge(ours, id, theirs) }
-  some(:segment(chosen)) = @segments.current() else return none
-  segment = try versions.find_segment(ours, chosen, theirs)
-  var segments = Listing.new(theirs, :segments)
-  segments.resume(@segments, fallback: @id.map(id => Record.segment(theirs.bridges.at(id).segment)))
-  segments.selected = segments.rows.find(:segment(segment)) else panic("its name still matches")
-  BridgeForm { ..self, segments }
 }
 
 fn BridgeForm.apply(self, edit roads: Network) -> Outcome {
@@ -424,15 +285,6 @@ spec fn PermitForm.saved_route(self, roads: Network) -> [Leg] {
 
 fn listing_at(roads: Network, junction: Str) -> Listing {
   Listing.of(roads, roads.segments_at(junction).map(id => Record.segment(id)))
-}
-
-// Only the route's segments are chosen, and not the one that's offered as the next.
-fn PermitForm.carried_over(take self, ours: Network, theirs: Network) -> PermitForm? {
-  if @id is some(id) { @id = try versions.find_permit(ours, id, theirs) }
-  for edit segment in @route { segment = try versions.find_segment(ours, segment, theirs) }
-  var next = listing_at(theirs, @reached(theirs))
-  next.resume(@next)
-  PermitForm { ..self, next }
 }
 
 fn PermitForm.apply(self, edit roads: Network) -> Outcome {
