@@ -258,7 +258,7 @@ fn App.save(edit self, take roads: Frozen<Network>, attempt: Attempt, outcome: O
   }
 
   @reload()
-  @show_conflict(before, attempt)
+  @show_conflict(before, attempt, outcome)
   false
 }
 
@@ -312,12 +312,15 @@ fn App.reload(edit self) {
 }
 
 // Moves the screen from `before` to the other clerk's version, which has just been loaded.
-fn App.show_conflict(edit self, before: Network, attempt: Attempt) {
+fn App.show_conflict(edit self, before: Network, attempt: Attempt, outcome: Outcome) {
   var junctions = List<Text>(), bridges_over = 0
   if @dialog.take() is some(dialog) {
     match kept_forms.fate_of(dialog.form, before, @store.roads, is_in_doubt: @doubts != Doubts {}) {
       :kept(form) => {
-        if form is :permit(permit) { bridges_over = permit.count_bridges_over(@store.roads) }
+        if form is :permit(permit) and outcome.load is some(load) {
+          bridges_over = loads.count_bridges_over(@store.roads, load, permit.route)
+        }
+
         @open(form)
       }
       :closed(names) => junctions = names

@@ -21,7 +21,12 @@ pub type Form =
   | reroute(Proposal)
 
 // What to tell the clerk after a change, and which record to select.
-pub data Outcome { message: Text, selection: Record? = none }
+pub data Outcome {
+  message: Text,
+  selection: Record? = none,
+  // The load that was read from a permit's form, for a conflict to warn about.
+  load: Load? = none,
+}
 
 pub fn Form.apply(self, edit roads: Network) -> Outcome {
   claim self is :split(_) or network.adds_no_flag(old roads, roads)
@@ -200,8 +205,7 @@ pub fn PermitForm.of(roads: Network, id: Id<Permit>) -> PermitForm {
 // Returns the junction that the route has got to so far.
 pub fn PermitForm.reached(self, roads: Network) -> Text {
   from = junction_in(roads, @from)
-  last = roads.route_along(from, @route).last() else return from
-  roads.segments.at(last.segment).exit(last.is_reversed)
+  roads.end_of(roads.route_along(from, @route)) else Text(from)
 }
 
 // Call this after a change to `from` or `route`.
@@ -237,15 +241,12 @@ pub fn PermitForm.complete_route(edit self, roads: Network) {
     was.typed_load() is some(typed) and is_cut_off(roads, typed, was.reached(roads), goal)
   }
 
-  load = Load { weight: read_weight(@weight), height: read_height(@height) }
+  load = @read_load()
   from = existing_junction(roads, "junction where it starts", @from)
   to = existing_junction(roads, "junction where it ends", @to)
-
-  // allow(slow-guard): it looks at one junction's name.
-  reached = Name(@reached(roads))
-  if not @route.is_empty() {
-    route = roads.route_along(from, @route)
-
+  route = roads.route_along(from, @route)
+  reached = roads.end_of(route) else from
+  if not route.is_empty() {
     // allow(slow-guard): it looks at each leg once, as the check itself does.
     roads.check_route(Permit {
       name: "So far",
@@ -264,15 +265,8 @@ pub fn PermitForm.complete_route(edit self, roads: Network) {
   @list_next(roads)
 }
 
-// Counts the bridges on the route that the typed load is over. Call it only on a form that was
-// accepted.
-pub fn PermitForm.count_bridges_over(self, roads: Network) -> Int {
-  load = Load {
-    weight: measures.parse_weight(@weight) else panic("the weight was accepted"),
-    height: measures.parse_height(@height) else panic("the height was accepted"),
-  }
-
-  loads.count_bridges_over(roads, load, @route)
+fn PermitForm.read_load(self) -> Load {
+  Load { weight: read_weight(@weight), height: read_height(@height) }
 }
 
 spec fn PermitForm.typed_load(self) -> Load? {
@@ -289,18 +283,18 @@ fn listing_at(roads: Network, junction: Str) -> Listing {
 
 fn PermitForm.apply(self, edit roads: Network) -> Outcome {
   name = read_name(@name, @id.map(id => Record.permit(id).name_in(roads)))
-  weight = read_weight(@weight)
-  height = read_height(@height)
+  load = @read_load()
   from = required("junction where it starts", junction_in(roads, @from))
-  to = Name.of(junction_in(roads, @to)) else Name(@reached(roads))
-  permit = Permit { name, weight, height, from, to, route: roads.route_along(from, @route) }
+  route = roads.route_along(from, @route)
+  to = Name.of(junction_in(roads, @to)) else roads.end_of(route) else from
+  permit = Permit { name, weight: load.weight, height: load.height, from, to, route }
 
   // allow(slow-guard): it looks at each leg once, as the route's own check does.
-  id = @id else return added(name, :permit(roads.add_permit(permit)))
+  id = @id else return Outcome { ..added(name, :permit(roads.add_permit(permit))), load }
 
   // allow(slow-guard): as above.
   roads.update_permit(id, permit)
-  changed(name, :permit(id))
+  Outcome { ..changed(name, :permit(id)), load }
 }
 
 fn remove(edit roads: Network, record: Record) -> Outcome {

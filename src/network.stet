@@ -82,11 +82,11 @@ pub fn Segment.holds(self, milepost: Milepost) -> Bool { @start <= milepost <= @
 
 pub fn Segment.meets(self, junction: Str) -> Bool { @from == junction or @to == junction }
 
-pub fn Segment.entry(self, is_reversed: Bool) -> Str {
+pub fn Segment.entry(self, is_reversed: Bool) -> read Name {
   if is_reversed { @to } else { @from }
 }
 
-pub fn Segment.exit(self, is_reversed: Bool) -> Str {
+pub fn Segment.exit(self, is_reversed: Bool) -> read Name {
   if is_reversed { @from } else { @to }
 }
 
@@ -455,6 +455,12 @@ pub fn Network.route_along(self, from: Str, segments: [Id<Segment>]) -> List<Leg
   }
 
   route
+}
+
+// Returns the junction that the last leg leads to, or none if there are no legs.
+pub fn Network.end_of(self, route: [Leg]) -> Name? {
+  last = try route.last()
+  @segments.at(last.segment).exit(last.is_reversed)
 }
 
 pub spec fn runs_along(route: [Leg], segments: [Id<Segment>]) -> Bool {
