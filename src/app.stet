@@ -318,7 +318,7 @@ fn App.show_conflict(edit self, before: Network, attempt: Attempt, outcome: Outc
     match kept_forms.fate_of(dialog.form, before, @store.roads, is_in_doubt: @doubts != Doubts {}) {
       :kept(form) => {
         if form is :permit(permit) and outcome.load is some(load) {
-          bridges_over = loads.count_bridges_over(@store.roads, load, permit.route)
+          bridges_over = loads.bridges_met(@store.roads, load, permit.route).over_count
         }
 
         @open(form)

@@ -2,7 +2,7 @@
 import idmap { Id }
 import extra/tui { Run, Style }
 import ./listing { Record }
-import ./loads
+import ./loads { BridgesMet, Excess, Load }
 import ./measures { height_text, milepost_text, weight_text }
 import ./network { Bridge, Network, Permit, Segment }
 import ./tables { flag_style, over_limit_style }
@@ -54,9 +54,8 @@ fn of_permit(roads: Network, id: Id<Permit>) -> List<Run> {
   claim warns_first(result, count_over_limit(roads, roads.permits.at(id)))
 
   permit = roads.permits.at(id)
-  used = Set.of(permit.route.map(leg => leg.segment))
-  bridges = roads.bridges.values.filter(bridge => used.has(bridge.segment))
-  over = bridges.count(bridge => warning_at(permit, bridge) is not none)
+  BridgesMet { bridges, over_count: over } =
+    loads.bridges_met(roads, Load.of(permit), permit.route.map(leg => leg.segment))
   prove over == count_over_limit(roads, permit)
   by_segment = bridges.group_by(bridge => bridge.segment)
   var lines = summary(permit, over)
@@ -138,14 +137,13 @@ fn crossing(permit: Permit, bridge: Bridge) -> Run {
 }
 
 fn warning_at(permit: Permit, bridge: Bridge) -> Str? {
-  over_limit(permit.weight > bridge.max_weight, permit.height > bridge.max_height)
+  warning_for(try Load.of(permit).excess_over(Load.limit_of(bridge)))
 }
 
-table over_limit(is_too_heavy: Bool, is_too_tall: Bool) -> Str? {
-  true  | true  => "TOO HEAVY AND TALL"
-  true  | false => "TOO HEAVY"
-  false | true  => "TOO TALL"
-  false | false => none
+table warning_for(excess: Excess) -> Str {
+  :both   => "TOO HEAVY AND TALL"
+  :weight => "TOO HEAVY"
+  :height => "TOO TALL"
 }
 
 fn bridge_text(bridge: Bridge) -> Text {

@@ -7,6 +7,26 @@ pub data Load { weight: Pounds, height: Inches }
 
 pub fn Load.of(permit: Permit) -> Load { Load { weight: permit.weight, height: permit.height } }
 
+// The largest load that the bridge takes.
+pub fn Load.limit_of(bridge: Bridge) -> Load {
+  Load { weight: bridge.max_weight, height: bridge.max_height }
+}
+
+pub type Excess = weight | height | both
+
+// Returns which of the limits the load is over, if any. One that's exactly at a limit isn't over
+// it.
+pub fn Load.excess_over(self, limit: Load) -> Excess? {
+  match (@weight > limit.weight, @height > limit.height) {
+    (true, true) => :both
+    (true, false) => :weight
+    (false, true) => :height
+    (false, false) => none
+  }
+}
+
+fn Load.is_over(self, limit: Load) -> Bool { @excess_over(limit) is not none }
+
 // The largest load that each segment takes. One that has no bridges takes any, and isn't listed.
 pub type Clearances { largest: Map<Id<Segment>, Load> }
 
@@ -36,7 +56,7 @@ pub fn Clearances.of(roads: Network) -> Clearances {
       }
     }
 
-    limit = Load { weight: bridge.max_weight, height: bridge.max_height }
+    limit = Load.limit_of(bridge)
     so_far = largest.get(bridge.segment) else limit
     largest[bridge.segment] = Load {
       weight: min(so_far.weight, limit.weight),
@@ -49,7 +69,7 @@ pub fn Clearances.of(roads: Network) -> Clearances {
 
 pub fn Clearances.allows(self, load: Load, segment: Id<Segment>) -> Bool {
   limit = @largest.get(segment) else return true
-  load.weight <= limit.weight and load.height <= limit.height
+  not load.is_over(limit)
 }
 
 pub fn permits_over_a_limit(roads: Network) -> Set<Id<Permit>> {
@@ -65,20 +85,30 @@ pub fn permits_over_a_limit(roads: Network) -> Set<Id<Permit>> {
 // Counts the permits that cross this bridge with a load that's over either of its limits.
 pub fn count_over(roads: Network, bridge: Bridge) -> Int {
   roads.permits.values.count(permit => {
-    (permit.weight > bridge.max_weight or permit.height > bridge.max_height)
-      and permit.crosses(bridge.segment)
+    Load.of(permit).is_over(Load.limit_of(bridge)) and permit.crosses(bridge.segment)
   })
 }
 
-// Counts the bridges on these segments that the load is over, each of them once.
-pub fn count_bridges_over(roads: Network, load: Load, segments: [Id<Segment>]) -> Int {
-  claim (result > 0) == any segment in segments { is_closed(roads, load, segment) }
+// The bridges on a route, each of them once, and how many of them the load is over.
+pub data BridgesMet { bridges: List<Bridge>, over_count: Int }
 
-  used = Set.of(segments)
-  roads.bridges.values.count(bridge => {
-    used.has(bridge.segment)
+pub fn bridges_met(roads: Network, load: Load, segments: [Id<Segment>]) -> BridgesMet {
+  claim every bridge: Bridge {
+    result.bridges.has(bridge)
+      == (roads.bridges.values.has(bridge) and segments.has(bridge.segment))
+  }
+
+  claim result.over_count == roads.bridges.values.count(bridge => {
+    segments.has(bridge.segment)
       and (load.weight > bridge.max_weight or load.height > bridge.max_height)
   })
+
+  claim (result.over_count > 0) == any segment in segments { is_closed(roads, load, segment) }
+
+  used = Set.of(segments)
+  bridges = roads.bridges.values.filter(bridge => used.has(bridge.segment))
+  over_count = bridges.count(bridge => load.is_over(Load.limit_of(bridge)))
+  BridgesMet { bridges, over_count }
 }
 
 // The load is over a limit of one of the segment's own bridges.
