@@ -1,15 +1,18 @@
-// What the lower panel says about the selected record. Each run is one line.
+// What the lower panel says about the selected record.
 import idmap { Id }
-import extra/tui { Run, Style }
+import extra/tui { Style }
 import ./listing { Record }
 import ./loads { BridgesMet, Excess, Load }
 import ./measures { height_text, milepost_text, weight_text }
 import ./network { Bridge, Network, Permit, Segment }
-import ./tables { flag_style, over_limit_style }
+import ./styles { flag_style, over_limit_style }
+
+// A line that's too long for the panel is cut off, unless it wraps.
+pub data Line { text: Text, style: Style = Style {}, wraps: Bool = false }
 
 const heading_style = Style { bold: true }
 
-pub fn of(roads: Network, record: Record) -> List<Run> {
+pub fn of(roads: Network, record: Record) -> List<Line> {
   claim if record is :permit(id) {
     every leg in roads.permits.at(id).route { shows_bridges(result, roads, id, leg.segment) }
   }
@@ -30,16 +33,18 @@ pub fn of(roads: Network, record: Record) -> List<Run> {
   }
 }
 
-fn of_segment(roads: Network, id: Id<Segment>) -> List<Run> {
+fn of_segment(roads: Network, id: Id<Segment>) -> List<Line> {
   bridges = roads.bridges.values.filter(bridge => bridge.segment == id)
-  heading = Run { text: bridges.size.with_noun("bridge", "bridges"), style: heading_style }
+  heading = Line { text: bridges.size.with_noun("bridge", "bridges"), style: heading_style }
   lines =
-    bridges.sorted_by(bridge => bridge.milepost).map(bridge => Run { text: bridge_text(bridge) })
+    bridges.sorted_by(bridge => bridge.milepost).map(bridge => Line { text: bridge_text(bridge) })
   [heading] + lines + permits_over(roads, id)
 }
 
-fn of_bridge(roads: Network, bridge: Bridge) -> List<Run> {
-  [Run { text: place_of(roads, bridge) }] + permits_over(roads, bridge.segment, bridge)
+// Its place wraps, since the end of that says which half and which milepost.
+fn of_bridge(roads: Network, bridge: Bridge) -> List<Line> {
+  [Line { text: place_of(roads, bridge), wraps: true }]
+    + permits_over(roads, bridge.segment, bridge)
 }
 
 pub fn place_of(roads: Network, bridge: Bridge) -> Text {
@@ -48,7 +53,7 @@ pub fn place_of(roads: Network, bridge: Bridge) -> Text {
 
 // Has what a clerk needs to re-check a permit: why it's flagged, and each bridge that the load
 // meets.
-fn of_permit(roads: Network, id: Id<Permit>) -> List<Run> {
+fn of_permit(roads: Network, id: Id<Permit>) -> List<Line> {
   // Every bridge on the route has its line, which `crossing` marks if the load is over a limit.
   claim every leg in roads.permits.at(id).route { shows_bridges(result, roads, id, leg.segment) }
   claim warns_first(result, count_over_limit(roads, roads.permits.at(id)))
@@ -67,7 +72,7 @@ fn of_permit(roads: Network, id: Id<Permit>) -> List<Run> {
 
     segment = roads.segments.at(leg.segment)
     ends = "{segment.entry(leg.is_reversed)} to {segment.exit(leg.is_reversed)}"
-    lines.push(Run { text: "{roads.segments.name_of(leg.segment)}: {ends}", style: heading_style })
+    lines.push(Line { text: "{roads.segments.name_of(leg.segment)}: {ends}", style: heading_style })
 
     var met = copy by_segment.get(leg.segment) else []
     met.sort_by(bridge => if leg.is_reversed { -bridge.milepost } else { bridge.milepost })
@@ -83,31 +88,32 @@ fn of_permit(roads: Network, id: Id<Permit>) -> List<Run> {
 
 // `over` is how many bridges the load is over. That goes first, since their marks may be far below
 // the lines that are in sight.
-fn summary(permit: Permit, over: Int) -> List<Run> {
+fn summary(permit: Permit, over: Int) -> List<Line> {
   claim warns_first(result, over)
 
-  var lines = permit.flags.map(flag => Run {
+  var lines = permit.flags.map(flag => Line {
     text: "Flagged: {flag.segment} was split at milepost {milepost_text(flag.milepost)}",
     style: flag_style,
+    wraps: true,  // Its end has the milepost.
   })
 
-  lines.push(Run { text: "Load: {weight_text(permit.weight)}, {height_text(permit.height)} high" })
+  lines.push(Line { text: "Load: {weight_text(permit.weight)}, {height_text(permit.height)} high" })
   if over > 0 {
     text = "Over the limit of {over.with_noun("bridge", "bridges")}"
-    lines.insert(0, Run { text, style: over_limit_style })
+    lines.insert(0, Line { text, style: over_limit_style })
   }
 
   lines
 }
 
-spec fn shows_bridges(lines: [Run], roads: Network, id: Id<Permit>, segment: Id<Segment>) -> Bool {
+spec fn shows_bridges(lines: [Line], roads: Network, id: Id<Permit>, segment: Id<Segment>) -> Bool {
   every bridge in roads.bridges.values {
     if bridge.segment == segment { lines.has(crossing(roads.permits.at(id), bridge)) }
   }
 }
 
 // The lines begin with a warning just when the load is over a bridge's limit.
-spec fn warns_first(lines: [Run], count: Int) -> Bool {
+spec fn warns_first(lines: [Line], count: Int) -> Bool {
   lines.first() is some(top)
     and if count > 0 {
       top.text == "Over the limit of {count.with_noun("bridge", "bridges")}"
@@ -124,16 +130,16 @@ spec fn count_over_limit(roads: Network, permit: Permit) -> Int {
   })
 }
 
-fn crossing(permit: Permit, bridge: Bridge) -> Run {
+fn crossing(permit: Permit, bridge: Bridge) -> Line {
   spec is_over = permit.weight > bridge.max_weight or permit.height > bridge.max_height
   claim (result.style == over_limit_style) == is_over
   claim result.text.starts_with("  TOO ") == is_over
   claim result.text.ends_with(bridge_text(bridge))
 
-  warning = warning_at(permit, bridge) else return Run { text: bridge_text(bridge) }
+  warning = warning_at(permit, bridge) else return Line { text: bridge_text(bridge) }
 
   // The warning goes first, where a narrow screen can't cut it off.
-  Run { text: "  {warning}{bridge_text(bridge)}", style: over_limit_style }
+  Line { text: "  {warning}{bridge_text(bridge)}", style: over_limit_style }
 }
 
 fn warning_at(permit: Permit, bridge: Bridge) -> Str? {
@@ -152,23 +158,23 @@ fn bridge_text(bridge: Bridge) -> Text {
 }
 
 // Lists the permits that use the segment. Those that are over a limit of `bridge` come first.
-fn permits_over(roads: Network, segment: Id<Segment>, bridge: Bridge? = none) -> List<Run> {
-  var marked = List<Run>(), others = List<Run>()
+fn permits_over(roads: Network, segment: Id<Segment>, bridge: Bridge? = none) -> List<Line> {
+  var marked = List<Line>(), others = List<Line>()
   for permit in roads.permits.values {
     if not permit.crosses(segment) { continue }
     line = permit_line(permit)
     if bridge is some(met) and warning_at(permit, met) is some(warning) {
-      marked.push(Run { text: "  {warning}{line.text}", style: over_limit_style })
+      marked.push(Line { text: "  {warning}{line.text}", style: over_limit_style })
     } else {
       others.push(line)
     }
   }
 
   count = marked.size + others.size
-  [Run { text: count.with_noun("permit", "permits"), style: heading_style }] + marked + others
+  [Line { text: count.with_noun("permit", "permits"), style: heading_style }] + marked + others
 }
 
-fn permit_line(permit: Permit) -> Run {
-  if not permit.is_flagged() { return Run { text: "  {permit.name}" } }
-  Run { text: "  {permit.name} (flagged)", style: flag_style }
+fn permit_line(permit: Permit) -> Line {
+  if not permit.is_flagged() { return Line { text: "  {permit.name}" } }
+  Line { text: "  {permit.name} (flagged)", style: flag_style }
 }

@@ -1,11 +1,11 @@
 // The table of records on each tab.
 import extra/term_ui as ui
-import extra/tui { Style }
 import ./listing { Listing, Tab }
 import ./measures { height_text, milepost_text, weight_text }
 import ./names
 import ./network { Bridge, Network, Permit, Segment }
 import ./store { Store }
+import ./styles { flag_style, over_limit_style }
 
 const segment_columns = [
   ui.TableColumn { title: "Segment", width: :weighted(2) },
@@ -29,9 +29,6 @@ const permit_columns = [
   ui.TableColumn { title: "Limit", width: :fixed(5) },
   ui.TableColumn { title: "Review", width: :fixed(7) },
 ]
-
-pub const flag_style = Style { color: :yellow, bold: true }
-pub const over_limit_style = Style { color: :red, bold: true }
 
 // During a search, the keys that move the selection work while the focus stays on the input.
 pub fn show(store: Store, tab: Tab, edit records: Listing, is_searching: Bool) {

@@ -6,6 +6,7 @@ import ./details
 import ./dialogs
 import ./forms { RenameForm, SplitForm }
 import ./listing { Tab }
+import ./styles { flag_style, over_limit_style }
 import ./tables
 
 // This runs again after every key, so it changes the state only inside a handler.
@@ -116,14 +117,14 @@ fn counts(app: App) {
   ui.row(gap: 2, () => {
     over = app.store.over_limit.size
     if over > 0 {
-      ui.label("{over.with_commas()} over limit", style: tables.over_limit_style)
+      ui.label("{over.with_commas()} over limit", style: over_limit_style)
     }
 
     flagged = app.store.roads.flagged_count()
     if flagged == 0 {
       ui.label("Nothing to review", style: ui.theme().muted)
     } else {
-      ui.label("{flagged.with_noun("permit", "permits")} to review", style: tables.flag_style)
+      ui.label("{flagged.with_noun("permit", "permits")} to review", style: flag_style)
     }
   })
 }
@@ -152,13 +153,8 @@ fn details_panel(app: App) {
   list_name = app.selected().map(record => "details of {record} {name}") else "no details"
   ui.panel(name, height: :percent(50), padding: (1, 0), () => {
     ui.scroll_list(list_name, lines.size, takes_focus: app.search is none, index => {
-      // A bridge's place and a permit's flags wrap, since their ends say which half or milepost.
-      is_flag = app.tab is :permits and lines[index].style == tables.flag_style
-      if is_flag or (app.tab is :bridges and index == 0) {
-        ui.text(lines[index].text, style: lines[index].style)
-      } else {
-        ui.label(lines[index].text, style: lines[index].style)
-      }
+      details.Line { text, style, wraps } = lines[index]
+      if wraps { ui.text(text, style: style) } else { ui.label(text, style: style) }
     })
   })
 
