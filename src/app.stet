@@ -294,7 +294,7 @@ fn App.show_change(edit self, before: Network, outcome: Outcome) {
 fn message_for(outcome: Outcome, roads: Network) -> Text {
   some(:bridge(id)) = outcome.selection else return outcome.message
   bridge = roads.bridges.get(id) else return outcome.message
-  over = loads.count_over(roads, bridge)
+  over = loads.count_permits_over(roads, bridge)
   if over == 0 { return outcome.message }
   "{outcome.message} {over.with_noun("permit is", "permits are")} over its limit."
 }

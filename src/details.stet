@@ -38,13 +38,13 @@ fn of_segment(roads: Network, id: Id<Segment>) -> List<Line> {
   heading = Line { text: bridges.size.with_noun("bridge", "bridges"), style: heading_style }
   lines =
     bridges.sorted_by(bridge => bridge.milepost).map(bridge => Line { text: bridge_text(bridge) })
-  [heading] + lines + permits_over(roads, id)
+  [heading] + lines + permits_using(roads, id)
 }
 
 // Its place wraps, since the end of that says which half and which milepost.
 fn of_bridge(roads: Network, bridge: Bridge) -> List<Line> {
   [Line { text: place_of(roads, bridge), wraps: true }]
-    + permits_over(roads, bridge.segment, bridge)
+    + permits_using(roads, bridge.segment, bridge)
 }
 
 pub fn place_of(roads: Network, bridge: Bridge) -> Text {
@@ -158,7 +158,7 @@ fn bridge_text(bridge: Bridge) -> Text {
 }
 
 // Lists the permits that use the segment. Those that are over a limit of `bridge` come first.
-fn permits_over(roads: Network, segment: Id<Segment>, bridge: Bridge? = none) -> List<Line> {
+fn permits_using(roads: Network, segment: Id<Segment>, bridge: Bridge? = none) -> List<Line> {
   var marked = List<Line>(), others = List<Line>()
   for permit in roads.permits.values {
     if not permit.crosses(segment) { continue }

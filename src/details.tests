@@ -157,6 +157,6 @@ test "in a drawn network, a bridge lists the permits that it would stop, and the
     }
 
     expect of(roads, :bridge(id))[2..].map(line => line.text) == stopped + passed
-    expect loads.count_over(roads, bridge) == stopped.size
+    expect loads.count_permits_over(roads, bridge) == stopped.size
   }
 }

@@ -83,7 +83,7 @@ pub fn permits_over_a_limit(roads: Network) -> Set<Id<Permit>> {
 }
 
 // Counts the permits that cross this bridge with a load that's over either of its limits.
-pub fn count_over(roads: Network, bridge: Bridge) -> Int {
+pub fn count_permits_over(roads: Network, bridge: Bridge) -> Int {
   roads.permits.values.count(permit => {
     Load.of(permit).is_over(Load.limit_of(bridge)) and permit.crosses(bridge.segment)
   })

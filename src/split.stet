@@ -63,7 +63,7 @@ pub fn Network.split(edit self, id: Id<Segment>, at: Split) -> Id<Segment> {
   new_flag = Flag { segment: @segments.name_of(id), milepost: at.milepost }
   later = divide(edit @segments, id, at)
   move_bridges(edit @bridges, id, later, at.milepost)
-  reroute_permits(edit @permits, id, later, new_flag)
+  split_and_flag_routes(edit @permits, id, later, new_flag)
   proof chains_survive(old @permits, old @segments, @segments, id, later)
   proof loops_stay_forward(old @permits, old @segments, @segments, id, later)
   later
@@ -152,7 +152,7 @@ fn move_bridges(
   })
 }
 
-fn reroute_permits(
+fn split_and_flag_routes(
   edit permits: IdMap<Permit>,
   earlier: Id<Segment>,
   later: Id<Segment>,
@@ -165,10 +165,10 @@ fn reroute_permits(
     }
   }
 
-  permits.each((_, edit permit) => reroute(edit permit, earlier, later, flag))
+  permits.each((_, edit permit) => split_and_flag_route(edit permit, earlier, later, flag))
 }
 
-fn reroute(edit permit: Permit, earlier: Id<Segment>, later: Id<Segment>, flag: Flag) {
+fn split_and_flag_route(edit permit: Permit, earlier: Id<Segment>, later: Id<Segment>, flag: Flag) {
   claim follows_split(old permit, permit, earlier, later, flag)
 
   if not permit.crosses(earlier) { return }
