@@ -1,10 +1,10 @@
 #!/usr/bin/env python3
-"""Splits a segment of a state-sized network in the built program, $PROGRAM, on a pseudo-terminal.
+"""Runs each feature of the built program, $PROGRAM, on a state-sized network and a pseudo-terminal.
 
-On the way, the file goes missing and someone else changes it. Then a permit is routed along the
-whole road, and round a bridge that it's over. A junction is renamed and joined to another.
-Last, an undo, a segment's form and a permit's form each meet a conflict.
+It's one session, since the network is slow to load. Each step, listed at the end, goes on from the
+screen that the last one left. `network` is what the file should hold between steps.
 """
+import copy
 import fcntl
 import json
 import os
@@ -37,16 +37,27 @@ def permit(number):
             "from": ends[0], "to": ends[1], "route": route, "flags": []}
 
 
-before = {
+network = {
     "segments": [{"name": road(n), "from": f"J{n}", "to": f"J{n + 1}", "start": 0, "end": 10}
                  for n in range(SEGMENTS)],
     "bridges": [{"name": f"Bridge {n}", "segment": road(n), "milepost": 5,
                  "max_weight_lb": 100_000, "max_height_in": 190} for n in range(SEGMENTS)],
     "permits": [permit(n) for n in range(PERMITS)],
 }
-with open("roads.json", "w") as file:
-    json.dump(before, file)
 
+
+def write_file(text):
+    """Replaces the file, as another clerk would."""
+    with open("roads.json", "w") as file:
+        file.write(text)
+
+
+def saved():
+    with open("roads.json") as file:
+        return json.load(file)
+
+
+write_file(json.dumps(network))
 keyboard, terminal = pty.openpty()
 fcntl.ioctl(terminal, termios.TIOCSWINSZ, struct.pack("4H", 24, 80, 0, 0))
 modes = termios.tcgetattr(terminal)
@@ -83,31 +94,49 @@ def press(keys, expected, seconds=None):
     return screen
 
 
-def save_as_another_clerk(text):
-    with open("roads.json", "w") as file:
-        file.write(text)
-
-
-try:
+def open_and_find():
     press("", road(0))
     press("\x1b[B" * 100, f"╭ {road(100)}", seconds=2)
     press(f"/{SPLIT}\r", f"Bridge {SPLIT}")
 
+
+def try_to_split_while_the_file_is_missing():
     os.rename("roads.json", "aside.json")
     press("s5\r", "the file is missing")
     assert "roads.json" not in os.listdir()
 
-    # It comes back without its first bridge, and with a segment in front of all the others.
-    del before["bridges"][0]
-    before["segments"].insert(0, {"name": "Spur", "from": "A", "to": "B", "start": 0, "end": 1})
-    with open("roads.json", "w") as file:
-        json.dump(before, file)
+
+def split_after_a_conflict():
+    # The file comes back without its first bridge, and with a segment in front of all the others.
+    del network["bridges"][0]
+    network["segments"].insert(0, {"name": "Spur", "from": "A", "to": "B", "start": 0, "end": 1})
+    write_file(json.dumps(network))
     press("\r", "without your last change")
     press("\x1b", "Earlier half")
     press("\r", "15 permits to review")
+
+    earlier, later, junction = (f"{road(SPLIT)} {end}" for end in ["(1)", "(2)", "MP 5"])
+    whole = network["segments"][SPLIT + 1]
+    network["segments"].append({**whole, "name": later, "from": junction, "start": 5})
+    whole.update({"name": earlier, "to": junction, "end": 5})
+    network["bridges"][SPLIT - 1]["segment"] = later
+    crossing = [entry for entry in network["permits"] if road(SPLIT) in entry["route"]]
+    for entry in crossing:
+        at = entry["route"].index(road(SPLIT))
+        is_reversed = int(entry["name"][2:]) % 2
+        entry["route"][at:at + 1] = [later, earlier] if is_reversed else [earlier, later]
+        entry["flags"] = [{"segment": road(SPLIT), "milepost": 5}]
+    assert len(crossing) == 15 and saved() == network
+
+
+def clear_the_first_flag():
     press("n", "Flagged:")
     press("c", "Cleared")
+    next(entry for entry in network["permits"] if entry["flags"])["flags"] = []
+    assert saved() == network
 
+
+def route_along_the_whole_road_and_round_a_bridge():
     press(f"aLong haul\t95000\t14'\tJ0\t\tJ{SEGMENTS}", f"J{SEGMENTS}")
     press("\x12", f"{SEGMENTS + 1}. {road(SEGMENTS - 1)}", seconds=1)
     press("\r", "Added Long haul.")
@@ -116,62 +145,70 @@ try:
     press("o", "Over the limit of 1 bridge")
     press("r", "500001 miles, was 500000", seconds=1)
     press("y", "Rerouted Long haul.")
-    with open("roads.json") as file:
-        assert json.load(file)["permits"][-1]["route"][:3] == [road(0), "Bypass", road(2)]
-    assert "P-00000" in press("uuuu", "Undone: Added Long haul.")
+    assert saved()["permits"][-1]["route"][:3] == [road(0), "Bypass", road(2)]
 
+    assert "P-00000" in press("uuuu", "Undone: Added Long haul.")
+    assert saved() == network
+
+
+def rename_and_join_a_junction():
     press("1jDepot\x1b[Z\x15J32\r", "Renamed J32 to Depot.", seconds=1)
     press("jJ40000\x1b[Z\x15Depot\r", "Joined Depot to J40000.", seconds=1)
-    with open("roads.json") as file:
-        joined = json.load(file)
+    joined = copy.deepcopy(network)
+    for entry in joined["segments"] + joined["permits"]:
+        for end in "from", "to":
+            if entry[end] == "J32":
+                entry[end] = "J40000"
+    assert saved() == joined
+
     press("u", "Undone: Joined", seconds=1)
     press("u", "Undone: Renamed", seconds=1)
+    assert saved() == network
 
-    with open("roads.json") as file:
-        settled = file.read()
+
+def move_a_bridge_and_undo_into_a_conflict():
     moved = f"Moved Bridge 1 from {road(1)} to {road(2)}."
     press(f"2/Bridge 1\re\t{road(2)}\r", moved)
-    save_as_another_clerk(settled)
+    write_file(json.dumps(network))
     assert moved in press("u", "Your undo wasn't made")
     press("\x1b", "q quit")
 
+
+def add_a_segment_at_a_junction_that_was_renamed():
     press("1aLink\tJ0\tMine\t0\t7.125", "7.125")
-    renamed = settled.replace('"J0"', '"Border"')
-    save_as_another_clerk(renamed)
+    network["segments"][1]["from"] = network["permits"][0]["from"] = "Border"
+    write_file(json.dumps(network))
     press("\r", "J0 was added, renamed or removed")
     press("\x1b", "q quit")
 
+
+def add_a_permit_over_bridges_that_were_lowered():
     press(f"3aLong haul\t95000\t14'\tBorder\t\tJ{SEGMENTS}\x12", f"{SEGMENTS + 1}. ")
-    save_as_another_clerk(renamed.replace("100000", "90000"))
-    press("\r", f"is over the limit of {len(before['bridges']):,} bridges")
+    for bridge in network["bridges"]:
+        bridge["max_weight_lb"] = 90_000
+    write_file(json.dumps(network))
+    press("\r", f"is over the limit of {len(network['bridges']):,} bridges")
     press("\x1b", "Enter adds it")
     press("\x1b", "q quit")
-    save_as_another_clerk(settled)
 
+
+def quit_and_give_back_the_terminal():
     os.write(keyboard, b"q")
     assert program.wait(30) == 0 and termios.tcgetattr(terminal) == modes
     assert select.select([keyboard], [], [], 30)[0] and LEAVE_FULL_SCREEN in os.read(keyboard, 65536)
+    assert saved() == network
+
+
+try:
+    open_and_find()
+    try_to_split_while_the_file_is_missing()
+    split_after_a_conflict()
+    clear_the_first_flag()
+    route_along_the_whole_road_and_round_a_bridge()
+    rename_and_join_a_junction()
+    move_a_bridge_and_undo_into_a_conflict()
+    add_a_segment_at_a_junction_that_was_renamed()
+    add_a_permit_over_bridges_that_were_lowered()
+    quit_and_give_back_the_terminal()
 finally:
     program.kill()
-
-with open("roads.json") as file:
-    after = json.load(file)
-
-earlier, later = f"{road(SPLIT)} (1)", f"{road(SPLIT)} (2)"
-assert len(after["segments"]) == SEGMENTS + 2
-before["bridges"][SPLIT - 1]["segment"] = later
-assert after["bridges"] == before["bridges"]
-
-crossing = [entry for entry in before["permits"] if road(SPLIT) in entry["route"]]
-for entry in crossing:
-    at = entry["route"].index(road(SPLIT))
-    entry["route"][at:at + 1] = [later, earlier] if int(entry["name"][2:]) % 2 else [earlier, later]
-for entry in crossing[1:]:  # The first was reviewed.
-    entry["flags"] = [{"segment": road(SPLIT), "milepost": 5}]
-assert len(crossing) == 15 and after["permits"] == before["permits"]
-
-for entry in after["segments"] + after["permits"]:
-    for end in "from", "to":
-        if entry[end] == "J32":
-            entry[end] = "J40000"
-assert joined == after
