@@ -77,9 +77,10 @@ With 50,000 segments, 50,000 bridges and 20,000 permits, a change takes about 0.
 - **A split** puts each bridge on the correct half, and one that's exactly at the split point on the later half. It flags exactly the permits that used the segment, puts both halves in their routes in the order of travel, and changes no other record.
 - **A rename** gives the new name to every end that had the old one, and changes nothing else.
 - **An addition, an edit or a deletion** changes just that record, and neither adds a flag nor clears one. It's refused only if it would break one of the network's rules, and then it changes nothing.
-- **A permit's details** have a line for every bridge on its route, mark exactly those that the load is over, and begin with the count of those if there are any. The editor takes a permit as over a limit exactly then. `n`, `p` and `o` pass over no permit in the list that they should stop at.
+- **A permit's details** have a line for every bridge on its route, mark exactly those that the load is over, and begin with the count of those if there are any. The editor takes just the permits that have such a count as over a limit.
+- **`n`, `p` and `o`** pass over no permit in the list that they should stop at.
 - **A route that's found** runs between the two junctions, fits the load and is the best. The editor says that none fits only when none does.
-- **A save** asks to replace the file only if nobody else has changed it, and what it writes can't read back as a different network. Neither a failed save nor a missing file changes the network that the editor holds.
+- **A save** asks for the file to be replaced only if it's still as this editor last saw it, and what it writes can't read back as a different network. Neither a failed save nor a missing file changes the network that the editor holds.
 - **A form that stays open after a conflict** is about records that the other clerk didn't change. A junction that's typed for a segment or a split is in both versions or in neither, and just the same segments meet at a rename's names.
 
 ## What's only tested
